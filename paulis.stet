@@ -1,0 +1,3 @@
+// Groups quantum measurement terms that can share a run, and divides a budget of runs among them.
+
+pub module
