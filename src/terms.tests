@@ -1,0 +1,46 @@
+fn term(letters: Str, weight: F64) -> Term { Term { letters, weight } }
+
+test "duplicates are added up where the first one stood" {
+  terms = [term("XI", 1.0), term("ZZ", -2.0), term("XI", 0.5)]
+  expect combine(terms) == [term("XI", 1.5), term("ZZ", -2.0)]
+}
+
+test "terms that are zero or cancel are dropped" {
+  expect combine([term("X", 1.0), term("Y", 0.0), term("Z", -0.0), term("X", -1.0)]).is_empty()
+  expect combine([]).is_empty()
+}
+
+test "a small weight survives between two large ones that cancel" {
+  expect combine([term("X", 1e16), term("X", 1.0), term("X", -1e16)]) == [term("X", 1.0)]
+  expect combine([term("X", 1e308), term("X", 1e308), term("X", -1e308)]) == [term("X", 1e308)]
+  expect combine([term("X", 5e-324)]) == [term("X", 5e-324)]
+}
+
+test "a bad term is refused by its index, even if its weight is zero" {
+  good = term("XY", 1.0)
+  expect combine([good, term(each("Xx", "X ", "XW", "Xé"), 0.0)]) fails :bad_letter(1, 1)
+  expect combine([good, good, term("XYZ", 0.0)]) fails :wrong_width(2, 3, 2)
+  expect combine([good, term("", 1.0)]) fails :wrong_width(1, 0, 2)
+  expect combine([good, term("ZZ", each(F64.nan(), -F64.infinity()))]) fails :not_finite(1)
+}
+
+test "weights that overflow are refused" {
+  expect combine([term("X", 1e308), term("X", 1e308)]) fails :too_heavy
+  expect combine([term("X", 1e308), term("Z", -1e308)]) fails :too_heavy
+}
+
+expect "{TermError.wrong_width(2, 1, 4)}" == "term 2 has 1 letter, but the first has 4"
+
+// Few letters and small weights, so that terms often repeat and cancel.
+type Choice = Int where 0 <= it < 4
+type SmallWeight = Int where -2 <= it <= 2
+
+test "each string of letters keeps its total weight" (drawn: List<(Choice, SmallWeight)>) {
+  choices = ["II", "XZ", "ZX", "YI"]
+  combined = combine(drawn.map(((choice, weight)) => term(choices[choice], F64(weight))))
+  for choice, letters in choices {
+    total = drawn.filter(pair => pair.0 == choice).sum(pair => pair.1)
+    found = combined.filter(kept => kept.letters == letters)
+    if total == 0 { expect found.is_empty() } else { expect found == [term(letters, F64(total))] }
+  }
+}
