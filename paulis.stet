@@ -2,10 +2,12 @@
 
 pub module
 
+import ./src/conflicts
 import ./src/terms
 
 pub type Term = terms.Term
 pub type TermError = terms.TermError
+pub type Conflicts = conflicts.Conflicts
 
 // A weighted sum of terms. They all have the same width, no two have the same letters, and none has
 // a weight of zero. The package refers to a term by its index in `terms`.
@@ -14,4 +16,9 @@ pub type Observable { pub readonly terms: List<Term> }
 // Combines the duplicates among `given`, and drops the terms whose weight comes to zero.
 pub fn Observable.new(given: [Term]) -> Observable fails TermError {
   Observable { terms: terms.combine(given) }
+}
+
+// Packs the terms into bits, ready to say which pairs of them can't share a run.
+pub fn Observable.conflicts(self) -> Conflicts {
+  conflicts.among(@terms.map(term => term.letters[..]))
 }
