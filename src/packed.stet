@@ -13,6 +13,10 @@ pub type Mask = [u64; mask_words]
 // An X, a Y or a Z at some position, as the index of its mask in a block. An I needs no mask.
 pub type Factor = u32
 
+pub fn position_of(factor: Factor) -> Size { factor / 3 }
+
+pub fn letter_of(factor: Factor) -> u8 { 'X' + u8(factor % 3) }
+
 pub type Packed {
   pub readonly size: Size,
   pub readonly width: Size,
@@ -33,7 +37,7 @@ pub fn Packed.new(strings: [Str]) -> Packed {
       first = factors.size
       push_factors(edit factors, letters)
       starts.push(factors.size)
-      for factor in factors[first..] { masks[factor][lane / 64] |= u64(1) << (lane % 64) }
+      for factor in factors[first..] { set_bit(edit masks[factor], lane) }
     }
 
     holders_to_clashes(edit masks)
@@ -55,6 +59,8 @@ fn push_factors(edit factors: List<Factor>, letters: Str) {
   factors.truncate(end)
 }
 
+fn set_bit(edit mask: Mask, lane: Size) { mask[lane / 64] |= u64(1) << (lane % 64) }
+
 // Turns each mask of the terms that have a letter into that of the terms with one of the other two.
 fn holders_to_clashes(edit masks: [Mask]) {
   for at in 0..masks.size by 3 {
@@ -68,6 +74,13 @@ fn holders_to_clashes(edit masks: [Mask]) {
 }
 
 pub fn Packed.block_count(self) -> Size { @clashes.size }
+
+// All the terms of a block. Only the last block can have fewer than `block_size`.
+pub fn Packed.terms_in(self, block: Size) -> Mask {
+  var mask = [u64(0); mask_words]
+  for lane in 0..min(block_size, @size - block * block_size) { set_bit(edit mask, lane) }
+  mask
+}
 
 pub inline fn Packed.factors_of(self, term: Size) -> [Factor] {
   @factors[@starts[term]..@starts[term + 1]]

@@ -20,6 +20,17 @@ pub fn neighbors(strings: [Text], term: Size) -> List<Size> {
   found
 }
 
+// Puts each term in the first group in which it conflicts with nothing.
+pub fn first_fit(strings: [Text]) -> List<List<Size>> {
+  var groups = List<List<Size>>()
+  for term, letters in strings {
+    fit = groups.find_where(group => group.all(other => are_compatible(letters, strings[other])))
+    if fit is some(at) { groups[at].push(term) } else { groups.push([term]) }
+  }
+
+  groups
+}
+
 // Each string has up to `most` letters that aren't I. If that's few, many pairs are compatible.
 pub fn random_strings(seed: u64, count: Size, width: Size, most: Size) -> List<Text> {
   var rng = random.new(seed), strings = List<Text>()
