@@ -3,11 +3,13 @@
 pub module
 
 import ./src/conflicts
+import ./src/grouping
 import ./src/terms
 
 pub type Term = terms.Term
 pub type TermError = terms.TermError
 pub type Conflicts = conflicts.Conflicts
+pub type Group = grouping.Group
 
 // A weighted sum of terms. They all have the same width, no two have the same letters, and none has
 // a weight of zero. The package refers to a term by its index in `terms`.
@@ -22,3 +24,7 @@ pub fn Observable.new(given: [Term]) -> Observable fails TermError {
 pub fn Observable.conflicts(self) -> Conflicts {
   conflicts.among(@terms.map(term => term.letters[..]))
 }
+
+// Puts each term in one group of compatible terms. The heaviest group comes first. The coloring is
+// greedy, so there may be a way to use fewer groups.
+pub fn Observable.groups(self) -> List<Group> { grouping.form_groups(@terms) }

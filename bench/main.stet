@@ -34,6 +34,7 @@ fn main() -> u8 {
   observable = timed("combine", () => Observable(terms))
   graph = timed("pack", () => observable.conflicts())
   counts = timed("test all pairs", () => graph.counts())
-  Console.print("{observable.terms.size} terms, {counts.sum() / 2} conflicts")
+  groups = timed("group", () => observable.groups())  // This packs and tests the pairs again.
+  Console.print("{counts.size} terms, {counts.sum() / 2} conflicts, {groups.size} groups")
   0
 }

@@ -1,0 +1,59 @@
+import ./plain
+
+fn term(letters: Str, weight: F64) -> Term { Term { letters, weight } }
+
+test "groups come heaviest first, and signs don't cancel in their weights" {
+  terms = [term("XI", 1.0), term("ZI", 0.75), term("ZZ", -0.5)]
+  expect form_groups(terms) == [
+    Group { setting: "ZZ", terms: [1, 2], weight: 1.25 },
+    Group { setting: "XI", terms: [0], weight: 1.0 },
+  ]
+}
+
+test "the all-I term joins a group, and adds no weight to it" {
+  expect form_groups([term("II", -75.0), term("IY", 0.5)])
+    == [Group { setting: "IY", terms: [0, 1], weight: 0.5 }]
+  expect form_groups([term("II", 2.0)]) == [Group { setting: "II", terms: [0], weight: 0.0 }]
+}
+
+test "terms with more conflicts choose first" {
+  // In the order given, or by weight, XI and IZ would share a group, and the others need one each.
+  terms = [term("XI", 4.0), term("IZ", 3.0), term("XX", 2.0), term("ZZ", 1.0)]
+  expect form_groups(terms).map(group => group.setting) == ["XX", "ZZ"]
+}
+
+expect form_groups([]).is_empty()
+
+type Count = Int where 0 <= it <= 100
+type Width = Int where 0 <= it <= 12
+
+// There are few different weights, so that ties are common.
+fn random_terms(seed: u64, count: Size, width: Size) -> List<Term> {
+  strings = Set.of(plain.random_strings(seed, count, width, 5)).keys()
+  List.filled_by(strings.size, at => term(strings[at], F64(at % 4) - 1.5))
+}
+
+test "every term is in one group, with only compatible terms" (
+  seed: u64,
+  count: Count,
+  width: Width,
+) {
+  terms = random_terms(seed, count, width)
+  groups = form_groups(terms)
+  expect groups.flat_map(group => group.terms).sorted() == List.filled_by(terms.size, at => at)
+  for group in groups {
+    strings = group.terms.map(member => terms[member].letters)
+    expect strings.all(a => strings.all(b => plain.are_compatible(a, b)))
+    expect group.terms.is_sorted() and not group.terms.is_empty() and group.setting.size == width
+    for position in 0..width {
+      needed = strings.map(letters => letters[position]).filter(letter => letter != 'I')
+      expect group.setting[position] == (needed.first() else 'I')
+    }
+  }
+}
+
+test "the order of the terms makes no difference" (seed: u64, count: Count, width: Width) {
+  terms = random_terms(seed, count, width)
+  expect form_groups(terms).map(group => (group.setting, group.weight))
+    == form_groups(terms.reversed()).map(group => (group.setting, group.weight))
+}
