@@ -4,12 +4,25 @@ pub module
 
 import ./src/conflicts
 import ./src/grouping
+import ./src/runs
 import ./src/terms
 
 pub type Term = terms.Term
 pub type TermError = terms.TermError
 pub type Conflicts = conflicts.Conflicts
 pub type Group = grouping.Group
+pub type BudgetError = runs.BudgetError
+
+// Measure `groups[i].setting` for `runs[i]` runs. A group's terms are indexes into `terms`.
+pub data Plan { terms: List<Term>, groups: List<Group>, runs: List<Int> }
+
+// Combines duplicates, groups the terms and divides the budget among the groups.
+pub fn plan(given: [Term], budget: Int) -> Plan fails TermError | BudgetError {
+  observable = Observable(given)
+  groups = observable.groups()
+  counts = divide_runs(groups.map(group => group.weight), budget)
+  Plan { terms: observable.terms, groups, runs: counts }
+}
 
 // A weighted sum of terms. They all have the same width, no two have the same letters, and none has
 // a weight of zero. The package refers to a term by its index in `terms`.
@@ -28,3 +41,9 @@ pub fn Observable.conflicts(self) -> Conflicts {
 // Puts each term in one group of compatible terms. The heaviest group comes first. The coloring is
 // greedy, so there may be a way to use fewer groups.
 pub fn Observable.groups(self) -> List<Group> { grouping.form_groups(@terms) }
+
+// Gives each group one run, and divides the rest of the budget in proportion to the weights. They
+// can be the groups' own, or others, such as standard deviations from an earlier experiment.
+pub fn divide_runs(weights: [F64], budget: Int) -> List<Int> fails BudgetError {
+  runs.divide(weights, budget)
+}

@@ -34,7 +34,7 @@ fn main() -> u8 {
   observable = timed("combine", () => Observable(terms))
   graph = timed("pack", () => observable.conflicts())
   counts = timed("test all pairs", () => graph.counts())
-  groups = timed("group", () => observable.groups())  // This packs and tests the pairs again.
-  Console.print("{counts.size} terms, {counts.sum() / 2} conflicts, {groups.size} groups")
+  plan = timed("the whole plan", () => paulis.plan(terms, 1000 * terms.size))
+  Console.print("{counts.size} terms, {counts.sum() / 2} conflicts, {plan.groups.size} groups")
   0
 }
