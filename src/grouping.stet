@@ -1,6 +1,7 @@
 // Forms the groups of terms that can share a run.
 
 import math
+import ./checking
 import ./coloring
 import ./conflicts
 import ./terms { Term }
@@ -16,6 +17,17 @@ pub data Group {
 
 // Groups terms that have been checked and combined. The heaviest group comes first.
 pub fn form_groups(terms: [Term]) -> List<Group> {
+  claim checking.is_grouping(result, terms)
+
+  groups = propose_groups(terms)
+  if not checking.passes(groups, terms) {
+    panic("the coloring lost a term or mixed two that conflict")
+  }
+
+  groups
+}
+
+fn propose_groups(terms: [Term]) -> List<Group> {
   order = hardest_first(terms)
   var groups = List<Group>()
   for color in coloring.first_fit(order.map(term => terms[term].letters[..])) {
