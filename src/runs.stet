@@ -13,8 +13,30 @@ BudgetError is Shown {
   }
 }
 
+pub spec fn can_divide(weights: [F64], budget: Int) -> Bool {
+  budget >= weights.size
+    and (weights.size > 0 or budget == 0)
+    and every weight in weights { weight.is_finite() and weight >= 0.0 }
+}
+
+pub spec fn favors_heavier(weights: [F64], runs: [Int]) -> Bool {
+  every a in 0..weights.size {
+    every b in 0..weights.size {
+      if weights[a] > weights[b] { runs[a] >= runs[b] }
+    }
+  }
+}
+
 // Gives each group one run, and divides the rest in proportion to the weights.
 pub fn divide(weights: [F64], budget: Int) -> List<Int> fails BudgetError {
+  claim succeeds == can_divide(weights, budget)
+  claim if succeeds { result.size == weights.size and result.sum() == budget }
+  claim if succeeds {
+    every count in result { count >= 1 }
+  }
+
+  tested claim if succeeds { favors_heavier(weights, result) }
+
   if weights.find_where(weight => not (weight.is_finite() and weight >= 0.0)) is some(group) {
     fail :bad_weight(group)
   }
@@ -44,6 +66,10 @@ fn whole_shares(weights: [F64]) -> List<Share> {
 // The largest remainder method: each group gets its quota rounded down, and the runs that are left
 // go to those that lost most by that. A tie goes to the heavier group, and then to the earlier.
 fn split(spare: Int, weights: [F64], shares: [Share]) -> List<Int> {
+  require spare >= 0, weights.size == shares.size
+  claim result.size == shares.size and result.sum() == spare
+  claim every count in result { count >= 0 }
+
   var total: i128 = 0
   for share in shares { total += share }
 
