@@ -53,9 +53,22 @@ pub fn divide(weights: [F64], budget: Int) -> List<Int> fails BudgetError {
 // A weight as a whole number. Floats can't count a large budget to the last run, and these can.
 type Share = Int where 0 <= it < 1 << 62
 
+spec fn follows(weights: [F64], shares: [Share]) -> Bool {
+  weights.size == shares.size
+    and (every weight in weights { weight.is_finite() })
+    and every a in 0..weights.size {
+      every b in 0..weights.size {
+        if weights[a] > weights[b] { shares[a] >= shares[b] }
+      }
+    }
+}
+
 // Scales the weights by a power of two, so that the heaviest has 62 bits. That's exact, apart from
 // dropping what's below the last of those bits.
 fn whole_shares(weights: [F64]) -> List<Share> {
+  require every weight in weights { weight.is_finite() and weight >= 0.0 }
+  tested claim follows(weights, result)
+
   heaviest = weights.max() else panic("there's at least one group")
   if heaviest == 0.0 { return List.filled(weights.size, 1) }
 
@@ -69,16 +82,73 @@ fn split(spare: Int, weights: [F64], shares: [Share]) -> List<Int> {
   require spare >= 0, weights.size == shares.size
   claim result.size == shares.size and result.sum() == spare
   claim every count in result { count >= 0 }
+  claim every group in 0..shares.size {
+    0 <= result[group] - spare * shares[group] / shares.sum() <= 1
+  }
+
+  claim if follows(weights, shares) { favors_heavier(weights, result) }
 
   var total: i128 = 0
-  for share in shares { total += share }
+  for at, share in shares {
+    invariant total == shares[..at].sum()
 
-  var runs = shares.map(share => Int(i128(spare) * share / total))
+    total += share
+  }
+
+  floors = shares.map(share => Int(i128(spare) * share / total))
   remainders = shares.map(share => i128(spare) * share % total)
-  var order: List<Size> = List.filled_by(shares.size, group => group)
-  order.sort_by(group => (-remainders[group], -weights[group]))
+  prove every a in 0..shares.size {
+    every b in 0..shares.size {
+      if shares[a] >= shares[b] {
+        floors[a] > floors[b] or (floors[a] == floors[b] and remainders[a] >= remainders[b])
+      }
+    }
+  } by {
+    quotas_keep_order(spare, shares[a], shares[b], total)
+  }
 
-  left = spare - runs.sum()
-  for group in order[..left] { runs[group] += 1 }
+  add_one_each(floors, by_priority(remainders, weights)[..spare - floors.sum()])
+}
+
+proof fn quotas_keep_order(spare: Int, a: Int, b: Int, total: Int) {
+  require spare >= 0, a >= 0, b >= 0, total > 0
+  claim if a >= b {
+    spare * a / total > spare * b / total
+      or (spare * a / total == spare * b / total and spare * a % total >= spare * b % total)
+  }
+}
+
+fn by_priority(remainders: [i128], weights: [F64]) -> List<Size> {
+  require remainders.size == weights.size
+  claim result.size == weights.size and result.all_distinct(group => group)
+  claim every group in 0..weights.size { result.has(group) }
+  claim every group in result { group < weights.size }
+  claim every later in 0..result.size {
+    every earlier in 0..later {
+      not (remainders[result[later]] >= remainders[result[earlier]]
+        and weights[result[later]] > weights[result[earlier]])
+    }
+  }
+
+  var order: List<Size> = List.filled_by(weights.size, group => group)
+  order.sort_by(group => (-remainders[group], -weights[group]))
+  order
+}
+
+fn add_one_each(counts: [Int], chosen: [Size]) -> List<Int> {
+  proved require chosen.all_distinct(group => group)
+  claim result.size == counts.size and result.sum() == counts.sum() + chosen.size
+  claim every group in 0..counts.size { result[group] == counts[group] + Int(chosen.has(group)) }
+
+  var runs = copy counts
+  for at, group in chosen {
+    invariant runs.size == counts.size and runs.sum() == counts.sum() + at
+    invariant every other in 0..counts.size {
+      runs[other] == counts[other] + Int(chosen[..at].has(other))
+    }
+
+    runs[group] += 1
+  }
+
   runs
 }
