@@ -2,6 +2,7 @@
 
 pub module
 
+import ./src/checking
 import ./src/conflicts
 import ./src/grouping
 import ./src/runs
@@ -18,6 +19,20 @@ pub data Plan { terms: List<Term>, groups: List<Group>, runs: List<Int> }
 
 // Combines duplicates, groups the terms and divides the budget among the groups.
 pub fn plan(given: [Term], budget: Int) -> Plan fails TermError | BudgetError {
+  claim if succeeds { checking.is_grouping(result.groups, result.terms) }
+  claim if succeeds {
+    result.runs.size == result.groups.size and result.runs.sum() == budget
+  }
+
+  claim if succeeds {
+    every count in result.runs { count >= 1 }
+  }
+
+  claim if succeeds { terms.are_combined(result.terms) }
+  tested claim if succeeds {
+    runs.favors_heavier(result.groups.map(group => group.weight), result.runs)
+  }
+
   observable = Observable(given)
   groups = observable.groups()
   counts = divide_runs(groups.map(group => group.weight), budget)
@@ -27,6 +42,7 @@ pub fn plan(given: [Term], budget: Int) -> Plan fails TermError | BudgetError {
 // A weighted sum of terms. They all have the same width, no two have the same letters, and none has
 // a weight of zero. The package refers to a term by its index in `terms`.
 pub type Observable { pub readonly terms: List<Term> }
+  claim terms.are_combined(@terms)
 
 // Combines the duplicates among `given`, and drops the terms whose weight comes to zero.
 pub fn Observable.new(given: [Term]) -> Observable fails TermError {
@@ -40,10 +56,20 @@ pub fn Observable.conflicts(self) -> Conflicts {
 
 // Puts each term in one group of compatible terms. The heaviest group comes first. The coloring is
 // greedy, so there may be a way to use fewer groups.
-pub fn Observable.groups(self) -> List<Group> { grouping.form_groups(@terms) }
+pub fn Observable.groups(self) -> List<Group> {
+  claim checking.is_grouping(result, @terms)
+
+  grouping.form_groups(@terms)
+}
 
 // Gives each group one run, and divides the rest of the budget in proportion to the weights. They
 // can be the groups' own, or others, such as standard deviations from an earlier experiment.
 pub fn divide_runs(weights: [F64], budget: Int) -> List<Int> fails BudgetError {
+  claim succeeds == runs.can_divide(weights, budget)
+  claim if succeeds { result.size == weights.size and result.sum() == budget }
+  claim if succeeds {
+    every count in result { count >= 1 }
+  }
+
   runs.divide(weights, budget)
 }

@@ -20,6 +20,7 @@ test "conflicts are between the combined terms" {
 test "a plan says why it can't be made" {
   expect plan([term("X", 1.0), term("Z", 1.0)], 1) fails BudgetError.too_few_runs(2)
   expect plan([term("X", 1.0), term("X", -1.0)], 10) fails BudgetError.nothing_to_measure
+  expect plan([term("XI", 1e308), term("IX", 1e308)], 10) fails TermError.too_heavy
   expect plan([term("Q", 1.0)], 10) fails TermError.bad_letter(0, 0)
 }
 

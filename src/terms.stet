@@ -24,9 +24,15 @@ TermError is Shown {
   }
 }
 
+pub spec fn are_combined(terms: [Term]) -> Bool {
+  terms.all_distinct(term => term.letters) and every term in terms { term.weight != 0.0 }
+}
+
 // Checks the terms, adds up the weights of those with the same letters, and drops any that come to
 // zero. The rest stay in the order in which they first appeared.
 pub fn combine(terms: [Term]) -> List<Term> fails TermError {
+  claim if succeeds { are_combined(result) }
+
   var weights_of = Map<Str, List<F64>>()
   for index, term in terms {
     check_term(term, index, terms[0].letters.size)
