@@ -12,3 +12,13 @@
 4. My budget is spent exactly, and every group gets at least one run. If that can't be done, I'm told.
 5. A heavier group never gets fewer runs than a lighter one.
 6. Combining duplicates doesn't change my sum, beyond one rounding of each term's weight.
+
+## Other rules that a user would notice
+- Duplicates are added exactly and rounded once, so their order makes no difference.
+- The order of the terms changes their indexes, but not the settings, weights or run counts.
+- A bad term is refused even if its weight is zero, and the error gives its index in the caller's own list. Lower-case letters are refused.
+- Terms of width zero are allowed, and count as the all-I term.
+- If no nonzero term is left, a budget of 0 gives an empty plan, and a larger one fails with `nothing_to_measure`.
+- If every group weighs nothing, as when the all-I term is the only one, they share the budget equally.
+- When remainders tie, the extra run goes to the heavier group, and then to the earlier one.
+- Asking the conflict graph about an index that isn't a term's is the caller's bug, and panics.

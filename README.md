@@ -1,3 +1,64 @@
 # paulis
 
-Groups quantum measurement terms that can share a run, and divides a budget of runs among the groups.
+A Stet package that plans the measurement of a weighted sum of terms, each a string of I, X, Y and Z. Two terms can share a run if, at every position, their letters agree or one is I. The package combines duplicates, tests every pair with SIMD, colors the conflict graph to form groups, and divides a budget of runs among them.
+
+Add it to your project with `stet add DIR lab/paulis`, where DIR is this folder.
+
+```stet
+import lab/paulis { Term }
+
+fn main() {
+  terms = [
+    Term { letters: "ZI", weight: 1.5 },
+    Term { letters: "XX", weight: -1.0 },
+    Term { letters: "IZ", weight: 1.5 },
+  ]
+
+  plan = paulis.plan(terms, 102)
+  for index, group in plan.groups {
+    Console.print("{group.setting}: {plan.runs[index]} runs, for terms {group.terms}")
+  }
+}
+```
+```text
+ZZ: 76 runs, for terms [0, 2]
+XX: 26 runs, for terms [1]
+```
+
+demo/main.stet does the same for a hydrogen molecule: `stet build demo/main.stet -o tmp/demo && tmp/demo`.
+
+| Call | What it gives |
+|-|-|
+| `plan(terms, budget)` | The combined `terms`, their `groups`, and the `runs` for each group. |
+| `Observable(terms)` | Its `terms` are yours in order, with duplicates added up and zeros dropped. **Every term index in an answer refers to this list.** |
+| `observable.conflicts()` | The conflict graph, with `has(a, b)`, `neighbors(a)`, `counts()` and `size()`. |
+| `observable.groups()` | The groups, heaviest first. Each has a `setting`, its `terms` and a `weight`. |
+| `divide_runs(weights, budget)` | Run counts for the groups' weights, or for weights of your own. |
+
+- A setting has the basis to measure at each position, or I where the group needs none.
+- A group's weight is the sum of its terms' weights without their signs. The all-I term is a constant, so it adds nothing.
+- Each group gets one run, and the rest are divided in proportion to weight, by largest remainder.
+- Terms with the most conflicts are colored first. That's greedy, so fewer groups may be possible.
+- A `TermError` refuses a letter other than I, X, Y or Z, terms of different widths, and weights that aren't finite or whose total overflows. A `BudgetError` refuses a budget that's smaller than the number of groups, and says how many runs are needed.
+
+## Speed
+One term is tested against 1,024 others at a time. The graph's edges are never stored, so time grows with the square of the number of terms, but memory doesn't. These times are for random terms on one core of a Xeon with AVX-512. With only AVX2, they're up to twice as long.
+
+| Terms | Width | Letters that aren't I | Testing all pairs | The whole plan |
+|-:|-:|-:|-:|-:|
+| 10,000 | 40 | about 7 | 2 ms | 8 ms |
+| 10,000 | 100 | about 63 | 7 ms | 31 ms |
+| 100,000 | 40 | about 7 | 0.15 s | 0.3 s |
+| 100,000 | 100 | about 63 | 0.8 s | 1.4 s |
+
+For the first row, run `stet build bench/main.stet -o tmp/bench && tmp/bench 10000 40 8`.
+
+## How sure it is
+**Proved,** for calls that return:
+- Run counts add up to the budget exactly, with at least one for each group. `divide_runs` refuses only a budget for which that's impossible, or a weight that's negative or not finite.
+- No two combined terms have the same letters, and none has a weight of zero.
+- Once the weights have been scaled to whole numbers, the runs after each group's first are within one of its proportional share, and a heavier group never gets fewer runs. That the scaling keeps the weights' order and proportions is only tested.
+
+**Checked on every call,** letter by letter: each combined term is in exactly one group, a group's terms are all compatible, and its setting measures them all. It's proved that no groups are returned unless that holds. If it didn't, the call would panic.
+
+**Only tested:** that the conflicts match a letter-by-letter check, that the coloring ends and matches a plain greedy one, that combining keeps every nonzero term with the right total, the groups' weights, and which terms are refused.
