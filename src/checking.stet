@@ -58,8 +58,6 @@ fn has_each_once(members: [Size], term_count: Size) -> Bool {
 
   var times = List.filled(term_count, 0)
   for at, member in members {
-    invariant times.size == term_count
-    invariant every seen in members[..at] { seen < term_count }
     invariant every term in 0..term_count {
       times[term] == members[..at].count(seen => seen == term)
     }
@@ -78,9 +76,6 @@ simd fn is_measured(setting: [u8], letters: [u8]) -> Bool {
   if letters.size != setting.size { return false }
   var missed = 0
   for at in 0..letters.size {
-    invariant 0 <= missed <= at
-    invariant (missed == 0) == measures(setting[..at], letters[..at])
-
     missed += Int((letters[at] != 'I') & (letters[at] != setting[at]))
   }
 

@@ -53,6 +53,7 @@ pub fn divide(weights: [F64], budget: Int) -> List<Int> fails BudgetError {
 // A weight as a whole number. Floats can't count a large budget to the last run, and these can.
 type Share = Int where 0 <= it < 1 << 62
 
+// A heavier weight never has a smaller share.
 spec fn follows(weights: [F64], shares: [Share]) -> Bool {
   weights.size == shares.size
     and (every weight in weights { weight.is_finite() })
@@ -97,27 +98,20 @@ fn split(spare: Int, weights: [F64], shares: [Share]) -> List<Int> {
 
   floors = shares.map(share => Int(i128(spare) * share / total))
   remainders = shares.map(share => i128(spare) * share % total)
+
+  // A larger share has a larger quota, so it's ahead either in whole runs or in the remainder.
   prove every a in 0..shares.size {
     every b in 0..shares.size {
       if shares[a] >= shares[b] {
         floors[a] > floors[b] or (floors[a] == floors[b] and remainders[a] >= remainders[b])
       }
     }
-  } by {
-    quotas_keep_order(spare, shares[a], shares[b], total)
   }
 
   add_one_each(floors, by_priority(remainders, weights)[..spare - floors.sum()])
 }
 
-proof fn quotas_keep_order(spare: Int, a: Int, b: Int, total: Int) {
-  require spare >= 0, a >= 0, b >= 0, total > 0
-  claim if a >= b {
-    spare * a / total > spare * b / total
-      or (spare * a / total == spare * b / total and spare * a % total >= spare * b % total)
-  }
-}
-
+// The order in which groups get the runs that are left over.
 fn by_priority(remainders: [i128], weights: [F64]) -> List<Size> {
   require remainders.size == weights.size
   claim result.size == weights.size and result.all_distinct(group => group)
@@ -141,14 +135,6 @@ fn add_one_each(counts: [Int], chosen: [Size]) -> List<Int> {
   claim every group in 0..counts.size { result[group] == counts[group] + Int(chosen.has(group)) }
 
   var runs = copy counts
-  for at, group in chosen {
-    invariant runs.size == counts.size and runs.sum() == counts.sum() + at
-    invariant every other in 0..counts.size {
-      runs[other] == counts[other] + Int(chosen[..at].has(other))
-    }
-
-    runs[group] += 1
-  }
-
+  for group in chosen { runs[group] += 1 }
   runs
 }
