@@ -1,5 +1,4 @@
-// Checks the built package at full size. Stet's tests run vector code a lane at a time, so this is
-// what tries the real instructions.
+// Checks the package against a letter-by-letter version at full size. test/large.sh runs it.
 
 import paulis { Observable, Plan, Term }
 import random
