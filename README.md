@@ -57,7 +57,7 @@ For the first row, run `stet build bench/main.stet -o tmp/bench && tmp/bench 100
 **Proved,** for calls that return:
 - Run counts add up to the budget exactly, with at least one for each group. `divide_runs` refuses only a budget for which that's impossible, or a weight that's negative or not finite.
 - No two combined terms have the same letters, and none has a weight of zero.
-- Once the weights have been scaled to whole numbers, the runs after each group's first are within one of its proportional share, and a heavier group never gets fewer runs. That the scaling keeps the weights' order and proportions is only tested.
+- The step that divides runs by whole-number shares gives each group its quota to within one run, and never gives a heavier group fewer, provided that the shares are in the weights' order. Turning float weights into those shares is only tested, and so is the rule that a finished plan favors heavier groups.
 
 **Checked on every call,** letter by letter: each combined term is in exactly one group, a group's terms are all compatible, and its setting measures them all. It's proved that no groups are returned unless that holds. If it didn't, the call would panic.
 
