@@ -1,3 +1,5 @@
+import ./src/plain
+
 fn term(letters: Str, weight: F64) -> Term { Term { letters, weight } }
 
 test "a plan combines, groups and divides" {
@@ -56,4 +58,46 @@ test "any weights give a plan or a refusal, and never a panic" (
 
   expect made.runs.sum() == budget
   expect made.runs.reversed().is_sorted()
+}
+
+fn expect_plain_answers(given: [Term]) {
+  combined = plain.combine(given)
+  observable = Observable(given)
+  expect observable.terms == combined
+
+  strings = combined.map(kept => kept.letters)
+  expect observable.conflicts().counts()
+    == List.filled_by(strings.size, at => plain.neighbors(strings, at).size)
+
+  groups = plain.groups(combined)
+  expect observable.groups() == groups
+  if groups.any(group => group.weight > 0.0) {
+    runs = plain.divide(groups.map(group => group.weight), 100_000_000)
+    expect plan(given, 100_000_000) == Plan { terms: combined, groups, runs }
+  }
+}
+
+type Count = Int where 0 <= it <= 80
+type Width = Int where 0 <= it <= 140
+
+test "every answer matches the plain version's" (
+  seed: u64,
+  count: Count,
+  width: Width,
+  most: u8,
+  has_chains: Bool,
+) {
+  strings = if has_chains {
+    plain.random_chains(seed, count + 1, width, most % 5)
+  } else {
+    plain.random_strings(seed, count + 1, width, most)
+  }
+
+  expect_plain_answers(plain.random_sum(seed, strings, 2 * count))
+}
+
+test "they match at each width where the packing changes" {
+  width = each(1, 7, 8, 15, 16, 17, 31, 32, 33, 63, 64, 65, 127, 128, 129, 200)
+  strings = plain.random_chains(3, 40, width, 3) + plain.random_strings(3, 20, width, 2 * width)
+  expect_plain_answers(plain.random_sum(u64(each(0..5)), strings, 100))
 }

@@ -1,6 +1,9 @@
 // Slow and obvious versions, written from SPEC.md, and inputs to compare them on.
 
+import math
 import random
+import ./grouping { Group }
+import ./terms { Term }
 
 // Two terms can share a run if, at every position, their letters agree or one is I.
 pub fn are_compatible(a: Str, b: Str) -> Bool {
@@ -31,6 +34,54 @@ pub fn first_fit(strings: [Text]) -> List<List<Size>> {
   groups
 }
 
+// The terms have to be valid.
+pub fn combine(given: [Term]) -> List<Term> {
+  var weights_of = Map<Str, List<F64>>()
+  for term in given { weights_of.get_or_insert(term.letters, []).push(term.weight) }
+  weights_of
+    .map((letters, weights) => Term { letters, weight: math.exact_sum(weights) })
+    .filter(term => term.weight != 0.0)
+}
+
+// Colors the terms with the most conflicts first, and returns the heaviest group first.
+pub fn groups(combined: [Term]) -> List<Group> {
+  strings = combined.map(term => term.letters)
+  counts = List.filled_by(strings.size, term => neighbors(strings, term).size)
+  var order: List<Size> = List.filled_by(strings.size, term => term)
+  order.sort_by(term => (-counts[term], -combined[term].weight.abs(), strings[term][..]))
+
+  first_fit(order.map(term => strings[term]))
+    .map(color => group_of(combined, color.map(at => order[at]).sorted()))
+    .sorted_by(group => -group.weight)
+}
+
+fn group_of(combined: [Term], members: [Size]) -> Group {
+  var setting = List.filled(combined[0].letters.size, u8('I')), weights = List<F64>()
+  for member in members {
+    term = combined[member]
+    if term.letters.bytes.any(letter => letter != 'I') { weights.push(term.weight.abs()) }
+    for position, letter in term.letters.bytes {
+      if letter != 'I' { setting[position] = letter }
+    }
+  }
+
+  Group { setting: setting.utf8_lossy(), terms: members, weight: math.exact_sum(weights) }
+}
+
+// Each group gets one run, and the rest go by largest remainder. Some weight has to be positive.
+pub fn divide(weights: [F64], budget: Int) -> List<Int> {
+  (_, exponent) = (weights.max() else panic("there are no weights")).frexp()
+  shares = weights.map(weight => i128(weight.ldexp(62 - exponent).to_int() else panic("too large")))
+  total = shares.sum()
+  spare = i128(budget - weights.size)
+
+  var runs = shares.map(share => 1 + Int(spare * share / total))
+  var order: List<Size> = List.filled_by(weights.size, group => group)
+  order.sort_by(group => (-(spare * shares[group] % total), -weights[group]))
+  for group in order[..budget - runs.sum()] { runs[group] += 1 }
+  runs
+}
+
 // Each string has up to `most` letters that aren't I. If that's few, many pairs are compatible.
 pub fn random_strings(seed: u64, count: Size, width: Size, most: Size) -> List<Text> {
   var rng = random.new(seed), strings = List<Text>()
@@ -44,4 +95,41 @@ pub fn random_strings(seed: u64, count: Size, width: Size, most: Size) -> List<T
   }
 
   strings
+}
+
+// Each string has up to `most` runs of Zs, with any letters at their ends, as a molecule's do.
+pub fn random_chains(seed: u64, count: Size, width: Size, most: Size) -> List<Text> {
+  var rng = random.new(seed), strings = List<Text>()
+  for _ in 0..count {
+    var letters = List.filled(width, u8('I'))
+    for _ in 0..if width == 0 { 0 } else { rng.below(most + 1) } {
+      first = rng.below(width)
+      last = first + rng.below(1 + rng.below(width - first))
+      letters[first..last].fill('Z')
+      letters[first] = "XYZ"[rng.below(3)]
+      letters[last] = "XYZ"[rng.below(3)]
+    }
+
+    strings.push(letters.utf8_lossy())
+  }
+
+  strings
+}
+
+// Picks `count` terms from the strings. Their weights tie, nearly tie, cancel, or are far apart.
+pub fn random_sum(seed: u64, strings: [Text], count: Size) -> List<Term> {
+  var rng = random.new(seed)
+  style = rng.below(5)
+  List.filled_by(count, _ => {
+    size = match style {
+      0 => 1.0
+      1 => F64(rng.below(4))
+      2 => 1.0 + F64(rng.below(8)) * F64.epsilon()
+      3 => rng.float().ldexp(rng.below(30))
+      else => rng.float().ldexp(rng.below(2000) - 1070)
+    }
+
+    letters = strings[rng.below(strings.size)]
+    Term { letters, weight: if rng.below(3) == 0 { -size } else { size } }
+  })
 }
