@@ -1,25 +1,37 @@
 // The conflict graph, in which two terms are joined if they can't share a run.
 
 import masks
-import ./packed { Packed, block_size }
+import parallel
+import ./blocks { Mask, block_size, both }
+import ./counting
+import ./spans { Spans }
 
 // Its edges are worked out from the packed bits when they're asked for, and never stored, so its
 // memory doesn't grow with the square of the number of terms.
-pub type Conflicts { packed: Packed }
+pub type Conflicts {
+  spans: Spans,
+  // For each block, the terms that fit each factor.
+  fitting: List<List<Mask>>,
+}
 
 // The strings have to be of I, X, Y and Z, and all of one width.
-pub fn among(strings: [Str]) -> Conflicts { Conflicts { packed: Packed(strings) } }
+pub fn among(strings: [Str]) -> Conflicts {
+  spans = Spans(strings)
+  terms = List.filled_by(strings.size, term => u32(term))
+  fitting =
+    parallel.map(terms.chunks(block_size).list(), block => blocks.fitting_letters(spans, block))
+  Conflicts { spans, fitting }
+}
 
 // The number of terms.
-pub fn Conflicts.size(self) -> Size { @packed.size }
+pub fn Conflicts.size(self) -> Size { @spans.size() }
 
 // Whether, at some position, the two terms have different letters and neither is I.
 pub simd fn Conflicts.has(self, a: Size, b: Size) -> Bool {
   require a < @size(), b < @size()
 
-  found = @packed.clashing(b / block_size, @packed.factors_of(a))
   lane = b % block_size
-  ((found[lane / 64] >> (lane % 64)) & 1) == 1
+  ((@compatible(a, b / block_size)[lane / 64] >> (lane % 64)) & 1) == 0
 }
 
 // The terms that conflict with this one, in ascending order.
@@ -27,9 +39,10 @@ pub simd fn Conflicts.neighbors(self, term: Size) -> List<Size> {
   require term < @size()
 
   var neighbors = List<Size>()
-  for block in 0..@packed.block_count() {
-    for word, bits in @packed.clashing(block, @packed.factors_of(term)) {
-      var left = bits
+  for block in 0..@fitting.size {
+    all = blocks.first_terms(min(block_size, @size() - block * block_size))
+    for word, bits in @compatible(term, block) {
+      var left = all[word] & ~bits
       while left != 0 {
         neighbors.push(block * block_size + 64 * word + masks.first_set_bit(left))
         left = masks.clear_first_set_bit(left)
@@ -41,17 +54,19 @@ pub simd fn Conflicts.neighbors(self, term: Size) -> List<Size> {
 }
 
 // Tests every pair, and returns how many terms each one conflicts with.
-pub simd fn Conflicts.counts(self) -> List<Size> {
-  var counts: List<Size> = List.filled(@size(), 0)
+pub fn Conflicts.counts(self) -> List<Size> { counting.count_conflicts(@spans) }
 
-  // The blocks are the outer loop, so that one block's masks stay in the cache.
-  for block in 0..@packed.block_count() {
-    for term in 0..@size() {
-      var count = 0
-      for bits in @packed.clashing(block, @packed.factors_of(term)) { count += bits.count_ones() }
-      counts[term] += count
+// The terms of a block that are compatible with this one.
+inline fn Conflicts.compatible(self, term: Size, block: Size) -> Mask {
+  fitting = @fitting[block]
+  var found = blocks.first_terms(block_size)
+  for id in @spans.of(term) {
+    span = @spans.distinct[id]
+    found = both(found, both(fitting[span.first], fitting[span.last]))
+    for position in span.first / 4 + 1..span.last / 4 {
+      found = both(found, fitting[blocks.z_at(position)])
     }
   }
 
-  counts
+  found
 }

@@ -50,3 +50,13 @@ test "they match at the edges of blocks" {
     }
   }
 }
+
+test "they match where many terms share their spans" {
+  strings = plain.random_chains(5, block_size + 200, each(4, 12, 70), each(1, 2, 4))
+  graph = graph_of(strings)
+  counts = graph.counts()
+  for a in 0..strings.size {
+    expected = plain.neighbors(strings, a)
+    expect graph.neighbors(a) == expected and counts[a] == expected.size
+  }
+}

@@ -1,0 +1,111 @@
+// Packs a block of 512 terms into bits, so that a span is tested against all of them at once.
+//
+// The bits run across terms, and not along one term. A block has a mask of its terms that fit each
+// letter at each position, and from those, one of the terms that fit each span. Another term is
+// compatible with those that fit all of its spans, which takes one AND per span for 512 pairs.
+
+import ./spans { Factor, SpanId, Spans }
+
+const mask_words = 8
+pub const block_size = 64 * mask_words
+
+// A bit for each term of a block.
+pub type Mask = [u64; mask_words]
+
+pub const no_terms: Mask = [0; mask_words]
+
+pub inline fn both(a: Mask, b: Mask) -> Mask {
+  var mask = a
+  for word in 0..mask_words { mask[word] &= b[word] }
+  mask
+}
+
+// A bit for each of the mask's words that isn't zero.
+inline fn used_words(mask: Mask) -> u8 {
+  var used: u8 = 0
+  for word in 0..mask_words {
+    used |= if mask[word] != 0 { u8(1) << word } else { 0 }
+  }
+
+  used
+}
+
+pub inline fn is_empty(mask: Mask) -> Bool { used_words(mask) == 0 }
+
+// The terms of a block that has this many.
+pub fn first_terms(count: Size) -> Mask {
+  var mask = no_terms
+  for word in 0..count / 64 { mask[word] = u64.max_value() }
+  if count % 64 != 0 { mask[count / 64] = (u64(1) << (count % 64)) - 1 }
+  mask
+}
+
+// For each factor, the terms that have that letter there, or an I.
+pub simd fn fitting_letters(spans: Spans, terms: [u32]) -> List<Mask> {
+  require terms.size <= block_size
+
+  // First each span marks its two end letters, and flips the mask for I at both ends.
+  var masks = List.filled(4 * spans.width, no_terms)
+  for lane, term in terms {
+    (word, bit) = (lane / 64, u64(1) << (lane % 64))
+    for id in spans.of(term) {
+      span = spans.distinct[id]
+      masks[span.first][word] |= bit
+      masks[span.last][word] |= bit
+      masks[span.first & ~3][word] ^= bit
+      masks[span.last & ~3][word] ^= bit
+    }
+  }
+
+  all = first_terms(terms.size)
+  var inside = no_terms
+  for position in 0..spans.width {
+    edit here = masks[4 * position..4 * position + 4]
+    for word in 0..mask_words {
+      inside[word] ^= here[0][word]
+      (x, y) = (here[1][word], here[3][word])
+      z = here[2][word] | (inside[word] & ~(x | y))
+      here[0][word] = all[word]
+      here[1][word] = all[word] & ~(y | z)
+      here[2][word] = all[word] & ~(x | y)
+      here[3][word] = all[word] & ~(x | z)
+    }
+  }
+
+  masks
+}
+
+// The factor for a Z at this position.
+pub inline fn z_at(position: Size) -> Factor { 4 * position + 2 }
+
+// Two ids that come after those of the real spans. Every term fits one, and none fits the other.
+pub fn open_span(spans: Spans) -> SpanId { SpanId(spans.distinct.size) }
+
+pub fn closed_span(spans: Spans) -> SpanId { open_span(spans) + 1 }
+
+// For each span's id, the terms that fit all of its letters.
+pub simd fn fitting_spans(spans: Spans, terms: [u32]) -> List<Mask> {
+  by_letter = fitting_letters(spans, terms)
+  all = first_terms(terms.size)
+  var masks = List<Mask>()
+  masks.reserve_exact(spans.distinct.size + 2)
+
+  // The spans from one position come shortest first, so each adds to the Zs of the one before.
+  var from = -1, reached = 0, zs = all
+  for span in spans.distinct {
+    if span.first / 4 != from {
+      (from, reached, zs) = (span.first / 4, span.first / 4 + 1, all)
+    }
+
+    while reached < span.last / 4 {
+      zs = both(zs, by_letter[z_at(reached)])
+      reached += 1
+    }
+
+    masks.push(both(zs, both(by_letter[span.first], by_letter[span.last])))
+  }
+
+  masks.push(all)
+  masks.push(no_terms)
+  masks
+}

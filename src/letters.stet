@@ -1,0 +1,52 @@
+// Reads a term's letters as bits, 64 positions at a time. Call these from a `simd fn`.
+
+import masks
+
+// A bit for each of 64 positions. X sets `x`, Z sets `z`, Y sets both and I sets neither.
+pub data Word { x: u64 = 0, z: u64 = 0 }
+
+// One position's two bits: 0 for I, 1 for X, 2 for Z and 3 for Y.
+pub type Letter = Int where 0 <= it < 4
+
+pub inline fn Word.letter(self, at: masks.Lane64) -> Letter {
+  Int(((@x >> at) & 1) | (((@z >> at) & 1) << 1))
+}
+
+// The positions that aren't I.
+pub inline fn Word.used(self) -> u64 { @x | @z }
+
+// The word that begins at `start`, in letters that are all I, X, Y or Z.
+pub inline fn word_at(letters: [u8], start: Size) -> Word {
+  Word {
+    x: bits_where(letters, start, letter => (letter | 1) == 'Y'),
+    z: bits_where(letters, start, letter => letter > 'X'),
+  }
+}
+
+// Whether the word at `start` is all I, as most of a wide term's are.
+pub inline fn is_blank_at(letters: [u8], start: Size) -> Bool {
+  bits_where(letters, start, letter => letter != 'I') == 0
+}
+
+// Tests up to 64 letters from `start`, which is a multiple of 64. Where they don't fill a vector,
+// it reads some of them twice, so that it never reads past the end.
+inline fn bits_where(letters: [u8], start: Size, holds: fn(u8) -> Bool) -> u64 {
+  size = letters.size
+  if size >= 64 {
+    from = min(start, size - 64)
+    masks.bitmask_x64(k => holds(letters[from + k])) >> (start - from)
+  } else if size >= 32 {
+    u64(masks.bitmask_x32(k => holds(letters[k])))
+      | (u64(masks.bitmask_x32(k => holds(letters[size - 32 + k]))) << (size - 32))
+  } else if size >= 16 {
+    u64(masks.bitmask_x16(k => holds(letters[k])))
+      | (u64(masks.bitmask_x16(k => holds(letters[size - 16 + k]))) << (size - 16))
+  } else {
+    var bits: u64 = 0
+    for k, letter in letters { bits |= u64(holds(letter)) << k }
+    bits
+  }
+}
+
+// How many terms one thread reads at a time. With fewer, handing them out would cost too much.
+pub fn terms_per_job(width: Size) -> Size { max(256 * 1024 / (256 + width), 1) }

@@ -1,0 +1,117 @@
+// Cuts terms into spans, so that work on a span is shared by all the terms that have it.
+//
+// A span is a stretch of letters that aren't I, with only Zs between its first and its last. A term
+// never has more spans than letters. One from a molecule has two however long its runs of Zs are,
+// and a hundred thousand of those have only a few thousand different spans among them.
+
+import masks
+import parallel
+import cpu/simd512
+import ./letters { Letter, Word }
+
+// A letter at a position, as 4 * position + letter.
+pub type Factor = Size
+
+// A span stays within one word of 64 positions. With one letter, `first` and `last` are the same.
+pub data Span { first: Factor, last: Factor }
+
+// An index into `Spans.distinct`.
+pub type SpanId = u32
+
+pub type Spans {
+  pub readonly width: Size,
+  // In order of position, and then of length.
+  pub readonly distinct: List<Span>,
+  // Term t's spans are ids[starts[t]..starts[t + 1]], from left to right.
+  ids: List<SpanId>,
+  starts: List<Size>,
+}
+
+// The number of terms.
+pub fn Spans.size(self) -> Size { @starts.size - 1 }
+
+pub inline fn Spans.of(self, term: Size) -> [SpanId] { @ids[@starts[term]..@starts[term + 1]] }
+
+// A span as one number: its position, 6 bits for its length less one, and its two end letters.
+type Code = Size
+
+const codes_per_position = 1 << 10
+
+inline fn code_of(position: Size, further: Size, first: Letter, last: Letter) -> Code {
+  position * codes_per_position + 16 * further + 4 * first + last
+}
+
+fn span_of(code: Code) -> Span {
+  position = code / codes_per_position
+  Span { first: 4 * position + code / 4 % 4, last: 4 * (position + code / 16 % 64) + code % 4 }
+}
+
+// The spans of some terms, and where each term's spans end.
+data Cut { codes: List<Code>, ends: List<Size> }
+
+// The strings have to be of I, X, Y and Z, and all of one width.
+pub fn Spans.new(strings: [Str]) -> Spans {
+  width = if strings.is_empty() { 0 } else { strings[0].size }
+  cuts =
+    parallel.map(strings.chunks(letters.terms_per_job(width)).list(), some_terms => cut(some_terms))
+
+  // With a bit for each code that's in use, a span's id is the number of bits before its own.
+  var in_use = List.filled(width * codes_per_position / 64, u64(0))
+  for part in cuts {
+    for code in part.codes { in_use[code / 64] |= u64(1) << (code % 64) }
+  }
+
+  var distinct = List<Span>(), before = List.filled(in_use.size, SpanId(0))
+  for word, bits in in_use {
+    before[word] = SpanId(distinct.size)
+    var left = bits
+    while left != 0 {
+      distinct.push(span_of(64 * word + masks.first_set_bit(left)))
+      left = masks.clear_first_set_bit(left)
+    }
+  }
+
+  var ids = List<SpanId>(), starts: List<Size> = [0]
+  ids.reserve_exact(cuts.sum(part => part.codes.size))
+  starts.reserve_exact(strings.size)
+  for part in cuts {
+    done = ids.size
+    for end in part.ends { starts.push(done + end) }
+    for code in part.codes {
+      earlier = in_use[code / 64] & ((u64(1) << (code % 64)) - 1)
+      ids.push(before[code / 64] + SpanId(earlier.count_ones()))
+    }
+  }
+
+  Spans { width, distinct, ids, starts }
+}
+
+simd fn cut(strings: [Str]) -> Cut {
+  simd512.enable()
+  var codes = List<Code>(), ends = List<Size>()
+  codes.reserve(2 * strings.size)
+  ends.reserve(strings.size)
+  for string in strings {
+    for start in 0..string.size by 64 {
+      if string.size > 64 and letters.is_blank_at(string, start) { continue }
+      cut_word(letters.word_at(string, start), start, edit codes)
+    }
+
+    ends.push(codes.size)
+  }
+
+  Cut { codes, ends }
+}
+
+inline fn cut_word(word: Word, start: Size, edit codes: List<Code>) {
+  // A span ends at the next X or Y, or else at the last letter before an I.
+  before_blank = word.used() & ~(word.used() >> 1)
+  var left = word.used()
+  while left != 0 {
+    first = masks.first_set_bit(left)
+    ends = (before_blank & left) | (word.x & masks.clear_first_set_bit(left))
+    last = masks.first_set_bit(ends)
+    codes.push(code_of(start + first, last - first, word.letter(first), word.letter(last)))
+    left &= ~(ends ^ (ends - 1))
+  }
+}
