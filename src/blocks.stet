@@ -32,6 +32,24 @@ inline fn used_words(mask: Mask) -> u8 {
 
 pub inline fn is_empty(mask: Mask) -> Bool { used_words(mask) == 0 }
 
+// The place in its block of the mask's first term.
+pub inline fn first_lane(mask: Mask) -> Size? {
+  used = used_words(mask)
+  if used == 0 { return none }
+  word = used.trailing_zeros()
+  64 * word + mask[word].trailing_zeros()
+}
+
+pub inline fn without(mask: Mask, lane: Size) -> Mask {
+  var left = mask
+  bit = u64(1) << (lane % 64)
+  for word in 0..mask_words {
+    left[word] &= if word == lane / 64 { ~bit } else { u64.max_value() }
+  }
+
+  left
+}
+
 // The terms of a block that has this many.
 pub fn first_terms(count: Size) -> Mask {
   var mask = no_terms
@@ -40,15 +58,34 @@ pub fn first_terms(count: Size) -> Mask {
   mask
 }
 
-// For each factor, the terms that have that letter there, or an I.
-pub simd fn fitting_letters(spans: Spans, terms: [u32]) -> List<Mask> {
+pub type Block {
+  // For each factor, the terms that have that letter there, or an I.
+  pub readonly fitting_letters: List<Mask>,
+  // A copy of the terms' spans, so that they're side by side.
+  ids: List<SpanId>,
+  starts: List<Size>,
+}
+
+pub inline fn Block.spans_of(self, lane: Size) -> [SpanId] {
+  @ids[@starts[lane]..@starts[lane + 1]]
+}
+
+pub simd fn Block.new(spans: Spans, terms: [u32]) -> Block {
   require terms.size <= block_size
+
+  var starts: List<Size> = List.filled(terms.size + 1, 0)
+  for lane, term in terms { starts[lane + 1] = starts[lane] + spans.of(term).size }
+
+  var ids = List.filled(starts[terms.size], SpanId(0))
+  for lane, term in terms {
+    for at, id in spans.of(term) { ids[starts[lane] + at] = id }
+  }
 
   // First each span marks its two end letters, and flips the mask for I at both ends.
   var masks = List.filled(4 * spans.width, no_terms)
-  for lane, term in terms {
+  for lane in 0..terms.size {
     (word, bit) = (lane / 64, u64(1) << (lane % 64))
-    for id in spans.of(term) {
+    for id in ids[starts[lane]..starts[lane + 1]] {
       span = spans.distinct[id]
       masks[span.first][word] |= bit
       masks[span.last][word] |= bit
@@ -72,7 +109,7 @@ pub simd fn fitting_letters(spans: Spans, terms: [u32]) -> List<Mask> {
     }
   }
 
-  masks
+  Block { fitting_letters: masks, ids, starts }
 }
 
 // The factor for a Z at this position.
@@ -84,9 +121,9 @@ pub fn open_span(spans: Spans) -> SpanId { SpanId(spans.distinct.size) }
 pub fn closed_span(spans: Spans) -> SpanId { open_span(spans) + 1 }
 
 // For each span's id, the terms that fit all of its letters.
-pub simd fn fitting_spans(spans: Spans, terms: [u32]) -> List<Mask> {
-  by_letter = fitting_letters(spans, terms)
-  all = first_terms(terms.size)
+pub simd fn Block.fitting_spans(self, spans: Spans) -> List<Mask> {
+  by_letter = @fitting_letters
+  all = first_terms(@starts.size - 1)
   var masks = List<Mask>()
   masks.reserve_exact(spans.distinct.size + 2)
 

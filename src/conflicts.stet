@@ -2,7 +2,7 @@
 
 import masks
 import parallel
-import ./blocks { Mask, block_size, both }
+import ./blocks { Block, Mask, block_size, both }
 import ./counting
 import ./spans { Spans }
 
@@ -19,7 +19,7 @@ pub fn among(strings: [Str]) -> Conflicts {
   spans = Spans(strings)
   terms = List.filled_by(strings.size, term => u32(term))
   fitting =
-    parallel.map(terms.chunks(block_size).list(), block => blocks.fitting_letters(spans, block))
+    parallel.map(terms.chunks(block_size).list(), block => Block(spans, block).fitting_letters)
   Conflicts { spans, fitting }
 }
 

@@ -1,7 +1,7 @@
 // Tests every pair of terms, eight terms against a block of 512 at a time, and counts conflicts.
 
 import parallel
-import ./blocks { Mask, block_size, both, no_terms }
+import ./blocks { Block, Mask, block_size, both, no_terms }
 import ./spans { SpanId, Spans }
 
 const squad_size = 8
@@ -21,7 +21,7 @@ pub fn count_conflicts(spans: Spans) -> List<Size> {
   (order, ends) = by_first_span(spans)
   squads = form_squads(spans, order, ends)
   compatible = parallel.map(order.chunks(block_size).list(), block => {
-    count_compatible(blocks.fitting_spans(spans, block), squads)
+    count_compatible(Block(spans, block).fitting_spans(spans), squads)
   })
 
   var counts: List<Size> = List.filled(order.size, 0)

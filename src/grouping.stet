@@ -3,7 +3,9 @@
 import math
 import ./checking
 import ./coloring
-import ./conflicts
+import ./counting
+import ./letters
+import ./spans { Spans }
 import ./terms { Term }
 
 pub data Group {
@@ -28,23 +30,23 @@ pub fn form_groups(terms: [Term]) -> List<Group> {
 }
 
 fn propose_groups(terms: [Term]) -> List<Group> {
-  order = hardest_first(terms)
-  var groups = List<Group>()
-  for color in coloring.first_fit(order.map(term => terms[term].letters[..])) {
-    members = color.terms.map(at => order[at]).sorted()
-    setting = color.setting.utf8() else panic("a setting has only I, X, Y and Z")
-    groups.push(Group { setting, terms: members, weight: weight_of(terms, members) })
-  }
+  spans = Spans(terms.map(term => term.letters[..]))
+  colored = coloring.first_fit(spans, hardest_first(terms, spans))
+  var groups = List.filled_by(colored.color_count(), color => {
+    Group { setting: letters.text_of(colored.setting(color), spans.width), terms: [], weight: 0.0 }
+  })
 
+  for term, color in colored.colors { groups[color].terms.push(term) }
+  for edit group in groups { group.weight = weight_of(terms, group.terms) }
   groups.sort_by(group => -group.weight)
   groups
 }
 
 // Terms with many conflicts choose first, which tends to need fewer groups (Welsh and Powell).
 // Ties go by weight and then by letters, so the order of the caller's list makes no difference.
-fn hardest_first(terms: [Term]) -> List<Size> {
-  counts = conflicts.among(terms.map(term => term.letters[..])).counts()
-  var order: List<Size> = List.filled_by(terms.size, term => term)
+fn hardest_first(terms: [Term], spans: Spans) -> List<u32> {
+  counts = counting.count_conflicts(spans)
+  var order = List.filled_by(terms.size, term => u32(term))
   order.sort_by(term => (-counts[term], -terms[term].weight.abs(), terms[term].letters[..]))
   order
 }

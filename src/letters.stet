@@ -48,5 +48,28 @@ inline fn bits_where(letters: [u8], start: Size, holds: fn(u8) -> Bool) -> u64 {
   }
 }
 
+// The letters that these words stand for.
+pub inline fn text_of(words: [Word], width: Size) -> Text {
+  var text = Text()
+  text.reserve(width)
+  for at, word in words {
+    var letters = [Ascii('I'); 64]
+    for k in 0..64 {
+      (has_x, has_z) = (((word.x >> k) & 1) == 1, ((word.z >> k) & 1) == 1)
+      letters[k] = if has_x {
+        if has_z { 'Y' } else { 'X' }
+      } else if has_z {
+        'Z'
+      } else {
+        'I'
+      }
+    }
+
+    text.add(letters[..min(64, width - 64 * at)].as_str())
+  }
+
+  text
+}
+
 // How many terms one thread reads at a time. With fewer, handing them out would cost too much.
 pub fn terms_per_job(width: Size) -> Size { max(256 * 1024 / (256 + width), 1) }

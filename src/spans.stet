@@ -13,7 +13,7 @@ import ./letters { Letter, Word }
 pub type Factor = Size
 
 // A span stays within one word of 64 positions. With one letter, `first` and `last` are the same.
-pub data Span { first: Factor, last: Factor }
+pub data Span { first: Factor, last: Factor, word: Word }
 
 // An index into `Spans.distinct`.
 pub type SpanId = u32
@@ -42,8 +42,16 @@ inline fn code_of(position: Size, further: Size, first: Letter, last: Letter) ->
 }
 
 fn span_of(code: Code) -> Span {
-  position = code / codes_per_position
-  Span { first: 4 * position + code / 4 % 4, last: 4 * (position + code / 16 % 64) + code % 4 }
+  from = code / codes_per_position
+  to = from + code / 16 % 64
+  (first, last) = (u64(code / 4 % 4), u64(code % 4))
+  (first_bit, last_bit) = (u64(1) << (from % 64), u64(1) << (to % 64))
+  word = Word {
+    x: (first % 2 * first_bit) | (last % 2 * last_bit),
+    z: (first / 2 * first_bit) | (last / 2 * last_bit) | ((last_bit - first_bit) & ~first_bit),
+  }
+
+  Span { first: 4 * from + Int(first), last: 4 * to + Int(last), word }
 }
 
 // The spans of some terms, and where each term's spans end.
