@@ -28,7 +28,7 @@ pub fn plan(given: [Term], budget: Int) -> Plan fails TermError | BudgetError {
     every count in result.runs { count >= 1 }
   }
 
-  claim if succeeds { terms.are_combined(result.terms) }
+  tested claim if succeeds { terms.are_combined(result.terms) }
   tested claim if succeeds {
     runs.favors_heavier(result.groups.map(group => group.weight), result.runs)
   }
@@ -42,7 +42,7 @@ pub fn plan(given: [Term], budget: Int) -> Plan fails TermError | BudgetError {
 // A weighted sum of terms. They all have the same width, no two have the same letters, and none has
 // a weight of zero. The package refers to a term by its index in `terms`.
 pub type Observable { pub readonly terms: List<Term> }
-  claim terms.are_combined(@terms)
+  tested claim terms.are_combined(@terms)
 
 // Combines the duplicates among `given`, and drops the terms whose weight comes to zero.
 pub fn Observable.new(given: [Term]) -> Observable fails TermError {

@@ -28,6 +28,11 @@ pub inline fn is_blank_at(letters: [u8], start: Size) -> Bool {
   bits_where(letters, start, letter => letter != 'I') == 0
 }
 
+// Whether the word at `start` has only I, X, Y and Z.
+pub inline fn is_valid_at(letters: [u8], start: Size) -> Bool {
+  bits_where(letters, start, letter => (letter != 'I') & (letter -% 'X' > 2)) == 0
+}
+
 // Tests up to 64 letters from `start`, which is a multiple of 64. Where they don't fill a vector,
 // it reads some of them twice, so that it never reads past the end.
 inline fn bits_where(letters: [u8], start: Size, holds: fn(u8) -> Bool) -> u64 {
@@ -69,6 +74,13 @@ pub inline fn text_of(words: [Word], width: Size) -> Text {
   }
 
   text
+}
+
+// Starts to load a term that will be read soon. Each has memory of its own, which may be anywhere.
+pub inline fn prefetch(letters: [u8]) {
+  letters.prefetch(0)
+  letters.prefetch(letters.size - 1)
+  for at in 64..min(letters.size, 1024) by 64 { letters.prefetch(at) }
 }
 
 // How many terms one thread reads at a time. With fewer, handing them out would cost too much.

@@ -8,6 +8,7 @@ import masks
 import parallel
 import cpu/simd512
 import ./letters { Letter, Word }
+import ./ranks
 
 // A letter at a position, as 4 * position + letter.
 pub type Factor = Size
@@ -63,35 +64,22 @@ pub fn Spans.new(strings: [Str]) -> Spans {
   cuts =
     parallel.map(strings.chunks(letters.terms_per_job(width)).list(), some_terms => cut(some_terms))
 
-  // With a bit for each code that's in use, a span's id is the number of bits before its own.
-  var in_use = List.filled(width * codes_per_position / 64, u64(0))
+  var marks = ranks.Marks(width * codes_per_position)
   for part in cuts {
-    for code in part.codes { in_use[code / 64] |= u64(1) << (code % 64) }
+    for code in part.codes { marks.add(code) }
   }
 
-  var distinct = List<Span>(), before = List.filled(in_use.size, SpanId(0))
-  for word, bits in in_use {
-    before[word] = SpanId(distinct.size)
-    var left = bits
-    while left != 0 {
-      distinct.push(span_of(64 * word + masks.first_set_bit(left)))
-      left = masks.clear_first_set_bit(left)
-    }
-  }
-
+  in_use = marks.ranked()
   var ids = List<SpanId>(), starts: List<Size> = [0]
   ids.reserve_exact(cuts.sum(part => part.codes.size))
   starts.reserve_exact(strings.size)
   for part in cuts {
     done = ids.size
     for end in part.ends { starts.push(done + end) }
-    for code in part.codes {
-      earlier = in_use[code / 64] & ((u64(1) << (code % 64)) - 1)
-      ids.push(before[code / 64] + SpanId(earlier.count_ones()))
-    }
+    for code in part.codes { ids.push(SpanId(in_use.rank_of(code))) }
   }
 
-  Spans { width, distinct, ids, starts }
+  Spans { width, distinct: in_use.map(span_of), ids, starts }
 }
 
 simd fn cut(strings: [Str]) -> Cut {

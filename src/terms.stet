@@ -1,6 +1,9 @@
 // The terms of a weighted sum: checking them, and combining duplicates.
 
 import math
+import parallel
+import ./duplicates { Distinct }
+import ./letters
 
 // One of I, X, Y and Z for each position, and the term's weight in the sum.
 pub data Term { letters: Text, weight: F64 }
@@ -31,30 +34,28 @@ pub spec fn are_combined(terms: [Term]) -> Bool {
 // Checks the terms, adds up the weights of those with the same letters, and drops any that come to
 // zero. The rest stay in the order in which they first appeared.
 pub fn combine(terms: [Term]) -> List<Term> fails TermError {
-  claim if succeeds { are_combined(result) }
+  tested claim if succeeds { are_combined(result) }
 
-  var weights_of = Map<Str, List<F64>>()
-  for index, term in terms {
-    check_term(term, index, terms[0].letters.size)
-    weights_of.get_or_insert(term.letters, []).push(term.weight)
-  }
+  found = duplicates.add_up(terms)
+  if is_too_heavy(found) { fail :too_heavy }
 
-  var combined = List<Term>(), total = math.ExactSum()
-  for letters, weights in weights_of {
-    // A running sum of floats would lose the 1 in 1e16 + 1 - 1e16, and the term with it.
-    weight = if weights is [only] { only } else { math.exact_sum(weights) }
-    if weight != 0.0 { combined.push(Term { letters, weight }) }
-    total.add(weight.abs())
-  }
+  parallel.filled_by(found.size, at => {
+    if at + 24 < found.size { terms.prefetch(found[at + 24].index) }
+    if at + 8 < found.size { letters.prefetch(terms[found[at + 8].index].letters) }
+    Term { letters: terms[found[at].index].letters, weight: found[at].weight }
+  })
+}
 
-  // With this total finite, so is the weight of any group.
-  if not total.value().is_finite() { fail :too_heavy }
-  combined
+// With the total of all the weights finite, so is the weight of any group.
+fn is_too_heavy(found: [Distinct]) -> Bool {
+  // No list is long enough for weights this small to overflow.
+  if found.all(distinct => distinct.weight.abs() < 1e280) { return false }
+  not math.exact_sum(found.map(distinct => distinct.weight.abs())).is_finite()
 }
 
 const alphabet = ascii_set("IXYZ")
 
-fn check_term(term: Term, index: Size, width: Size) fails TermError {
+pub fn check_term(term: Term, index: Size, width: Size) fails TermError {
   position = term.letters.bytes.skip(0, alphabet)
   if position < term.letters.size { fail :bad_letter(index, position) }
   if term.letters.size != width { fail :wrong_width(index, term.letters.size, width) }

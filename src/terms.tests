@@ -1,3 +1,5 @@
+import ./plain
+
 fn term(letters: Str, weight: F64) -> Term { Term { letters, weight } }
 
 test "duplicates are added up where the first one stood" {
@@ -43,4 +45,33 @@ test "each string of letters keeps its total weight" (drawn: List<(Choice, Small
     found = combined.filter(kept => kept.letters == letters)
     if total == 0 { expect found.is_empty() } else { expect found == [term(letters, F64(total))] }
   }
+}
+
+test "weights that are far apart in size are still added exactly" {
+  weights = [1e300, 1e150, 1.0, 1e-150, -1e300, -1e150, -1.0]
+  expect combine(weights.map(weight => term("X", weight))) == [term("X", 1e-150)]
+}
+
+test "a bad letter is found wherever it is, at any width" {
+  width = each(1, 15, 16, 31, 32, 63, 64, 65, 130)
+  bad = each("H", "J", "W", "[", "x", "\t")
+  good = term("I".repeat(width), 1.0)
+  for at in 0..width {
+    letters = "I".repeat(at) + bad + "Z".repeat(width - at - 1)
+    expect combine([good, term(letters, 1.0)]) fails :bad_letter(1, position) and position == at
+  }
+}
+
+test "a list that's dealt into piles is combined as a plain loop would" {
+  width = each(6, 70)
+  strings = plain.random_chains(9, 500, width, 3)
+  given = plain.random_sum(u64(each(0..5)), strings, 3 * letters.terms_per_job(width) + 1)
+  expect combine(given) == plain.combine(given)
+}
+
+test "of several bad terms in such a list, the first is reported" {
+  var given = List.filled(3 * letters.terms_per_job(2), term("XY", 1.0))
+  given[given.size / 2] = term("XY", F64.nan())
+  given[given.size - 1] = term("QY", 1.0)
+  expect combine(given) fails :not_finite(index) and index == given.size / 2
 }
