@@ -4,7 +4,7 @@
 // letter at each position, and from those, one of the terms that fit each span. Another term is
 // compatible with those that fit all of its spans, which takes one AND per span for 512 pairs.
 
-import ./spans { Factor, SpanId, Spans }
+import ./spans { SpanId, Spans, z_at }
 
 const mask_words = 8
 pub const block_size = 64 * mask_words
@@ -111,9 +111,6 @@ pub simd fn Block.new(spans: Spans, terms: [u32]) -> Block {
 
   Block { fitting_letters: masks, ids, starts }
 }
-
-// The factor for a Z at this position.
-pub inline fn z_at(position: Size) -> Factor { 4 * position + 2 }
 
 // Two ids that come after those of the real spans. Every term fits one, and none fits the other.
 pub fn open_span(spans: Spans) -> SpanId { SpanId(spans.distinct.size) }

@@ -4,7 +4,8 @@ import masks
 import parallel
 import ./blocks { Block, Mask, block_size, both }
 import ./counting
-import ./spans { Spans }
+import ./sorting
+import ./spans { Spans, z_at }
 
 // Its edges are worked out from the packed bits when they're asked for, and never stored, so its
 // memory doesn't grow with the square of the number of terms.
@@ -17,7 +18,7 @@ pub type Conflicts {
 // The strings have to be of I, X, Y and Z, and all of one width.
 pub fn among(strings: [Str]) -> Conflicts {
   spans = Spans(strings)
-  terms = List.filled_by(strings.size, term => u32(term))
+  terms = sorting.indexes(strings.size)
   fitting =
     parallel.map(terms.chunks(block_size).list(), block => Block(spans, block).fitting_letters)
   Conflicts { spans, fitting }
@@ -64,7 +65,7 @@ inline fn Conflicts.compatible(self, term: Size, block: Size) -> Mask {
     span = @spans.distinct[id]
     found = both(found, both(fitting[span.first], fitting[span.last]))
     for position in span.first / 4 + 1..span.last / 4 {
-      found = both(found, fitting[blocks.z_at(position)])
+      found = both(found, fitting[z_at(position)])
     }
   }
 

@@ -2,6 +2,7 @@
 
 import parallel
 import ./blocks { Block, Mask, block_size, both, no_terms }
+import ./sorting { Buckets }
 import ./spans { SpanId, Spans }
 
 const squad_size = 8
@@ -18,8 +19,11 @@ data Squads { list: List<Squad> = [], rows: List<Row> = [] }
 // How many terms each one conflicts with.
 pub fn count_conflicts(spans: Spans) -> List<Size> {
   // In this order a block's terms begin alike, so most squads' shared span clashes with them all.
-  (order, ends) = by_first_span(spans)
-  squads = form_squads(spans, order, ends)
+  open = blocks.open_span(spans)
+  by_first_span =
+    Buckets(List.filled_by(spans.size(), term => spans.of(term).first() else open), open + 1)
+  order = by_first_span.items
+  squads = form_squads(spans, by_first_span)
   compatible = parallel.map(order.chunks(block_size).list(), block => {
     count_compatible(Block(spans, block).fitting_spans(spans), squads)
   })
@@ -32,39 +36,18 @@ pub fn count_conflicts(spans: Spans) -> List<Size> {
   counts
 }
 
-// Sorts the terms by their first span, and says where each span's terms end.
-fn by_first_span(spans: Spans) -> (List<u32>, List<u32>) {
-  firsts = List.filled_by(spans.size(), term => spans.of(term).first() else blocks.open_span(spans))
-  var ends = List.filled(blocks.open_span(spans) + 1, u32(0))
-  for first in firsts { ends[first] += 1 }
-
-  var total: u32 = 0
-  for edit end in ends { (end, total) = (total, total + end) }
-
-  var order = List.filled(firsts.size, u32(0))
-  for term, first in firsts {
-    order[ends[first]] = u32(term)
-    ends[first] += 1
-  }
-
-  (order, ends)
-}
-
-fn form_squads(spans: Spans, order: [u32], ends: [u32]) -> Squads {
-  var squads = Squads {}, strays = List<u32>(), start = 0
-  for first, end in ends[..spans.distinct.size] {
-    for terms in order[start..end].chunks(squad_size) {
+fn form_squads(spans: Spans, by_first_span: Buckets) -> Squads {
+  var squads = Squads {}, strays = copy by_first_span.of(blocks.open_span(spans))
+  for first in 0..spans.distinct.size {
+    for terms in by_first_span.of(first).chunks(squad_size) {
       if terms.size >= squad_size / 2 {
         squads.add(spans, terms, SpanId(first))
       } else {
         strays.extend(terms)
       }
     }
-
-    start = end
   }
 
-  strays.extend(order[start..])
   for terms in strays.chunks(squad_size) { squads.add(spans, terms, blocks.open_span(spans)) }
   squads
 }

@@ -1,12 +1,15 @@
 // Forms the groups of terms that can share a run.
 
 import math
+import parallel
 import ./checking
 import ./coloring
 import ./counting
 import ./letters
+import ./sorting
 import ./spans { Spans }
 import ./terms { Term }
+import ./totals { Total }
 
 pub data Group {
   // The basis to measure at each position. It's I where none of the group's terms needs one.
@@ -32,33 +35,62 @@ pub fn form_groups(terms: [Term]) -> List<Group> {
 fn propose_groups(terms: [Term]) -> List<Group> {
   spans = Spans(terms.map(term => term.letters[..]))
   colored = coloring.first_fit(spans, hardest_first(terms, spans))
-  var groups = List.filled_by(colored.color_count(), color => {
-    Group { setting: letters.text_of(colored.setting(color), spans.width), terms: [], weight: 0.0 }
+  members = sorting.Buckets(colored.colors, colored.color_count())
+  weights = parallel.filled_by(colored.color_count(), color => {
+    weight_of(terms, spans, members.of(color))
   })
 
-  for term, color in colored.colors { groups[color].terms.push(term) }
-  for edit group in groups { group.weight = weight_of(terms, group.terms) }
-  groups.sort_by(group => -group.weight)
-  groups
+  var order = sorting.indexes(weights.size)
+  sorting.sort_roughly(
+    edit order,
+    color => sorting.largest_first(weights[color]),
+    (edit ties) => { ties.sort_by(color => -weights[color]) },
+  )
+
+  parallel.map(order, color => Group {
+    setting: letters.text_of(colored.setting(color), spans.width),
+    terms: members.of(color).map(member => Size(member)),
+    weight: weights[color],
+  })
 }
 
 // Terms with many conflicts choose first, which tends to need fewer groups (Welsh and Powell).
 // Ties go by weight and then by letters, so the order of the caller's list makes no difference.
 fn hardest_first(terms: [Term], spans: Spans) -> List<u32> {
   counts = counting.count_conflicts(spans)
-  var order = List.filled_by(terms.size, term => u32(term))
-  order.sort_by(term => (-counts[term], -terms[term].weight.abs(), terms[term].letters[..]))
+  count_bits = max(terms.size.bit_width(), 1)
+  var order = sorting.indexes(terms.size)
+  sorting.sort_roughly(
+    edit order,
+    term => (~u64(counts[term]) <<% (64 - count_bits))
+      | (sorting.largest_first(terms[term].weight) >> count_bits),
+    (edit ties) => break_ties(edit ties, terms, spans),
+  )
+
   order
 }
 
-fn weight_of(terms: [Term], members: [Size]) -> F64 {
-  var total = math.ExactSum()
-  for member in members {
-    if not is_constant(terms[member]) { total.add(terms[member].weight.abs()) }
+// The terms all have the same number of conflicts.
+fn break_ties(edit ties: [u32], terms: [Term], spans: Spans) {
+  weight = terms[ties[0]].weight.abs()
+  if ties.size > 8 and ties.all(term => terms[term].weight.abs() == weight) {
+    sorting.sort_roughly(
+      edit ties,
+      term => spans.alphabetical_key(term),
+      (edit alike) => { alike.sort_by(term => terms[term].letters[..]) },
+    )
+  } else {
+    ties.sort_by(term => (-terms[term].weight.abs(), terms[term].letters[..]))
   }
+}
 
-  total.value()
+fn weight_of(terms: [Term], spans: Spans, members: [u32]) -> F64 {
+  var total = Total.of(0.0)
+  if members.all(member => total.try_add(pull_of(terms, spans, member))) { return total.value() }
+  math.exact_sum(members.map(member => pull_of(terms, spans, member)))
 }
 
 // The all-I term's value is known without measuring, so it shouldn't draw runs to its group.
-fn is_constant(term: Term) -> Bool { term.letters.bytes.all(letter => letter == 'I') }
+inline fn pull_of(terms: [Term], spans: Spans, term: Size) -> F64 {
+  if spans.of(term).is_empty() { 0.0 } else { terms[term].weight.abs() }
+}

@@ -57,3 +57,19 @@ test "the order of the terms makes no difference" (seed: u64, count: Count, widt
   expect form_groups(terms).map(group => (group.setting, group.weight))
     == form_groups(terms.reversed()).map(group => (group.setting, group.weight))
 }
+
+test "a lattice's many ties go by letters" {
+  side = each(3, 9)
+  var terms = List<Term>()
+  for site in 0..side * side {
+    for other in [site / side * side + (site + 1) % side, (site + side) % (side * side)] {
+      for letter in "XYZ".bytes {
+        var string = List.filled(side * side, u8('I'))
+        (string[site], string[other]) = (letter, letter)
+        terms.push(term(string.utf8_lossy(), 1.0))
+      }
+    }
+  }
+
+  expect form_groups(terms) == plain.groups(terms)
+}

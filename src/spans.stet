@@ -13,6 +13,8 @@ import ./ranks
 // A letter at a position, as 4 * position + letter.
 pub type Factor = Size
 
+pub inline fn z_at(position: Size) -> Factor { 4 * position + 2 }
+
 // A span stays within one word of 64 positions. With one letter, `first` and `last` are the same.
 pub data Span { first: Factor, last: Factor, word: Word }
 
@@ -32,6 +34,27 @@ pub type Spans {
 pub fn Spans.size(self) -> Size { @starts.size - 1 }
 
 pub inline fn Spans.of(self, term: Size) -> [SpanId] { @ids[@starts[term]..@starts[term + 1]] }
+
+// A term with a smaller key comes earlier in the alphabet. The key is made of the first two letters
+// that aren't I, which saves reading through a wide term's Is.
+pub fn Spans.alphabetical_key(self, term: Size) -> u64 {
+  ids = @of(term)
+  if ids.is_empty() { return 0 }
+
+  span = @distinct[ids[0]]
+  second = match span.last / 4 - span.first / 4 {
+    0 => if ids.size > 1 { @alphabetical_rank(@distinct[ids[1]].first) } else { 0 }
+    1 => @alphabetical_rank(span.last)
+    else => @alphabetical_rank(z_at(span.first / 4 + 1))
+  }
+
+  (@alphabetical_rank(span.first) << 32) | (second << (32 - (3 * @width).bit_width()))
+}
+
+// I comes first in the alphabet, so the more of them there are before a letter, the lower it ranks.
+fn Spans.alphabetical_rank(self, factor: Factor) -> u64 {
+  u64(3 * (@width - 1 - factor / 4) + [0, 1, 3, 2][factor % 4])
+}
 
 // A span as one number: its position, 6 bits for its length less one, and its two end letters.
 type Code = Size

@@ -49,3 +49,9 @@ test "a term's spans spell it" (seed: u64, width: u8, most: u8) {
 test "they do when several threads cut the terms" {
   expect_spelling(plain.random_chains(1, 2 * letters.terms_per_job(20) + 1, 20, 3))
 }
+
+test "alphabetical keys never disagree with the alphabet" (seed: u64, width: u8, most: u8) {
+  strings = plain.random_strings(seed, 10, width, most) + plain.random_chains(seed, 10, width, 3)
+  spans = Spans(strings.sorted().map(string => string[..]))
+  expect List.filled_by(spans.size(), term => spans.alphabetical_key(term)).is_sorted()
+}

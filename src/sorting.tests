@@ -1,0 +1,16 @@
+test "settling the ties gives a stable sort" (keys: List<u64>) {
+  var items = indexes(keys.size)
+  sort_roughly(edit items, item => keys[item], (edit ties) => ties.sort_by(item => keys[item]))
+  expect items == indexes(keys.size).sorted_by(item => keys[item])
+}
+
+expect largest_first(-2.0) < largest_first(1.0) < largest_first(5e-324) < largest_first(0.0)
+expect largest_first(-0.0) == largest_first(0.0)
+
+test "a bucket has the indexes of its key" (drawn: List<u8>) {
+  keys = drawn.map(key => u32(key % 8))
+  buckets = Buckets(keys, 8)
+  for key in 0..8 {
+    expect buckets.of(key) == indexes(keys.size).filter(at => keys[at] == key)
+  }
+}
