@@ -4,7 +4,8 @@
 // letter at each position, and from those, one of the terms that fit each span. Another term is
 // compatible with those that fit all of its spans, which takes one AND per span for 512 pairs.
 
-import ./spans { SpanId, Spans, z_at }
+import ./letters
+import ./spans { SpanId, Spans }
 
 const mask_words = 8
 pub const block_size = 64 * mask_words
@@ -58,88 +59,103 @@ pub fn first_terms(count: Size) -> Mask {
   mask
 }
 
-pub type Block {
-  // For each factor, the terms that have that letter there, or an I.
-  pub readonly fitting_letters: List<Mask>,
-  // A copy of the terms' spans, so that they're side by side.
-  ids: List<SpanId>,
-  starts: List<Size>,
-}
+// A mask for each of a word's 64 positions.
+type Square = [Mask; 64]
 
-pub inline fn Block.spans_of(self, lane: Size) -> [SpanId] {
-  @ids[@starts[lane]..@starts[lane + 1]]
+pub type Block {
+  // The block's terms.
+  pub readonly all: Mask,
+  // For each word, the terms that have the x bit at each position, and then those with the z bit.
+  squares: List<Square>,
 }
 
 pub simd fn Block.new(spans: Spans, terms: [u32]) -> Block {
   require terms.size <= block_size
 
-  var starts: List<Size> = List.filled(terms.size + 1, 0)
-  for lane, term in terms { starts[lane + 1] = starts[lane] + spans.of(term).size }
-
-  var ids = List.filled(starts[terms.size], SpanId(0))
+  // Each term's words go in as they are, and are then turned on their side.
+  var squares = List.filled(2 * spans.word_count(), [no_terms; 64])
+  var is_used = List.filled(spans.word_count(), false)
   for lane, term in terms {
-    for at, id in spans.of(term) { ids[starts[lane] + at] = id }
-  }
-
-  // First each span marks its two end letters, and flips the mask for I at both ends.
-  var masks = List.filled(4 * spans.width, no_terms)
-  for lane in 0..terms.size {
-    (word, bit) = (lane / 64, u64(1) << (lane % 64))
-    for id in ids[starts[lane]..starts[lane + 1]] {
+    spans.each_of(term, id => {
       span = spans.distinct[id]
-      masks[span.first][word] |= bit
-      masks[span.last][word] |= bit
-      masks[span.first & ~3][word] ^= bit
-      masks[span.last & ~3][word] ^= bit
-    }
+      squares[2 * (span.from / 64)][lane % 64][lane / 64] |= span.word.x
+      squares[2 * (span.from / 64) + 1][lane % 64][lane / 64] |= span.word.z
+      is_used[span.from / 64] = true
+    })
   }
 
-  all = first_terms(terms.size)
-  var inside = no_terms
-  for position in 0..spans.width {
-    edit here = masks[4 * position..4 * position + 4]
-    for word in 0..mask_words {
-      inside[word] ^= here[0][word]
-      (x, y) = (here[1][word], here[3][word])
-      z = here[2][word] | (inside[word] & ~(x | y))
-      here[0][word] = all[word]
-      here[1][word] = all[word] & ~(y | z)
-      here[2][word] = all[word] & ~(x | y)
-      here[3][word] = all[word] & ~(x | z)
-    }
+  for at in 0..squares.size {
+    if is_used[at / 2] { transpose(edit squares[at]) }
   }
 
-  Block { fitting_letters: masks, ids, starts }
+  Block { all: first_terms(terms.size), squares }
 }
 
-// Two ids that come after those of the real spans. Every term fits one, and none fits the other.
-pub fn open_span(spans: Spans) -> SpanId { SpanId(spans.distinct.size) }
+// Swaps bit i of row j with bit j of row i, in each of the masks' words at once.
+inline fn transpose(edit square: Square) {
+  for base in 0..8 { transpose_eight(edit square, base, 8) }
+  for base in 0..8 { transpose_eight(edit square, 8 * base, 1) }
+}
 
-pub fn closed_span(spans: Spans) -> SpanId { open_span(spans) + 1 }
+// Takes eight rows that are `step` apart as a square of tiles, each `step` bits wide, and flips it.
+inline fn transpose_eight(edit square: Square, base: Size, step: Size) {
+  var rows = [no_terms; 8]
+  for k in 0..8 { rows[k] = square[base + k * step] }
+  for k in 0..4 { swap_tiles(edit rows, k, 4, 4 * step) }
+  for k in 0..4 { swap_tiles(edit rows, k + (k & 2), 2, 2 * step) }
+  for k in 0..4 { swap_tiles(edit rows, 2 * k, 1, step) }
+  for k in 0..8 { square[base + k * step] = rows[k] }
+}
+
+// Swaps every other run of `bits` bits in one row with the run before it in a later row.
+inline fn swap_tiles(edit rows: [Mask; 8], row: Size, apart: Size, bits: Size) {
+  low_runs = u64.max_value() / ((u64(1) << bits) + 1)
+  for word in 0..mask_words {
+    moved = ((rows[row][word] >> bits) ^ rows[row + apart][word]) & low_runs
+    rows[row][word] ^= moved <<% bits
+    rows[row + apart][word] ^= moved
+  }
+}
+
+// For each letter, those of `terms` that have either that letter or an I at this position.
+pub inline fn Block.fitting_at(self, position: Size, terms: Mask) -> [Mask; 4] {
+  x = @squares[2 * (position / 64)][position % 64]
+  z = @squares[2 * (position / 64) + 1][position % 64]
+  var fitting = [terms; 4]
+  for word in 0..mask_words {
+    fitting[1][word] &= ~z[word]
+    fitting[2][word] &= ~x[word]
+    fitting[3][word] &= ~(x[word] ^ z[word])
+  }
+
+  fitting
+}
+
+// An id that comes after those of the real spans, and that no term fits.
+pub fn closed_span(spans: Spans) -> SpanId { SpanId(spans.distinct.size) }
 
 // For each span's id, the terms that fit all of its letters.
 pub simd fn Block.fitting_spans(self, spans: Spans) -> List<Mask> {
-  by_letter = @fitting_letters
-  all = first_terms(@starts.size - 1)
   var masks = List<Mask>()
-  masks.reserve_exact(spans.distinct.size + 2)
+  masks.reserve_exact(spans.distinct.size + 1)
 
   // The spans from one position come shortest first, so each adds to the Zs of the one before.
-  var from = -1, reached = 0, zs = all
+  var from = -1, to = 0, at_first = [no_terms; 4], at_last = [no_terms; 4]
   for span in spans.distinct {
-    if span.first / 4 != from {
-      (from, reached, zs) = (span.first / 4, span.first / 4 + 1, all)
+    if span.from != from {
+      (from, to) = (span.from, span.from)
+      at_first = @fitting_at(from, @all)
+      at_last = [@all; 4]
     }
 
-    while reached < span.last / 4 {
-      zs = both(zs, by_letter[z_at(reached)])
-      reached += 1
+    while to < span.to {
+      to += 1
+      at_last = @fitting_at(to, at_last[letters.z])
     }
 
-    masks.push(both(zs, both(by_letter[span.first], by_letter[span.last])))
+    masks.push(both(at_first[span.first], at_last[span.last]))
   }
 
-  masks.push(all)
   masks.push(no_terms)
   masks
 }

@@ -6,9 +6,9 @@
 import parallel
 import ./blocks { Block, Mask, block_size, both, is_empty }
 import ./letters { Word }
-import ./spans { SpanId, Spans }
+import ./spans { SpanId, Spans, blank }
 
-// Four of a color's spans, filled up with the open span.
+// Four of a color's spans, filled up with blanks.
 type Row = [SpanId; 4]
 
 // A row after a color's first. `previous` is the index of the one before it, unless that's the
@@ -43,10 +43,7 @@ const blocks_per_round = 8
 
 // Colors the terms in the order given. Scouting only pays once there are many colors to rule out.
 pub fn first_fit(spans: Spans, order: [u32], scout_from: Size = 4096) -> Coloring {
-  var coloring = Coloring {
-    colors: List.filled(order.size, 0),
-    word_count: spans.width.ceil_div(64),
-  }
+  var coloring = Coloring { colors: List.filled(order.size, 0), word_count: spans.word_count() }
 
   // Blocks have to be colored in turn. But a color that has no room for a block never will have, so
   // other threads can rule out most colors for the next few blocks.
@@ -66,7 +63,7 @@ simd fn Coloring.scout(self, spans: Spans, terms: [u32], scouted: Size) -> Prosp
   var promising = List<u32>()
   if scouted > 0 {
     fitting = block.fitting_spans(spans)
-    all = blocks.first_terms(terms.size)
+    all = block.all
     promising = List.filled(scouted, 0)
     var count = 0
     for color, row in @first_rows[..scouted] {
@@ -83,7 +80,7 @@ simd fn Coloring.scout(self, spans: Spans, terms: [u32], scouted: Size) -> Prosp
 
 simd fn Coloring.color_block(edit self, spans: Spans, terms: [u32], prospects: Prospects) {
   fitting = prospects.block.fitting_spans(spans)
-  var waiting = blocks.first_terms(terms.size), tried = 0
+  var waiting = prospects.block.all, tried = 0
   while not is_empty(waiting) {
     color: Size = if tried < prospects.promising.size {
       prospects.promising[tried]
@@ -92,7 +89,7 @@ simd fn Coloring.color_block(edit self, spans: Spans, terms: [u32], prospects: P
     }
 
     tried += 1
-    if color == @color_count() { @add_color(spans) }
+    if color == @color_count() { @add_color() }
 
     // Every term that fits moves to this color, earliest first.
     var fits = @fits(color, waiting, fitting)
@@ -100,10 +97,10 @@ simd fn Coloring.color_block(edit self, spans: Spans, terms: [u32], prospects: P
       waiting = blocks.without(waiting, lane)
       fits = blocks.without(fits, lane)
       @colors[terms[lane]] = u32(color)
-      for id in prospects.block.spans_of(lane) {
+      spans.each_of(terms[lane], id => {
         fits = both(fits, fitting[id])
         @add_span(color, spans, id)
-      }
+      })
     }
   }
 }
@@ -126,15 +123,15 @@ inline fn narrowed(terms: Mask, row: Row, fitting: [Mask]) -> Mask {
   both(both(terms, both(fitting[row[0]], fitting[row[1]])), both(fitting[row[2]], fitting[row[3]]))
 }
 
-inline fn Coloring.add_color(edit self, spans: Spans) {
+inline fn Coloring.add_color(edit self) {
   for _ in 0..@word_count { @settings.push(Word {}) }
-  @first_rows.push([blocks.open_span(spans); 4])
+  @first_rows.push([blank; 4])
   @chains.push(Chain {})
 }
 
 inline fn Coloring.add_span(edit self, color: Size, spans: Spans, id: SpanId) {
   span = spans.distinct[id]
-  edit setting = @settings[color * @word_count + span.first / 4 / 64]
+  edit setting = @settings[color * @word_count + span.from / 64]
   if (span.word.used() & ~setting.used()) == 0 { return }
   setting = Word { x: setting.x | span.word.x, z: setting.z | span.word.z }
 
@@ -143,7 +140,7 @@ inline fn Coloring.add_span(edit self, color: Size, spans: Spans, id: SpanId) {
     @first_rows[color][chain.span_count] = id
   } else {
     if chain.span_count % 4 == 0 {
-      @links.push(Link { row: [blocks.open_span(spans); 4], previous: chain.latest })
+      @links.push(Link { row: [blank; 4], previous: chain.latest })
       chain.latest = u32(@links.size - 1)
     }
 

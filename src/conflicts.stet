@@ -2,26 +2,22 @@
 
 import masks
 import parallel
-import ./blocks { Block, Mask, block_size, both }
+import ./blocks { Block, Mask, block_size }
 import ./counting
+import ./letters
 import ./sorting
-import ./spans { Spans, z_at }
+import ./spans { Spans }
 
 // Its edges are worked out from the packed bits when they're asked for, and never stored, so its
 // memory doesn't grow with the square of the number of terms.
-pub type Conflicts {
-  spans: Spans,
-  // For each block, the terms that fit each factor.
-  fitting: List<List<Mask>>,
-}
+pub type Conflicts { spans: Spans, blocks: List<Block> }
 
 // The strings have to be of I, X, Y and Z, and all of one width.
 pub fn among(strings: [Str]) -> Conflicts {
   spans = Spans(strings)
   terms = sorting.indexes(strings.size)
-  fitting =
-    parallel.map(terms.chunks(block_size).list(), block => Block(spans, block).fitting_letters)
-  Conflicts { spans, fitting }
+  packed = parallel.map(terms.chunks(block_size).list(), block => Block(spans, block))
+  Conflicts { spans, blocks: packed }
 }
 
 // The number of terms.
@@ -32,7 +28,7 @@ pub simd fn Conflicts.has(self, a: Size, b: Size) -> Bool {
   require a < @size(), b < @size()
 
   lane = b % block_size
-  ((@compatible(a, b / block_size)[lane / 64] >> (lane % 64)) & 1) == 0
+  ((@compatible(a, @blocks[b / block_size])[lane / 64] >> (lane % 64)) & 1) == 0
 }
 
 // The terms that conflict with this one, in ascending order.
@@ -40,12 +36,11 @@ pub simd fn Conflicts.neighbors(self, term: Size) -> List<Size> {
   require term < @size()
 
   var neighbors = List<Size>()
-  for block in 0..@fitting.size {
-    all = blocks.first_terms(min(block_size, @size() - block * block_size))
+  for number, block in @blocks {
     for word, bits in @compatible(term, block) {
-      var left = all[word] & ~bits
+      var left = block.all[word] & ~bits
       while left != 0 {
-        neighbors.push(block * block_size + 64 * word + masks.first_set_bit(left))
+        neighbors.push(number * block_size + 64 * word + masks.first_set_bit(left))
         left = masks.clear_first_set_bit(left)
       }
     }
@@ -58,16 +53,14 @@ pub simd fn Conflicts.neighbors(self, term: Size) -> List<Size> {
 pub fn Conflicts.counts(self) -> List<Size> { counting.count_conflicts(@spans) }
 
 // The terms of a block that are compatible with this one.
-inline fn Conflicts.compatible(self, term: Size, block: Size) -> Mask {
-  fitting = @fitting[block]
-  var found = blocks.first_terms(block_size)
-  for id in @spans.of(term) {
+inline fn Conflicts.compatible(self, term: Size, block: Block) -> Mask {
+  var found = block.all
+  @spans.each_of(term, id => {
     span = @spans.distinct[id]
-    found = both(found, both(fitting[span.first], fitting[span.last]))
-    for position in span.first / 4 + 1..span.last / 4 {
-      found = both(found, fitting[z_at(position)])
-    }
-  }
+    found = block.fitting_at(span.from, found)[span.first]
+    for position in span.from + 1..span.to { found = block.fitting_at(position, found)[letters.z] }
+    found = block.fitting_at(span.to, found)[span.last]
+  })
 
   found
 }

@@ -3,98 +3,116 @@
 import parallel
 import ./blocks { Block, Mask, block_size, both, no_terms }
 import ./sorting { Buckets }
-import ./spans { SpanId, Spans }
+import ./spans { SpanId, Spans, blank }
 
 const squad_size = 8
 
 // A span for each term of a squad.
 type Row = [SpanId; squad_size]
 
-// Eight terms that are tested together. They all have the span `shared`, and the rest of their
-// spans are in the next `depth` rows.
-data Squad { shared: SpanId, depth: u32 }
+// Squads whose terms all have the span `shared`, and one other. Each takes one row, up to `end`.
+data Team { shared: SpanId, end: u32 }
 
-data Squads { list: List<Squad> = [], rows: List<Row> = [] }
+data Squads {
+  teams: List<Team> = [],
+  team_rows: List<Row> = [],
+  // The terms that are in no team. A squad of them has as many rows as any of its terms has spans.
+  mixed_rows: List<Row> = [],
+  mixed_ends: List<Size> = [],
+}
 
 // How many terms each one conflicts with.
 pub fn count_conflicts(spans: Spans) -> List<Size> {
-  // In this order a block's terms begin alike, so most squads' shared span clashes with them all.
-  open = blocks.open_span(spans)
-  by_first_span =
-    Buckets(List.filled_by(spans.size(), term => spans.of(term).first() else open), open + 1)
-  order = by_first_span.items
+  // In this order a block's terms begin alike, so most teams' shared span clashes with them all.
+  by_first_span = Buckets(spans.pairs.map(pair => pair[0]), spans.distinct.size)
   squads = form_squads(spans, by_first_span)
-  compatible = parallel.map(order.chunks(block_size).list(), block => {
-    count_compatible(Block(spans, block).fitting_spans(spans), squads)
+  parts = by_first_span.items.chunks(block_size).list()
+  compatible = parallel.map(parts, terms => {
+    count_compatible(Block(spans, terms).fitting_spans(spans), squads, spans.size())
   })
 
-  var counts: List<Size> = List.filled(order.size, 0)
-  for at, term in order {
-    counts[term] = order.size - compatible[at / block_size][at % block_size]
+  var counts: List<Size> = List.filled(spans.size(), 0)
+  for part, terms in parts {
+    for lane, term in terms { counts[term] = spans.size() - compatible[part][lane] }
   }
 
   counts
 }
 
 fn form_squads(spans: Spans, by_first_span: Buckets) -> Squads {
-  var squads = Squads {}, strays = copy by_first_span.of(blocks.open_span(spans))
+  var squads = Squads {}, strays = List<u32>()
   for first in 0..spans.distinct.size {
+    start = squads.team_rows.size
     for terms in by_first_span.of(first).chunks(squad_size) {
-      if terms.size >= squad_size / 2 {
-        squads.add(spans, terms, SpanId(first))
-      } else {
-        strays.extend(terms)
+      if terms.size < squad_size / 2 or terms.any(term => not spans.others_of(term).is_empty()) {
+        for term in terms { strays.push(term) }
+        continue
       }
+
+      squads.team_rows.push([blocks.closed_span(spans); squad_size])
+      edit row = squads.team_rows[squads.team_rows.size - 1]
+      for place, term in terms { row[place] = spans.pairs[term][1] }
+    }
+
+    end = squads.team_rows.size
+    if end > start {
+      squads.teams.push(Team { shared: SpanId(first), end: u32(end) })
     }
   }
 
-  for terms in strays.chunks(squad_size) { squads.add(spans, terms, blocks.open_span(spans)) }
+  for terms in strays.chunks(squad_size) { squads.add_mixed(spans, terms) }
   squads
 }
 
-fn Squads.add(edit self, spans: Spans, terms: [u32], shared: SpanId) {
-  open = blocks.open_span(spans)
-  skipped = Int(shared != open)
-  first = @rows.size
-  @rows.push([open; squad_size])
-  @rows[first][terms.size..].fill(blocks.closed_span(spans))
-  for place, term in terms {
-    for depth, id in spans.of(term)[skipped..] {
-      if first + depth == @rows.size { @rows.push([open; squad_size]) }
-      @rows[first + depth][place] = id
-    }
-  }
+fn Squads.add_mixed(edit self, spans: Spans, terms: [u32]) {
+  start = @mixed_rows.size
+  var depth = 2
+  for term in terms { depth = max(depth, 2 + spans.others_of(term).size) }
+  @mixed_rows.grow_by(depth, [blank; squad_size])
+  @mixed_ends.push(@mixed_rows.size)
 
-  @list.push(Squad { shared, depth: u32(@rows.size - first) })
+  edit rows = @mixed_rows[start..]
+  rows[0][terms.size..].fill(blocks.closed_span(spans))
+  for place, term in terms {
+    var row = 0
+    spans.each_of(term, id => {
+      rows[row][place] = id
+      row += 1
+    })
+  }
 }
 
 // For each term of a block, the number of terms that it's compatible with.
-simd fn count_compatible(fitting: [Mask], squads: Squads) -> [u32; block_size] {
+simd fn count_compatible(fitting: [Mask], squads: Squads, most: Size) -> [u32; block_size] {
   // Bit k of every term's count is in digits[k]. The low three stay in registers, and what they
   // carry is saved up, so that it can be added eight at a time too.
-  var digits = List.filled(max((squad_size * squads.list.size).bit_width(), 6), no_terms)
-  var low = [no_terms; 3], carries = [no_terms; 8], saved = 0, next = 0
-  for squad in squads.list {
-    rows = squads.rows[next..next + squad.depth]
-    next += squad.depth
-    shared = fitting[squad.shared]
+  var digits = List.filled(max(most.bit_width(), 6), no_terms), low = [no_terms; 3]
+  var carries = Carries {}, start: Size = 0
+  for team in squads.teams {
+    rows = squads.team_rows[start..team.end]
+    start = team.end
+    shared = fitting[team.shared]
     if blocks.is_empty(shared) { continue }
 
-    var fits = [shared; squad_size]
     for row in rows {
-      for place in 0..squad_size { fits[place] = both(fits[place], fitting[row[place]]) }
-    }
-
-    carries[saved] = add_eight(edit low, fits)
-    saved += 1
-    if saved == carries.size {
-      add_carries(edit digits, carries)
-      saved = 0
+      var fits = [shared; squad_size]
+      for place in 0..squad_size { fits[place] = both(shared, fitting[row[place]]) }
+      carries.add(add_eight(edit low, fits), edit digits)
     }
   }
 
-  carries[saved..].fill(no_terms)
-  add_carries(edit digits, carries)
+  start = 0
+  for end in squads.mixed_ends {
+    var fits = [fitting[blank]; squad_size]
+    for row in squads.mixed_rows[start..end] {
+      for place in 0..squad_size { fits[place] = both(fits[place], fitting[row[place]]) }
+    }
+
+    start = end
+    carries.add(add_eight(edit low, fits), edit digits)
+  }
+
+  while carries.size > 0 { carries.add(no_terms, edit digits) }
   for digit in 0..3 { digits[digit] = low[digit] }
 
   var counts = [u32(0); block_size]
@@ -109,9 +127,16 @@ simd fn count_compatible(fitting: [Mask], squads: Squads) -> [u32; block_size] {
   counts
 }
 
-inline fn add_carries(edit digits: [Mask], carries: [Mask; 8]) {
+// Masks that each stand for eight, and are waiting to be added.
+data Carries { masks: [Mask; 8] = [no_terms; 8], size: Size where it < 8 = 0 }
+
+inline fn Carries.add(edit self, mask: Mask, edit digits: [Mask]) {
+  @masks[@size] = mask
+  @size = (@size + 1) % 8
+  if @size > 0 { return }
+
   var middle = [digits[3], digits[4], digits[5]]
-  var carry = add_eight(edit middle, carries)
+  var carry = add_eight(edit middle, @masks)
   for digit in 0..3 { digits[3 + digit] = middle[digit] }
   for digit in 6..digits.size { carry = add_two(edit digits[digit], carry, no_terms) }
 }

@@ -92,5 +92,5 @@ fn weight_of(terms: [Term], spans: Spans, members: [u32]) -> F64 {
 
 // The all-I term's value is known without measuring, so it shouldn't draw runs to its group.
 inline fn pull_of(terms: [Term], spans: Spans, term: Size) -> F64 {
-  if spans.of(term).is_empty() { 0.0 } else { terms[term].weight.abs() }
+  if spans.is_all_i(term) { 0.0 } else { terms[term].weight.abs() }
 }

@@ -8,6 +8,8 @@ pub data Word { x: u64 = 0, z: u64 = 0 }
 // One position's two bits: 0 for I, 1 for X, 2 for Z and 3 for Y.
 pub type Letter = Int where 0 <= it < 4
 
+pub const z: Letter = 2
+
 pub inline fn Word.letter(self, at: masks.Lane64) -> Letter {
   Int(((@x >> at) & 1) | (((@z >> at) & 1) << 1))
 }
@@ -20,6 +22,18 @@ pub inline fn word_at(letters: [u8], start: Size) -> Word {
   Word {
     x: bits_where(letters, start, letter => (letter | 1) == 'Y'),
     z: bits_where(letters, start, letter => letter > 'X'),
+  }
+}
+
+// Visits a term's words, each with its first position. It may leave out those that are all I.
+pub inline fn each_word(letters: [u8], visit: fn(Size, Word)) {
+  if letters.size <= 64 {
+    visit(0, word_at(letters, 0))
+    return
+  }
+
+  for start in 0..letters.size by 64 {
+    if not is_blank_at(letters, start) { visit(start, word_at(letters, start)) }
   }
 }
 

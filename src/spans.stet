@@ -10,62 +10,76 @@ import cpu/simd512
 import ./letters { Letter, Word }
 import ./ranks
 
-// A letter at a position, as 4 * position + letter.
-pub type Factor = Size
-
-pub inline fn z_at(position: Size) -> Factor { 4 * position + 2 }
-
-// A span stays within one word of 64 positions. With one letter, `first` and `last` are the same.
-pub data Span { first: Factor, last: Factor, word: Word }
+// A span stays within one word of 64 positions, and `word` has its letters.
+pub data Span { from: Size, to: Size, first: Letter, last: Letter, word: Word }
 
 // An index into `Spans.distinct`.
 pub type SpanId = u32
+
+// The span with no letters, which every term fits.
+pub const blank: SpanId = 0
+
+// A term's first two spans, from the left. If it has fewer, the others are blank.
+pub type Pair = [SpanId; 2]
 
 pub type Spans {
   pub readonly width: Size,
   // In order of position, and then of length.
   pub readonly distinct: List<Span>,
-  // Term t's spans are ids[starts[t]..starts[t + 1]], from left to right.
-  ids: List<SpanId>,
+  pub readonly pairs: List<Pair>,
+  // Term t's other spans are others[starts[t]..starts[t + 1]]. Both are empty if no term has any.
+  others: List<SpanId>,
   starts: List<Size>,
 }
 
 // The number of terms.
-pub fn Spans.size(self) -> Size { @starts.size - 1 }
+pub fn Spans.size(self) -> Size { @pairs.size }
 
-pub inline fn Spans.of(self, term: Size) -> [SpanId] { @ids[@starts[term]..@starts[term + 1]] }
+// The number of words in a term. A blank span needs one too.
+pub fn Spans.word_count(self) -> Size { max(@width.ceil_div(64), 1) }
+
+// A term's spans after its first two.
+pub inline fn Spans.others_of(self, term: Size) -> [SpanId] {
+  if @starts.is_empty() { @others } else { @others[@starts[term]..@starts[term + 1]] }
+}
+
+pub inline fn Spans.each_of(self, term: Size, visit: fn(SpanId)) {
+  visit(@pairs[term][0])
+  visit(@pairs[term][1])
+  for id in @others_of(term) { visit(id) }
+}
+
+pub inline fn Spans.is_all_i(self, term: Size) -> Bool { @pairs[term][0] == blank }
 
 // A term with a smaller key comes earlier in the alphabet. The key is made of the first two letters
 // that aren't I, which saves reading through a wide term's Is.
 pub fn Spans.alphabetical_key(self, term: Size) -> u64 {
-  ids = @of(term)
-  if ids.is_empty() { return 0 }
-
-  span = @distinct[ids[0]]
-  second = match span.last / 4 - span.first / 4 {
-    0 => if ids.size > 1 { @alphabetical_rank(@distinct[ids[1]].first) } else { 0 }
-    1 => @alphabetical_rank(span.last)
-    else => @alphabetical_rank(z_at(span.first / 4 + 1))
+  (span, next) = (@distinct[@pairs[term][0]], @distinct[@pairs[term][1]])
+  second = match span.to - span.from {
+    0 => @alphabetical_rank(next.from, next.first)
+    1 => @alphabetical_rank(span.to, span.last)
+    else => @alphabetical_rank(span.from + 1, letters.z)
   }
 
-  (@alphabetical_rank(span.first) << 32) | (second << (32 - (3 * @width).bit_width()))
+  (@alphabetical_rank(span.from, span.first) << 32) | (second << (32 - (3 * @width).bit_width()))
 }
 
 // I comes first in the alphabet, so the more of them there are before a letter, the lower it ranks.
-fn Spans.alphabetical_rank(self, factor: Factor) -> u64 {
-  u64(3 * (@width - 1 - factor / 4) + [0, 1, 3, 2][factor % 4])
+fn Spans.alphabetical_rank(self, position: Size, letter: Letter) -> u64 {
+  if letter == 0 { 0 } else { u64(3 * (@width - 1 - position) + [0, 1, 3, 2][letter]) }
 }
 
-// A span as one number: its position, 6 bits for its length less one, and its two end letters.
-type Code = Size
+// A span as one number: its position, 6 bits for its length less one, and its two end letters. The
+// blank span's is 0.
+type Code = Int
 
 const codes_per_position = 1 << 10
 
-inline fn code_of(position: Size, further: Size, first: Letter, last: Letter) -> Code {
+inline fn code_of(position: Size, further: Int, first: Letter, last: Letter) -> Code {
   position * codes_per_position + 16 * further + 4 * first + last
 }
 
-fn span_of(code: Code) -> Span {
+fn span_of(code: Size) -> Span {
   from = code / codes_per_position
   to = from + code / 16 % 64
   (first, last) = (u64(code / 4 % 4), u64(code % 4))
@@ -75,62 +89,77 @@ fn span_of(code: Code) -> Span {
     z: (first / 2 * first_bit) | (last / 2 * last_bit) | ((last_bit - first_bit) & ~first_bit),
   }
 
-  Span { first: 4 * from + Int(first), last: 4 * to + Int(last), word }
+  Span { from, to, first: Int(first), last: Int(last), word }
 }
 
-// The spans of some terms, and where each term's spans end.
-data Cut { codes: List<Code>, ends: List<Size> }
+// The spans of some terms. `ends` says where each term's others end, up to the last that has any.
+data Cut { pairs: List<[Code; 2]>, others: List<Code>, ends: List<Size> }
 
 // The strings have to be of I, X, Y and Z, and all of one width.
-pub fn Spans.new(strings: [Str]) -> Spans {
+pub simd fn Spans.new(strings: [Str]) -> Spans {
   width = if strings.is_empty() { 0 } else { strings[0].size }
-  cuts =
-    parallel.map(strings.chunks(letters.terms_per_job(width)).list(), some_terms => cut(some_terms))
+  cuts = parallel.map(strings.chunks(letters.terms_per_job(width)).list(), job => cut(job))
 
-  var marks = ranks.Marks(width * codes_per_position)
+  var marks = ranks.Marks(max(width, 1) * codes_per_position)
+  marks.add(0)
   for part in cuts {
-    for code in part.codes { marks.add(code) }
+    for pair in part.pairs {
+      marks.add(pair[0])
+      marks.add(pair[1])
+    }
+
+    for code in part.others { marks.add(code) }
   }
 
   in_use = marks.ranked()
-  var ids = List<SpanId>(), starts: List<Size> = [0]
-  ids.reserve_exact(cuts.sum(part => part.codes.size))
-  starts.reserve_exact(strings.size)
+  other_count = cuts.sum(part => part.others.size)
+  var pairs = List<Pair>(), others = List<SpanId>(), starts = List<Size>()
+  pairs.reserve_exact(strings.size)
+  others.reserve_exact(other_count)
+  if other_count > 0 { starts.push(0) }
   for part in cuts {
-    done = ids.size
-    for end in part.ends { starts.push(done + end) }
-    for code in part.codes { ids.push(SpanId(in_use.rank_of(code))) }
+    for pair in part.pairs {
+      pairs.push([SpanId(in_use.rank_of(pair[0])), SpanId(in_use.rank_of(pair[1]))])
+    }
+
+    if other_count == 0 { continue }
+    for end in part.ends { starts.push(others.size + end) }
+    for code in part.others { others.push(SpanId(in_use.rank_of(code))) }
+    starts.grow_to(pairs.size + 1, others.size)
   }
 
-  Spans { width, distinct: in_use.map(span_of), ids, starts }
+  Spans { width, distinct: in_use.map(span_of), pairs, others, starts }
 }
 
 simd fn cut(strings: [Str]) -> Cut {
   simd512.enable()
-  var codes = List<Code>(), ends = List<Size>()
-  codes.reserve(2 * strings.size)
-  ends.reserve(strings.size)
-  for string in strings {
-    for start in 0..string.size by 64 {
-      if string.size > 64 and letters.is_blank_at(string, start) { continue }
-      cut_word(letters.word_at(string, start), start, edit codes)
-    }
+  var pairs = List.filled(strings.size, [0; 2]), others = List<Code>(), ends = List<Size>()
+  for term, string in strings {
+    if term + 8 < strings.size { letters.prefetch(strings[term + 8]) }
+    var count = 0
+    letters.each_word(string, (start, word) => {
+      // A span ends at the next X or Y, or else at the last letter before an I.
+      before_i = word.used() & ~(word.used() >> 1)
+      var left = word.used()
+      while left != 0 {
+        first = masks.first_set_bit(left)
+        stops = (before_i & left) | (word.x & masks.clear_first_set_bit(left))
+        last = masks.first_set_bit(stops)
+        left &= ~(stops ^ (stops - 1))
 
-    ends.push(codes.size)
+        code = code_of(start + first, last - first, word.letter(first), word.letter(last))
+        if count < 2 {
+          pairs[term][count] = code
+        } else {
+          if count == 2 { ends.grow_to(term + 1, others.size) }
+          others.push(code)
+          ends[term] = others.size
+        }
+
+        count += 1
+      }
+    })
   }
 
-  Cut { codes, ends }
-}
-
-inline fn cut_word(word: Word, start: Size, edit codes: List<Code>) {
-  // A span ends at the next X or Y, or else at the last letter before an I.
-  before_blank = word.used() & ~(word.used() >> 1)
-  var left = word.used()
-  while left != 0 {
-    first = masks.first_set_bit(left)
-    ends = (before_blank & left) | (word.x & masks.clear_first_set_bit(left))
-    last = masks.first_set_bit(ends)
-    codes.push(code_of(start + first, last - first, word.letter(first), word.letter(last)))
-    left &= ~(ends ^ (ends - 1))
-  }
+  Cut { pairs, others, ends }
 }

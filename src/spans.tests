@@ -2,13 +2,18 @@ import ./plain
 
 // Each of a term's spans, spelled out after its position.
 fn spelled(spans: Spans, term: Size) -> List<(Size, Text)> {
-  spans.of(term).map(id => {
+  var found = List<(Size, Text)>()
+  spans.each_of(term, id => {
+    if id == blank { return }
     span = spans.distinct[id]
-    var text = List.filled(span.last / 4 - span.first / 4 + 1, u8('Z'))
-    text[0] = "IXZY"[span.first % 4]
-    text[text.size - 1] = "IXZY"[span.last % 4]
-    (span.first / 4, text.utf8_lossy())
+    var text = List.filled(span.to - span.from + 1, u8('Z'))
+    text[0] = "IXZY"[span.first]
+    text[text.size - 1] = "IXZY"[span.last]
+    expect span.word == letters.word_at(concat(["I".repeat(span.from % 64), text]), 0)
+    found.push((span.from, text.utf8_lossy()))
   })
+
+  found
 }
 
 test "a span ends at an X, at a Y or before an I" {
@@ -24,8 +29,8 @@ test "a span ends with its word" {
 
 test "terms share the ids of their spans" {
   spans = Spans(["XZXIYY", "XZXIII", "IIIIYY"])
-  expect spans.distinct.size == 2
-  expect spans.of(0) == [0, 1] and spans.of(1) == [0] and spans.of(2) == [1]
+  expect spans.distinct.size == 3
+  expect spans.pairs == [[1, 2], [1, blank], [2, blank]]
 }
 
 fn expect_spelling(strings: [Text]) {
