@@ -97,7 +97,7 @@ fn split(spare: Int, weights: [F64], shares: [Share]) -> List<Int> {
   }
 
   floors = shares.map(share => Int(i128(spare) * share / total))
-  remainders = shares.map(share => i128(spare) * share % total)
+  remainders = List.filled_by(shares.size, at => i128(spare) * shares[at] - floors[at] * total)
 
   // A larger share has a larger quota, so it's ahead either in whole runs or in the remainder.
   prove every a in 0..shares.size {
@@ -125,6 +125,11 @@ fn by_priority(remainders: [i128], weights: [F64]) -> List<Size> {
   }
 
   var order: List<Size> = List.filled_by(weights.size, group => group)
+
+  // A radix sort by the top bits is much quicker, and leaves the exact sort next to nothing to do.
+  step = F64(max(remainders.max() else 0, 1)) / F64(1 << 21)
+  rough = remainders.map(remainder => -(F64(remainder) / step).to_int_clamped())
+  order.sort_by_int(group => rough[group])
   order.sort_by(group => (-remainders[group], -weights[group]))
   order
 }

@@ -1,3 +1,6 @@
+import random
+import ./plain
+
 test "each group gets one run, and the rest go by weight" {
   expect divide([5.0, 3.0, 2.0], 103) == [51, 31, 21]
   expect divide([1e-300, 1e300, 0.0], 10) == [1, 8, 1]
@@ -53,4 +56,10 @@ test "each group is within one run of its exact quota" (drawn: List<u16>, spare:
   for group, weight in weights {
     expect ((runs[group] - 1) * total - weight * spare).abs() < total
   }
+}
+
+test "many groups are divided as the plain version would" (seed: u64, spare: Size, kinds: u16) {
+  var rng = random.new(seed)
+  weights = List.filled_by(300, _ => F64(1 + rng.below(Int(kinds) + 1)) / 3.0)
+  expect divide(weights, weights.size + spare) == plain.divide(weights, weights.size + spare)
 }
