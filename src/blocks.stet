@@ -5,7 +5,7 @@
 // compatible with those that fit all of its spans, which takes one AND per span for 512 pairs.
 
 import ./letters
-import ./spans { SpanId, Spans }
+import ./spans { Pair, SpanId, Spans }
 
 const mask_words = 8
 pub const block_size = 64 * mask_words
@@ -63,8 +63,11 @@ pub fn first_terms(count: Size) -> Mask {
 type Square = [Mask; 64]
 
 pub type Block {
-  // The block's terms.
+  // The term in each lane, and a mask of them all.
+  pub readonly terms: List<u32>,
   pub readonly all: Mask,
+  // A copy of their pairs of spans, so that those are side by side.
+  pub readonly pairs: List<Pair>,
   // For each word, the terms that have the x bit at each position, and then those with the z bit.
   squares: List<Square>,
 }
@@ -72,23 +75,35 @@ pub type Block {
 pub simd fn Block.new(spans: Spans, terms: [u32]) -> Block {
   require terms.size <= block_size
 
+  pairs = terms.map(term => spans.pairs[term])
+
   // Each term's words go in as they are, and are then turned on their side.
   var squares = List.filled(2 * spans.word_count(), [no_terms; 64])
   var is_used = List.filled(spans.word_count(), false)
-  for lane, term in terms {
-    spans.each_of(term, id => {
-      span = spans.distinct[id]
-      squares[2 * (span.from / 64)][lane % 64][lane / 64] |= span.word.x
-      squares[2 * (span.from / 64) + 1][lane % 64][lane / 64] |= span.word.z
-      is_used[span.from / 64] = true
-    })
+  if spans.word_count() == 1 and not spans.has_others() {
+    for lane, pair in pairs {
+      (a, b) = (spans.words[pair[0]], spans.words[pair[1]])
+      squares[0][lane % 64][lane / 64] = a.x | b.x
+      squares[1][lane % 64][lane / 64] = a.z | b.z
+    }
+
+    is_used[0] = true
+  } else {
+    for lane, term in terms {
+      spans.each_of(term, id => {
+        word = spans.distinct[id].from / 64
+        squares[2 * word][lane % 64][lane / 64] |= spans.words[id].x
+        squares[2 * word + 1][lane % 64][lane / 64] |= spans.words[id].z
+        is_used[word] = true
+      })
+    }
   }
 
   for at in 0..squares.size {
     if is_used[at / 2] { transpose(edit squares[at]) }
   }
 
-  Block { all: first_terms(terms.size), squares }
+  Block { terms, all: first_terms(terms.size), pairs, squares }
 }
 
 // Swaps bit i of row j with bit j of row i, in each of the masks' words at once.
@@ -143,12 +158,12 @@ pub simd fn Block.fitting_spans(self, spans: Spans) -> List<Mask> {
   var from = -1, to = 0, at_first = [no_terms; 4], at_last = [no_terms; 4]
   for span in spans.distinct {
     if span.from != from {
-      (from, to) = (span.from, span.from)
+      (from, to) = (Int(span.from), Int(span.from))
       at_first = @fitting_at(from, @all)
       at_last = [@all; 4]
     }
 
-    while to < span.to {
+    while to < span.to() {
       to += 1
       at_last = @fitting_at(to, at_last[letters.z])
     }

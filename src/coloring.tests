@@ -8,13 +8,13 @@ fn coloring_of(strings: [Text], scout_from: Size = 0) -> Coloring {
 fn terms_by_color(strings: [Text], scout_from: Size = 0) -> List<List<Size>> {
   coloring = coloring_of(strings, scout_from)
   var terms = List.filled(coloring.color_count(), List<Size>())
-  for term, color in coloring.colors { terms[color].push(term) }
+  for term, color in coloring.color_of { terms[color].push(term) }
   terms
 }
 
 test "a term has to fit all of a color's terms, and not just the first" {
   coloring = coloring_of(["XII", "IZI", "IYI", "XZI", "ZII"])
-  expect coloring.colors == [0, 0, 1, 0, 1]
+  expect coloring.color_of == [0, 0, 1, 0, 1]
   expect [0, 1].map(color => letters.text_of(coloring.setting(color), 3)) == ["XZI", "ZYI"]
 }
 

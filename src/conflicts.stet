@@ -58,8 +58,11 @@ inline fn Conflicts.compatible(self, term: Size, block: Block) -> Mask {
   @spans.each_of(term, id => {
     span = @spans.distinct[id]
     found = block.fitting_at(span.from, found)[span.first]
-    for position in span.from + 1..span.to { found = block.fitting_at(position, found)[letters.z] }
-    found = block.fitting_at(span.to, found)[span.last]
+    for position in span.from + 1..span.to() {
+      found = block.fitting_at(position, found)[letters.z]
+    }
+
+    found = block.fitting_at(span.to(), found)[span.last]
   })
 
   found

@@ -35,7 +35,7 @@ pub fn form_groups(terms: [Term]) -> List<Group> {
 fn propose_groups(terms: [Term]) -> List<Group> {
   spans = Spans(terms.map(term => term.letters[..]))
   colored = coloring.first_fit(spans, hardest_first(terms, spans))
-  members = sorting.Buckets(colored.colors, colored.color_count())
+  members = sorting.Buckets(colored.color_of, colored.color_count())
   weights = parallel.filled_by(colored.color_count(), color => {
     weight_of(terms, spans, members.of(color))
   })

@@ -6,12 +6,12 @@ import masks
 pub data Word { x: u64 = 0, z: u64 = 0 }
 
 // One position's two bits: 0 for I, 1 for X, 2 for Z and 3 for Y.
-pub type Letter = Int where 0 <= it < 4
+pub type Letter = u8 where it < 4
 
 pub const z: Letter = 2
 
 pub inline fn Word.letter(self, at: masks.Lane64) -> Letter {
-  Int(((@x >> at) & 1) | (((@z >> at) & 1) << 1))
+  u8(((@x >> at) & 1) | (((@z >> at) & 1) << 1))
 }
 
 // The positions that aren't I.

@@ -10,8 +10,19 @@ import cpu/simd512
 import ./letters { Letter, Word }
 import ./ranks
 
-// A span stays within one word of 64 positions, and `word` has its letters.
-pub data Span { from: Size, to: Size, first: Letter, last: Letter, word: Word }
+// A span stays within one word of 64 positions. Its last letter is `further` on from its first.
+pub data Span { from: u32, further: u8 where it < 64, first: Letter, last: Letter }
+
+pub inline fn Span.to(self) -> Size { Int(@from) + @further }
+
+fn Span.word(self) -> Word {
+  (first, last) = (u64(@first), u64(@last))
+  (first_bit, last_bit) = (u64(1) << (@from % 64), u64(1) << (@to() % 64))
+  Word {
+    x: (first % 2 * first_bit) | (last % 2 * last_bit),
+    z: (first / 2 * first_bit) | (last / 2 * last_bit) | ((last_bit - first_bit) & ~first_bit),
+  }
+}
 
 // An index into `Spans.distinct`.
 pub type SpanId = u32
@@ -26,6 +37,8 @@ pub type Spans {
   pub readonly width: Size,
   // In order of position, and then of length.
   pub readonly distinct: List<Span>,
+  // The letters of each of those, in its own word.
+  pub readonly words: List<Word>,
   pub readonly pairs: List<Pair>,
   // Term t's other spans are others[starts[t]..starts[t + 1]]. Both are empty if no term has any.
   others: List<SpanId>,
@@ -38,9 +51,12 @@ pub fn Spans.size(self) -> Size { @pairs.size }
 // The number of words in a term. A blank span needs one too.
 pub fn Spans.word_count(self) -> Size { max(@width.ceil_div(64), 1) }
 
+// Whether any term has more than two spans.
+pub inline fn Spans.has_others(self) -> Bool { not @starts.is_empty() }
+
 // A term's spans after its first two.
 pub inline fn Spans.others_of(self, term: Size) -> [SpanId] {
-  if @starts.is_empty() { @others } else { @others[@starts[term]..@starts[term + 1]] }
+  if @has_others() { @others[@starts[term]..@starts[term + 1]] } else { @others }
 }
 
 pub inline fn Spans.each_of(self, term: Size, visit: fn(SpanId)) {
@@ -55,9 +71,9 @@ pub inline fn Spans.is_all_i(self, term: Size) -> Bool { @pairs[term][0] == blan
 // that aren't I, which saves reading through a wide term's Is.
 pub fn Spans.alphabetical_key(self, term: Size) -> u64 {
   (span, next) = (@distinct[@pairs[term][0]], @distinct[@pairs[term][1]])
-  second = match span.to - span.from {
+  second = match span.further {
     0 => @alphabetical_rank(next.from, next.first)
-    1 => @alphabetical_rank(span.to, span.last)
+    1 => @alphabetical_rank(span.to(), span.last)
     else => @alphabetical_rank(span.from + 1, letters.z)
   }
 
@@ -76,20 +92,16 @@ type Code = Int
 const codes_per_position = 1 << 10
 
 inline fn code_of(position: Size, further: Int, first: Letter, last: Letter) -> Code {
-  position * codes_per_position + 16 * further + 4 * first + last
+  position * codes_per_position + 16 * further + 4 * Int(first) + Int(last)
 }
 
 fn span_of(code: Size) -> Span {
-  from = code / codes_per_position
-  to = from + code / 16 % 64
-  (first, last) = (u64(code / 4 % 4), u64(code % 4))
-  (first_bit, last_bit) = (u64(1) << (from % 64), u64(1) << (to % 64))
-  word = Word {
-    x: (first % 2 * first_bit) | (last % 2 * last_bit),
-    z: (first / 2 * first_bit) | (last / 2 * last_bit) | ((last_bit - first_bit) & ~first_bit),
+  Span {
+    from: u32(code / codes_per_position),
+    further: u8(code / 16 % 64),
+    first: u8(code / 4 % 4),
+    last: u8(code % 4),
   }
-
-  Span { from, to, first: Int(first), last: Int(last), word }
 }
 
 // The spans of some terms. `ends` says where each term's others end, up to the last that has any.
@@ -128,7 +140,8 @@ pub simd fn Spans.new(strings: [Str]) -> Spans {
     starts.grow_to(pairs.size + 1, others.size)
   }
 
-  Spans { width, distinct: in_use.map(span_of), pairs, others, starts }
+  distinct = in_use.map(span_of)
+  Spans { width, distinct, words: distinct.map(span => span.word()), pairs, others, starts }
 }
 
 simd fn cut(strings: [Str]) -> Cut {

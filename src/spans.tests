@@ -6,10 +6,10 @@ fn spelled(spans: Spans, term: Size) -> List<(Size, Text)> {
   spans.each_of(term, id => {
     if id == blank { return }
     span = spans.distinct[id]
-    var text = List.filled(span.to - span.from + 1, u8('Z'))
+    var text = List.filled(span.further + 1, u8('Z'))
     text[0] = "IXZY"[span.first]
     text[text.size - 1] = "IXZY"[span.last]
-    expect span.word == letters.word_at(concat(["I".repeat(span.from % 64), text]), 0)
+    expect spans.words[id] == letters.word_at(concat(["I".repeat(span.from % 64), text]), 0)
     found.push((span.from, text.utf8_lossy()))
   })
 
