@@ -94,7 +94,9 @@ pub inline fn text_of(words: [Word], width: Size) -> Text {
 pub inline fn prefetch(letters: [u8]) {
   letters.prefetch(0)
   letters.prefetch(letters.size - 1)
-  for at in 64..min(letters.size, 1024) by 64 { letters.prefetch(at) }
+  if letters.size > 64 {
+    for at in 64..min(letters.size, 1024) by 64 { letters.prefetch(at) }
+  }
 }
 
 // How many terms one thread reads at a time. With fewer, handing them out would cost too much.

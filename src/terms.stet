@@ -1,9 +1,7 @@
 // The terms of a weighted sum: checking them, and combining duplicates.
 
 import math
-import parallel
-import ./duplicates { Distinct }
-import ./letters
+import ./duplicates
 
 // One of I, X, Y and Z for each position, and the term's weight in the sum.
 pub data Term { letters: Text, weight: F64 }
@@ -36,21 +34,16 @@ pub spec fn are_combined(terms: [Term]) -> Bool {
 pub fn combine(terms: [Term]) -> List<Term> fails TermError {
   tested claim if succeeds { are_combined(result) }
 
-  found = duplicates.add_up(terms)
-  if is_too_heavy(found) { fail :too_heavy }
-
-  parallel.filled_by(found.size, at => {
-    if at + 24 < found.size { terms.prefetch(found[at + 24].index) }
-    if at + 8 < found.size { letters.prefetch(terms[found[at + 8].index].letters) }
-    Term { letters: terms[found[at].index].letters, weight: found[at].weight }
-  })
+  combined = duplicates.add_up(terms)
+  if is_too_heavy(combined) { fail :too_heavy }
+  combined
 }
 
 // With the total of all the weights finite, so is the weight of any group.
-fn is_too_heavy(found: [Distinct]) -> Bool {
+fn is_too_heavy(terms: [Term]) -> Bool {
   // No list is long enough for weights this small to overflow.
-  if found.all(distinct => distinct.weight.abs() < 1e280) { return false }
-  not math.exact_sum(found.map(distinct => distinct.weight.abs())).is_finite()
+  if terms.all(term => term.weight.abs() < 1e280) { return false }
+  not math.exact_sum(terms.map(term => term.weight.abs())).is_finite()
 }
 
 const alphabet = ascii_set("IXYZ")

@@ -1,4 +1,5 @@
 import ./plain
+import ./letters
 
 fn term(letters: Str, weight: F64) -> Term { Term { letters, weight } }
 
@@ -65,12 +66,12 @@ test "a bad letter is found wherever it is, at any width" {
 test "a list that's dealt into piles is combined as a plain loop would" {
   width = each(6, 70)
   strings = plain.random_chains(9, 500, width, 3)
-  given = plain.random_sum(u64(each(0..5)), strings, 3 * letters.terms_per_job(width) + 1)
+  given = plain.random_sum(u64(each(0..5)), strings, 4 * letters.terms_per_job(width) + 1)
   expect combine(given) == plain.combine(given)
 }
 
 test "of several bad terms in such a list, the first is reported" {
-  var given = List.filled(3 * letters.terms_per_job(2), term("XY", 1.0))
+  var given = List.filled(4 * letters.terms_per_job(2), term("XY", 1.0))
   given[given.size / 2] = term("XY", F64.nan())
   given[given.size - 1] = term("QY", 1.0)
   expect combine(given) fails :not_finite(index) and index == given.size / 2
