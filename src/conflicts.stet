@@ -24,11 +24,10 @@ pub fn among(strings: [Str]) -> Conflicts {
 pub fn Conflicts.size(self) -> Size { @spans.size() }
 
 // Whether, at some position, the two terms have different letters and neither is I.
-pub simd fn Conflicts.has(self, a: Size, b: Size) -> Bool {
+pub fn Conflicts.has(self, a: Size, b: Size) -> Bool {
   require a < @size(), b < @size()
 
-  lane = b % block_size
-  ((@compatible(a, @blocks[b / block_size])[lane / 64] >> (lane % 64)) & 1) == 0
+  @spans.clash(a, b)
 }
 
 // The terms that conflict with this one, in ascending order.

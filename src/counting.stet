@@ -104,8 +104,11 @@ simd fn count_compatible(fitting: [Mask], squads: Squads, most: Size) -> [u32; b
   start = 0
   for end in squads.mixed_ends {
     var fits = [fitting[blank]; squad_size]
-    for row in squads.mixed_rows[start..end] {
+    for depth, row in squads.mixed_rows[start..end] {
       for place in 0..squad_size { fits[place] = both(fits[place], fitting[row[place]]) }
+
+      // Terms with many letters clash with the whole block long before their last span.
+      if depth % 8 == 7 and fits.all(mask => blocks.is_empty(mask)) { break }
     }
 
     start = end

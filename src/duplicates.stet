@@ -47,11 +47,13 @@ pub fn add_up(given: [Term], round_size: Size = 64 * 1024) -> List<Term> fails T
     )
   }
 
-  var terms = List<Term>()
-  parts = parallel.filled_by(2 * count, job => {
-    collect(given, piles, given.size * job / (2 * count), given.size * (job + 1) / (2 * count))
+  // Most terms first appear early on, so smaller parts share the work out better.
+  part_count = 2 * count - 1
+  parts = parallel.filled_by(part_count, part => {
+    collect(given, piles, given.size * part / part_count, given.size * (part + 1) / part_count)
   })
 
+  var terms = List<Term>()
   terms.reserve_exact(parts.sum(part => part.size))
   for part in take parts { terms.append(part) }
   terms

@@ -36,9 +36,8 @@ fn propose_groups(terms: [Term]) -> List<Group> {
   spans = Spans(terms.map(term => term.letters[..]))
   colored = coloring.first_fit(spans, hardest_first(terms, spans))
   members = sorting.Buckets(colored.color_of, colored.color_count())
-  weights = parallel.filled_by(colored.color_count(), color => {
-    weight_of(terms, spans, members.of(color))
-  })
+  weights =
+    for_each_color(colored.color_count(), color => { weight_of(terms, spans, members.of(color)) })
 
   var order = sorting.indexes(weights.size)
   sorting.sort_roughly(
@@ -47,11 +46,16 @@ fn propose_groups(terms: [Term]) -> List<Group> {
     (edit ties) => { ties.sort_by(color => -weights[color]) },
   )
 
-  parallel.map(order, color => Group {
-    setting: letters.text_of(colored.setting(color), spans.width),
-    terms: members.of(color).map(member => Size(member)),
-    weight: weights[color],
+  for_each_color(order.size, at => Group {
+    setting: letters.text_of(colored.setting(order[at]), spans.width),
+    terms: members.of(order[at]).map(member => Size(member)),
+    weight: weights[order[at]],
   })
+}
+
+// A few colors aren't worth waking other threads for.
+inline fn for_each_color<T>(count: Size, make: pure fn(Int) -> T) -> List<T> {
+  if count < 512 { List.filled_by(count, make) } else { parallel.filled_by(count, make) }
 }
 
 // Terms with many conflicts choose first, which tends to need fewer groups (Welsh and Powell).

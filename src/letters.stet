@@ -1,6 +1,7 @@
 // Reads a term's letters as bits, 64 positions at a time. Call these from a `simd fn`.
 
 import masks
+import cpu/simd512
 
 // A bit for each of 64 positions. X sets `x`, Z sets `z`, Y sets both and I sets neither.
 pub data Word { x: u64 = 0, z: u64 = 0 }
@@ -16,6 +17,9 @@ pub inline fn Word.letter(self, at: masks.Lane64) -> Letter {
 
 // The positions that aren't I.
 pub inline fn Word.used(self) -> u64 { @x | @z }
+
+// Whether, at some position, the two have different letters and neither is I.
+pub inline fn Word.clashes(self, other: Word) -> Bool { (@x & other.z) != (@z & other.x) }
 
 // The word that begins at `start`, in letters that are all I, X, Y or Z.
 pub inline fn word_at(letters: [u8], start: Size) -> Word {
@@ -68,7 +72,8 @@ inline fn bits_where(letters: [u8], start: Size, holds: fn(u8) -> Bool) -> u64 {
 }
 
 // The letters that these words stand for.
-pub inline fn text_of(words: [Word], width: Size) -> Text {
+pub simd fn text_of(words: [Word], width: Size) -> Text {
+  simd512.enable()
   var text = Text()
   text.reserve(width)
   for at, word in words {

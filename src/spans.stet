@@ -65,6 +65,25 @@ pub inline fn Spans.each_of(self, term: Size, visit: fn(SpanId)) {
   for id in @others_of(term) { visit(id) }
 }
 
+// The term's span at this place from the left, or the blank one after its last.
+inline fn Spans.nth_of(self, term: Size, place: Size) -> SpanId {
+  if place < 2 { @pairs[term][place] } else { @others_of(term).get(place - 2) else blank }
+}
+
+// Whether, at some position, the two terms have different letters and neither is I.
+pub fn Spans.clash(self, a: Size, b: Size) -> Bool {
+  var done_a: Size = 0, done_b: Size = 0
+  loop {
+    (id_a, id_b) = (@nth_of(a, done_a), @nth_of(b, done_b))
+    if id_a == blank or id_b == blank { return false }
+
+    (span_a, span_b) = (@distinct[id_a], @distinct[id_b])
+    if @words[id_a].clashes(@words[id_b]) and span_a.from / 64 == span_b.from / 64 { return true }
+    done_a += Int(span_a.to() <= span_b.to())
+    done_b += Int(span_b.to() <= span_a.to())
+  }
+}
+
 pub inline fn Spans.is_all_i(self, term: Size) -> Bool { @pairs[term][0] == blank }
 
 // A term with a smaller key comes earlier in the alphabet. The key is made of the first two letters
