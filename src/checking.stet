@@ -44,28 +44,74 @@ pub fn passes(groups: [Group], terms: [Term]) -> Bool {
   claim if result { is_grouping(groups, terms) }
 
   owners = owners_of(groups, terms.size) else return false
-  if terms.is_empty() { return true }
-
-  size = terms_per_job(terms[0].letters.size)
-  parallel
-    .filled_by(terms.size.ceil_div(size), job => {
-      are_measured(groups, terms, owners, job * size, min(job * size + size, terms.size))
-    })
-    .all(is_fine => is_fine)
+  are_all_measured(groups, terms, owners)
 }
+
+spec fn is_measured_by_owner(groups: [Group], terms: [Term], owners: [Int], term: Int) -> Bool {
+  0 <= term < min(terms.size, owners.size)
+    and 0 <= owners[term] < groups.size
+    and measures(groups[owners[term]].setting.bytes, terms[term].letters.bytes)
+}
+
+fn are_all_measured(groups: [Group], terms: [Term], owners: [Int]) -> Bool {
+  claim if result {
+    every term in 0..terms.size { is_measured_by_owner(groups, terms, owners, term) }
+  }
+
+  if terms.is_empty() { return true }
+  size = terms_per_job(terms[0].letters.size)
+  verdicts = parallel.filled_by(terms.size.ceil_div(size), job => {
+    are_measured(groups, terms, owners, job * size, min(job * size + size, terms.size))
+  })
+
+  prove every term in 0..terms.size {
+    term / size < verdicts.size
+      and if verdicts[term / size] { is_measured_by_owner(groups, terms, owners, term) }
+  }
+
+  verdicts.all(verdict => verdict)
+}
+
+// Every term of these groups has its own group's index in `owners`.
+spec fn are_owned(groups: [Group], owners: [Int]) -> Bool {
+  every owner in 0..groups.size {
+    every member in groups[owner].terms { member < owners.size and owners[member] == owner }
+  }
+}
+
+spec fn times_held(groups: [Group], term: Int) -> Int {
+  groups.flat_map(group => group.terms).count(member => member == term)
+}
+
+const no_owner = -1
 
 // The index of each term's group, or none unless the groups hold each term exactly once.
 fn owners_of(groups: [Group], term_count: Size) -> List<Int>? {
-  var owners = List.filled(term_count, -1)
+  claim if result is some(found) { found.size == term_count and are_owned(groups, found) }
+  claim if result is not none { holds_each_once(groups, term_count) }
+
+  var owners = List.filled(term_count, no_owner)
   for owner, group in groups {
+    invariant owners.size == term_count and are_owned(groups[..owner], owners)
+    invariant every term in 0..term_count {
+      times_held(groups[..owner], term) == Int(owners[term] != no_owner)
+    }
+
     if owner + 16 < groups.size { groups[owner + 16].terms.prefetch(0) }
-    for member in group.terms {
-      if member >= term_count or owners[member] != -1 { return none }
+    for at, member in group.terms {
+      invariant owners.size == term_count and are_owned(groups[..owner], owners)
+      invariant every seen in group.terms[..at] { seen < term_count and owners[seen] == owner }
+      invariant every term in 0..term_count {
+        times_held(groups[..owner], term) + group.terms[..at].count(seen => seen == term)
+          == Int(owners[term] != no_owner)
+      }
+
+      if member >= term_count or owners[member] != no_owner { return none }
       owners[member] = owner
     }
   }
 
-  if owners.has(-1) { none } else { owners }
+  if owners.has(no_owner) { none } else { owners }
 }
 
 simd fn are_measured(
@@ -75,6 +121,10 @@ simd fn are_measured(
   start: Size,
   end: Size,
 ) -> Bool {
+  claim if result {
+    every term in start..end { is_measured_by_owner(groups, terms, owners, term) }
+  }
+
   for term in start..end {
     if term + 16 < end { groups.prefetch(owners[term + 16]) }
     if term + 8 < end { groups[owners[term + 8]].setting.bytes.prefetch(0) }
@@ -90,24 +140,35 @@ inline fn is_measured(setting: [u8], letters: [u8]) -> Bool {
 
   size = letters.size
   if size != setting.size { return false }
-  if size < 16 { return misses(setting, letters, 0, size) == 0 }
+  if size < 16 { return is_part_measured(setting, letters, 0, size) }
   if size < 32 {
-    return misses(setting, letters, 0, 16) + misses(setting, letters, size - 16, 16) == 0
+    return is_part_measured(setting, letters, 0, 16)
+      and is_part_measured(setting, letters, size - 16, 16)
   }
 
   for piece in 0..(size - 1) / 32 {
-    if misses(setting, letters, 32 * piece, 32) != 0 { return false }
+    invariant every at in 0..32 * piece { letters[at] == 'I' or letters[at] == setting[at] }
+
+    if not is_part_measured(setting, letters, 32 * piece, 32) { return false }
   }
 
-  misses(setting, letters, size - 32, 32) == 0
+  is_part_measured(setting, letters, size - 32, 32)
 }
 
-inline fn misses(setting: [u8], letters: [u8], start: Size, count: Size) -> u32 {
+// This doesn't stop early, so that it can be vectorized.
+inline fn is_part_measured(setting: [u8], letters: [u8], start: Size, count: Size) -> Bool {
+  require setting.size == letters.size, start + count <= letters.size, count <= 32
+  claim result
+    == every at in start..start + count { letters[at] == 'I' or letters[at] == setting[at] }
+
   var missed: u32 = 0
   for k in 0..count {
+    invariant (missed == 0)
+      == every at in start..start + k { letters[at] == 'I' or letters[at] == setting[at] }
+
     (letter, basis) = (letters[start + k], setting[start + k])
     missed |= if (letter != 'I') & (letter != basis) { u32(1) << k } else { 0 }
   }
 
-  missed
+  missed == 0
 }

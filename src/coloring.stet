@@ -197,6 +197,7 @@ inline fn Coloring.add_span(edit self, number: Size, spans: Spans, id: SpanId) {
   adds_letters = (word.used() & ~setting.used()) != 0
   setting = Word { x: setting.x | word.x, z: setting.z | word.z }
 
+  // A span that adds no letter is written too, and overwritten by the next. That saves a branch.
   edit color = @colors[number]
   color.recent[color.size] = id
   color.size += u32(adds_letters)
