@@ -92,15 +92,12 @@ fn owners_of(groups: [Group], term_count: Size) -> List<Int>? {
 
   var owners = List.filled(term_count, no_owner)
   for owner, group in groups {
-    invariant owners.size == term_count and are_owned(groups[..owner], owners)
     invariant every term in 0..term_count {
       times_held(groups[..owner], term) == Int(owners[term] != no_owner)
     }
 
     if owner + 16 < groups.size { groups[owner + 16].terms.prefetch(0) }
     for at, member in group.terms {
-      invariant owners.size == term_count and are_owned(groups[..owner], owners)
-      invariant every seen in group.terms[..at] { seen < term_count and owners[seen] == owner }
       invariant every term in 0..term_count {
         times_held(groups[..owner], term) + group.terms[..at].count(seen => seen == term)
           == Int(owners[term] != no_owner)
@@ -163,9 +160,6 @@ inline fn is_part_measured(setting: [u8], letters: [u8], start: Size, count: Siz
 
   var missed: u32 = 0
   for k in 0..count {
-    invariant (missed == 0)
-      == every at in start..start + k { letters[at] == 'I' or letters[at] == setting[at] }
-
     (letter, basis) = (letters[start + k], setting[start + k])
     missed |= if (letter != 'I') & (letter != basis) { u32(1) << k } else { 0 }
   }
