@@ -29,7 +29,7 @@ pub fn plan(given: [Term], budget: Int) -> Plan fails TermError | BudgetError {
   }
 
   tested claim if succeeds { terms.are_combined(result.terms) }
-  tested claim if succeeds {
+  claim if succeeds {
     runs.favors_heavier(result.groups.map(group => group.weight), result.runs)
   }
 
@@ -70,6 +70,8 @@ pub fn divide_runs(weights: [F64], budget: Int) -> List<Int> fails BudgetError {
   claim if succeeds {
     every count in result { count >= 1 }
   }
+
+  claim if succeeds { runs.favors_heavier(weights, result) }
 
   runs.divide(weights, budget)
 }

@@ -35,7 +35,7 @@ pub fn divide(weights: [F64], budget: Int) -> List<Int> fails BudgetError {
     every count in result { count >= 1 }
   }
 
-  tested claim if succeeds { favors_heavier(weights, result) }
+  claim if succeeds { favors_heavier(weights, result) }
 
   if weights.find_where(weight => not (weight.is_finite() and weight >= 0.0)) is some(group) {
     fail :bad_weight(group)
@@ -68,13 +68,35 @@ spec fn follows(weights: [F64], shares: [Share]) -> Bool {
 // dropping what's below the last of those bits.
 fn whole_shares(weights: [F64]) -> List<Share> {
   require every weight in weights { weight.is_finite() and weight >= 0.0 }
-  tested claim follows(weights, result)
+  claim follows(weights, result)
 
   heaviest = weights.max() else panic("there's at least one group")
   if heaviest == 0.0 { return List.filled(weights.size, 1) }
 
+  // The whole power may be too large for a float, so it's applied in two halves.
   (_, exponent) = heaviest.frexp()
-  weights.map(weight => weight.ldexp(62 - exponent).to_int() else panic("it's under 2^62"))
+  half = (62 - exponent) / 2
+  (first, second) = (power_of_two(half), power_of_two(62 - exponent - half))
+  scale(scale(weights, first), second).map(share => share.to_int() else panic("it's under 2^62"))
+}
+
+fn scale(numbers: [F64], factor: F64) -> List<F64> {
+  require factor.is_finite() and factor > 0.0
+  claim result.size == numbers.size
+  claim every a in 0..numbers.size {
+    every b in 0..numbers.size {
+      if numbers[a] >= numbers[b] { result[a] >= result[b] }
+    }
+  }
+
+  numbers.map(number => number * factor)
+}
+
+fn power_of_two(exponent: Int) -> F64 {
+  require -1022 <= exponent <= 1023
+  claim result.is_finite() and result > 0.0
+
+  F64.from_bits(u64(1023 + exponent) << 52)
 }
 
 // The largest remainder method: each group gets its quota rounded down, and the runs that are left

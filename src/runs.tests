@@ -63,3 +63,8 @@ test "many groups are divided as the plain version would" (seed: u64, spare: Siz
   weights = List.filled_by(300, _ => F64(1 + rng.below(Int(kinds) + 1)) / 3.0)
   expect divide(weights, weights.size + spare) == plain.divide(weights, weights.size + spare)
 }
+
+test "weights of any size are scaled as the plain version would" (drawn: List<F64>, spare: Size) {
+  weights = drawn.filter(weight => weight.is_finite()).map(weight => weight.abs()) + [5e-324]
+  expect divide(weights, weights.size + spare) == plain.divide(weights, weights.size + spare)
+}
