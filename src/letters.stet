@@ -11,7 +11,33 @@ pub type Letter = u8 where it < 4
 
 pub const z: Letter = 2
 
+pub spec fn is_letter(byte: u8) -> Bool { byte is 'I' | 'X' | 'Y' | 'Z' }
+
+pub spec fn are_letters(text: [u8]) -> Bool {
+  every byte in text { is_letter(byte) }
+}
+
+// The Letter at this position of a text, or I beyond its ends.
+pub spec fn letter_at(text: [u8], position: Int) -> Int {
+  if not (0 <= position < text.size) { return 0 }
+  Int(text[position] is 'X' | 'Y') + 2 * Int(text[position] > 'X')
+}
+
+pub spec fn Word.at(self, k: Int) -> Int { Int(has_bit(@x, k)) + 2 * Int(has_bit(@z, k)) }
+
+// The word has the text's 64 letters from `start`.
+pub spec fn Word.spells(self, text: [u8], start: Int) -> Bool {
+  every k in 0..64 { @at(k) == letter_at(text, start + k) }
+}
+
+// A text's words start at each multiple of 64. Even an empty text has one.
+pub spec fn starts_word(text: [u8], start: Int) -> Bool {
+  start == 0 or (0 < start < text.size and start % 64 == 0)
+}
+
 pub inline fn Word.letter(self, at: masks.Lane64) -> Letter {
+  claim result == @at(at)
+
   u8(((@x >> at) & 1) | (((@z >> at) & 1) << 1))
 }
 
@@ -23,6 +49,9 @@ pub inline fn Word.clashes(self, other: Word) -> Bool { (@x & other.z) != (@z & 
 
 // The word that begins at `start`, in letters that are all I, X, Y or Z.
 pub inline fn word_at(letters: [u8], start: Size) -> Word {
+  proved require starts_word(letters, start)
+  claim result.spells(letters, start)
+
   Word {
     x: bits_where(letters, start, letter => (letter | 1) == 'Y'),
     z: bits_where(letters, start, letter => letter > 'X'),
@@ -43,17 +72,28 @@ pub inline fn each_word(letters: [u8], visit: fn(Size, Word)) {
 
 // Whether the word at `start` is all I, as most of a wide term's are.
 pub inline fn is_blank_at(letters: [u8], start: Size) -> Bool {
+  proved require starts_word(letters, start)
+  claim result == every at in start..min(start + 64, letters.size) { letters[at] == 'I' }
+
   bits_where(letters, start, letter => letter != 'I') == 0
 }
 
 // Whether the word at `start` has only I, X, Y and Z.
 pub inline fn is_valid_at(letters: [u8], start: Size) -> Bool {
+  proved require starts_word(letters, start)
+  claim result == every at in start..min(start + 64, letters.size) { is_letter(letters[at]) }
+
   bits_where(letters, start, letter => (letter != 'I') & (letter -% 'X' > 2)) == 0
 }
 
 // Tests up to 64 letters from `start`, which is a multiple of 64. Where they don't fill a vector,
 // it reads some of them twice, so that it never reads past the end.
 inline fn bits_where(letters: [u8], start: Size, holds: fn(u8) -> Bool) -> u64 {
+  proved require starts_word(letters, start)
+  claim every k in 0..64 {
+    has_bit(result, k) == (start + k < letters.size and holds(letters[start + k]))
+  }
+
   size = letters.size
   if size >= 64 {
     from = min(start, size - 64)
@@ -66,19 +106,39 @@ inline fn bits_where(letters: [u8], start: Size, holds: fn(u8) -> Bool) -> u64 {
       | (u64(masks.bitmask_x16(k => holds(letters[size - 16 + k]))) << (size - 16))
   } else {
     var bits: u64 = 0
-    for k, letter in letters { bits |= u64(holds(letter)) << k }
+    for k, letter in letters {
+      invariant every j in 0..64 { has_bit(bits, j) == (j < k and holds(letters[j])) }
+
+      bits |= u64(holds(letter)) << k
+    }
+
     bits
   }
 }
 
 // The letters that these words stand for.
 pub simd fn text_of(words: [Word], width: Size) -> Text {
+  proved require words.size == max(width.ceil_div(64), 1)
+  claim result.size == width and are_letters(result.bytes)
+  claim every position in 0..width {
+    letter_at(result.bytes, position) == words[position / 64].at(position % 64)
+  }
+
   simd512.enable()
   var text = Text()
   text.reserve(width)
   for at, word in words {
+    invariant text.size == min(64 * at, width) and are_letters(text.bytes)
+    invariant every position in 0..text.size {
+      letter_at(text.bytes, position) == words[position / 64].at(position % 64)
+    }
+
     var letters = [Ascii('I'); 64]
     for k in 0..64 {
+      invariant every j in 0..k {
+        is_letter(letters[j]) and letter_at(letters, j) == word.at(j)
+      }
+
       (has_x, has_z) = (((word.x >> k) & 1) == 1, ((word.z >> k) & 1) == 1)
       letters[k] = if has_x {
         if has_z { 'Y' } else { 'X' }
