@@ -28,7 +28,10 @@ pub fn plan(given: [Term], budget: Int) -> Plan fails TermError | BudgetError {
     every count in result.runs { count >= 1 }
   }
 
-  tested claim if succeeds { terms.are_combined(result.terms) }
+  claim if succeeds {
+    terms.are_combined(result.terms) and terms.has_totals_of(result.terms, given)
+  }
+
   claim if succeeds {
     runs.favors_heavier(result.groups.map(group => group.weight), result.runs)
   }
@@ -42,10 +45,17 @@ pub fn plan(given: [Term], budget: Int) -> Plan fails TermError | BudgetError {
 // A weighted sum of terms. They all have the same width, no two have the same letters, and none has
 // a weight of zero. The package refers to a term by its index in `terms`.
 pub type Observable { pub readonly terms: List<Term> }
-  tested claim terms.are_combined(@terms)
+  claim terms.are_combined(@terms) and terms.are_alike(@terms)
 
 // Combines the duplicates among `given`, and drops the terms whose weight comes to zero.
 pub fn Observable.new(given: [Term]) -> Observable fails TermError {
+  claim if succeeds {
+    terms.has_totals_of(result.terms, given) and terms.are_in_order(result.terms, given)
+  }
+
+  claim if succeeds { terms.are_valid(given) }
+  claim if fails error { terms.is_reason(error, given) }
+
   Observable { terms: terms.combine(given) }
 }
 

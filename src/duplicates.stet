@@ -3,12 +3,13 @@
 // Threads first read the terms and deal them into piles by a hash, which puts duplicates in the
 // same pile. Then each pile is added up by itself, in a table that's small enough for the cache.
 
-import math
+part proofs/duplicates
+
 import parallel
 import cpu/simd512
 import ./letters { Word }
 import ./ranks
-import ./terms { Term, TermError }
+import ./terms { Term }
 import ./totals { Total }
 
 // Up to a width of 64, `key` is the term's letters. Beyond that it's only a hash of them.
@@ -28,54 +29,134 @@ type Pile {
 
 const most_piles = 16
 
-// Checks the terms, and returns each one that comes first among those with its letters, with their
-// total weight, unless that's zero. Dealing a round at a time limits the memory for entries.
-pub fn add_up(given: [Term], round_size: Size = 64 * 1024) -> List<Term> fails TermError {
+// Returns each term that comes first among those with its letters, with their total weight, unless
+// that's zero, or none if a term isn't valid. Dealing a round at a time limits the memory for
+// entries.
+pub fn add_up(given: [Term], round_size: Size = 64 * 1024) -> List<Term>? {
+  require round_size > 0
+  claim (result is not none) == terms.are_valid(given)
+  claim if result is some(found) {
+    terms.are_combined(found) and terms.has_totals_of(found, given)
+  }
+
+  claim if result is some(found) { terms.are_in_order(found, given) }
+
   if given.is_empty() { return [] }
 
   jobs = max(given.size / (2 * letters.terms_per_job(given[0].letters.size)), 1)
   count = min(1 << (jobs.bit_width() - 1), most_piles)
   var piles = List.filled(count, Pile {})
-  for start in 0..given.size by round_size {
-    size = min(round_size, given.size - start)
-    dealt = parallel.filled_by(count, job => {
-      deal(given, start + size * job / count, start + size * (job + 1) / count, count)
-    })
+  var start: Size = 0
+  while start < given.size {
+    invariant start <= given.size and piles.size == count
+    invariant are_valid_between(given, 0, start) and are_tallied(piles, given, start)
 
-    piles.parallel_each(
-      (number, edit pile) => pile.add(given, dealt.map(hands => hands[number][..]))
-    )
+    end = start + min(round_size, given.size - start)
+    if not add_round(edit piles, given, start, end) { return none }
+    start = end
   }
 
   // Most terms first appear early on, so smaller parts share the work out better.
-  part_count = 2 * count - 1
-  parts = parallel.filled_by(part_count, part => {
-    collect(given, piles, given.size * part / part_count, given.size * (part + 1) / part_count)
+  bounds = even_bounds(0, given.size, 2 * count - 1)
+  parts = parallel.filled_by(bounds.size - 1, part => {
+    collect(given, piles, bounds[part], bounds[part + 1])
   })
 
-  var terms = List<Term>()
-  terms.reserve_exact(parts.sum(part => part.size))
-  for part in take parts { terms.append(part) }
-  terms
+  var combined = List<Term>()
+  combined.reserve_exact(parts.sum(part => part.size))
+  for at, part in take parts {
+    invariant is_collected(combined, given, 0, bounds[at])
+
+    proof collected_join(combined, part, given, bounds[at], bounds[at + 1])
+    combined.append(part)
+  }
+
+  proof all_collected(combined, given)
+  combined
 }
 
-simd fn deal(given: [Term], start: Size, end: Size, pile_count: Size) -> List<List<Entry>>
-    fails TermError {
+// Cuts a range into parts of nearly the same size.
+fn even_bounds(start: Size, end: Size, count: Size) -> List<Size> {
+  require start <= end, 0 < count <= 2 * most_piles
+  claim result.size == count + 1 and result[0] == start and result[count] == end
+  claim every part in 0..count { start <= result[part] <= result[part + 1] <= end }
+
+  List.filled_by(count + 1, part => start + (end - start) * part / count)
+}
+
+// Adds the terms from `start` up to `end` to the piles, or returns false if one isn't valid.
+fn add_round(edit piles: [Pile], given: [Term], start: Size, end: Size) -> Bool {
+  proved require start < end <= given.size, 0 < piles.size <= most_piles
+  proved require are_valid_between(given, 0, start), are_tallied(piles, given, start)
+  claim result == are_valid_between(given, start, end)
+  claim if result { are_tallied(piles, given, end) }
+
+  count = piles.size
+  bounds = even_bounds(start, end, count)
+  dealt = parallel.filled_by(count, job => deal(given, bounds[job], bounds[job + 1], count))
+  if dealt.any(hands => hands.is_empty()) { return false }
+  prove every job in 0..count {
+    dealt[job].size == count and every number in 0..count {
+      is_hand(dealt[job][number], given, number, count, bounds[job], bounds[job + 1])
+    }
+  }
+
+  prove every job in 0..count + 1 { are_valid_between(given, 0, bounds[job]) } by {
+    if job > 0 { prove are_valid_between(given, bounds[job - 1], bounds[job]) }
+  }
+
+  spec before = piles
+  piles.parallel_each((number, edit pile) => {
+    invariant every done in 0..number { piles[done].is_tallied(given, done, count, end) }
+    invariant every later in number..count { identical(piles[later], before[later]) }
+
+    hands = dealt.map(hands => hands[number][..])
+    prove every job in 0..count {
+      identical(hands[job], dealt[job][number])
+        and is_hand(dealt[job][number], given, number, count, bounds[job], bounds[job + 1])
+    }
+
+    pile.add(given, hands, deal_for(number, count, bounds))
+  })
+
+  true
+}
+
+// A hand of entries for each pile, or no hands at all if a term isn't valid.
+simd fn deal(given: [Term], start: Size, end: Size, pile_count: Size) -> List<List<Entry>> {
+  proved require start <= end <= given.size, given.size > 0, 0 < pile_count <= most_piles
+  claim result.size == if are_valid_between(given, start, end) { pile_count } else { 0 }
+  claim every number, hand in result { is_hand(hand, given, number, pile_count, start, end) }
+
   simd512.enable()
   var piles = List.filled(pile_count, List<Entry>())
   for edit pile in piles { pile.reserve_exact((end - start) / pile_count * 5 / 4 + 16) }
 
   width = given[0].letters.size
   for index in start..end {
+    invariant are_valid_between(given, start, index) and piles.size == pile_count
+    invariant every number in 0..pile_count {
+      is_hand(piles[number], given, number, pile_count, start, index)
+    }
+
     given.prefetch(index + 80)
     if index + 16 < end { letters.prefetch(given[index + 16].letters) }
     term = given[index]
     (key, has_only_letters) = key_of(term.letters)
     if not (has_only_letters and term.letters.size == width and term.weight.is_finite()) {
-      terms.check_term(term, index, width)
+      return []
     }
 
-    piles[Int(hash(key).mul_high(u64(pile_count)))].push(Entry { key, index, weight: term.weight })
+    entry = Entry { key, index, weight: term.weight }
+    chosen = Int(hash(key).mul_high(u64(pile_count)))
+    spec before = piles
+    piles[chosen].push(entry)
+    prove is_entry(entry, given, chosen, pile_count)
+    prove every number in 0..pile_count {
+      is_hand(piles[number], given, number, pile_count, start, index + 1)
+    } by {
+      hand_grows(before[number], entry, given, number, pile_count, start)
+    }
   }
 
   piles
@@ -83,12 +164,17 @@ simd fn deal(given: [Term], start: Size, end: Size, pile_count: Size) -> List<Li
 
 // Also says whether the text has only I, X, Y and Z.
 inline fn key_of(text: [u8]) -> (Word, Bool) {
+  claim result.1 == letters.are_letters(text)
+  claim if result.1 { result.0 == key_for(text) }
+
   if text.size <= 64 {
     return (letters.word_at(text, 0), letters.is_valid_at(text, 0))
   }
 
   var key = Word {}
   for start in 0..text.size by 64 {
+    invariant letters.are_letters(text[..start]) and key == wide_key(text, start / 64)
+
     if letters.is_blank_at(text, start) { continue }
     if not letters.is_valid_at(text, start) { return (key, false) }
     key = Word { x: hash(letters.word_at(text, start)), z: hash(key) +% u64(start) }
@@ -102,23 +188,62 @@ inline fn hash(key: Word) -> u64 {
   (a.mul_high(b) ^ (a *% b)) *% 0x9e37_79b9_7f4a_7c15
 }
 
-inline fn Pile.home_of(self, key: Word) -> Size { Int(hash(key) >> 24) & (@slots.size - 1) }
+inline fn Pile.home_of(self, key: Word) -> Size {
+  proved require is_table_size(@slots.size)
+  claim result == home(key, @slots.size)
+
+  Int(hash(key) >> 24) & (@slots.size - 1)
+}
+
+inline fn Pile.slot_after(self, slot: Size) -> Size {
+  proved require is_table_size(@slots.size), slot < @slots.size
+  claim result == if slot + 1 == @slots.size { 0 } else { slot + 1 }
+
+  (slot + 1) & (@slots.size - 1)
+}
 
 // Keeps at least half of the slots free, even if all the entries that are coming are new.
 fn Pile.make_room(edit self, coming: Size) {
+  proved require @is_indexed()
+  claim @is_indexed() and is_table_size(@slots.size) and @slots.size > @tallies.size + coming
+  claim identical(@tallies, old @tallies) and identical(@left_over, old @left_over)
+
   needed = 2 * (@tallies.size + coming)
   if @slots.size > needed { return }
 
   @slots = List.filled(1 << needed.bit_width(), 0)
   for place, tally in @tallies {
+    invariant is_table_size(@slots.size) and @slots.size > needed
+    invariant is_table(@slots, @tallies[..place])
+
     var slot = @home_of(tally.key)
-    while @slots[slot] != 0 { slot = (slot + 1) & (@slots.size - 1) }
+    spec first = slot
+    spec free = free_slot(@slots)
+    while @slots[slot] != 0 {
+      invariant slot < @slots.size and are_full(@slots, first, slot)
+      decreases distance(slot, free, @slots.size)
+
+      slot = @slot_after(slot)
+    }
+
+    proof table_grows(@slots, @tallies[..place], tally, slot)
+    prove identical(@tallies[..place] + [tally], @tallies[..place + 1])
     @slots[slot] = u32(place + 1)
   }
 }
 
 // Adds the entries that each job dealt to this pile.
-simd fn Pile.add(edit self, given: [Term], hands: [[Entry]]) {
+simd fn Pile.add(edit self, given: [Term], hands: [[Entry]], deal: ProofOnly<Deal>) {
+  proved require deal.bounds.size == hands.size + 1
+  proved require are_valid_between(given, 0, deal.bounds[hands.size]), given.size > 0
+  proved require every at in 0..hands.size {
+    deal.bounds[at + 1] <= deal.bounds[hands.size]
+      and is_hand(hands[at], given, deal.number, deal.count, deal.bounds[at], deal.bounds[at + 1])
+  }
+
+  proved require @is_tallied(given, deal.number, deal.count, deal.bounds[0])
+  claim @is_tallied(given, deal.number, deal.count, deal.bounds[hands.size])
+
   coming = hands.sum(hand => hand.size)
   @make_room(coming)
   @tallies.reserve(coming / 2)
@@ -126,44 +251,123 @@ simd fn Pile.add(edit self, given: [Term], hands: [[Entry]]) {
   // Other cores wrote the entries, and may have had the table last, so little is in the cache.
   is_wide = given[0].letters.size > 64
   for number, hand in hands {
+    invariant @is_tallied(given, deal.number, deal.count, deal.bounds[number])
+    invariant is_table_size(@slots.size)
+    invariant @slots.size > @tallies.size + hands[number..].sum(later => later.size)
+
     next = hands[min(number + 1, hands.size - 1)]
+    spec start = deal.bounds[number]
     for at, entry in hand {
+      invariant @is_tallied(given, deal.number, deal.count, dealt_to(hand, at, start))
+      invariant is_table_size(@slots.size)
+      invariant @slots.size > @tallies.size + hands[number..].sum(later => later.size) - at
+
       next.prefetch(at)
       if at + 8 < hand.size { @slots.prefetch(@home_of(hand[at + 8].key)) }
       if at + 4 < hand.size {
         @tallies.prefetch(Int(@slots[@home_of(hand[at + 4].key)]) - 1)
       }
 
-      @add_entry(entry, index => not is_wide or given[index].letters == given[entry.index].letters)
+      proof others_pass(
+        self,
+        given,
+        deal.number,
+        deal.count,
+        dealt_to(hand, at, start),
+        entry.index,
+      )
+      @add_entry(given, entry, is_wide, deal)
     }
+
+    spec end = deal.bounds[number + 1]
+    proof others_pass(self, given, deal.number, deal.count, dealt_to(hand, hand.size, start), end)
   }
 }
 
-// `is_same` is asked about an earlier term whose key is the entry's.
-inline fn Pile.add_entry(edit self, entry: Entry, is_same: fn(Size) -> Bool) {
-  var slot = @home_of(entry.key)
-  while @slots[slot] != 0 {
-    place = Int(@slots[slot]) - 1
-    edit tally = @tallies[place]
-    if tally.key == entry.key and is_same(tally.index) {
-      if not tally.total.try_add(entry.weight) {
-        @left_over.get_or_insert(place, []).push(entry.weight)
-      }
+inline fn Pile.add_entry(
+  edit self,
+  given: [Term],
+  entry: Entry,
+  is_wide: Bool,
+  deal: ProofOnly<Deal>,
+) {
+  proved require is_entry(entry, given, deal.number, deal.count)
+  proved require are_valid_between(given, 0, entry.index + 1)
+  proved require is_wide == (given[0].letters.size > 64)
+  proved require is_table_size(@slots.size), @slots.size > @tallies.size + 1
+  proved require @is_tallied(given, deal.number, deal.count, entry.index)
+  claim @is_tallied(given, deal.number, deal.count, entry.index + 1)
+  claim @slots.size == old @slots.size and @tallies.size <= old @tallies.size + 1
 
-      return
+  spec before = self
+  prove every tally in @tallies {
+    if not is_wide and tally.key == entry.key {
+      given[tally.index].letters == given[entry.index].letters
     }
-
-    slot = (slot + 1) & (@slots.size - 1)
+  } by {
+    narrow_keys_differ(given[tally.index].letters.bytes, given[entry.index].letters.bytes)
   }
 
-  @tallies.push(Tally { key: entry.key, index: entry.index, total: Total.of(entry.weight) })
-  @slots[slot] = u32(@tallies.size)
+  slot =
+    @find(entry.key, index => not is_wide or given[index].letters == given[entry.index].letters)
+  if @slots[slot] == 0 {
+    tally = Tally { key: entry.key, index: entry.index, total: Total.of(entry.weight) }
+    proof table_grows(@slots, @tallies, tally, slot)
+    @tallies.push(tally)
+    @slots[slot] = u32(@tallies.size)
+    proof new_tally(before, self, given, deal.number, deal.count, entry.index)
+    return
+  }
+
+  place = Int(@slots[slot]) - 1
+  if not @tallies[place].total.try_add(entry.weight) {
+    @left_over.get_or_insert(place, []).push(entry.weight)
+  }
+
+  proof one_more_weight(before, self, given, deal.number, deal.count, entry.index, place)
+}
+
+// The slot of the tally that has this key and whose index passes `is_same`, or else the free slot
+// where that tally belongs.
+inline fn Pile.find(self, key: Word, is_same: fn(Size) -> Bool) -> Size {
+  proved require is_table(@slots, @tallies), is_table_size(@slots.size), @slots.size > @tallies.size
+  claim result < @slots.size and are_full(@slots, home(key, @slots.size), result)
+  claim if @slots[result] == 0 {
+    every tally in @tallies { not (tally.key == key and is_same(tally.index)) }
+  } else {
+    @tallies[Int(@slots[result]) - 1].key == key
+      and is_same(@tallies[Int(@slots[result]) - 1].index)
+  }
+
+  var slot = @home_of(key)
+  spec first = slot
+  spec free = free_slot(@slots)
+  while @slots[slot] != 0 {
+    invariant slot < @slots.size and are_full(@slots, first, slot)
+    invariant not is_between(first, free, slot)
+    invariant every passed in 0..@slots.size {
+      if is_between(first, passed, slot) {
+        not (@tallies[Int(@slots[passed]) - 1].key == key
+          and is_same(@tallies[Int(@slots[passed]) - 1].index))
+      }
+    }
+
+    decreases distance(slot, free, @slots.size)
+
+    tally = @tallies[Int(@slots[slot]) - 1]
+    if tally.key == key and is_same(tally.index) { return slot }
+    slot = @slot_after(slot)
+  }
+
+  slot
 }
 
 inline fn Pile.weight_at(self, place: Size) -> F64 {
+  claim identical(result, @tallies[place].total.value_with(@left_over_at(place)))
+
   total = @tallies[place].total
   if not @left_over.is_empty() and @left_over.get(place) is some(weights) {
-    return math.exact_sum(weights + total.parts())
+    return total.value_with(weights)
   }
 
   total.value()
@@ -171,21 +375,49 @@ inline fn Pile.weight_at(self, place: Size) -> F64 {
 
 // The combined terms that first appear from `start` up to `end`.
 simd fn collect(given: [Term], piles: [Pile], start: Size, end: Size) -> List<Term> {
+  proved require start <= end <= given.size, piles.size > 0, are_tallied(piles, given, given.size)
+  claim is_collected(result, given, start, end)
+
   var weights = List.filled(end - start, 0.0), marks = ranks.Marks(end - start)
-  for pile in piles {
+  for number, pile in piles {
+    invariant weights.size == end - start and are_weighed(marks, weights, given, start)
+    invariant every index in start..end {
+      if terms.is_first(given, index) and pile_of(given, index, piles.size) < number {
+        is_settled(marks, given, start, index)
+      }
+    }
+
     first = pile.tallies.partition_point(tally => tally.index < start)
     for place in first..pile.tallies.size {
+      invariant weights.size == end - start and are_weighed(marks, weights, given, start)
+      invariant every index in start..end {
+        if terms.is_first(given, index) and pile_of(given, index, piles.size) < number {
+          is_settled(marks, given, start, index)
+        }
+      }
+
+      invariant every done in first..place {
+        is_settled(marks, given, start, pile.tallies[done].index)
+      }
+
       index = pile.tallies[place].index
       if index >= end { break }
-      weights[index - start] = pile.weight_at(place)
-      if weights[index - start] != 0.0 { marks.add(index - start) }
+      weight = pile.weight_at(place)
+      prove identical(weight, totals.sum_of(terms.weights_of(given, given[index].letters.bytes)))
+      if weight != 0.0 {
+        weights[index - start] = weight
+        marks.add(index - start)
+      }
     }
   }
 
   kept = marks.ranked().map(offset => start + offset)
-  List.filled_by(kept.size, at => {
+  collected = List.filled_by(kept.size, at => {
     if at + 24 < kept.size { given.prefetch(kept[at + 24]) }
     if at + 8 < kept.size { letters.prefetch(given[kept[at + 8]].letters) }
     Term { letters: given[kept[at]].letters, weight: weights[kept[at] - start] }
   })
+
+  proof collected_from(collected, kept, given, start, end)
+  collected
 }

@@ -15,6 +15,6 @@ test "wide terms with the same key are told apart by their letters" {
   given = ["X", "Y", "X"].map(letter => Term { letters: letter.repeat(65), weight: 1.0 })
   entries = List.filled_by(given.size, index => Entry { key: Word {}, index, weight: 1.0 })
   var pile = Pile {}
-  pile.add(given, [entries[..]])
+  pile.add(given, [entries[..]], deal_for(0, 1, [0, 3]))
   expect collect(given, [pile], 0, given.size) == plain.combine(given)
 }

@@ -10,7 +10,7 @@ test "a number that can't be held is refused, and changes nothing" {
   var total = Total.of(1e308)
   expect total.try_add(1.0)
   expect not total.try_add(each(1e-100, 1e308))
-  expect total.parts() == [1e308, 1.0]
+  expect total == Total { high: 1e308, low: 1.0 }
 }
 
 test "what it accepts is added exactly" (numbers: List<F64>) {
@@ -20,5 +20,5 @@ test "what it accepts is added exactly" (numbers: List<F64>) {
   }
 
   expect total.value() == math.exact_sum(accepted)
-  expect math.exact_sum(accepted + total.parts().map(part => -part)) == 0.0
+  expect math.exact_sum(accepted + [-total.high, -total.low]) == 0.0
 }
