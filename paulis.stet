@@ -61,6 +61,9 @@ pub fn Observable.new(given: [Term]) -> Observable fails TermError {
 
 // Packs the terms into bits, ready to say which pairs of them can't share a run.
 pub fn Observable.conflicts(self) -> Conflicts {
+  claim result.size() == @terms.size
+  claim every index, term in @terms { result.text_of(index) == term.letters.bytes }
+
   conflicts.among(@terms.map(term => term.letters[..]))
 }
 

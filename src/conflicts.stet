@@ -3,17 +3,29 @@
 import masks
 import parallel
 import ./blocks { Block, Mask, block_size }
+import ./checking
 import ./counting
 import ./letters
 import ./sorting
-import ./spans { Spans }
+import ./spans { Spans, by_letters }
 
 // Its edges are worked out from the packed bits when they're asked for, and never stored, so its
 // memory doesn't grow with the square of the number of terms.
 pub type Conflicts { spans: Spans, blocks: List<Block> }
+  claim every text in @spans.texts { letters.are_letters(text) }
+
+// The letters of the term that has this index.
+pub spec fn Conflicts.text_of(self, term: Int) -> [u8] { @spans.texts.get(term) else [] }
 
 // The strings have to be of I, X, Y and Z, and all of one width.
 pub fn among(strings: [Str]) -> Conflicts {
+  proved require every string in strings {
+    string.size == strings[0].size and letters.are_letters(string.bytes)
+  }
+
+  claim result.size() == strings.size
+    and every term, string in strings { result.text_of(term) == string.bytes }
+
   spans = Spans(strings)
   terms = sorting.indexes(strings.size)
   packed = parallel.map(terms.chunks(block_size).list(), block => Block(spans, block))
@@ -26,7 +38,9 @@ pub fn Conflicts.size(self) -> Size { @spans.size() }
 // Whether, at some position, the two terms have different letters and neither is I.
 pub fn Conflicts.has(self, a: Size, b: Size) -> Bool {
   require a < @size(), b < @size()
+  claim result == not checking.are_compatible(@text_of(a), @text_of(b))
 
+  proof by_letters(@spans, a, b)
   @spans.clash(a, b)
 }
 

@@ -8,7 +8,7 @@ import ./counting
 import ./letters
 import ./sorting
 import ./spans { Spans }
-import ./terms { Term }
+import ./terms { Term, are_alike }
 import ./totals { Total }
 
 pub data Group {
@@ -22,6 +22,7 @@ pub data Group {
 
 // Groups terms that have been checked and combined. The heaviest group comes first.
 pub fn form_groups(terms: [Term]) -> List<Group> {
+  proved require are_alike(terms)
   claim checking.is_grouping(result, terms)
 
   groups = propose_groups(terms)
@@ -33,6 +34,8 @@ pub fn form_groups(terms: [Term]) -> List<Group> {
 }
 
 fn propose_groups(terms: [Term]) -> List<Group> {
+  proved require are_alike(terms)
+
   spans = Spans(terms.map(term => term.letters[..]))
   colored = coloring.first_fit(spans, hardest_first(terms, spans))
   members = sorting.Buckets(colored.color_of, colored.color_count())

@@ -23,6 +23,9 @@ pub spec fn letter_at(text: [u8], position: Int) -> Int {
   Int(text[position] is 'X' | 'Y') + 2 * Int(text[position] > 'X')
 }
 
+// Two Letters can be measured together.
+pub spec fn agree(a: Int, b: Int) -> Bool { a == b or a == 0 or b == 0 }
+
 pub spec fn Word.at(self, k: Int) -> Int { Int(has_bit(@x, k)) + 2 * Int(has_bit(@z, k)) }
 
 // The word has the text's 64 letters from `start`.
@@ -42,10 +45,18 @@ pub inline fn Word.letter(self, at: masks.Lane64) -> Letter {
 }
 
 // The positions that aren't I.
-pub inline fn Word.used(self) -> u64 { @x | @z }
+pub inline fn Word.used(self) -> u64 {
+  claim every k in 0..64 { has_bit(result, k) == (@at(k) != 0) }
+
+  @x | @z
+}
 
 // Whether, at some position, the two have different letters and neither is I.
-pub inline fn Word.clashes(self, other: Word) -> Bool { (@x & other.z) != (@z & other.x) }
+pub inline fn Word.clashes(self, other: Word) -> Bool {
+  claim result != every k in 0..64 { agree(@at(k), other.at(k)) }
+
+  (@x & other.z) != (@z & other.x)
+}
 
 // The word that begins at `start`, in letters that are all I, X, Y or Z.
 pub inline fn word_at(letters: [u8], start: Size) -> Word {
@@ -55,18 +66,6 @@ pub inline fn word_at(letters: [u8], start: Size) -> Word {
   Word {
     x: bits_where(letters, start, letter => (letter | 1) == 'Y'),
     z: bits_where(letters, start, letter => letter > 'X'),
-  }
-}
-
-// Visits a term's words, each with its first position. It may leave out those that are all I.
-pub inline fn each_word(letters: [u8], visit: fn(Size, Word)) {
-  if letters.size <= 64 {
-    visit(0, word_at(letters, 0))
-    return
-  }
-
-  for start in 0..letters.size by 64 {
-    if not is_blank_at(letters, start) { visit(start, word_at(letters, start)) }
   }
 }
 

@@ -4,10 +4,14 @@
 // never has more spans than letters. One from a molecule has two however long its runs of Zs are,
 // and a hundred thousand of those have only a few thousand different spans among them.
 
+part proofs/spans
+
 import masks
 import parallel
 import cpu/simd512
-import ./letters { Letter, Word }
+import ./checking
+import ./chunks
+import ./letters { Letter, Word, agree, letter_at }
 import ./ranks
 
 // A span stays within one word of 64 positions. Its last letter is `further` on from its first.
@@ -15,7 +19,29 @@ pub data Span { from: u32, further: u8 where it < 64, first: Letter, last: Lette
 
 pub inline fn Span.to(self) -> Size { Int(@from) + @further }
 
+// A span's place and its ends, whether it's held as a Span or as a Code.
+pub spec data Stretch { from: Int, to: Int, first: Int, last: Int }
+
+pub spec fn Span.stretch(self) -> Stretch {
+  Stretch { from: @from, to: Int(@from) + @further, first: @first, last: @last }
+}
+
+// Its Letter at a position, which is I outside it.
+pub spec fn Stretch.at(self, position: Int) -> Int {
+  if position < @from or position > @to {
+    0
+  } else if position == @from {
+    @first
+  } else if position == @to {
+    @last
+  } else {
+    letters.z
+  }
+}
+
 fn Span.word(self) -> Word {
+  claim if @stretch().is_blank() or @stretch().is_real() { @stretch().is_in(result) }
+
   (first, last) = (u64(@first), u64(@last))
   (first_bit, last_bit) = (u64(1) << (@from % 64), u64(1) << (@to() % 64))
   Word {
@@ -43,6 +69,41 @@ pub type Spans {
   // Term t's other spans are others[starts[t]..starts[t + 1]]. Both are empty if no term has any.
   others: List<SpanId>,
   starts: List<Size>,
+  // The terms that were cut.
+  pub readonly texts: ProofOnly<List<List<u8>>>,
+}
+  claim @texts.size == @pairs.size and every text in @texts { text.size == @width }
+  claim is_table(@distinct, @words, @width)
+  claim are_starts(@starts, @pairs.size, @others.size)
+  claim every term in 0..@pairs.size {
+    spell(ids_in(@pairs, @others, @starts, term), stretches_of(@distinct), @texts[term])
+  }
+
+// A term's Letter at a position.
+pub spec fn Spans.letter(self, term: Int, position: Int) -> Int {
+  if 0 <= term < @texts.size { letter_at(@texts[term], position) } else { 0 }
+}
+
+// A span's Letter at a position, which is I outside the span.
+pub spec fn Spans.span_letter(self, id: Int, position: Int) -> Int {
+  if 0 <= id < @distinct.size { @distinct[id].stretch().at(position) } else { 0 }
+}
+
+// All of a term's spans, from the left.
+pub spec fn Spans.ids_of(self, term: Int) -> [SpanId] { ids_in(@pairs, @others, @starts, term) }
+
+// The term has the span's letter or an I at each of its positions.
+pub spec fn Spans.fits(self, id: Int, term: Int) -> Bool {
+  opaque
+  0 <= id < @distinct.size
+    and every position in Int(@distinct[id].from)..@distinct[id].stretch().to + 1 {
+      agree(@span_letter(id, position), @letter(term, position))
+    }
+}
+
+pub spec fn Spans.are_compatible(self, a: Int, b: Int) -> Bool {
+  opaque
+  every position in 0..@width { agree(@letter(a, position), @letter(b, position)) }
 }
 
 // The number of terms.
@@ -56,6 +117,8 @@ pub inline fn Spans.has_others(self) -> Bool { not @starts.is_empty() }
 
 // A term's spans after its first two.
 pub inline fn Spans.others_of(self, term: Size) -> [SpanId] {
+  claim if term < @size() { @ids_of(term) == @pairs[term] + result }
+
   if @has_others() { @others[@starts[term]..@starts[term + 1]] } else { @others }
 }
 
@@ -67,24 +130,47 @@ pub inline fn Spans.each_of(self, term: Size, visit: fn(SpanId)) {
 
 // The term's span at this place from the left, or the blank one after its last.
 inline fn Spans.nth_of(self, term: Size, place: Size) -> SpanId {
+  proved require term < @size()
+  claim result == (@ids_of(term).get(place) else blank)
+
   if place < 2 { @pairs[term][place] } else { @others_of(term).get(place - 2) else blank }
 }
 
 // Whether, at some position, the two terms have different letters and neither is I.
 pub fn Spans.clash(self, a: Size, b: Size) -> Bool {
+  proved require a < @size(), b < @size()
+  claim result == not @are_compatible(a, b)
+
   var done_a: Size = 0, done_b: Size = 0
   loop {
+    invariant done_a <= @ids_of(a).size and done_b <= @ids_of(b).size
+    invariant @are_cleared(a, b, done_a, done_b)
+    decreases @ids_of(a).size + @ids_of(b).size - done_a - done_b
+
     (id_a, id_b) = (@nth_of(a, done_a), @nth_of(b, done_b))
+    proof next_spans(self, a, b, done_a, done_b, id_a, id_b)
     if id_a == blank or id_b == blank { return false }
 
     (span_a, span_b) = (@distinct[id_a], @distinct[id_b])
+    proof words_agree(self, id_a, id_b)
     if @words[id_a].clashes(@words[id_b]) and span_a.from / 64 == span_b.from / 64 { return true }
     done_a += Int(span_a.to() <= span_b.to())
     done_b += Int(span_b.to() <= span_a.to())
   }
 }
 
-pub inline fn Spans.is_all_i(self, term: Size) -> Bool { @pairs[term][0] == blank }
+pub inline fn Spans.is_all_i(self, term: Size) -> Bool {
+  require term < @size()
+  claim result == every position in 0..@width { @letter(term, position) == 0 }
+
+  proof spans_of(self, term)
+  prove @ids_of(term)[0] == @pairs[term][0]
+  prove if @pairs[term][0] != blank {
+    @span_letter(@pairs[term][0], @distinct[@pairs[term][0]].from) != 0
+  }
+
+  @pairs[term][0] == blank
+}
 
 // A term with a smaller key comes earlier in the alphabet. The key is made of the first two letters
 // that aren't I, which saves reading through a wide term's Is.
@@ -115,6 +201,8 @@ inline fn code_of(position: Size, further: Int, first: Letter, last: Letter) -> 
 }
 
 fn span_of(code: Size) -> Span {
+  claim result.stretch() == stretch_of(code)
+
   Span {
     from: u32(code / codes_per_position),
     further: u8(code / 16 % 64),
@@ -124,74 +212,302 @@ fn span_of(code: Size) -> Span {
 }
 
 // The spans of some terms. `ends` says where each term's others end, up to the last that has any.
-data Cut { pairs: List<[Code; 2]>, others: List<Code>, ends: List<Size> }
+data Cut {
+  pairs: List<[Code; 2]>,
+  others: List<Code> = [],
+  ends: List<Size> = [],
+  // Each term's spans, in a list of their own.
+  codes: ProofOnly<List<List<Code>>>,
+}
 
-// The strings have to be of I, X, Y and Z, and all of one width.
+// The cuts joined together, with ids in place of codes.
+data Joined { pairs: List<Pair> = [], others: List<SpanId> = [], starts: List<Size> = [] }
+
+// The strings have to be of I, X, Y and Z.
 pub simd fn Spans.new(strings: [Str]) -> Spans {
+  proved require every string in strings { string.size == strings[0].size }
+  claim result.texts.size == strings.size
+  claim every term, string in strings { result.texts[term] == string.bytes }
+
   width = if strings.is_empty() { 0 } else { strings[0].size }
-  cuts = parallel.map(strings.chunks(letters.terms_per_job(width)).list(), job => cut(job))
+  jobs = chunks.of(strings, letters.terms_per_job(width))
+  cuts = parallel.map(jobs, job => cut(job))
+  prove every number, job in jobs { cuts[number].is_cut_from(job, width) }
 
-  var marks = ranks.Marks(max(width, 1) * codes_per_position)
-  marks.add(0)
-  for part in cuts {
-    for pair in part.pairs {
-      marks.add(pair[0])
-      marks.add(pair[1])
-    }
-
-    for code in part.others { marks.add(code) }
-  }
-
-  in_use = marks.ranked()
+  in_use = codes_in_use(cuts, proof_only(jobs), width)
+  spec table = in_use.numbers().map(code => stretch_of(code))
   other_count = cuts.sum(part => part.others.size)
-  var pairs = List<Pair>(), others = List<SpanId>(), starts = List<Size>()
-  pairs.reserve_exact(strings.size)
-  others.reserve_exact(other_count)
-  if other_count > 0 { starts.push(0) }
-  for part in cuts {
-    for pair in part.pairs {
-      pairs.push([SpanId(in_use.rank_of(pair[0])), SpanId(in_use.rank_of(pair[1]))])
+  var joined = Joined {}
+  joined.pairs.reserve_exact(strings.size)
+  joined.others.reserve_exact(other_count)
+  if other_count > 0 { joined.starts.push(0) }
+  for number, part in cuts {
+    invariant joined.pairs.size == min(number * letters.terms_per_job(width), strings.size)
+    invariant joined.starts.is_empty() == (other_count == 0)
+    invariant are_starts(joined.starts, joined.pairs.size, joined.others.size)
+    invariant every term in 0..joined.pairs.size {
+      spell(joined.ids_of(term), table, strings[term].bytes)
     }
 
-    if other_count == 0 { continue }
-    for end in part.ends { starts.push(others.size + end) }
-    for code in part.others { others.push(SpanId(in_use.rank_of(code))) }
-    starts.grow_to(pairs.size + 1, others.size)
+    spec done = joined.pairs.size
+    joined.add(part, in_use)
+    prove every term in done..joined.pairs.size {
+      spell(joined.ids_of(term), table, strings[term].bytes)
+    } by {
+      prove jobs[number][term - done] == strings[term]
+      named_codes_spell(
+        joined.ids_of(term),
+        part.codes[term - done],
+        in_use.numbers(),
+        strings[term].bytes,
+      )
+    }
   }
 
   distinct = in_use.map(span_of)
-  Spans { width, distinct, words: distinct.map(span => span.word()), pairs, others, starts }
+  words = distinct.map(span => span.word())
+  prove every id, span in distinct { span.stretch() == stretch_of(in_use.numbers()[id]) }
+  prove stretches_of(distinct) == table
+  proof ascending_codes_make_a_table(in_use.numbers(), distinct, words, width)
+
+  Joined { pairs, others, starts } = take joined
+  spec texts = strings.map(string => string.bytes)
+  Spans { width, distinct, words, pairs, others, starts, texts: proof_only(texts) }
+}
+
+inline fn codes_in_use(cuts: [Cut], jobs: ProofOnly<List<List<Text>>>, width: Size) -> ranks.Ranks {
+  proved require cuts.size == jobs.size,
+    every number, job in jobs { cuts[number].is_cut_from(job, width) }
+  claim are_codes(result.numbers(), width)
+  claim every part in cuts { part.is_among(result.numbers()) }
+
+  var marks = ranks.Marks(max(width, 1) * codes_per_position)
+  marks.add(0)
+  for number, part in cuts {
+    invariant marks.has(0) and every code: Int {
+      if marks.has(code) { is_code(code, width) }
+    }
+
+    invariant every done in cuts[..number] { done.is_marked_in(marks) }
+
+    proof cut_has_codes(part, jobs[number], width)
+    part.mark(edit marks)
+  }
+
+  marks.ranked()
+}
+
+inline fn Cut.mark(self, edit marks: ranks.Marks) {
+  proved require every pair in @pairs { pair[0] >= 0 and pair[1] >= 0 }
+  claim @is_marked_in(marks)
+  claim every code: Int {
+    if (old marks).has(code) { marks.has(code) }
+  }
+
+  claim every code: Int {
+    if marks.has(code) { (old marks).has(code) or @uses(code) }
+  }
+
+  for at, pair in @pairs {
+    invariant every done in @pairs[..at] { marks.has(done[0]) and marks.has(done[1]) }
+    invariant every code: Int {
+      if (old marks).has(code) { marks.has(code) }
+    }
+
+    invariant every code: Int {
+      if marks.has(code) { (old marks).has(code) or @uses(code) }
+    }
+
+    marks.add(pair[0])
+    marks.add(pair[1])
+  }
+
+  for at, other in @others {
+    invariant every done in @pairs { marks.has(done[0]) and marks.has(done[1]) }
+    invariant every done in @others[..at] { marks.has(done) }
+    invariant every code: Int {
+      if (old marks).has(code) { marks.has(code) }
+    }
+
+    invariant every code: Int {
+      if marks.has(code) { (old marks).has(code) or @uses(code) }
+    }
+
+    marks.add(other)
+  }
+}
+
+inline fn Joined.add(edit self, part: Cut, in_use: ranks.Ranks) {
+  proved require part.is_laid_out(), part.is_among(in_use.numbers())
+  proved require are_starts(@starts, @pairs.size, @others.size)
+  proved require part.others.is_empty() or not @starts.is_empty()
+  claim @pairs.size == old @pairs.size + part.pairs.size
+  claim @starts.is_empty() == (old @starts).is_empty()
+  claim are_starts(@starts, @pairs.size, @others.size)
+  claim every term in 0..old @pairs.size { @ids_of(term) == (old self).ids_of(term) }
+  claim every term, codes in part.codes {
+    name(@ids_of(old @pairs.size + term), codes, in_use.numbers())
+  }
+
+  spec before = self
+  for at, pair in part.pairs {
+    invariant has_named_pairs(@pairs, before.pairs, part.pairs[..at], in_use.numbers())
+
+    @pairs.push([SpanId(in_use.rank_of(pair[0])), SpanId(in_use.rank_of(pair[1]))])
+  }
+
+  if not @starts.is_empty() {
+    for at, end in part.ends {
+      invariant @starts.size == before.starts.size + at
+        and @starts[..before.starts.size] == before.starts
+      invariant every done in 0..at {
+        @starts[before.starts.size + done] == @others.size + part.ends[done]
+      }
+
+      @starts.push(@others.size + end)
+    }
+
+    for at, code in part.others {
+      invariant has_named_others(@others, before.others, part.others[..at], in_use.numbers())
+
+      @others.push(SpanId(in_use.rank_of(code)))
+    }
+
+    @starts.grow_to(@pairs.size + 1, @others.size)
+  }
+
+  proof cut_is_joined(before, self, part, in_use.numbers())
 }
 
 simd fn cut(strings: [Str]) -> Cut {
+  claim result.is_laid_out() and result.pairs.size == strings.size
+  claim every term, string in strings { cover(result.codes[term], string.bytes, string.size) }
+
   simd512.enable()
-  var pairs = List.filled(strings.size, [0; 2]), others = List<Code>(), ends = List<Size>()
-  for term, string in strings {
-    if term + 8 < strings.size { letters.prefetch(strings[term + 8]) }
-    var count = 0
-    letters.each_word(string, (start, word) => {
-      // A span ends at the next X or Y, or else at the last letter before an I.
-      before_i = word.used() & ~(word.used() >> 1)
-      var left = word.used()
-      while left != 0 {
-        first = masks.first_set_bit(left)
-        stops = (before_i & left) | (word.x & masks.clear_first_set_bit(left))
-        last = masks.first_set_bit(stops)
-        left &= ~(stops ^ (stops - 1))
-
-        code = code_of(start + first, last - first, word.letter(first), word.letter(last))
-        if count < 2 {
-          pairs[term][count] = code
-        } else {
-          if count == 2 { ends.grow_to(term + 1, others.size) }
-          others.push(code)
-          ends[term] = others.size
-        }
-
-        count += 1
-      }
-    })
+  var part = Cut {
+    pairs: List.filled(strings.size, [0; 2]),
+    codes: proof_only(strings.map(_ => no_codes())),
   }
 
-  Cut { pairs, others, ends }
+  for term, string in strings {
+    invariant part.pairs.size == strings.size and part.is_filling(term, 0)
+    invariant every done in 0..term {
+      cover(part.codes[done], strings[done].bytes, strings[done].size)
+    }
+
+    if term + 8 < strings.size { letters.prefetch(strings[term + 8]) }
+    part.add_term(term, string)
+  }
+
+  part
+}
+
+inline fn Cut.add_term(edit self, term: Size, text: [u8]) {
+  proved require term < @pairs.size, @is_filling(term, 0)
+  claim @is_filling(term + 1, 0) and @keeps_before(old self, term)
+  claim cover(@codes[term], text, text.size)
+
+  var count: Size = 0
+  if text.size <= 64 {
+    @add_word(term, edit count, text, 0)
+    proof cover_passes_blanks(@codes[term], text, 64, text.size)
+    return
+  }
+
+  for word in 0..text.size.ceil_div(64) {
+    invariant @is_filling(term, count) and @keeps_before(old self, term)
+    invariant cover(@codes[term], text, 64 * word)
+
+    if letters.is_blank_at(text, 64 * word) {
+      proof cover_passes_blanks(@codes[term], text, 64 * word, 64 * word + 64)
+    } else {
+      @add_word(term, edit count, text, 64 * word)
+    }
+  }
+
+  proof cover_passes_blanks(@codes[term], text, 64 * text.size.ceil_div(64), text.size)
+}
+
+// Adds the spans in the word at `start`. `count` is how many the term has so far.
+inline fn Cut.add_word(edit self, term: Size, edit count: Size, text: [u8], start: Size) {
+  proved require term < @pairs.size, @is_filling(term, count), letters.starts_word(text, start)
+  proved require cover(@codes[term], text, start)
+  claim @is_filling(term, count) and @keeps_before(old self, term)
+  claim cover(@codes[term], text, start + 64)
+
+  word = letters.word_at(text, start)
+  var left = word.used()
+  spec var from = 0
+  while left != 0 {
+    invariant 0 <= from <= 64 and is_rest(left, word, from)
+    invariant @is_filling(term, count) and @keeps_before(old self, term)
+    invariant cover(@codes[term], text, start + from)
+    decreases 64 - from
+
+    (first, last, rest) = next_span(word, left, proof_only(from))
+    code = code_of(start + first, last - first, word.letter(first), word.letter(last))
+    proof cover_grows(@codes[term], text, word, start, from, first, last, code)
+    @add_code(term, count, code)
+    count += 1
+    left = rest
+    spec from = last + 1
+  }
+
+  prove every k in from..64 { not has_bit(left, k) and word.at(k) == 0 }
+  prove every position in start + from..start + 64 {
+    letter_at(text, position) == word.at(position - start)
+  }
+
+  proof cover_passes_blanks(@codes[term], text, start + from, start + 64)
+}
+
+// The ends of the first span among the positions that are `left`, and the positions after it.
+inline fn next_span(word: Word, left: u64, from: ProofOnly<Int>) -> (Int, Int, u64) {
+  proved require left != 0, 0 <= from <= 64, is_rest(left, word, from)
+  claim is_next_span(word, from, result.0, result.1) and is_rest(result.2, word, result.1 + 1)
+
+  // A span ends at the next X or Y, or else at the last letter before an I.
+  before_i = word.used() & ~(word.used() >> 1)
+  first = masks.first_set_bit(left)
+  stops = (before_i & left) | (word.x & masks.clear_first_set_bit(left))
+  last = masks.first_set_bit(stops)
+  prove every k in 0..64 {
+    has_bit(stops, k)
+      == (has_bit(left, k) and (word.at(k + 1) == 0 or (k != first and has_bit(word.x, k))))
+  }
+
+  prove every k in first..65 {
+    if k <= last { has_bit(left, k) }
+  }
+
+  prove every k in 0..64 {
+    has_bit(left & ~(stops ^ (stops - 1)), k) == (has_bit(left, k) and k > last)
+  }
+
+  (first, last, left & ~(stops ^ (stops - 1)))
+}
+
+inline fn Cut.add_code(edit self, term: Size, count: Size, code: Code) {
+  proved require term < @pairs.size, @is_filling(term, count)
+  claim @is_filling(term, count + 1) and @keeps_before(old self, term)
+  claim @codes[term] == (old @codes)[term] + [code]
+
+  spec before = self
+  if count < 2 {
+    @pairs[term][count] = code
+  } else {
+    if count == 2 { @ends.grow_to(term + 1, @others.size) }
+    @others.push(code)
+    @ends[term] = @others.size
+  }
+
+  @codes = proof_only(@codes.with_item_at(term, @codes[term] + [code]))
+  prove every other in -1..@pairs.size {
+    @end_of(other) == before.end_of(other) + Int(other >= term and count >= 2)
+  }
+
+  prove every other in 0..@pairs.size { @holds(other) } by {
+    prove before.holds(other)
+    cases other == term
+  }
 }
