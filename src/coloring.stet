@@ -61,6 +61,8 @@ pub fn first_fit(spans: Spans, order: [u32], scout_from: Size = 4096) -> Colorin
 }
 
 simd fn Coloring.scout(self, spans: Spans, terms: [u32], scouted: Size) -> Prospects {
+  claim result.block.is_from(spans)
+
   block = Block(spans, terms)
   var promising = List<u32>()
   if scouted > 0 {
@@ -118,6 +120,8 @@ type Placing {
 
 // Chooses a color for each term of a block. Each color is tried once, so none has to change yet.
 simd fn Coloring.place(self, spans: Spans, prospects: Prospects) -> List<Choice> {
+  proved require prospects.block.is_from(spans)
+
   var candidates = copy prospects.promising
   candidates.append(
     List.filled_by(@color_count() - prospects.scouted, at => u32(prospects.scouted + at))

@@ -38,6 +38,20 @@ pub spec fn starts_word(text: [u8], start: Int) -> Bool {
   start == 0 or (0 < start < text.size and start % 64 == 0)
 }
 
+// Where one Letter is laid over another that it agrees with, what shows is the one that isn't I.
+pub spec fn is_overlay(shown: Int, under: Int, over: Int) -> Bool {
+  if agree(under, over) {
+    shown == if over == 0 { under } else { over }
+  } else {
+    shown != 0
+  }
+}
+
+pub proof fn or_overlays(shown: Word, under: Word, over: Word) {
+  require shown.x == under.x | over.x, shown.z == under.z | over.z
+  claim every k in 0..64 { is_overlay(shown.at(k), under.at(k), over.at(k)) }
+}
+
 pub inline fn Word.letter(self, at: masks.Lane64) -> Letter {
   claim result == @at(at)
 
