@@ -114,7 +114,30 @@ proof fn no_conflicts(graph: Conflicts, term: Int, start: Int, end: Int) {
 }
 
 // Tests every pair, and returns how many terms each one conflicts with.
-pub fn Conflicts.counts(self) -> List<Size> { counting.count_conflicts(@spans) }
+pub fn Conflicts.counts(self) -> List<Size> {
+  claim result.size == @size()
+  claim every term, count in result { count == @conflicting(term, @size()).size }
+
+  prove every term in 0..@size() {
+    @conflicting(term, @size()).size == @size() - counting.compatible_count(@spans, term)
+  } by {
+    the_rest_conflict(self, term, @size())
+  }
+
+  counting.count_conflicts(@spans)
+}
+
+proof fn the_rest_conflict(graph: Conflicts, term: Int, end: Int) {
+  require 0 <= term < graph.size(), 0 <= end <= graph.size()
+  claim graph.conflicting(term, end).size
+    == end - counting.compatible_in(graph.spans, range_list(0, end), term)
+
+  if end > 0 {
+    the_rest_conflict(graph, term, end - 1)
+    by_letters(graph.spans, term, end - 1)
+    compatible_by_spans(graph.spans, term, end - 1)
+  }
+}
 
 // The terms of a block that are compatible with this one.
 inline fn Conflicts.compatible(self, term: Size, block: Block) -> Mask {

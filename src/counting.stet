@@ -1,9 +1,12 @@
 // Tests every pair of terms, eight terms against a block of 512 at a time, and counts conflicts.
 
+part proofs/counting
+
 import parallel
-import ./blocks { Block, Mask, block_size, both, no_terms }
+import ./blocks { Block, Mask, block_size, both, has_lane, no_terms }
+import ./chunks
 import ./sorting { Buckets }
-import ./spans { SpanId, Spans, blank }
+import ./spans { SpanId, Spans, blank, blank_fits, compatible_by_spans, spans_of }
 
 const squad_size = 8
 
@@ -19,111 +22,407 @@ data Squads {
   // The terms that are in no team. A squad of them has as many rows as any of its terms has spans.
   mixed_rows: List<Row> = [],
   mixed_ends: List<Size> = [],
+  // The terms of each squad, of either kind.
+  team_terms: ProofOnly<List<List<Int>>> = proof_only([]),
+  mixed_terms: ProofOnly<List<List<Int>>> = proof_only([]),
 }
 
 // How many terms each one conflicts with.
 pub fn count_conflicts(spans: Spans) -> List<Size> {
+  claim result.size == spans.size()
+  claim every term, count in result { count == spans.size() - compatible_count(spans, term) }
+
   // In this order a block's terms begin alike, so most teams' shared span clashes with them all.
-  by_first_span = Buckets(spans.pairs.map(pair => pair[0]), spans.distinct.size)
+  firsts = spans.pairs.map(pair => pair[0])
+  prove every term, first in firsts { first < spans.distinct.size } by { spans_of(spans, term) }
+  by_first_span = Buckets(firsts, spans.distinct.size)
   squads = form_squads(spans, by_first_span)
-  parts = by_first_span.items.chunks(block_size).list()
-  compatible = parallel.map(parts, terms => {
-    count_compatible(Block(spans, terms).fitting_spans(spans), squads, spans.size())
-  })
+  items = by_first_span.items
+  parts = chunks.of(items, block_size)
+  compatible = parallel.map(parts, terms => count_compatible(Block(spans, terms), spans, squads))
 
   var counts: List<Size> = List.filled(spans.size(), 0)
-  for part, terms in parts {
-    for lane, term in terms { counts[term] = spans.size() - compatible[part][lane] }
+  for at, term in items {
+    invariant counts.size == spans.size()
+    invariant every done in items[..at] {
+      counts[done] == spans.size() - compatible_count(spans, done)
+    }
+
+    prove parts[at / block_size][at % block_size] == term
+    counts[term] = spans.size() - compatible[at / block_size][at % block_size]
   }
 
   counts
 }
 
+pub spec fn compatible_count(spans: Spans, term: Int) -> Int {
+  compatible_in(spans, range_list(0, spans.pairs.size), term)
+}
+
 fn form_squads(spans: Spans, by_first_span: Buckets) -> Squads {
+  proved require by_first_span.limit() == spans.distinct.size
+  proved require by_first_span.keys == spans.pairs.map(pair => pair[0])
+  claim result.are_all_of(spans)
+
+  spec keys = by_first_span.keys
   var squads = Squads {}, strays = List<u32>()
   for first in 0..spans.distinct.size {
-    start = squads.team_rows.size
-    for terms in by_first_span.of(first).chunks(squad_size) {
-      if terms.size < squad_size / 2 or terms.any(term => not spans.others_of(term).is_empty()) {
-        for term in terms { strays.push(term) }
-        continue
-      }
-
-      squads.team_rows.push([blocks.closed_span(spans); squad_size])
-      edit row = squads.team_rows[squads.team_rows.size - 1]
-      for place, term in terms { row[place] = spans.pairs[term][1] }
+    invariant squads.has_teams_of(spans) and squads.has_no_mixed() and are_terms(strays, spans)
+    invariant every other: Int {
+      compatible_in_all(spans, squads.team_terms, other) + compatible_in(spans, strays, other)
+        == compatible_keyed(spans, keys, first, other)
     }
 
-    end = squads.team_rows.size
-    if end > start {
-      squads.teams.push(Team { shared: SpanId(first), end: u32(end) })
+    squads.add_team(spans, SpanId(first), by_first_span.of(first), edit strays)
+    prove every other: Int {
+      compatible_keyed(spans, keys, first + 1, other)
+        == compatible_keyed(spans, keys, first, other)
+          + compatible_in(spans, sorting.with_key(keys, first, keys.size), other)
+    } by {
+      sorting.one_more_bucket(keys, first, keys.size, term => spans.are_compatible(term, other))
     }
   }
 
-  for terms in strays.chunks(squad_size) { squads.add_mixed(spans, terms) }
+  prove every other: Int {
+    compatible_keyed(spans, keys, spans.distinct.size, other) == compatible_count(spans, other)
+  }
+
+  spec teamed = squads
+  var done: Size = 0
+  while done < strays.size {
+    invariant done <= strays.size and squads.has_mixed_of(spans) and squads.has_same_teams(teamed)
+    invariant every other: Int {
+      compatible_in_all(spans, squads.mixed_terms, other)
+        == compatible_in(spans, strays[..done], other)
+    }
+
+    end = min(done + squad_size, strays.size)
+    squads.add_mixed(spans, strays[done..end])
+    prove strays[..end] == strays[..done] + strays[done..end]
+    done = end
+  }
+
   squads
 }
 
+// Forms squads of the terms that begin with `shared`. Any that don't suit a team become strays.
+inline fn Squads.add_team(
+  edit self,
+  spans: Spans,
+  shared: SpanId,
+  members: [u32],
+  edit strays: List<u32>,
+) {
+  proved require shared < spans.distinct.size, @has_teams_of(spans), @has_no_mixed()
+  proved require are_terms(strays, spans), are_terms(members, spans)
+  proved require every term in members { spans.pairs[term][0] == shared }
+  claim @has_teams_of(spans) and @has_no_mixed() and are_terms(strays, spans)
+  claim every other: Int {
+    compatible_in_all(spans, @team_terms, other) + compatible_in(spans, strays, other)
+      == compatible_in_all(spans, old @team_terms, other)
+        + compatible_in(spans, old strays, other)
+        + compatible_in(spans, members, other)
+  }
+
+  start = @team_rows.size
+  var done: Size = 0
+  while done < members.size {
+    invariant done <= members.size
+      and @is_forming(old self, spans, shared)
+      and are_terms(strays, spans)
+    invariant every other: Int {
+      compatible_in_all(spans, @team_terms, other) + compatible_in(spans, strays, other)
+        == compatible_in_all(spans, old @team_terms, other)
+          + compatible_in(spans, old strays, other)
+          + compatible_in(spans, members[..done], other)
+    }
+
+    terms = members[done..min(done + squad_size, members.size)]
+    prove members[..done + terms.size] == members[..done] + terms
+    done += terms.size
+    if terms.size < squad_size / 2 or terms.any(term => not spans.others_of(term).is_empty()) {
+      strays.extend(terms)
+    } else {
+      @team_rows.push(team_row(spans, shared, terms))
+      @team_terms = proof_only(@team_terms + [terms])
+    }
+  }
+
+  if @team_rows.size > start { @teams.push(Team { shared, end: u32(@team_rows.size) }) }
+}
+
+inline fn team_row(spans: Spans, shared: SpanId, terms: [u32]) -> Row {
+  proved require terms.size <= squad_size, are_terms(terms, spans)
+  proved require every term in terms {
+    spans.pairs[term][0] == shared and spans.ids_of(term).size == 2
+  }
+
+  claim is_team_row(spans, shared, result, terms)
+
+  var row = [blocks.closed_span(spans); squad_size]
+  for place, term in terms {
+    invariant every at in 0..squad_size {
+      row[at] == if at < place { spans.pairs[terms[at]][1] } else { spans.distinct.size }
+    }
+
+    row[place] = spans.pairs[term][1]
+  }
+
+  proof second_spans_make_a_row(spans, shared, row, terms)
+  row
+}
+
 fn Squads.add_mixed(edit self, spans: Spans, terms: [u32]) {
+  proved require terms.size <= squad_size, are_terms(terms, spans), @has_mixed_of(spans)
+  claim @has_mixed_of(spans)
+    and @has_same_teams(old self)
+    and @mixed_terms == old @mixed_terms + [terms]
+
+  spec before = self
   start = @mixed_rows.size
-  var depth = 2
-  for term in terms { depth = max(depth, 2 + spans.others_of(term).size) }
+  var depth: Size = 2
+  for place, term in terms {
+    invariant depth >= 2 and every done in terms[..place] { spans.ids_of(done).size <= depth }
+
+    depth = max(depth, 2 + spans.others_of(term).size)
+  }
+
   @mixed_rows.grow_by(depth, [blank; squad_size])
   @mixed_ends.push(@mixed_rows.size)
+  @mixed_terms = proof_only(@mixed_terms + [terms])
+  write_columns(edit @mixed_rows[start..], spans, terms)
+  proof mixed_squads_grow(before, self, spans, terms)
+}
 
-  edit rows = @mixed_rows[start..]
-  rows[0][terms.size..].fill(blocks.closed_span(spans))
+// Writes each term's spans down its own place in the rows.
+inline fn write_columns(edit rows: [Row], spans: Spans, terms: [u32]) {
+  proved require terms.size <= squad_size, are_terms(terms, spans), rows.size >= 2
+  proved require every row in rows { row == [blank; squad_size] }
+  proved require every term in terms { spans.ids_of(term).size <= rows.size }
+  claim is_mixed_squad(spans, rows, terms)
+
   for place, term in terms {
-    var row = 0
-    spans.each_of(term, id => {
-      rows[row][place] = id
-      row += 1
-    })
+    invariant has_columns(rows, spans, terms[..place])
+
+    spec before = rows
+    spec ids = spans.ids_of(term)
+    proof spans_of(spans, term)
+    rows[0][place] = spans.pairs[term][0]
+    rows[1][place] = spans.pairs[term][1]
+    for at, id in spans.others_of(term) {
+      invariant every depth in 0..rows.size {
+        every k in 0..squad_size {
+          rows[depth][k]
+            == if k == place and depth < at + 2 { ids[depth] } else { before[depth][k] }
+        }
+      }
+
+      rows[at + 2][place] = id
+    }
   }
+
+  spec open = rows
+  rows[0][terms.size..].fill(blocks.closed_span(spans))
+  proof columns_make_a_squad(spans, open, rows, terms)
 }
 
 // For each term of a block, the number of terms that it's compatible with.
-simd fn count_compatible(fitting: [Mask], squads: Squads, most: Size) -> [u32; block_size] {
+simd fn count_compatible(block: Block, spans: Spans, squads: Squads) -> [u32; block_size] {
+  proved require block.is_from(spans), squads.are_all_of(spans)
+  claim every lane, term in block.terms { result[lane] == compatible_count(spans, term) }
+
+  fitting = block.fitting_spans(spans)
+
   // Bit k of every term's count is in digits[k]. The low three stay in registers, and what they
   // carry is saved up, so that it can be added eight at a time too.
-  var digits = List.filled(max(most.bit_width(), 6), no_terms), low = [no_terms; 3]
+  var digits = List.filled(max(spans.size().bit_width(), 6), no_terms), low = [no_terms; 3]
   var carries = Carries {}, start: Size = 0
-  for team in squads.teams {
+  spec size = digits.size
+  proof nothing_is_counted(low, carries, digits)
+  for number, team in squads.teams {
+    invariant start == squads.team_end(number - 1) and digits.size == size
+    invariant has_counted(low, carries, digits, block, spans, squads.team_terms[..start])
+
     rows = squads.team_rows[start..team.end]
+    spec first = start
     start = team.end
     shared = fitting[team.shared]
-    if blocks.is_empty(shared) { continue }
+    if blocks.is_empty(shared) {
+      proof team_is_skipped(block, spans, squads, number, shared)
+      continue
+    }
 
-    for row in rows {
-      var fits = [shared; squad_size]
-      for place in 0..squad_size { fits[place] = both(shared, fitting[row[place]]) }
-      carries.add(add_eight(edit low, fits), edit digits)
+    for at, row in rows {
+      invariant digits.size == size
+      invariant has_counted(low, carries, digits, block, spans, squads.team_terms[..first + at])
+
+      fits = team_fits(shared, row, fitting)
+      spec terms = squads.team_terms[first + at]
+      prove is_team_row(spans, team.shared, row, terms)
+      proof team_fits_count(block, spans, fitting, team.shared, row, terms, fits)
+      prove squads.team_terms[..first + at + 1] == squads.team_terms[..first + at] + [terms]
+      spec before = (low, carries, digits)
+      add_squad(edit low, edit carries, edit digits, fits)
+      proof one_more_squad(
+        before.0,
+        before.1,
+        before.2,
+        low,
+        carries,
+        digits,
+        fits,
+        block,
+        spans,
+        squads.team_terms[..first + at],
+        terms,
+      )
     }
   }
 
   start = 0
-  for end in squads.mixed_ends {
-    var fits = [fitting[blank]; squad_size]
-    for depth, row in squads.mixed_rows[start..end] {
-      for place in 0..squad_size { fits[place] = both(fits[place], fitting[row[place]]) }
+  for number, end in squads.mixed_ends {
+    invariant start == squads.mixed_end(number - 1) and digits.size == size
+    invariant has_counted(
+      low,
+      carries,
+      digits,
+      block,
+      spans,
+      squads.team_terms + squads.mixed_terms[..number],
+    )
 
-      // Terms with many letters clash with the whole block long before their last span.
-      if depth % 8 == 7 and fits.all(mask => blocks.is_empty(mask)) { break }
-    }
-
+    rows = squads.mixed_rows[start..end]
     start = end
-    carries.add(add_eight(edit low, fits), edit digits)
+    spec terms = squads.mixed_terms[number]
+    prove is_mixed_squad(spans, rows, terms)
+    fits = mixed_fits(rows, fitting)
+    proof mixed_fits_count(block, spans, fitting, rows, terms, fits)
+    spec counted = squads.team_terms + squads.mixed_terms[..number]
+    prove squads.team_terms + squads.mixed_terms[..number + 1] == counted + [terms]
+    spec before = (low, carries, digits)
+    add_squad(edit low, edit carries, edit digits, fits)
+    proof one_more_squad(
+      before.0, before.1, before.2, low, carries, digits, fits, block, spans, counted, terms,
+    )
   }
 
-  while carries.size > 0 { carries.add(no_terms, edit digits) }
+  prove spans.size() < 1 << size
+  proof all_is_counted(low, carries, digits, block, spans, squads)
+  settle(low, edit carries, edit digits)
+  numbers_of(digits)
+}
+
+// For each term of a team's squad, the block's terms that are compatible with it.
+inline fn team_fits(shared: Mask, row: Row, fitting: [Mask]) -> [Mask; squad_size] {
+  claim fit_both(result, shared, row, fitting, squad_size)
+
+  var fits = [shared; squad_size]
+  for place in 0..squad_size {
+    invariant fit_both(fits, shared, row, fitting, place)
+
+    fits[place] = both(shared, fitting[row[place]])
+  }
+
+  fits
+}
+
+// The same for a mixed squad.
+inline fn mixed_fits(rows: [Row], fitting: [Mask]) -> [Mask; squad_size] {
+  claim every place in 0..squad_size { fits_column(result[place], rows, place, rows.size, fitting) }
+
+  var fits = [fitting[blank]; squad_size]
+  for depth, row in rows {
+    invariant every place in 0..squad_size { fits_column(fits[place], rows, place, depth, fitting) }
+
+    for place in 0..squad_size {
+      invariant every k in 0..squad_size {
+        fits_column(fits[k], rows, k, depth + Int(k < place), fitting)
+      }
+
+      fits[place] = both(fits[place], fitting[row[place]])
+    }
+
+    // Terms with many letters clash with the whole block long before their last span.
+    if depth % 8 == 7 and fits.all(mask => blocks.is_empty(mask)) { break }
+  }
+
+  fits
+}
+
+inline fn add_squad(
+  edit low: [Mask; 3],
+  edit carries: Carries,
+  edit digits: [Mask],
+  fits: [Mask; 8],
+) {
+  proved require digits.size >= 6
+  claim every lane in 0..block_size {
+    is_kept(
+      tally(low, carries, digits, lane),
+      tally(old low, old carries, old digits, lane) + lanes_in(fits, lane),
+      digits.size,
+    )
+  }
+
+  carries.add(add_eight(edit low, fits), edit digits)
+}
+
+// Moves all that's been counted into `digits`.
+inline fn settle(low: [Mask; 3], edit carries: Carries, edit digits: [Mask]) {
+  proved require digits.size >= 6
+  claim every lane in 0..block_size {
+    is_kept(
+      value(digits, 0, digits.size, lane),
+      tally(low, old carries, old digits, lane),
+      digits.size,
+    )
+  }
+
+  proof blocks.no_lanes()
+  while carries.size > 0 {
+    invariant every lane in 0..block_size {
+      is_kept(eights(carries, digits, lane), eights(old carries, old digits, lane), digits.size)
+    }
+
+    decreases (8 - carries.size) % 8
+
+    carries.add(no_terms, edit digits)
+  }
+
+  spec before = digits
   for digit in 0..3 { digits[digit] = low[digit] }
+  prove every lane in 0..block_size {
+    value(digits, 0, digits.size, lane)
+      == value_of_three(low, lane) + value(before, 3, digits.size, lane)
+  } by {
+    same_digits(digits, before, 3, digits.size, lane)
+    three_digits(digits, 0, lane)
+  }
+}
+
+// Each lane's digits, as a number.
+inline fn numbers_of(digits: [Mask]) -> [u32; block_size] {
+  claim every lane in 0..block_size { result[lane] == value(digits, 0, digits.size, lane) }
 
   var counts = [u32(0); block_size]
   for digit, mask in digits {
+    invariant every lane in 0..block_size { counts[lane] == value(digits, 0, digit, lane) }
+
     if blocks.is_empty(mask) { continue }
     for half in 0..block_size / 32 {
+      invariant every lane in 0..block_size {
+        counts[lane] == value(digits, 0, digit + Int(lane < 32 * half), lane)
+      }
+
       bits = u32.wrap(mask[half / 2] >> (32 * (half % 2)))
-      for k in 0..32 { counts[32 * half + k] |= ((bits >> k) & 1) << digit }
+      for k in 0..32 {
+        invariant every lane in 0..block_size {
+          counts[lane] == value(digits, 0, digit + Int(lane < 32 * half + k), lane)
+        }
+
+        proof next_digit(counts[32 * half + k], mask, half, k, digit)
+        counts[32 * half + k] |= ((bits >> k) & 1) << digit
+      }
     }
   }
 
@@ -134,33 +433,97 @@ simd fn count_compatible(fitting: [Mask], squads: Squads, most: Size) -> [u32; b
 data Carries { masks: [Mask; 8] = [no_terms; 8], size: Size where it < 8 = 0 }
 
 inline fn Carries.add(edit self, mask: Mask, edit digits: [Mask]) {
+  proved require digits.size >= 6
+  claim @size == (old @size + 1) % 8
+  claim every lane in 0..block_size {
+    is_kept(
+      eights(self, digits, lane),
+      eights(old self, old digits, lane) + 8 * Int(has_lane(mask, lane)),
+      digits.size,
+    )
+  }
+
   @masks[@size] = mask
+  prove @masks[..@size + 1] == (old @masks)[..@size] + [mask]
   @size = (@size + 1) % 8
-  if @size > 0 { return }
+  if @size == 0 { add_eights(edit digits, @masks) }
+}
+
+inline fn add_eights(edit digits: [Mask], masks: [Mask; 8]) {
+  proved require digits.size >= 6
+  claim every lane in 0..block_size {
+    is_kept(
+      value(digits, 3, digits.size, lane),
+      value(old digits, 3, digits.size, lane) + 8 * lanes_in(masks, lane),
+      digits.size,
+    )
+  }
 
   var middle = [digits[3], digits[4], digits[5]]
-  var carry = add_eight(edit middle, @masks)
+  var carry = add_eight(edit middle, masks)
   for digit in 0..3 { digits[3 + digit] = middle[digit] }
-  for digit in 6..digits.size { carry = add_two(edit digits[digit], carry, no_terms) }
+  prove every lane in 0..block_size {
+    value(digits, 3, 6, lane) + worth(carry, 6, lane)
+      == value(old digits, 3, 6, lane) + 8 * lanes_in(masks, lane)
+  } by {
+    three_digits(digits[..6], 3, lane)
+    three_digits((old digits)[..6], 3, lane)
+    same_digits(digits, digits[..6], 3, 6, lane)
+    same_digits(old digits, (old digits)[..6], 3, 6, lane)
+  }
+
+  proof blocks.no_lanes()
+  for digit in 6..digits.size {
+    invariant every later in digit..digits.size { digits[later] == (old digits)[later] }
+    invariant every lane in 0..block_size {
+      value(digits, 3, digit, lane) + worth(carry, digit, lane)
+        == value(old digits, 3, digit, lane) + 8 * lanes_in(masks, lane)
+    }
+
+    spec before = digits
+    carry = add_two(edit digits[digit], carry, no_terms)
+    prove every lane in 0..block_size {
+      value(digits, 3, digit, lane) == value(before, 3, digit, lane)
+    } by {
+      same_digits(digits, before, 3, digit, lane)
+    }
+  }
 }
 
 // Adds eight masks to three binary digits, and returns the carry (Harley and Seal's method).
 inline fn add_eight(edit digits: [Mask; 3], masks: [Mask; 8]) -> Mask {
-  var twos = [no_terms; 4], fours = [no_terms; 2]
-  for k in 0..4 {
-    twos[k] = add_two(edit digits[0], masks[2 * k], masks[2 * k + 1])
+  claim every lane in 0..block_size {
+    value_of_three(digits, lane) + 8 * Int(has_lane(result, lane))
+      == value_of_three(old digits, lane) + lanes_in(masks, lane)
   }
 
-  for k in 0..2 {
-    fours[k] = add_two(edit digits[1], twos[2 * k], twos[2 * k + 1])
+  prove every lane in 0..block_size { lanes_in(masks, lane) == lanes_in_eight(masks, lane) } by {
+    eight_lanes(masks, lane)
   }
 
-  add_two(edit digits[2], fours[0], fours[1])
+  first_twos = add_two(edit digits[0], masks[0], masks[1])
+  second_twos = add_two(edit digits[0], masks[2], masks[3])
+  third_twos = add_two(edit digits[0], masks[4], masks[5])
+  fourth_twos = add_two(edit digits[0], masks[6], masks[7])
+  first_fours = add_two(edit digits[1], first_twos, second_twos)
+  second_fours = add_two(edit digits[1], third_twos, fourth_twos)
+  add_two(edit digits[2], first_fours, second_fours)
 }
 
 inline fn add_two(edit digit: Mask, a: Mask, b: Mask) -> Mask {
+  claim every lane in 0..block_size {
+    Int(has_lane(digit, lane)) + 2 * Int(has_lane(result, lane))
+      == Int(has_lane(old digit, lane)) + Int(has_lane(a, lane)) + Int(has_lane(b, lane))
+  }
+
   var carry = no_terms
   for word in 0..digit.size {
+    invariant every later in word..digit.size { digit[later] == (old digit)[later] }
+    invariant every done in 0..word {
+      digit[done] == (old digit)[done] ^ a[done] ^ b[done]
+        and carry[done] == (a[done] & b[done]) | ((a[done] ^ b[done]) & (old digit)[done])
+    }
+
     carry[word] = (a[word] & b[word]) | ((a[word] ^ b[word]) & digit[word])
     digit[word] ^= a[word] ^ b[word]
   }

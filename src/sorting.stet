@@ -1,6 +1,9 @@
 // Sorts indexes by a rough key with vector instructions, and leaves the few ties to the caller.
 
+part proofs/sorting
+
 import sorted/numbers
+import ./ranks
 
 // Puts the items in ascending order of their keys' high bits. The low bits make room for an item's
 // place, so there's one fewer high bit each time the list doubles. Items that tie stay in the order
@@ -24,25 +27,86 @@ pub fn sort_roughly(edit items: [u32], key: fn(u32) -> u64, settle: fn(edit [u32
 // A key that puts the largest first, whatever the signs.
 pub inline fn largest_first(number: F64) -> u64 { ~(number.bits() <<% 1) }
 
-pub fn indexes(count: Size) -> List<u32> { List.filled_by(count, index => u32(index)) }
+pub fn indexes(count: Size) -> List<u32> {
+  claim result.size == count and every at, index in result { index == at }
+
+  List.filled_by(count, index => u32(index))
+}
 
 // The indexes of `keys`, in a list for each key that's below `limit`.
-pub type Buckets { pub readonly items: List<u32>, starts: List<u32> }
+pub type Buckets {
+  pub readonly items: List<u32>,
+  starts: List<u32>,
+  pub readonly keys: ProofOnly<List<u32>>,
+}
+  claim @starts.size >= 2
+    and @items.size == @keys.size
+    and every key in @keys { key < @starts.size - 2 }
+  claim every key in 0..@starts.size - 1 { @starts[key] == count_below(@keys, key) }
+  claim every key in 0..@starts.size - 2 { has_bucket(@items, @keys, key, @keys.size) }
+
+// The indexes before `end` that have this key, in ascending order.
+pub spec fn with_key(keys: [u32], key: Int, end: Int) -> [Int] {
+  claim every index in result { 0 <= index < min(end, keys.size) and keys[index] == key }
+  claim ranks.is_ascending(result)
+
+  if end <= 0 { return [] }
+  earlier = with_key(keys, key, end - 1)
+  if keys.get(end - 1) is some(last) and last == key { earlier + [end - 1] } else { earlier }
+}
+
+pub spec fn Buckets.limit(self) -> Int { @starts.size - 2 }
 
 pub fn Buckets.new(keys: [u32], limit: Size) -> Buckets {
+  claim result.keys == keys and result.limit() == limit
+  claim (every item in result.items { item < keys.size }) and every index in 0..keys.size {
+    any item in result.items { item == index }
+  }
+
   var starts = List.filled(limit + 2, u32(0))
-  for key in keys { starts[key + 2] += 1 }
-  for at in 2..starts.size { starts[at] += starts[at - 1] }
+  for index, key in keys {
+    invariant starts.size == limit + 2 and every done in keys[..index] { done < limit }
+    invariant every at in 0..limit + 2 { starts[at] == with_key(keys, at - 2, index).size }
+
+    starts[key + 2] += 1
+  }
+
+  for at in 2..starts.size {
+    invariant starts.size == limit + 2
+    invariant every done in 0..at { starts[done] == count_below(keys, done - 1) }
+    invariant every later in at..limit + 2 {
+      starts[later] == with_key(keys, later - 2, keys.size).size
+    }
+
+    starts[at] += starts[at - 1]
+  }
 
   // Each bucket's start moves along as it's filled, and ends up as the next one's.
   var items = List.filled(keys.size, u32(0))
   for index, key in keys {
+    invariant items.size == keys.size and starts.size == limit + 2 and starts[0] == 0
+    invariant every other in 0..limit {
+      starts[other + 1] == count_below(keys, other) + with_key(keys, other, index).size
+    }
+
+    invariant every other in 0..limit { has_bucket(items, keys, other, index) }
+
+    spec before = items
     items[starts[key + 1]] = u32(index)
     starts[key + 1] += 1
+    prove every other in 0..limit { has_bucket(items, keys, other, index + 1) } by {
+      bucket_grows(before, items, keys, other, index)
+    }
   }
 
-  Buckets { items, starts }
+  proof buckets_hold_all(items, keys, limit)
+  Buckets { items, starts, keys: proof_only(keys) }
 }
 
 // The indexes that have this key, in ascending order.
-pub inline fn Buckets.of(self, key: Size) -> [u32] { @items[@starts[key]..@starts[key + 1]] }
+pub inline fn Buckets.of(self, key: Size) -> [u32] {
+  claim if key < @limit() { result == with_key(@keys, key, @keys.size) }
+
+  prove if key < @limit() { has_bucket(@items, @keys, key, @keys.size) }
+  @items[@starts[key]..@starts[key + 1]]
+}
