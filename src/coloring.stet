@@ -3,10 +3,15 @@
 // A term conflicts with one of a color's terms exactly when it clashes with one of their spans. So
 // a block is tested against a color at once, by the spans that added a letter to its setting.
 
+part proofs/coloring
+
 import parallel
-import ./blocks { Block, Mask, block_size, both, is_empty }
-import ./letters { Word }
-import ./spans { SpanId, Spans, blank }
+import ./blocks { Block, Mask, block_size, both, has_lane, is_empty }
+import ./chunks
+import ./letters { Word, agree }
+import ./ranks { is_ascending }
+import ./sorting
+import ./spans { Pair, SpanId, Spans, blank, compatible_by_spans, spans_of, word_of_span }
 
 // Some of a color's spans. Any of them may be blank or repeated, which changes nothing.
 type Row = [SpanId; 8]
@@ -31,12 +36,45 @@ pub type Coloring {
   colors: List<Color> = [],
   samples: List<Sample> = [],
   links: List<Link> = [],
+  // Whether each term has been given its color yet.
+  is_colored: ProofOnly<List<Bool>>,
 }
 
 pub fn Coloring.color_count(self) -> Size { @colors.size }
 
-// It has an I only where all the color's terms do.
-pub inline fn Coloring.setting(self, color: Size) -> [Word] { @settings.chunk(color, @word_count) }
+// The Letter at a position of a color's setting.
+pub spec fn Coloring.letter(self, color: Int, position: Int) -> Int {
+  letter_in(@settings, @word_count, color, position)
+}
+
+// Every term has a color, and every color has a term. A setting has just the letters of its terms.
+pub spec fn Coloring.colors_all_of(self, spans: Spans) -> Bool {
+  @color_of.size == spans.pairs.size
+    and @word_count == max(spans.width.ceil_div(64), 1)
+    and @settings.size == @colors.size * @word_count
+    and (every term, color in @color_of { color < @colors.size and @measures(spans, color, term) })
+    and every color in 0..@colors.size {
+      (any chosen in @color_of { chosen == color }) and every position in 0..spans.width {
+        @letter(color, position) == 0
+          or any term, chosen in @color_of { chosen == color and spans.letter(term, position) != 0 }
+      }
+    }
+}
+
+pub spec fn Coloring.measures(self, spans: Spans, color: Int, term: Int) -> Bool {
+  every position in 0..spans.width {
+    spans.letter(term, position) == 0 or spans.letter(term, position) == @letter(color, position)
+  }
+}
+
+pub inline fn Coloring.setting(self, color: Size) -> [Word] {
+  claim result.size == @word_count
+  claim every position in 0..64 * @word_count {
+    result[position / 64].at(position % 64) == @letter(color, position)
+  }
+
+  @settings.chunk(color, @word_count)
+}
 
 // Of the colors before `scouted`, only the `promising` ones may have room for a term of the block.
 data Prospects { block: Block, promising: List<u32>, scouted: Size }
@@ -45,38 +83,70 @@ const blocks_per_round = 8
 
 // Colors the terms in the order given. Scouting only pays once there are many colors to rule out.
 pub fn first_fit(spans: Spans, order: [u32], scout_from: Size = 4096) -> Coloring {
-  var coloring = Coloring { color_of: List.filled(order.size, 0), word_count: spans.word_count() }
+  proved require is_order_of(order, spans)
+  claim result.colors_all_of(spans)
+
+  var coloring = Coloring {
+    color_of: List.filled(order.size, 0),
+    word_count: spans.word_count(),
+    is_colored: proof_only(order.map(_ => false)),
+  }
 
   // Blocks have to be colored in turn. But a color that has no room for a block never will have, so
   // other threads can rule out most colors for the next few blocks.
-  for round in order.chunks(blocks_per_round * block_size) {
-    scouted = if coloring.color_count() < scout_from { 0 } else { coloring.color_count() }
-    parts = round.chunks(block_size).list()
-    for prospects in parallel.map(parts, terms => coloring.scout(spans, terms, scouted)) {
+  for number, round in chunks.of(order, blocks_per_round * block_size) {
+    spec start = number * blocks_per_round * block_size
+
+    invariant coloring.has_colored(spans, order, start)
+
+    scouted =
+      sorting.indexes(if coloring.color_count() < scout_from { 0 } else { coloring.color_count() })
+    parts = chunks.of(round, block_size)
+    for at, prospects in parallel.map(parts, terms => coloring.scout(spans, terms, scouted)) {
+      invariant coloring.has_colored(spans, order, min(start + at * block_size, start + round.size))
+      invariant scouted.size <= coloring.color_count()
+
+      spec before = coloring
+      spec first = start + at * block_size
+      prove prospects.block.terms == order[first..first + parts[at].size]
       coloring.record(spans, prospects.block, coloring.place(spans, prospects))
+      proof one_more_block(before, coloring, spans, order, first, first + parts[at].size)
     }
   }
 
+  proof all_are_colored(coloring, spans, order)
   coloring
 }
 
-simd fn Coloring.scout(self, spans: Spans, terms: [u32], scouted: Size) -> Prospects {
-  claim result.block.is_from(spans)
+// It lists each term once.
+pub spec fn is_order_of(order: [u32], spans: Spans) -> Bool {
+  order.size == spans.pairs.size
+    and order.all_distinct(term => term)
+    and every term in order { term < order.size }
+}
 
+simd fn Coloring.scout(self, spans: Spans, terms: [u32], colors: [u32]) -> Prospects {
+  proved require @are_linked(), every at, color in colors { color == at }
+  claim result.block.terms == terms
+    and result.block.is_from(spans)
+    and result.scouted == colors.size
+  claim are_colors_between(result.promising, 0, colors.size)
+  claim terminates
+
+  scouted = colors.size
   block = Block(spans, terms)
   var promising = List<u32>()
   if scouted > 0 {
     fitting = block.fitting_spans(spans)
     var kept = [u32(0); batch_size]
     for start in 0..scouted by batch_size {
-      count = @sift(
-        min(batch_size, scouted - start),
-        at => u32(start + at),
-        block.all,
-        fitting,
-        edit kept,
-      )
-      for color in kept[..count] {
+      invariant are_colors_between(promising, 0, min(start, scouted))
+
+      count = @sift(colors[start..min(start + batch_size, scouted)], block.all, fitting, edit kept)
+      prove are_colors_between(kept[..count], start, min(start + batch_size, scouted))
+      for at, color in kept[..count] {
+        invariant are_colors_between(promising, 0, if at == 0 { start } else { kept[at - 1] + 1 })
+
         if not is_empty(@fits(color, block.all, fitting)) { promising.push(color) }
       }
     }
@@ -91,16 +161,25 @@ const batch_size = 64
 // Which those are is hard to predict, so it writes each one and then keeps it or not.
 inline fn Coloring.sift(
   self,
-  size: Size,
-  color_at: fn(Size) -> u32,
+  batch: [u32],
   terms: Mask,
   fitting: [Mask],
   edit kept: [u32; batch_size],
 ) -> Size {
+  proved require 0 < batch.size <= batch_size, is_ascending(batch)
+  claim result <= batch.size
+    and are_colors_between(kept[..result], batch[0], batch[batch.size - 1] + 1)
+
   var count: Size = 0
-  for at in 0..size {
-    kept[count] = color_at(at)
-    count += Int(not is_empty(narrowed(terms, @samples[color_at(at)], fitting)))
+  for at, color in batch {
+    invariant count <= at and every later in 0..count {
+      every earlier in 0..later { kept[earlier] < kept[later] }
+    }
+
+    invariant every place in 0..count { batch[0] <= kept[place] <= batch[at - 1] }
+
+    kept[count] = color
+    count += Int(not is_empty(narrowed(terms, @samples[color], fitting)))
   }
 
   count
@@ -120,26 +199,55 @@ type Placing {
 
 // Chooses a color for each term of a block. Each color is tried once, so none has to change yet.
 simd fn Coloring.place(self, spans: Spans, prospects: Prospects) -> List<Choice> {
-  proved require prospects.block.is_from(spans)
+  proved require prospects.block.is_from(spans), @are_linked(), @are_spelled(spans)
+  proved require are_colors_between(prospects.promising, 0, prospects.scouted),
+    prospects.scouted <= @colors.size
+  claim @can_take(result, spans, prospects.block)
+  claim terminates
 
   var candidates = copy prospects.promising
   candidates.append(
     List.filled_by(@color_count() - prospects.scouted, at => u32(prospects.scouted + at))
   )
 
+  prove are_colors_between(candidates, 0, @colors.size)
+
   block = prospects.block
   fitting = block.fitting_spans(spans)
   var placing = Placing { spans, block, fitting, waiting: block.all }, kept = [u32(0); batch_size]
   placing.choices.reserve_exact(block.terms.size)
-  for batch in candidates.chunks(batch_size) {
+  for start in 0..candidates.size by batch_size {
+    invariant placing.is_for(spans, block, fitting) and @admits_all(placing.choices, spans, block)
+    invariant placing.is_sound(
+      if start < candidates.size { candidates[start] } else { @colors.size }
+    )
+
     if is_empty(placing.waiting) { break }
-    count = @sift(batch.size, at => batch[at], placing.waiting, fitting, edit kept)
+    batch = candidates[start..min(start + batch_size, candidates.size)]
+    count = @sift(batch, placing.waiting, fitting, edit kept)
+    prove are_colors_between(kept[..count], batch[0], batch[batch.size - 1] + 1)
     for color in kept[..count] { @colors.prefetch(color) }
-    for color in kept[..count] { placing.fill(color, @fits(color, placing.waiting, fitting)) }
+    for at, color in kept[..count] {
+      invariant placing.is_for(spans, block, fitting) and @admits_all(placing.choices, spans, block)
+      invariant placing.is_sound(if at == 0 { batch[0] } else { kept[at - 1] + 1 })
+
+      room = @fits(color, placing.waiting, fitting)
+      proof room_is_admitted(self, spans, block, fitting, color, room)
+      placing.fill(color, room)
+    }
   }
 
   var new_color = u32(@color_count())
   while not is_empty(placing.waiting) {
+    invariant placing.is_for(spans, block, fitting) and @admits_all(placing.choices, spans, block)
+    invariant placing.is_sound(new_color) and new_color >= @colors.size
+    invariant every color in @colors.size..new_color {
+      any choice in placing.choices { choice.color == color }
+    }
+
+    decreases block_size - placing.choices.size
+
+    proof new_color_admits(self, spans, new_color)
     placing.fill(new_color, placing.waiting)
     new_color += 1
   }
@@ -149,19 +257,85 @@ simd fn Coloring.place(self, spans: Spans, prospects: Prospects) -> List<Choice>
 
 // Gives this color to the terms that it has room for, earliest first, while they're compatible.
 inline fn Placing.fill(edit self, color: u32, room: Mask) {
+  proved require @block.is_from(@spans), @block.are_fitting(@fitting, @spans), @is_sound(color)
+  proved require every lane in 0..block_size {
+    if has_lane(room, lane) { has_lane(@waiting, lane) }
+  }
+
+  claim @is_for(old @spans, old @block, old @fitting) and @is_sound(color + 1)
+  claim adds_choices(@choices, old @choices, color, room)
+  claim @choices.size > old @choices.size
+    or every lane in 0..block_size { not has_lane(room, lane) }
+
   var fits = room
   while blocks.first_lane(fits) is some(lane) {
+    invariant @is_sound(color + 1) and adds_choices(@choices, old @choices, color, room)
+    invariant @choices.size > old @choices.size or fits == room
+    invariant every other in 0..block_size {
+      if has_lane(fits, other) {
+        has_lane(room, other) and has_lane(@waiting, other) and @suits(color, other)
+      }
+    }
+
+    decreases block_size - @choices.size
+
+    spec before = self
     @choices.push(Choice { lane: u32(lane), color })
     @waiting = blocks.without(@waiting, lane)
-    fits = narrowed(both(fits, @waiting), @block.pairs[lane], @fitting)
-    for id in @spans.others_of(@block.terms[lane]) { fits = both(fits, @fitting[id]) }
+    proof one_more_choice(before, self, color, lane)
+    fits = @compatible_with(lane, both(fits, @waiting))
   }
+}
+
+// Those of the terms that are compatible with the one in this lane.
+inline fn Placing.compatible_with(self, lane: Size, terms: Mask) -> Mask {
+  proved require @block.is_from(@spans),
+    @block.are_fitting(@fitting, @spans),
+    lane < @block.terms.size
+  claim every other in 0..block_size {
+    if has_lane(result, other) {
+      has_lane(terms, other) and @spans.are_compatible(@block.terms[lane], @block.term_in(other))
+    }
+  }
+
+  spec ids = @spans.ids_of(@block.terms[lane])
+  proof spans_of(@spans, @block.terms[lane])
+  var fits = narrowed(terms, @block.pairs[lane], @fitting)
+  for at, id in @spans.others_of(@block.terms[lane]) {
+    invariant is_narrowed(fits, terms, ids[..at + 2], @fitting)
+
+    prove id == ids[at + 2]
+    fits = both(fits, @fitting[id])
+  }
+
+  prove every other in 0..block_size {
+    if has_lane(fits, other) {
+      @spans.are_compatible(@block.terms[lane], @block.term_in(other))
+    }
+  } by {
+    compatible_by_spans(@spans, @block.terms[lane], @block.term_in(other))
+  }
+
+  fits
 }
 
 // Those of the terms that are compatible with all of the color's.
 inline fn Coloring.fits(self, color: Size, terms: Mask, fitting: [Mask]) -> Mask {
+  proved require @are_linked()
+  claim is_narrowed(result, terms, @held(color), fitting)
+
   var fits = narrowed(terms, @colors[color].recent, fitting), next = @colors[color].earlier
   while next != no_link and not is_empty(fits) {
+    invariant every lane in 0..block_size {
+      if has_lane(fits, lane) {
+        has_lane(terms, lane) and every id in @held(color) {
+          has_span(fitting, id, lane) or chain(@links, next).has(id)
+        }
+      }
+    }
+
+    decreases if next == no_link { 0 } else { Int(next) + 1 }
+
     fits = narrowed(fits, @links[next].row, fitting)
     next = @links[next].earlier
   }
@@ -170,43 +344,141 @@ inline fn Coloring.fits(self, color: Size, terms: Mask, fitting: [Mask]) -> Mask
 }
 
 inline fn narrowed<n>(terms: Mask, ids: [SpanId; n], fitting: [Mask]) -> Mask {
+  claim is_narrowed(result, terms, ids, fitting)
+
   var fits = fitting[ids[0]]
-  for k in 1..n { fits = both(fits, fitting[ids[k]]) }
+  for k in 1..n {
+    invariant is_narrowed(fits, fits, ids[..k], fitting)
+
+    fits = both(fits, fitting[ids[k]])
+  }
+
   both(fits, terms)
 }
 
 // Adds a block's terms to their colors. The choices are in order of color, with new ones last.
 simd fn Coloring.record(edit self, spans: Spans, block: Block, choices: [Choice]) {
+  proved require @is_sound(spans),
+    @has_no_unused_color(),
+    block.is_from(spans),
+    @can_take(choices, spans, block)
+  proved require block.terms.size > 0, block.terms.all_distinct(term => term)
+  proved require every term in block.terms { not @has(term) }
+  claim @is_sound(spans) and @has_no_unused_color() and @colors.size >= old @colors.size
+  claim every term in 0..spans.size() {
+    @has(term) == ((old self).has(term) or any new in block.terms { new == term })
+  }
+
+  spec before = self
   color_count = Int(choices[choices.size - 1].color) + 1
   @colors.grow_to(color_count, Color {})
   @samples.grow_to(color_count, [blank; 4])
   @settings.grow_to(color_count * @word_count, Word {})
-  for choice in choices {
-    term = block.terms[choice.lane]
-    @color_of[term] = choice.color
-    @add_span(choice.color, spans, block.pairs[choice.lane][0])
-    @add_span(choice.color, spans, block.pairs[choice.lane][1])
-    for id in spans.others_of(term) { @add_span(choice.color, spans, id) }
+  proof new_colors_are_blank(before, self, spans)
+  for at, choice in choices {
+    invariant @is_sound(spans) and @colors.size == max(color_count, before.colors.size)
+    invariant @is_recording(before, spans, block, choices, at)
+
+    spec earlier = self
+    @add_term(spans, block.terms[choice.lane], block.pairs[choice.lane], choice.color)
+    proof one_more_recorded(before, earlier, self, spans, block, choices, at)
   }
 
+  proof all_are_recorded(before, self, spans, block, choices)
   for choice in choices {
+    invariant @samples.size == @colors.size and every sample in @samples { are_ids(sample, spans) }
+
     recent = @colors[choice.color].recent
     @samples[choice.color] = [recent[0], recent[1], recent[2], recent[3]]
   }
 }
 
-inline fn Coloring.add_span(edit self, number: Size, spans: Spans, id: SpanId) {
-  word = spans.words[id]
-  edit setting = @settings[number * @word_count + spans.distinct[id].from / 64]
-  adds_letters = (word.used() & ~setting.used()) != 0
-  setting = Word { x: setting.x | word.x, z: setting.z | word.z }
+inline fn Coloring.add_term(edit self, spans: Spans, term: Size, pair: Pair, color: u32) {
+  proved require @is_sound(spans),
+    term < spans.size(),
+    pair == spans.pairs[term],
+    color < @colors.size
+  proved require not @has(term), @admits(spans, color, term)
+  claim @is_sound(spans) and @adds_term(old self, spans, color, term)
 
-  // A span that adds no letter is written too, and overwritten by the next. That saves a branch.
+  spec before = self
+  spec ids = spans.ids_of(term)
+  proof spans_of(spans, term)
+  @add_span(color, spans, pair[0])
+  @add_span(color, spans, pair[1])
+  for at, id in spans.others_of(term) {
+    invariant @is_well_formed(spans) and @changes_one_setting(before, color)
+    invariant @has_part_of_term(before, spans, color, term, ids[..at + 2])
+
+    prove id == ids[at + 2]
+    @add_span(color, spans, id)
+  }
+
+  spec spelled = self
+  @color_of[term] = color
+  @is_colored = proof_only(@is_colored.with_item_at(term, true))
+  prove @are_spelled(spans) by { same_spelling(spelled, self, spans) }
+  prove @adds_term(before, spans, color, term)
+  proof term_is_added(before, self, spans, color, term)
+}
+
+inline fn Coloring.add_span(edit self, number: Size, spans: Spans, id: SpanId) {
+  proved require @is_well_formed(spans), number < @colors.size, id < spans.distinct.size
+  proved require every position: Int {
+    agree(@letter(number, position), spans.span_letter(id, position))
+  }
+
+  claim @is_well_formed(spans) and @changes_one_setting(old self, number)
+  claim @adds_span(old self, spans, number, id)
+
+  spec before = self
+  proof word_of_span(spans, id)
+  word = spans.words[id]
+  place = number * @word_count + spans.distinct[id].from / 64
+  setting = @settings[place]
+  adds_letters = (word.used() & ~setting.used()) != 0
+  @settings[place] = Word { x: setting.x | word.x, z: setting.z | word.z }
+  proof setting_gains_span(before, self, spans, number, id, adds_letters)
+
+  @hold(number, id, adds_letters)
+  proof span_is_held(before, self, spans, number, id)
+}
+
+// A span that adds no letter is written too, and overwritten by the next. That saves a branch.
+inline fn Coloring.hold(edit self, number: Size, id: SpanId, adds_letters: Bool) {
+  proved require @are_linked(), number < @colors.size
+  claim @are_linked() and @colors.size == old @colors.size
+  claim identical(self, Coloring { ..old self, colors: @colors, links: @links })
+  claim every limit: Int {
+    if id < limit and (old self).are_ids_below(limit) { @are_ids_below(limit) }
+  }
+
+  claim every color in 0..@colors.size {
+    every held in (old self).held(color) { @held(color).has(held) }
+  }
+
+  claim if adds_letters { @held(number).has(id) }
+
+  spec before = self
   edit color = @colors[number]
   color.recent[color.size] = id
   color.size += u32(adds_letters)
   if color.size == color.recent.size {
+    place = u32(@links.size)
+    if place == no_link { panic("there are more than 4 billion links") }
     @links.push(Link { row: color.recent, earlier: color.earlier })
-    (color.size, color.earlier) = (0, u32(@links.size - 1))
+    (color.size, color.earlier) = (0, place)
+  }
+
+  prove every other in 0..@colors.size {
+    chain(@links, before.colors[other].earlier) == chain(before.links, before.colors[other].earlier)
+  } by {
+    same_chain(before.links, @links, before.colors[other].earlier)
+  }
+
+  prove every other in 0..@colors.size {
+    @held(other) == before.held(other) + if other == number and adds_letters { [id] } else { [] }
+  } by {
+    cases other == number
   }
 }

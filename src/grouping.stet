@@ -64,6 +64,9 @@ inline fn for_each_color<T>(count: Size, make: pure fn(Int) -> T) -> List<T> {
 // Terms with many conflicts choose first, which tends to need fewer groups (Welsh and Powell).
 // Ties go by weight and then by letters, so the order of the caller's list makes no difference.
 fn hardest_first(terms: [Term], spans: Spans) -> List<u32> {
+  proved require terms.size == spans.size()
+  claim coloring.is_order_of(result, spans)
+
   counts = counting.count_conflicts(spans)
   count_bits = max(terms.size.bit_width(), 1)
   var order = sorting.indexes(terms.size)
@@ -79,6 +82,8 @@ fn hardest_first(terms: [Term], spans: Spans) -> List<u32> {
 
 // The terms all have the same number of conflicts.
 fn break_ties(edit ties: [u32], terms: [Term], spans: Spans) {
+  claim is_permutation(ties, old ties)
+
   weight = terms[ties[0]].weight.abs()
   if ties.size > 8 and ties.all(term => terms[term].weight.abs() == weight) {
     sorting.sort_roughly(

@@ -9,14 +9,26 @@ import ./ranks
 // place, so there's one fewer high bit each time the list doubles. Items that tie stay in the order
 // they were in, and each such run is then passed to `settle`.
 pub fn sort_roughly(edit items: [u32], key: fn(u32) -> u64, settle: fn(edit [u32])) {
+  claim is_permutation(items, old items)
+
   low_bits = (u64(1) << items.size.bit_width()) - 1
   var keys = List.filled_by(items.size, at => (key(items[at]) & ~low_bits) | u64(at))
+  prove every at, packed in keys { packed & low_bits == at }
+  spec unsorted = keys
   numbers.sort_u64s(edit keys)
 
   given = copy items
-  var start = 0
   for at, packed in keys {
+    invariant every done in 0..at { items[done] == item_for(keys[done], given, low_bits) }
+
     items[at] = given[Int(packed & low_bits)]
+  }
+
+  proof unpacked_keys(keys, unsorted, items, given, low_bits)
+  var start: Size = 0
+  for at, packed in keys {
+    invariant start <= at and is_permutation(items, given)
+
     if at + 1 == keys.size or (packed ^ keys[at + 1]) > low_bits {
       if at > start { settle(edit items[start..at + 1]) }
       start = at + 1

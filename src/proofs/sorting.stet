@@ -109,3 +109,18 @@ proof fn buckets_hold_all(items: [u32], keys: [u32], limit: Int) {
     prove has_bucket(items, keys, keys[index], keys.size)
   }
 }
+
+spec fn item_for(packed: u64, given: [u32], low_bits: u64) -> u32 {
+  if packed & low_bits < given.size { given[Int(packed & low_bits)] } else { 0 }
+}
+
+proof fn unpacked_keys(keys: [u64], unsorted: [u64], items: [u32], given: [u32], low_bits: u64) {
+  require is_permutation(keys, unsorted), keys.size == unsorted.size == items.size == given.size
+  require every at, packed in unsorted { packed & low_bits == at }
+  require every at, packed in keys { items[at] == item_for(packed, given, low_bits) }
+  claim is_permutation(items, given)
+
+  permutation_map(keys, unsorted, packed => item_for(packed, given, low_bits))
+  prove items == keys.map(packed => item_for(packed, given, low_bits))
+  prove given == unsorted.map(packed => item_for(packed, given, low_bits))
+}
