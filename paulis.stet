@@ -2,7 +2,7 @@
 
 pub module
 
-import ./src/checking
+import ./src/rules
 import ./src/conflicts
 import ./src/grouping
 import ./src/runs
@@ -19,7 +19,13 @@ pub data Plan { terms: List<Term>, groups: List<Group>, runs: List<Int> }
 
 // Combines duplicates, groups the terms and divides the budget among the groups.
 pub fn plan(given: [Term], budget: Int) -> Plan fails TermError | BudgetError {
-  claim if succeeds { checking.is_grouping(result.groups, result.terms) }
+  claim if succeeds { rules.is_grouping(result.groups, result.terms) }
+  claim if succeeds {
+    every group in result.groups {
+      rules.is_tidy(group, result.terms) and rules.is_weighed(group, result.terms)
+    }
+  }
+
   claim if succeeds {
     result.runs.size == result.groups.size and result.runs.sum() == budget
   }
@@ -70,7 +76,10 @@ pub fn Observable.conflicts(self) -> Conflicts {
 // Puts each term in one group of compatible terms. The heaviest group comes first. The coloring is
 // greedy, so there may be a way to use fewer groups.
 pub fn Observable.groups(self) -> List<Group> {
-  claim checking.is_grouping(result, @terms)
+  claim rules.is_grouping(result, @terms)
+  claim every group in result {
+    rules.is_tidy(group, @terms) and rules.is_weighed(group, @terms)
+  }
 
   grouping.form_groups(@terms)
 }

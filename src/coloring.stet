@@ -50,7 +50,7 @@ pub spec fn Coloring.letter(self, color: Int, position: Int) -> Int {
 // Every term has a color, and every color has a term. A setting has just the letters of its terms.
 pub spec fn Coloring.colors_all_of(self, spans: Spans) -> Bool {
   @color_of.size == spans.pairs.size
-    and @word_count == max(spans.width.ceil_div(64), 1)
+    and @has_width(spans.width)
     and @settings.size == @colors.size * @word_count
     and (every term, color in @color_of { color < @colors.size and @measures(spans, color, term) })
     and every color in 0..@colors.size {
@@ -59,6 +59,10 @@ pub spec fn Coloring.colors_all_of(self, spans: Spans) -> Bool {
           or any term, chosen in @color_of { chosen == color and spans.letter(term, position) != 0 }
       }
     }
+}
+
+pub spec fn Coloring.has_width(self, width: Int) -> Bool {
+  @word_count == max(width.ceil_div(64), 1)
 }
 
 pub spec fn Coloring.measures(self, spans: Spans, color: Int, term: Int) -> Bool {

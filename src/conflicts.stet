@@ -3,7 +3,7 @@
 import masks
 import parallel
 import ./blocks { Block, Mask, block_size, has_lane }
-import ./checking
+import ./rules
 import ./chunks
 import ./counting
 import ./letters
@@ -29,7 +29,7 @@ pub spec fn Conflicts.text_of(self, term: Int) -> [u8] { @spans.texts.get(term) 
 
 // Both are terms, and at some position they have different letters, neither of which is I.
 pub spec fn Conflicts.is_conflict(self, a: Int, b: Int) -> Bool {
-  0 <= b < @spans.texts.size and not checking.are_compatible(@text_of(a), @text_of(b))
+  0 <= b < @spans.texts.size and not rules.are_compatible(@text_of(a), @text_of(b))
 }
 
 // The terms before `end` that conflict with this one.

@@ -1,9 +1,10 @@
 // Forms the groups of terms that can share a run.
 
-import math
+part proofs/grouping
+
 import parallel
-import ./checking
-import ./coloring
+import ./rules
+import ./coloring { Coloring }
 import ./counting
 import ./letters
 import ./sorting
@@ -23,24 +24,62 @@ pub data Group {
 // Groups terms that have been checked and combined. The heaviest group comes first.
 pub fn form_groups(terms: [Term]) -> List<Group> {
   proved require are_alike(terms)
-  claim checking.is_grouping(result, terms)
-
-  groups = propose_groups(terms)
-  if not checking.passes(groups, terms) {
-    panic("the coloring lost a term or mixed two that conflict")
+  claim rules.is_grouping(result, terms)
+  claim every group in result {
+    rules.is_tidy(group, terms) and rules.is_weighed(group, terms)
   }
 
+  spans = Spans(terms.map(term => term.letters[..]))
+  prove are_cut_into(terms, spans)
+  colored = coloring.first_fit(spans, hardest_first(terms, spans))
+  members = sorting.Buckets(colored.color_of, colored.color_count())
+  prove every color in 0..colored.color_count() {
+    has_members(members.of(color), colored, color)
+  } by {
+    bucket_has_members(colored, spans, color)
+  }
+
+  weights =
+    for_each_color(colored.color_count(), color => { weight_of(terms, spans, members.of(color)) })
+  order = heaviest_first(weights)
+  groups = for_each_color(order.size, at => {
+    group_of(colored, order[at], spans.width, members.of(order[at]), weights[order[at]])
+  })
+
+  prove every at, group in groups {
+    rules.can_share_a_run(group, terms)
+      and rules.is_tidy(group, terms)
+      and rules.is_weighed(group, terms)
+  } by {
+    color_makes_a_group(group, colored, order[at], spans, terms)
+  }
+
+  proof colors_hold_each_once(groups, order, colored.color_of)
   groups
 }
 
-fn propose_groups(terms: [Term]) -> List<Group> {
-  proved require are_alike(terms)
+inline fn group_of(
+  colored: Coloring,
+  color: Size,
+  width: Size,
+  members: [u32],
+  weight: F64,
+) -> Group {
+  proved require colored.has_width(width)
+  claim result.terms == members and identical(result.weight, weight)
+  claim has_setting(result, colored, color, width)
 
-  spans = Spans(terms.map(term => term.letters[..]))
-  colored = coloring.first_fit(spans, hardest_first(terms, spans))
-  members = sorting.Buckets(colored.color_of, colored.color_count())
-  weights =
-    for_each_color(colored.color_count(), color => { weight_of(terms, spans, members.of(color)) })
+  Group {
+    setting: letters.text_of(colored.setting(color), width),
+    terms: members.map(member => Size(member)),
+    weight,
+  }
+}
+
+// The colors, in order of these weights.
+fn heaviest_first(weights: [F64]) -> List<u32> {
+  claim result.size == weights.size and every color in result { color < weights.size }
+  claim result.all_distinct(color => color)
 
   var order = sorting.indexes(weights.size)
   sorting.sort_roughly(
@@ -49,11 +88,7 @@ fn propose_groups(terms: [Term]) -> List<Group> {
     (edit ties) => { ties.sort_by(color => -weights[color]) },
   )
 
-  for_each_color(order.size, at => Group {
-    setting: letters.text_of(colored.setting(order[at]), spans.width),
-    terms: members.of(order[at]).map(member => Size(member)),
-    weight: weights[order[at]],
-  })
+  order
 }
 
 // A few colors aren't worth waking other threads for.
@@ -97,12 +132,33 @@ fn break_ties(edit ties: [u32], terms: [Term], spans: Spans) {
 }
 
 fn weight_of(terms: [Term], spans: Spans, members: [u32]) -> F64 {
-  var total = Total.of(0.0)
-  if members.all(member => total.try_add(pull_of(terms, spans, member))) { return total.value() }
-  math.exact_sum(members.map(member => pull_of(terms, spans, member)))
+  proved require are_cut_into(terms, spans),
+    members.size > 0,
+    every member in members { member < terms.size }
+  spec pulls = members.map(member => rules.pull(terms, member))
+  claim identical(result, totals.sum_of(pulls))
+
+  var total = Total.of(pull_of(terms, spans, members[0])), left_over = List<F64>()
+  for at in 1..members.size {
+    invariant identical(totals.Running { total, left_over }, totals.running(pulls[..at]))
+
+    pull = pull_of(terms, spans, members[at])
+    prove identical(pulls[..at + 1], pulls[..at] + [pull])
+    proof totals.running_grows(pulls[..at], pull)
+    if not total.try_add(pull) { left_over.push(pull) }
+  }
+
+  total.value_with(left_over)
 }
 
 // The all-I term's value is known without measuring, so it shouldn't draw runs to its group.
 inline fn pull_of(terms: [Term], spans: Spans, term: Size) -> F64 {
+  proved require are_cut_into(terms, spans), term < terms.size
+  claim identical(result, rules.pull(terms, term))
+
+  prove every at, letter in terms[term].letters.bytes {
+    (spans.letter(term, at) == 0) == (letter == 'I')
+  }
+
   if spans.is_all_i(term) { 0.0 } else { terms[term].weight.abs() }
 }

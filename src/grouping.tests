@@ -73,3 +73,9 @@ test "a lattice's many ties go by letters" {
 
   expect form_groups(terms) == plain.groups(terms)
 }
+
+test "a group's weight is rounded once, even if two floats can't hold its parts" {
+  // The first two lie exactly halfway between two floats, so the last decides the rounding.
+  terms = [term("ZII", 1.0), term("IZI", -F64.epsilon() / 2.0), term("IIZ", 1e-200)]
+  expect form_groups(terms).map(group => group.weight) == [1.0 + F64.epsilon()]
+}

@@ -9,7 +9,7 @@ part proofs/spans
 import masks
 import parallel
 import cpu/simd512
-import ./checking
+import ./rules
 import ./chunks
 import ./letters { Letter, Word, agree, letter_at }
 import ./ranks

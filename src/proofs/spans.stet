@@ -426,7 +426,7 @@ pub proof fn compatible_by_spans(spans: Spans, a: Int, b: Int) {
 pub proof fn by_letters(spans: Spans, a: Int, b: Int) {
   require 0 <= a < spans.pairs.size, 0 <= b < spans.pairs.size
   require letters.are_letters(spans.texts[a]), letters.are_letters(spans.texts[b])
-  claim spans.are_compatible(a, b) == checking.are_compatible(spans.texts[a], spans.texts[b])
+  claim spans.are_compatible(a, b) == rules.are_compatible(spans.texts[a], spans.texts[b])
 
   prove every at in 0..spans.width {
     agree(spans.letter(a, at), spans.letter(b, at))

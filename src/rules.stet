@@ -1,0 +1,60 @@
+// What conflicts and groups have to be, letter by letter. The claims are stated in these words,
+// which share nothing with the code that packs and colors the terms.
+
+import ./grouping { Group }
+import ./terms { Term }
+import ./totals
+
+// The groups hold each term's index exactly once, and nothing else.
+pub spec fn holds_each_once(groups: [Group], term_count: Int) -> Bool {
+  spec members = groups.flat_map(group => group.terms)
+  (every member in members { member < term_count })
+    and every term in 0..term_count { members.count(member => member == term) == 1 }
+}
+
+// The setting has each of the term's letters that isn't I.
+pub spec fn measures(setting: [u8], letters: [u8]) -> Bool {
+  letters.size == setting.size
+    and every at in 0..letters.size { letters[at] == 'I' or letters[at] == setting[at] }
+}
+
+// At every position, the letters agree or one is I.
+pub spec fn are_compatible(a: [u8], b: [u8]) -> Bool {
+  a.size == b.size and every at in 0..a.size { a[at] == b[at] or a[at] == 'I' or b[at] == 'I' }
+}
+
+pub spec fn can_share_a_run(group: Group, terms: [Term]) -> Bool {
+  (every a in group.terms {
+    a < terms.size and measures(group.setting.bytes, terms[a].letters.bytes)
+  })
+    and every a in group.terms {
+      every b in group.terms {
+        are_compatible(terms[a].letters.bytes, terms[b].letters.bytes)
+      }
+    }
+}
+
+pub spec fn is_grouping(groups: [Group], terms: [Term]) -> Bool {
+  holds_each_once(groups, terms.size) and every group in groups { can_share_a_run(group, terms) }
+}
+
+// The group has a term, its indexes ascend, and its setting has no letter that none of them needs.
+pub spec fn is_tidy(group: Group, terms: [Term]) -> Bool {
+  group.terms.size > 0
+    and (every at in 1..group.terms.size { group.terms[at - 1] < group.terms[at] })
+    and every at, basis in group.setting.bytes {
+      basis == 'I' or any member in group.terms {
+        terms.get(member) is some(term) and term.letters.bytes.get(at) == basis
+      }
+    }
+}
+
+// What a term adds to its group's weight: its own without the sign, or nothing if it's all I.
+pub spec fn pull(terms: [Term], index: Int) -> F64 {
+  term = terms.get(index) else return 0.0
+  if every letter in term.letters.bytes { letter == 'I' } { 0.0 } else { term.weight.abs() }
+}
+
+pub spec fn is_weighed(group: Group, terms: [Term]) -> Bool {
+  identical(group.weight, totals.sum_of(group.terms.map(member => pull(terms, member))))
+}
