@@ -125,9 +125,16 @@ pub spec fn Block.term_in(self, lane: Int) -> Int {
 
 pub simd fn Block.new(spans: Spans, terms: [u32]) -> Block {
   require terms.size <= block_size
+  proved require every term in terms { term < spans.size() }
   claim result.terms == terms and result.is_from(spans)
+  claim never panics
+  claim terminates
 
   pairs = terms.map(term => spans.pairs[term])
+  prove every lane, pair in pairs { pair[0] < spans.words.size and pair[1] < spans.words.size } by {
+    spans_of(spans, terms[lane])
+    span_at(spans, 0)
+  }
 
   // Each term's words go in as they are, and are then turned on their side.
   var squares = List.filled(2 * spans.word_count(), [no_terms; 64])
@@ -448,6 +455,8 @@ pub spec fn Block.are_fitting(self, masks: [Mask], spans: Spans) -> Bool {
 pub simd fn Block.fitting_spans(self, spans: Spans) -> List<Mask> {
   proved require @is_from(spans)
   claim @are_fitting(result, spans)
+  claim never panics
+  claim terminates
 
   var masks = List<Mask>()
   masks.reserve_exact(spans.distinct.size + 1)

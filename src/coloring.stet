@@ -9,6 +9,7 @@ import parallel
 import ./blocks { Block, Mask, block_size, both, has_lane, is_empty }
 import ./chunks
 import ./letters { Word, agree }
+import ./limits
 import ./ranks { is_ascending }
 import ./sorting
 import ./spans { Pair, SpanId, Spans, blank, compatible_by_spans, spans_of, word_of_span }
@@ -89,6 +90,8 @@ const blocks_per_round = 8
 pub fn first_fit(spans: Spans, order: [u32], scout_from: Size = 4096) -> Coloring {
   proved require is_order_of(order, spans)
   claim result.colors_all_of(spans)
+  claim never panics except [limits.check]
+  claim terminates
 
   var coloring = Coloring {
     color_of: List.filled(order.size, 0),
@@ -103,12 +106,11 @@ pub fn first_fit(spans: Spans, order: [u32], scout_from: Size = 4096) -> Colorin
 
     invariant coloring.has_colored(spans, order, start)
 
-    scouted =
-      sorting.indexes(if coloring.color_count() < scout_from { 0 } else { coloring.color_count() })
+    scouted = if coloring.color_count() < scout_from { 0 } else { coloring.color_count() }
     parts = chunks.of(round, block_size)
-    for at, prospects in parallel.map(parts, terms => coloring.scout(spans, terms, scouted)) {
+    for at, prospects in coloring.scout_all(spans, parts, scouted) {
       invariant coloring.has_colored(spans, order, min(start + at * block_size, start + round.size))
-      invariant scouted.size <= coloring.color_count()
+      invariant scouted <= coloring.color_count()
 
       spec before = coloring
       spec first = start + at * block_size
@@ -129,12 +131,23 @@ pub spec fn is_order_of(order: [u32], spans: Spans) -> Bool {
     and every term in order { term < order.size }
 }
 
+fn Coloring.scout_all(self, spans: Spans, parts: [[u32]], scouted: Size) -> List<Prospects> {
+  proved require @is_sound(spans), scouted <= @colors.size <= limits.most
+  proved require every terms in parts { is_block_of(terms, spans) }
+  claim result.size == parts.size
+  claim every at, prospects in result { prospects.are_for(parts[at], spans, scouted) }
+  claim never panics
+  claim terminates
+
+  colors = sorting.indexes(scouted)
+  parallel.map(parts, terms => @scout(spans, terms, colors))
+}
+
 simd fn Coloring.scout(self, spans: Spans, terms: [u32], colors: [u32]) -> Prospects {
-  proved require @are_linked(), every at, color in colors { color == at }
-  claim result.block.terms == terms
-    and result.block.is_from(spans)
-    and result.scouted == colors.size
-  claim are_colors_between(result.promising, 0, colors.size)
+  proved require @is_sound(spans), is_block_of(terms, spans)
+  proved require colors.size <= @colors.size, every at, color in colors { color == at }
+  claim result.are_for(terms, spans, colors.size)
+  claim never panics
   claim terminates
 
   scouted = colors.size
@@ -171,8 +184,14 @@ inline fn Coloring.sift(
   edit kept: [u32; batch_size],
 ) -> Size {
   proved require 0 < batch.size <= batch_size, is_ascending(batch)
+  proved require every color in batch { color < @samples.size }
+  proved require every sample in @samples {
+    every id in sample { id < fitting.size }
+  }
+
   claim result <= batch.size
     and are_colors_between(kept[..result], batch[0], batch[batch.size - 1] + 1)
+  claim never panics
 
   var count: Size = 0
   for at, color in batch {
@@ -203,11 +222,13 @@ type Placing {
 
 // Chooses a color for each term of a block. Each color is tried once, so none has to change yet.
 simd fn Coloring.place(self, spans: Spans, prospects: Prospects) -> List<Choice> {
-  proved require prospects.block.is_from(spans), @are_linked(), @are_spelled(spans)
+  proved require prospects.block.is_from(spans), @is_sound(spans)
+  proved require @colors.size + prospects.block.terms.size <= limits.most
   proved require are_colors_between(prospects.promising, 0, prospects.scouted),
     prospects.scouted <= @colors.size
   claim @can_take(result, spans, prospects.block)
   claim terminates
+  claim never panics
 
   var candidates = copy prospects.promising
   candidates.append(
@@ -244,7 +265,8 @@ simd fn Coloring.place(self, spans: Spans, prospects: Prospects) -> List<Choice>
   var new_color = u32(@color_count())
   while not is_empty(placing.waiting) {
     invariant placing.is_for(spans, block, fitting) and @admits_all(placing.choices, spans, block)
-    invariant placing.is_sound(new_color) and new_color >= @colors.size
+    invariant placing.is_sound(new_color)
+    invariant @colors.size <= new_color <= @colors.size + placing.choices.size
     invariant every color in @colors.size..new_color {
       any choice in placing.choices { choice.color == color }
     }
@@ -266,10 +288,13 @@ inline fn Placing.fill(edit self, color: u32, room: Mask) {
     if has_lane(room, lane) { has_lane(@waiting, lane) }
   }
 
+  proved require color <= limits.most
+
   claim @is_for(old @spans, old @block, old @fitting) and @is_sound(color + 1)
   claim adds_choices(@choices, old @choices, color, room)
   claim @choices.size > old @choices.size
     or every lane in 0..block_size { not has_lane(room, lane) }
+  claim never panics
 
   var fits = room
   while blocks.first_lane(fits) is some(lane) {
@@ -302,6 +327,8 @@ inline fn Placing.compatible_with(self, lane: Size, terms: Mask) -> Mask {
     }
   }
 
+  claim never panics
+
   spec ids = @spans.ids_of(@block.terms[lane])
   proof spans_of(@spans, @block.terms[lane])
   var fits = narrowed(terms, @block.pairs[lane], @fitting)
@@ -326,7 +353,9 @@ inline fn Placing.compatible_with(self, lane: Size, terms: Mask) -> Mask {
 // Those of the terms that are compatible with all of the color's.
 inline fn Coloring.fits(self, color: Size, terms: Mask, fitting: [Mask]) -> Mask {
   proved require @are_linked()
+  proved require color < @colors.size, @are_ids_below(fitting.size)
   claim is_narrowed(result, terms, @held(color), fitting)
+  claim never panics
 
   var fits = narrowed(terms, @colors[color].recent, fitting), next = @colors[color].earlier
   while next != no_link and not is_empty(fits) {
@@ -348,7 +377,9 @@ inline fn Coloring.fits(self, color: Size, terms: Mask, fitting: [Mask]) -> Mask
 }
 
 inline fn narrowed<n>(terms: Mask, ids: [SpanId; n], fitting: [Mask]) -> Mask {
+  proved require n > 0, every id in ids { id < fitting.size }
   claim is_narrowed(result, terms, ids, fitting)
+  claim never panics
 
   var fits = fitting[ids[0]]
   for k in 1..n {
@@ -368,10 +399,15 @@ simd fn Coloring.record(edit self, spans: Spans, block: Block, choices: [Choice]
     @can_take(choices, spans, block)
   proved require block.terms.size > 0, block.terms.all_distinct(term => term)
   proved require every term in block.terms { not @has(term) }
-  claim @is_sound(spans) and @has_no_unused_color() and @colors.size >= old @colors.size
+  proved require @colors.size + block.terms.size <= limits.most
+  claim @is_sound(spans) and @has_no_unused_color()
+  claim old @colors.size <= @colors.size <= old @colors.size + block.terms.size
   claim every term in 0..spans.size() {
     @has(term) == ((old self).has(term) or any new in block.terms { new == term })
   }
+
+  claim never panics except [limits.check]
+  claim terminates
 
   spec before = self
   color_count = Int(choices[choices.size - 1].color) + 1
@@ -404,6 +440,7 @@ inline fn Coloring.add_term(edit self, spans: Spans, term: Size, pair: Pair, col
     color < @colors.size
   proved require not @has(term), @admits(spans, color, term)
   claim @is_sound(spans) and @adds_term(old self, spans, color, term)
+  claim never panics except [limits.check]
 
   spec before = self
   spec ids = spans.ids_of(term)
@@ -434,6 +471,7 @@ inline fn Coloring.add_span(edit self, number: Size, spans: Spans, id: SpanId) {
 
   claim @is_well_formed(spans) and @changes_one_setting(old self, number)
   claim @adds_span(old self, spans, number, id)
+  claim never panics except [limits.check]
 
   spec before = self
   proof word_of_span(spans, id)
@@ -462,16 +500,16 @@ inline fn Coloring.hold(edit self, number: Size, id: SpanId, adds_letters: Bool)
   }
 
   claim if adds_letters { @held(number).has(id) }
+  claim never panics except [limits.check]
 
   spec before = self
   edit color = @colors[number]
   color.recent[color.size] = id
   color.size += u32(adds_letters)
   if color.size == color.recent.size {
-    place = u32(@links.size)
-    if place == no_link { panic("there are more than 4 billion links") }
+    limits.check(@links.size)
     @links.push(Link { row: color.recent, earlier: color.earlier })
-    (color.size, color.earlier) = (0, place)
+    (color.size, color.earlier) = (0, u32(@links.size - 1))
   }
 
   prove every other in 0..@colors.size {

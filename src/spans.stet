@@ -12,6 +12,7 @@ import cpu/simd512
 import ./rules
 import ./chunks
 import ./letters { Letter, Word, agree, letter_at }
+import ./limits
 import ./ranks
 
 // A span stays within one word of 64 positions. Its last letter is `further` on from its first.
@@ -73,6 +74,7 @@ pub type Spans {
   pub readonly texts: ProofOnly<List<List<u8>>>,
 }
   claim @texts.size == @pairs.size and every text in @texts { text.size == @width }
+  claim max(@width, max(@pairs.size, @distinct.size)) <= limits.most
   claim is_table(@distinct, @words, @width)
   claim are_starts(@starts, @pairs.size, @others.size)
   claim every term in 0..@pairs.size {
@@ -230,11 +232,13 @@ pub simd fn Spans.new(strings: [Str]) -> Spans {
   claim every term, string in strings { result.texts[term] == string.bytes }
 
   width = if strings.is_empty() { 0 } else { strings[0].size }
+  limits.check(max(width, strings.size))
   jobs = chunks.of(strings, letters.terms_per_job(width))
   cuts = parallel.map(jobs, job => cut(job))
   prove every number, job in jobs { cuts[number].is_cut_from(job, width) }
 
   in_use = codes_in_use(cuts, proof_only(jobs), width)
+  limits.check(in_use.size)
   spec table = in_use.numbers().map(code => stretch_of(code))
   other_count = cuts.sum(part => part.others.size)
   var joined = Joined {}

@@ -19,6 +19,17 @@ spec fn is_narrowed(mask: Mask, terms: Mask, ids: [SpanId], fitting: [Mask]) -> 
   }
 }
 
+spec fn is_block_of(terms: [u32], spans: Spans) -> Bool {
+  terms.size <= block_size and every term in terms { term < spans.pairs.size }
+}
+
+spec fn Prospects.are_for(self, terms: [u32], spans: Spans, scouted: Int) -> Bool {
+  @block.terms == terms
+    and @block.is_from(spans)
+    and @scouted == scouted
+    and are_colors_between(@promising, 0, scouted)
+}
+
 // The spans that a color holds
 
 spec fn chain(links: [Link], next: Int) -> [SpanId] {
@@ -279,7 +290,7 @@ spec fn Placing.is_for(self, spans: Spans, block: Block, fitting: [Mask]) -> Boo
 
 // No term chooses twice, the colors are in order, and terms that chose alike are compatible.
 spec fn are_consistent(choices: [Choice], spans: Spans, block: Block) -> Bool {
-  choices.size <= block_size
+  choices.size <= block.terms.size <= block_size
     and (every choice in choices { choice.lane < block.terms.size })
     and every j, later in choices {
       every earlier in choices[..j] {
@@ -335,7 +346,7 @@ proof fn one_more_choice(before: Placing, after: Placing, color: u32, lane: Int)
 
   prove after.choices.all_distinct(choice => Int(choice.lane))
 
-  pigeonhole_in_range(after.choices, choice => Int(choice.lane), 0, block_size)
+  pigeonhole_in_range(after.choices, choice => Int(choice.lane), 0, after.block.terms.size)
 }
 
 spec fn Coloring.admits_all(self, choices: [Choice], spans: Spans, block: Block) -> Bool {
@@ -346,6 +357,7 @@ spec fn Coloring.admits_all(self, choices: [Choice], spans: Spans, block: Block)
 spec fn Coloring.can_take(self, choices: [Choice], spans: Spans, block: Block) -> Bool {
   are_consistent(choices, spans, block)
     and @admits_all(choices, spans, block)
+    and (every choice in choices { choice.color < @colors.size + block.terms.size })
     and (every lane in 0..block.terms.size {
       any choice in choices { choice.lane == lane }
     })
@@ -535,7 +547,8 @@ proof fn all_are_recorded(
 
 // The terms before `end` in the order have their colors, and the rest don't.
 spec fn Coloring.has_colored(self, spans: Spans, order: [u32], end: Int) -> Bool {
-  @is_sound(spans)
+  @colors.size <= min(end, order.size)
+    and @is_sound(spans)
     and @has_no_unused_color()
     and every at, term in order { @has(term) == (at < end) }
 }
