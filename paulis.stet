@@ -69,6 +69,8 @@ pub fn Observable.new(given: [Term]) -> Observable fails TermError {
 pub fn Observable.conflicts(self) -> Conflicts {
   claim result.size() == @terms.size
   claim every index, term in @terms { result.text_of(index) == term.letters.bytes }
+  claim never panics except [limits.check]
+  claim terminates
 
   conflicts.among(@terms.map(term => term.letters[..]))
 }
@@ -80,6 +82,9 @@ pub fn Observable.groups(self) -> List<Group> {
   claim every group in result {
     rules.is_tidy(group, @terms) and rules.is_weighed(group, @terms)
   }
+
+  claim never panics except [limits.check]
+  claim terminates
 
   grouping.form_groups(@terms)
 }

@@ -51,6 +51,7 @@ pub spec fn Coloring.letter(self, color: Int, position: Int) -> Int {
 // Every term has a color, and every color has a term. A setting has just the letters of its terms.
 pub spec fn Coloring.colors_all_of(self, spans: Spans) -> Bool {
   @color_of.size == spans.pairs.size
+    and @colors.size <= @color_of.size
     and @has_width(spans.width)
     and @settings.size == @colors.size * @word_count
     and (every term, color in @color_of { color < @colors.size and @measures(spans, color, term) })

@@ -7,6 +7,7 @@ import ./rules
 import ./chunks
 import ./counting
 import ./letters
+import ./limits
 import ./sorting
 import ./spans { Spans, by_letters, compatible_by_spans, spans_of }
 
@@ -45,11 +46,21 @@ pub fn among(strings: [Str]) -> Conflicts {
 
   claim result.size() == strings.size
     and every term, string in strings { result.text_of(term) == string.bytes }
+  claim never panics except [limits.check]
+  claim terminates
 
   spans = Spans(strings)
-  terms = sorting.indexes(strings.size)
-  packed = parallel.map(chunks.of(terms, block_size), block => Block(spans, block))
-  Conflicts { spans, blocks: packed }
+  Conflicts { blocks: pack(spans), spans }
+}
+
+fn pack(spans: Spans) -> List<Block> {
+  claim result.size == spans.size().ceil_div(block_size)
+  claim every number, block in result { is_block(block, spans, number) }
+  claim never panics
+  claim terminates
+
+  terms = sorting.indexes(spans.size())
+  parallel.map(chunks.of(terms, block_size), block => Block(spans, block))
 }
 
 // The number of terms.
@@ -59,6 +70,8 @@ pub fn Conflicts.size(self) -> Size { @spans.size() }
 pub fn Conflicts.has(self, a: Size, b: Size) -> Bool {
   require a < @size(), b < @size()
   claim result == @is_conflict(a, b)
+  claim never panics
+  claim terminates
 
   proof by_letters(@spans, a, b)
   @spans.clash(a, b)
@@ -68,6 +81,8 @@ pub fn Conflicts.has(self, a: Size, b: Size) -> Bool {
 pub simd fn Conflicts.neighbors(self, term: Size) -> List<Size> {
   require term < @size()
   claim result == @conflicting(term, @size())
+  claim never panics
+  claim terminates
 
   var neighbors = List<Size>()
   for number, block in @blocks {
@@ -117,6 +132,8 @@ proof fn no_conflicts(graph: Conflicts, term: Int, start: Int, end: Int) {
 pub fn Conflicts.counts(self) -> List<Size> {
   claim result.size == @size()
   claim every term, count in result { count == @conflicting(term, @size()).size }
+  claim never panics
+  claim terminates
 
   prove every term in 0..@size() {
     @conflicting(term, @size()).size == @size() - counting.compatible_count(@spans, term)

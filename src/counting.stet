@@ -31,6 +31,8 @@ data Squads {
 pub fn count_conflicts(spans: Spans) -> List<Size> {
   claim result.size == spans.size()
   claim every term, count in result { count == spans.size() - compatible_count(spans, term) }
+  claim never panics
+  claim terminates
 
   // In this order a block's terms begin alike, so most teams' shared span clashes with them all.
   firsts = spans.pairs.map(pair => pair[0])
@@ -63,16 +65,20 @@ fn form_squads(spans: Spans, by_first_span: Buckets) -> Squads {
   proved require by_first_span.limit() == spans.distinct.size
   proved require by_first_span.keys == spans.pairs.map(pair => pair[0])
   claim result.are_all_of(spans)
+  claim never panics
+  claim terminates
 
   spec keys = by_first_span.keys
   var squads = Squads {}, strays = List<u32>()
   for first in 0..spans.distinct.size {
+    invariant squads.team_rows.size <= sorting.count_keyed(keys, first, keys.size, _ => true)
     invariant squads.has_teams_of(spans) and squads.has_no_mixed() and are_terms(strays, spans)
     invariant every other: Int {
       compatible_in_all(spans, squads.team_terms, other) + compatible_in(spans, strays, other)
         == compatible_keyed(spans, keys, first, other)
     }
 
+    proof sorting.one_more_bucket(keys, first, keys.size, _ => true)
     squads.add_team(spans, SpanId(first), by_first_span.of(first), edit strays)
     prove every other: Int {
       compatible_keyed(spans, keys, first + 1, other)
@@ -116,6 +122,7 @@ inline fn Squads.add_team(
   proved require shared < spans.distinct.size, @has_teams_of(spans), @has_no_mixed()
   proved require are_terms(strays, spans), are_terms(members, spans)
   proved require every term in members { spans.pairs[term][0] == shared }
+  proved require @team_rows.size + members.size <= spans.size()
   claim @has_teams_of(spans) and @has_no_mixed() and are_terms(strays, spans)
   claim every other: Int {
     compatible_in_all(spans, @team_terms, other) + compatible_in(spans, strays, other)
@@ -124,9 +131,13 @@ inline fn Squads.add_team(
         + compatible_in(spans, members, other)
   }
 
+  claim @team_rows.size <= old @team_rows.size + members.size
+  claim never panics
+
   start = @team_rows.size
   var done: Size = 0
   while done < members.size {
+    invariant @team_rows.size <= old @team_rows.size + done
     invariant done <= members.size
       and @is_forming(old self, spans, shared)
       and are_terms(strays, spans)
@@ -177,6 +188,8 @@ fn Squads.add_mixed(edit self, spans: Spans, terms: [u32]) {
   claim @has_mixed_of(spans)
     and @has_same_teams(old self)
     and @mixed_terms == old @mixed_terms + [terms]
+  claim never panics
+  claim terminates
 
   spec before = self
   start = @mixed_rows.size
@@ -200,6 +213,7 @@ inline fn write_columns(edit rows: [Row], spans: Spans, terms: [u32]) {
   proved require every row in rows { row == [blank; squad_size] }
   proved require every term in terms { spans.ids_of(term).size <= rows.size }
   claim is_mixed_squad(spans, rows, terms)
+  claim never panics
 
   for place, term in terms {
     invariant has_columns(rows, spans, terms[..place])
@@ -230,6 +244,8 @@ inline fn write_columns(edit rows: [Row], spans: Spans, terms: [u32]) {
 simd fn count_compatible(block: Block, spans: Spans, squads: Squads) -> [u32; block_size] {
   proved require block.is_from(spans), squads.are_all_of(spans)
   claim every lane, term in block.terms { result[lane] == compatible_count(spans, term) }
+  claim never panics
+  claim terminates
 
   fitting = block.fitting_spans(spans)
 
@@ -314,7 +330,9 @@ simd fn count_compatible(block: Block, spans: Spans, squads: Squads) -> [u32; bl
 
 // For each term of a team's squad, the block's terms that are compatible with it.
 inline fn team_fits(shared: Mask, row: Row, fitting: [Mask]) -> [Mask; squad_size] {
+  proved require every id in row { id < fitting.size }
   claim fit_both(result, shared, row, fitting, squad_size)
+  claim never panics
 
   var fits = [shared; squad_size]
   for place in 0..squad_size {
@@ -328,7 +346,13 @@ inline fn team_fits(shared: Mask, row: Row, fitting: [Mask]) -> [Mask; squad_siz
 
 // The same for a mixed squad.
 inline fn mixed_fits(rows: [Row], fitting: [Mask]) -> [Mask; squad_size] {
+  proved require fitting.size > 0,
+    every row in rows {
+      every id in row { id < fitting.size }
+    }
+
   claim every place in 0..squad_size { fits_column(result[place], rows, place, rows.size, fitting) }
+  claim never panics
 
   var fits = [fitting[blank]; squad_size]
   for depth, row in rows {
@@ -364,6 +388,8 @@ inline fn add_squad(
     )
   }
 
+  claim never panics
+
   carries.add(add_eight(edit low, fits), edit digits)
 }
 
@@ -377,6 +403,9 @@ inline fn settle(low: [Mask; 3], edit carries: Carries, edit digits: [Mask]) {
       digits.size,
     )
   }
+
+  claim never panics
+  claim terminates
 
   proof blocks.no_lanes()
   while carries.size > 0 {
@@ -402,7 +431,9 @@ inline fn settle(low: [Mask; 3], edit carries: Carries, edit digits: [Mask]) {
 
 // Each lane's digits, as a number.
 inline fn numbers_of(digits: [Mask]) -> [u32; block_size] {
+  proved require digits.size <= 32
   claim every lane in 0..block_size { result[lane] == value(digits, 0, digits.size, lane) }
+  claim never panics
 
   var counts = [u32(0); block_size]
   for digit, mask in digits {

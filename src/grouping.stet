@@ -7,7 +7,8 @@ import ./rules
 import ./coloring { Coloring }
 import ./counting
 import ./letters
-import ./sorting
+import ./limits
+import ./sorting { Buckets }
 import ./spans { Spans }
 import ./terms { Term, are_alike }
 import ./totals { Total }
@@ -29,21 +30,36 @@ pub fn form_groups(terms: [Term]) -> List<Group> {
     rules.is_tidy(group, terms) and rules.is_weighed(group, terms)
   }
 
+  claim never panics except [limits.check]
+  claim terminates
+
   spans = Spans(terms.map(term => term.letters[..]))
   prove are_cut_into(terms, spans)
-  colored = coloring.first_fit(spans, hardest_first(terms, spans))
-  members = sorting.Buckets(colored.color_of, colored.color_count())
+  groups_of(coloring.first_fit(spans, hardest_first(terms, spans)), terms, spans)
+}
+
+fn groups_of(colored: Coloring, terms: [Term], spans: Spans) -> List<Group> {
+  proved require are_cut_into(terms, spans), colored.colors_all_of(spans)
+  claim rules.is_grouping(result, terms)
+  claim every group in result {
+    rules.is_tidy(group, terms) and rules.is_weighed(group, terms)
+  }
+
+  claim never panics
+  claim terminates
+
+  members = Buckets(colored.color_of, colored.color_count())
   prove every color in 0..colored.color_count() {
-    has_members(members.of(color), colored, color)
+    members_of(colored.color_of, color).size > 0
   } by {
     bucket_has_members(colored, spans, color)
   }
 
   weights =
-    for_each_color(colored.color_count(), color => { weight_of(terms, spans, members.of(color)) })
+    for_each_color(colored.color_count(), color => { weight_of(color, members, terms, spans) })
   order = heaviest_first(weights)
   groups = for_each_color(order.size, at => {
-    group_of(colored, order[at], spans.width, members.of(order[at]), weights[order[at]])
+    group_of(order[at], colored, members, spans, weights[order[at]])
   })
 
   prove every at, group in groups {
@@ -51,6 +67,9 @@ pub fn form_groups(terms: [Term]) -> List<Group> {
       and rules.is_tidy(group, terms)
       and rules.is_weighed(group, terms)
   } by {
+    prove is_group_of(group, colored, order[at], spans.width)
+      and identical(group.weight, weights[order[at]])
+    prove identical(weights[order[at]], weight_for(terms, members_of(colored.color_of, order[at])))
     color_makes_a_group(group, colored, order[at], spans, terms)
   }
 
@@ -59,34 +78,45 @@ pub fn form_groups(terms: [Term]) -> List<Group> {
 }
 
 inline fn group_of(
-  colored: Coloring,
   color: Size,
-  width: Size,
-  members: [u32],
+  colored: Coloring,
+  members: Buckets,
+  spans: Spans,
   weight: F64,
 ) -> Group {
-  proved require colored.has_width(width)
-  claim result.terms == members and identical(result.weight, weight)
-  claim has_setting(result, colored, color, width)
+  proved require colored.colors_all_of(spans),
+    are_members_of(members, colored),
+    color < colored.color_count()
+  claim is_group_of(result, colored, color, spans.width) and identical(result.weight, weight)
+  claim never panics
+  claim terminates
 
   Group {
-    setting: letters.text_of(colored.setting(color), width),
-    terms: members.map(member => Size(member)),
+    setting: letters.text_of(colored.setting(color), spans.width),
+    terms: members.of(color).map(member => Size(member)),
     weight,
   }
 }
 
 // The colors, in order of these weights.
 fn heaviest_first(weights: [F64]) -> List<u32> {
+  proved require weights.size <= limits.most
   claim result.size == weights.size and every color in result { color < weights.size }
   claim result.all_distinct(color => color)
+  claim never panics
+  claim terminates
 
   var order = sorting.indexes(weights.size)
-  sorting.sort_roughly(
+  spec all = order
+  for tie in sorting.sort_roughly(
     edit order,
-    color => sorting.largest_first(weights[color]),
-    (edit ties) => { ties.sort_by(color => -weights[color]) },
-  )
+    weights.map(weight => sorting.largest_first(weight)),
+  ) {
+    invariant order.size == all.size and is_permutation(order, all)
+
+    prove every color in order { color < weights.size }
+    order[tie.start..tie.end].sort_by(color => -weights[color])
+  }
 
   order
 }
@@ -101,43 +131,58 @@ inline fn for_each_color<T>(count: Size, make: pure fn(Int) -> T) -> List<T> {
 fn hardest_first(terms: [Term], spans: Spans) -> List<u32> {
   proved require terms.size == spans.size()
   claim coloring.is_order_of(result, spans)
+  claim never panics
+  claim terminates
 
   counts = counting.count_conflicts(spans)
   count_bits = max(terms.size.bit_width(), 1)
   var order = sorting.indexes(terms.size)
-  sorting.sort_roughly(
-    edit order,
-    term => (~u64(counts[term]) <<% (64 - count_bits))
-      | (sorting.largest_first(terms[term].weight) >> count_bits),
-    (edit ties) => break_ties(edit ties, terms, spans),
-  )
+  spec all = order
+  keys = List.filled_by(terms.size, term => {
+    (~u64(counts[term]) <<% (64 - count_bits))
+      | (sorting.largest_first(terms[term].weight) >> count_bits)
+  })
+
+  for tie in sorting.sort_roughly(edit order, keys) {
+    invariant order.size == all.size and is_permutation(order, all)
+
+    prove every term in order { term < terms.size }
+    break_ties(edit order[tie.start..tie.end], terms, spans)
+  }
 
   order
 }
 
 // The terms all have the same number of conflicts.
 fn break_ties(edit ties: [u32], terms: [Term], spans: Spans) {
+  proved require terms.size == spans.size(), ties.size > 0, every term in ties { term < terms.size }
   claim is_permutation(ties, old ties)
+  claim never panics
+  claim terminates
 
   weight = terms[ties[0]].weight.abs()
   if ties.size > 8 and ties.all(term => terms[term].weight.abs() == weight) {
-    sorting.sort_roughly(
-      edit ties,
-      term => spans.alphabetical_key(term),
-      (edit alike) => { alike.sort_by(term => terms[term].letters[..]) },
-    )
+    keys = ties.map(term => spans.alphabetical_key(term))
+    for alike in sorting.sort_roughly(edit ties, keys) {
+      invariant is_permutation(ties, old ties)
+
+      prove every term in ties { term < terms.size }
+      ties[alike.start..alike.end].sort_by(term => terms[term].letters[..])
+    }
   } else {
     ties.sort_by(term => (-terms[term].weight.abs(), terms[term].letters[..]))
   }
 }
 
-fn weight_of(terms: [Term], spans: Spans, members: [u32]) -> F64 {
-  proved require are_cut_into(terms, spans),
-    members.size > 0,
-    every member in members { member < terms.size }
-  spec pulls = members.map(member => rules.pull(terms, member))
-  claim identical(result, totals.sum_of(pulls))
+fn weight_of(color: Size, buckets: Buckets, terms: [Term], spans: Spans) -> F64 {
+  proved require are_cut_into(terms, spans), buckets.keys.size == terms.size
+  proved require color < buckets.limit(), members_of(buckets.keys, color).size > 0
+  claim identical(result, weight_for(terms, members_of(buckets.keys, color)))
+  claim never panics
+  claim terminates
 
+  members = buckets.of(color)
+  spec pulls = members.map(member => rules.pull(terms, member))
   var total = Total.of(pull_of(terms, spans, members[0])), left_over = List<F64>()
   for at in 1..members.size {
     invariant identical(totals.Running { total, left_over }, totals.running(pulls[..at]))

@@ -137,6 +137,9 @@ pub simd fn text_of(words: [Word], width: Size) -> Text {
     letter_at(result.bytes, position) == words[position / 64].at(position % 64)
   }
 
+  claim never panics
+  claim terminates
+
   simd512.enable()
   var text = Text()
   text.reserve(width)

@@ -4,10 +4,10 @@
 pub const most = (1 << 32) - 4
 
 // This is the only way for the grouping to panic.
-pub fn check(count: Size) {
+pub fn check(count: Int) {
   claim count <= most
 
   if count > most {
-    panic("there are more than 4 billion terms, positions or spans")
+    panic("there are too many terms, positions or spans to number in 32 bits")
   }
 }

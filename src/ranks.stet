@@ -27,17 +27,21 @@ pub spec fn is_ascending(numbers: [Int]) -> Bool {
   }
 }
 
+pub spec fn Marks.limit(self) -> Int { 64 * @words.size }
+
 pub spec fn Marks.has(self, number: Int) -> Bool { is_marked(@words, number) }
 
 // For the numbers below `limit`.
 pub fn Marks.new(limit: Size) -> Marks {
   claim every number: Int { not result.has(number) }
+  claim result.limit() >= limit
 
   Marks { words: List.filled(limit.ceil_div(64), 0) }
 }
 
 pub inline fn Marks.add(edit self, number: Size) {
   claim every other: Int { @has(other) == (other == number or (old self).has(other)) }
+  claim @limit() == (old self).limit()
 
   @words[number / 64] |= u64(1) << (number % 64)
 }
@@ -55,6 +59,9 @@ pub simd fn Marks.ranked(take self) -> Ranks {
   claim every number: Int {
     if @has(number) { result.numbers().has(number) }
   }
+
+  claim never panics
+  claim terminates
 
   prove every number: Int {
     if @has(number) { marked_below(@words, 64 * @words.size).has(number) }

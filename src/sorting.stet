@@ -3,37 +3,49 @@
 part proofs/sorting
 
 import sorted/numbers
+import ./limits
 import ./ranks
+
+// Items from `start` up to `end` whose keys tie.
+pub data Tie { start: Size, end: Size }
 
 // Puts the items in ascending order of their keys' high bits. The low bits make room for an item's
 // place, so there's one fewer high bit each time the list doubles. Items that tie stay in the order
-// they were in, and each such run is then passed to `settle`.
-pub fn sort_roughly(edit items: [u32], key: fn(u32) -> u64, settle: fn(edit [u32])) {
+// they were in, and it returns where they are.
+pub fn sort_roughly(edit items: [u32], take keys: List<u64>) -> List<Tie> {
+  require keys.size == items.size
   claim is_permutation(items, old items)
+  claim every tie in result { tie.start < tie.end <= items.size }
+  claim never panics
+  claim terminates
 
   low_bits = (u64(1) << items.size.bit_width()) - 1
-  var keys = List.filled_by(items.size, at => (key(items[at]) & ~low_bits) | u64(at))
-  prove every at, packed in keys { packed & low_bits == at }
-  spec unsorted = keys
-  numbers.sort_u64s(edit keys)
+  var packed = keys
+  for at in 0..items.size {
+    invariant packed.size == items.size and every done in 0..at { packed[done] & low_bits == done }
 
-  given = copy items
-  for at, packed in keys {
-    invariant every done in 0..at { items[done] == item_for(keys[done], given, low_bits) }
-
-    items[at] = given[Int(packed & low_bits)]
+    packed[at] = (packed[at] & ~low_bits) | u64(at)
   }
 
-  proof unpacked_keys(keys, unsorted, items, given, low_bits)
-  var start: Size = 0
-  for at, packed in keys {
-    invariant start <= at and is_permutation(items, given)
+  spec unsorted = packed
+  numbers.sort_u64s(edit packed)
+  prove every key in packed { key & low_bits < items.size }
 
-    if at + 1 == keys.size or (packed ^ keys[at + 1]) > low_bits {
-      if at > start { settle(edit items[start..at + 1]) }
+  given = copy items
+  var ties = List<Tie>(), start: Size = 0
+  for at, key in packed {
+    invariant every done in 0..at { items[done] == item_for(packed[done], given, low_bits) }
+    invariant start <= at and every tie in ties { tie.start < tie.end <= items.size }
+
+    items[at] = given[Int(key & low_bits)]
+    if at + 1 == packed.size or (key ^ packed[at + 1]) > low_bits {
+      if at > start { ties.push(Tie { start, end: at + 1 }) }
       start = at + 1
     }
   }
+
+  proof unpacked_keys(packed, unsorted, items, given, low_bits)
+  ties
 }
 
 // A key that puts the largest first, whatever the signs.
@@ -60,7 +72,7 @@ pub type Buckets {
 // The indexes before `end` that have this key, in ascending order.
 pub spec fn with_key(keys: [u32], key: Int, end: Int) -> [Int] {
   claim every index in result { 0 <= index < min(end, keys.size) and keys[index] == key }
-  claim ranks.is_ascending(result)
+  claim ranks.is_ascending(result) and result.size <= max(end, 0)
 
   if end <= 0 { return [] }
   earlier = with_key(keys, key, end - 1)
@@ -70,10 +82,14 @@ pub spec fn with_key(keys: [u32], key: Int, end: Int) -> [Int] {
 pub spec fn Buckets.limit(self) -> Int { @starts.size - 2 }
 
 pub fn Buckets.new(keys: [u32], limit: Size) -> Buckets {
+  proved require max(keys.size, limit) <= limits.most, every key in keys { key < limit }
   claim result.keys == keys and result.limit() == limit
   claim (every item in result.items { item < keys.size }) and every index in 0..keys.size {
     any item in result.items { item == index }
   }
+
+  claim never panics
+  claim terminates
 
   var starts = List.filled(limit + 2, u32(0))
   for index, key in keys {
@@ -90,6 +106,7 @@ pub fn Buckets.new(keys: [u32], limit: Size) -> Buckets {
       starts[later] == with_key(keys, later - 2, keys.size).size
     }
 
+    proof all_are_counted(keys, at - 1)
     starts[at] += starts[at - 1]
   }
 
@@ -104,6 +121,8 @@ pub fn Buckets.new(keys: [u32], limit: Size) -> Buckets {
     invariant every other in 0..limit { has_bucket(items, keys, other, index) }
 
     spec before = items
+    proof buckets_only_grow(keys, key, index + 1, keys.size)
+    proof all_are_counted(keys, key + 1)
     items[starts[key + 1]] = u32(index)
     starts[key + 1] += 1
     prove every other in 0..limit { has_bucket(items, keys, other, index + 1) } by {
@@ -117,8 +136,11 @@ pub fn Buckets.new(keys: [u32], limit: Size) -> Buckets {
 
 // The indexes that have this key, in ascending order.
 pub inline fn Buckets.of(self, key: Size) -> [u32] {
-  claim if key < @limit() { result == with_key(@keys, key, @keys.size) }
+  proved require key < @limit()
+  claim result == with_key(@keys, key, @keys.size)
+  claim never panics
 
-  prove if key < @limit() { has_bucket(@items, @keys, key, @keys.size) }
+  prove has_bucket(@items, @keys, key, @keys.size)
+  proof all_are_counted(@keys, key + 1)
   @items[@starts[key]..@starts[key + 1]]
 }

@@ -1,6 +1,9 @@
 test "settling the ties gives a stable sort" (keys: List<u64>) {
   var items = indexes(keys.size)
-  sort_roughly(edit items, item => keys[item], (edit ties) => ties.sort_by(item => keys[item]))
+  for tie in sort_roughly(edit items, keys) {
+    items[tie.start..tie.end].sort_by(item => keys[item])
+  }
+
   expect items == indexes(keys.size).sorted_by(item => keys[item])
 }
 

@@ -74,7 +74,7 @@ pub type Spans {
   pub readonly texts: ProofOnly<List<List<u8>>>,
 }
   claim @texts.size == @pairs.size and every text in @texts { text.size == @width }
-  claim max(@width, max(@pairs.size, @distinct.size)) <= limits.most
+  claim max(3 * @width, max(@pairs.size, @distinct.size)) <= limits.most
   claim is_table(@distinct, @words, @width)
   claim are_starts(@starts, @pairs.size, @others.size)
   claim every term in 0..@pairs.size {
@@ -142,6 +142,8 @@ inline fn Spans.nth_of(self, term: Size, place: Size) -> SpanId {
 pub fn Spans.clash(self, a: Size, b: Size) -> Bool {
   proved require a < @size(), b < @size()
   claim result == not @are_compatible(a, b)
+  claim never panics
+  claim terminates
 
   var done_a: Size = 0, done_b: Size = 0
   loop {
@@ -177,6 +179,12 @@ pub inline fn Spans.is_all_i(self, term: Size) -> Bool {
 // A term with a smaller key comes earlier in the alphabet. The key is made of the first two letters
 // that aren't I, which saves reading through a wide term's Is.
 pub fn Spans.alphabetical_key(self, term: Size) -> u64 {
+  proved require term < @size()
+  claim never panics
+
+  proof spans_of(self, term)
+  proof span_at(self, @pairs[term][0])
+  proof span_at(self, @pairs[term][1])
   (span, next) = (@distinct[@pairs[term][0]], @distinct[@pairs[term][1]])
   second = match span.further {
     0 => @alphabetical_rank(next.from, next.first)
@@ -230,24 +238,27 @@ pub simd fn Spans.new(strings: [Str]) -> Spans {
   proved require every string in strings { string.size == strings[0].size }
   claim result.texts.size == strings.size
   claim every term, string in strings { result.texts[term] == string.bytes }
+  claim never panics except [limits.check]
+  claim terminates
 
   width = if strings.is_empty() { 0 } else { strings[0].size }
-  limits.check(max(width, strings.size))
+
+  // An alphabetical key has three ranks for each position.
+  limits.check(max(3 * width, strings.size))
   jobs = chunks.of(strings, letters.terms_per_job(width))
-  cuts = parallel.map(jobs, job => cut(job))
-  prove every number, job in jobs { cuts[number].is_cut_from(job, width) }
+  cuts = cut_all(jobs, proof_only(width))
 
   in_use = codes_in_use(cuts, proof_only(jobs), width)
   limits.check(in_use.size)
   spec table = in_use.numbers().map(code => stretch_of(code))
-  other_count = cuts.sum(part => part.others.size)
+  has_others = cuts.any(part => not part.others.is_empty())
   var joined = Joined {}
   joined.pairs.reserve_exact(strings.size)
-  joined.others.reserve_exact(other_count)
-  if other_count > 0 { joined.starts.push(0) }
+  joined.others.reserve_exact(room_for_others(cuts))
+  if has_others { joined.starts.push(0) }
   for number, part in cuts {
     invariant joined.pairs.size == min(number * letters.terms_per_job(width), strings.size)
-    invariant joined.starts.is_empty() == (other_count == 0)
+    invariant joined.starts.is_empty() != has_others
     invariant are_starts(joined.starts, joined.pairs.size, joined.others.size)
     invariant every term in 0..joined.pairs.size {
       spell(joined.ids_of(term), table, strings[term].bytes)
@@ -279,15 +290,25 @@ pub simd fn Spans.new(strings: [Str]) -> Spans {
   Spans { width, distinct, words, pairs, others, starts, texts: proof_only(texts) }
 }
 
+// This is only a hint, so it can stop at the most that a list holds.
+inline fn room_for_others(cuts: [Cut]) -> Size {
+  var room: Size = 0
+  for part in cuts { room = min(room + part.others.size, 1 << 48) }
+  room
+}
+
 inline fn codes_in_use(cuts: [Cut], jobs: ProofOnly<List<List<Text>>>, width: Size) -> ranks.Ranks {
   proved require cuts.size == jobs.size,
     every number, job in jobs { cuts[number].is_cut_from(job, width) }
+  proved require width <= limits.most
   claim are_codes(result.numbers(), width)
   claim every part in cuts { part.is_among(result.numbers()) }
+  claim never panics
 
   var marks = ranks.Marks(max(width, 1) * codes_per_position)
   marks.add(0)
   for number, part in cuts {
+    invariant marks.limit() >= max(width, 1) * codes_per_position
     invariant marks.has(0) and every code: Int {
       if marks.has(code) { is_code(code, width) }
     }
@@ -302,7 +323,12 @@ inline fn codes_in_use(cuts: [Cut], jobs: ProofOnly<List<List<Text>>>, width: Si
 }
 
 inline fn Cut.mark(self, edit marks: ranks.Marks) {
-  proved require every pair in @pairs { pair[0] >= 0 and pair[1] >= 0 }
+  proved require every pair in @pairs {
+    0 <= pair[0] < marks.limit() and 0 <= pair[1] < marks.limit()
+  }
+
+  proved require every code in @others { 0 <= code < marks.limit() }
+  claim marks.limit() == (old marks).limit()
   claim @is_marked_in(marks)
   claim every code: Int {
     if (old marks).has(code) { marks.has(code) }
@@ -312,7 +338,10 @@ inline fn Cut.mark(self, edit marks: ranks.Marks) {
     if marks.has(code) { (old marks).has(code) or @uses(code) }
   }
 
+  claim never panics
+
   for at, pair in @pairs {
+    invariant marks.limit() == (old marks).limit()
     invariant every done in @pairs[..at] { marks.has(done[0]) and marks.has(done[1]) }
     invariant every code: Int {
       if (old marks).has(code) { marks.has(code) }
@@ -327,6 +356,7 @@ inline fn Cut.mark(self, edit marks: ranks.Marks) {
   }
 
   for at, other in @others {
+    invariant marks.limit() == (old marks).limit()
     invariant every done in @pairs { marks.has(done[0]) and marks.has(done[1]) }
     invariant every done in @others[..at] { marks.has(done) }
     invariant every code: Int {
@@ -345,6 +375,7 @@ inline fn Joined.add(edit self, part: Cut, in_use: ranks.Ranks) {
   proved require part.is_laid_out(), part.is_among(in_use.numbers())
   proved require are_starts(@starts, @pairs.size, @others.size)
   proved require part.others.is_empty() or not @starts.is_empty()
+  proved require in_use.size <= limits.most
   claim @pairs.size == old @pairs.size + part.pairs.size
   claim @starts.is_empty() == (old @starts).is_empty()
   claim are_starts(@starts, @pairs.size, @others.size)
@@ -352,6 +383,8 @@ inline fn Joined.add(edit self, part: Cut, in_use: ranks.Ranks) {
   claim every term, codes in part.codes {
     name(@ids_of(old @pairs.size + term), codes, in_use.numbers())
   }
+
+  claim never panics
 
   spec before = self
   for at, pair in part.pairs {
@@ -383,9 +416,26 @@ inline fn Joined.add(edit self, part: Cut, in_use: ranks.Ranks) {
   proof cut_is_joined(before, self, part, in_use.numbers())
 }
 
+fn cut_all(jobs: [[Str]], width: ProofOnly<Size>) -> List<Cut> {
+  proved require width <= limits.most,
+    every job in jobs {
+      every string in job { string.size == width }
+    }
+
+  claim result.size == jobs.size
+    and every number, job in jobs { result[number].is_cut_from(job, width) }
+  claim never panics
+  claim terminates
+
+  parallel.map(jobs, job => cut(job))
+}
+
 simd fn cut(strings: [Str]) -> Cut {
+  proved require every string in strings { string.size <= limits.most }
   claim result.is_laid_out() and result.pairs.size == strings.size
   claim every term, string in strings { cover(result.codes[term], string.bytes, string.size) }
+  claim never panics
+  claim terminates
 
   simd512.enable()
   var part = Cut {
@@ -408,8 +458,10 @@ simd fn cut(strings: [Str]) -> Cut {
 
 inline fn Cut.add_term(edit self, term: Size, text: [u8]) {
   proved require term < @pairs.size, @is_filling(term, 0)
+  proved require text.size <= limits.most
   claim @is_filling(term + 1, 0) and @keeps_before(old self, term)
   claim cover(@codes[term], text, text.size)
+  claim never panics
 
   var count: Size = 0
   if text.size <= 64 {
@@ -436,8 +488,10 @@ inline fn Cut.add_term(edit self, term: Size, text: [u8]) {
 inline fn Cut.add_word(edit self, term: Size, edit count: Size, text: [u8], start: Size) {
   proved require term < @pairs.size, @is_filling(term, count), letters.starts_word(text, start)
   proved require cover(@codes[term], text, start)
+  proved require text.size <= limits.most
   claim @is_filling(term, count) and @keeps_before(old self, term)
   claim cover(@codes[term], text, start + 64)
+  claim never panics
 
   word = letters.word_at(text, start)
   var left = word.used()
@@ -495,6 +549,7 @@ inline fn Cut.add_code(edit self, term: Size, count: Size, code: Code) {
   proved require term < @pairs.size, @is_filling(term, count)
   claim @is_filling(term, count + 1) and @keeps_before(old self, term)
   claim @codes[term] == (old @codes)[term] + [code]
+  claim never panics
 
   spec before = self
   if count < 2 {

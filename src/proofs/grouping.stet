@@ -12,12 +12,17 @@ spec fn members_of(color_of: [u32], color: Int) -> [Int] {
   sorting.with_key(color_of, color, color_of.size)
 }
 
-spec fn has_members(members: [Int], colored: Coloring, color: Int) -> Bool {
-  members == members_of(colored.color_of, color) and members.size > 0
+spec fn are_members_of(members: Buckets, colored: Coloring) -> Bool {
+  members.keys == colored.color_of and members.limit() == colored.color_count()
 }
 
-spec fn has_setting(group: Group, colored: Coloring, color: Int, width: Int) -> Bool {
-  group.setting.size == width
+spec fn weight_for(terms: [Term], members: [Int]) -> F64 {
+  totals.sum_of(members.map(member => rules.pull(terms, member)))
+}
+
+spec fn is_group_of(group: Group, colored: Coloring, color: Int, width: Int) -> Bool {
+  group.terms == members_of(colored.color_of, color)
+    and group.setting.size == width
     and letters.are_letters(group.setting.bytes)
     and every position in 0..width {
       letters.letter_at(group.setting.bytes, position) == colored.letter(color, position)
@@ -48,8 +53,7 @@ proof fn color_makes_a_group(
   require are_cut_into(terms, spans),
     colored.colors_all_of(spans),
     0 <= color < colored.color_count()
-  require group.terms == members_of(colored.color_of, color),
-    has_setting(group, colored, color, spans.width)
+  require is_group_of(group, colored, color, spans.width)
   claim rules.can_share_a_run(group, terms) and rules.is_tidy(group, terms)
 
   bucket_has_members(colored, spans, color)
