@@ -42,6 +42,15 @@ pub fn plan(given: [Term], budget: Int) -> Plan fails TermError | BudgetError {
     runs.favors_heavier(result.groups.map(group => group.weight), result.runs)
   }
 
+  claim if succeeds {
+    terms.are_valid(given) and terms.are_in_order(result.terms, given)
+  }
+
+  claim if fails TermError(error) { terms.is_reason(error, given) }
+  claim if Observable(given) returns combined {
+    succeeds == runs.can_divide(combined.groups().map(group => group.weight), budget)
+  }
+
   observable = Observable(given)
   groups = observable.groups()
   counts = divide_runs(groups.map(group => group.weight), budget)
@@ -99,6 +108,8 @@ pub fn divide_runs(weights: [F64], budget: Int) -> List<Int> fails BudgetError {
   }
 
   claim if succeeds { runs.favors_heavier(weights, result) }
+  claim if fails :too_few_runs(needed) { budget < needed and needed == weights.size }
+  claim if fails :nothing_to_measure { weights.is_empty() }
 
   runs.divide(weights, budget)
 }

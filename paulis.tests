@@ -60,6 +60,14 @@ test "any weights give a plan or a refusal, and never a panic" (
   expect made.runs.reversed().is_sorted()
 }
 
+test "weights that only just fit are planned, and the next size up is refused" {
+  (half, last_bit) = (F64.max_value() / 2.0, F64(2).pow(971.0))
+  given = [term("XII", half), term("IXI", -half), term("IIX", last_bit / 4.0), term("ZZZ", 1.0)]
+  made = plan(given, 10)
+  expect made.groups.map(group => group.weight) == [F64.max_value(), 1.0] and made.runs == [9, 1]
+  expect plan(given + [term("IIX", last_bit / 4.0)], 10) fails TermError.too_heavy
+}
+
 fn expect_plain_answers(given: [Term]) {
   combined = plain.combine(given)
   observable = Observable(given)

@@ -243,6 +243,7 @@ simd fn Pile.add(edit self, given: [Term], hands: [[Entry]], deal: ProofOnly<Dea
 
   proved require @is_tallied(given, deal.number, deal.count, deal.bounds[0])
   claim @is_tallied(given, deal.number, deal.count, deal.bounds[hands.size])
+  claim terminates
 
   coming = hands.sum(hand => hand.size)
   @make_room(coming)

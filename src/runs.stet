@@ -36,6 +36,8 @@ pub fn divide(weights: [F64], budget: Int) -> List<Int> fails BudgetError {
   }
 
   claim if succeeds { favors_heavier(weights, result) }
+  claim if fails :too_few_runs(needed) { budget < needed and needed == weights.size }
+  claim if fails :nothing_to_measure { weights.is_empty() }
 
   if weights.find_where(weight => not (weight.is_finite() and weight >= 0.0)) is some(group) {
     fail :bad_weight(group)

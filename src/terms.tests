@@ -32,6 +32,26 @@ test "weights that overflow are refused" {
   expect combine([term("X", 1e308), term("Z", -1e308)]) fails :too_heavy
 }
 
+// Halves and quarters of the largest float, and numbers near its last bit, with either sign.
+type Huge = Int where 0 <= it < 12
+
+fn huge(choice: Huge) -> F64 {
+  size = [1.0, 0.5, 0.25, F64.epsilon() / 2.0, F64.epsilon() / 4.0, 1e-300][choice / 2]
+  F64.max_value() * if choice % 2 == 0 { size } else { -size }
+}
+
+test "near overflow, a sum is refused only if its exact total is too heavy" (
+  drawn: List<(Bool, Huge)>,
+) {
+  given = drawn.map(((is_x, choice)) => term(if is_x { "X" } else { "Z" }, huge(choice)))
+  expected = plain.combine(given)
+  if math.exact_sum(expected.map(kept => kept.weight.abs())).is_finite() {
+    expect combine(given) == expected
+  } else {
+    expect combine(given) fails :too_heavy
+  }
+}
+
 expect "{TermError.wrong_width(2, 1, 4)}" == "term 2 has 1 letter, but the first has 4"
 
 // Few letters and small weights, so that terms often repeat and cancel.
