@@ -50,7 +50,6 @@ inline fn used_words(mask: Mask) -> u8 {
 pub inline fn is_empty(mask: Mask) -> Bool {
   claim result == every lane in 0..block_size { not has_lane(mask, lane) }
 
-  proof lanes_of_words(mask)
   used_words(mask) == 0
 }
 
@@ -62,7 +61,6 @@ pub inline fn first_lane(mask: Mask) -> Size? {
     every lane in 0..block_size { not has_lane(mask, lane) }
   }
 
-  proof lanes_of_words(mask)
   used = used_words(mask)
   if used == 0 { return none }
   word = used.trailing_zeros()
@@ -131,10 +129,6 @@ pub simd fn Block.new(spans: Spans, terms: [u32]) -> Block {
   claim terminates
 
   pairs = terms.map(term => spans.pairs[term])
-  prove every lane, pair in pairs { pair[0] < spans.words.size and pair[1] < spans.words.size } by {
-    spans_of(spans, terms[lane])
-    span_at(spans, 0)
-  }
 
   // Each term's words go in as they are, and are then turned on their side.
   var squares = List.filled(2 * spans.word_count(), [no_terms; 64])
@@ -144,18 +138,15 @@ pub simd fn Block.new(spans: Spans, terms: [u32]) -> Block {
       invariant squares.size == 2
         and every done in 0..lane { has_row(squares, spans, terms[done], done) }
 
-      spec before = squares
       (a, b) = (spans.words[pair[0]], spans.words[pair[1]])
       squares[0][lane % 64][lane / 64] = a.x | b.x
       squares[1][lane % 64][lane / 64] = a.z | b.z
       proof two_spans_make_a_row(squares, spans, terms[lane], lane)
-      prove every done in 0..lane { row(squares, 0, done) == row(before, 0, done) }
     }
 
     is_used[0] = true
   } else {
     for lane, term in terms {
-      invariant squares.size == 2 * is_used.size and is_used.size == spans.word_count()
       invariant every done in 0..lane { has_row(squares, spans, terms[done], done) }
       invariant every word in 0..is_used.size {
         every other in 0..block_size {
@@ -169,8 +160,6 @@ pub simd fn Block.new(spans: Spans, terms: [u32]) -> Block {
 
   spec rows = squares
   for at in 0..squares.size {
-    invariant squares.size == rows.size
-    invariant every done in 0..at { is_transposed(squares[done], rows[done]) }
     invariant every later in at..squares.size { squares[later] == rows[later] }
 
     if is_used[at / 2] { transpose(edit squares[at]) }
@@ -199,10 +188,8 @@ inline fn add_row(
   add_span(edit squares, edit is_used, spans, spans.pairs[term][0], lane)
   add_span(edit squares, edit is_used, spans, spans.pairs[term][1], lane)
   for at, id in spans.others_of(term) {
-    invariant adds_to_row(squares, is_used, old squares, old is_used, lane)
     invariant has_part_of_row(squares, spans, term, lane, ids[..at + 2])
 
-    prove id == ids[at + 2]
     add_span(edit squares, edit is_used, spans, id, lane)
   }
 }
@@ -230,7 +217,6 @@ inline fn add_span(
   squares[2 * word][lane % 64][lane / 64] |= spans.words[id].x
   squares[2 * word + 1][lane % 64][lane / 64] |= spans.words[id].z
   is_used[word] = true
-  proof letters.or_overlays(row(squares, word, lane), row(old squares, word, lane), spans.words[id])
 }
 
 // Swaps bit i of row j with bit j of row i, in each of the masks' words at once.
@@ -279,9 +265,6 @@ inline fn transpose(edit square: Square) {
   } by {
     spec (a, b) = (i / 8 * 8 + j % 8, j / 8 * 8 + i % 8)
     prove bit_in(square, word, i, j) == bit_in(tiled, word, a, b)
-    prove a / 8 == i / 8 and a % 8 == j % 8 and b / 8 == j / 8 and b % 8 == i % 8
-    prove bit_in(tiled, word, a, b)
-      == bit_in(old square, word, b / 8 * 8 + a % 8, a / 8 * 8 + b % 8)
   }
 }
 
@@ -365,7 +348,6 @@ inline fn swap_pair(edit rows: [Mask; 8], upper: Size, lower: Size, bits: Size) 
   claim every k in 0..8 { k == upper or k == lower or rows[k] == (old rows)[k] }
 
   for word in 0..mask_words {
-    invariant every k in 0..8 { k == upper or k == lower or rows[k] == (old rows)[k] }
     invariant every at in 0..mask_words {
       (rows[upper][at], rows[lower][at])
         == if at < word {
@@ -474,7 +456,6 @@ pub simd fn Block.fitting_spans(self, spans: Spans) -> List<Mask> {
         and @are_at_last(at_last, from, to)
     }
 
-    proof span_at(spans, id)
     if span.from != from {
       (from, to) = (Int(span.from), Int(span.from))
       at_first = @fitting_at(from, @all)
@@ -489,11 +470,9 @@ pub simd fn Block.fitting_spans(self, spans: Spans) -> List<Mask> {
     }
 
     proof ends_and_zs_fit(self, spans, id)
-    prove @is_fitting(both(at_first[span.first], at_last[span.last]), spans, id)
     masks.push(both(at_first[span.first], at_last[span.last]))
   }
 
-  proof no_lanes()
   prove @is_fitting(no_terms, spans, spans.distinct.size)
   masks.push(no_terms)
   masks

@@ -111,13 +111,10 @@ pub fn first_fit(spans: Spans, order: [u32], scout_from: Size = 4096) -> Colorin
     parts = chunks.of(round, block_size)
     for at, prospects in coloring.scout_all(spans, parts, scouted) {
       invariant coloring.has_colored(spans, order, min(start + at * block_size, start + round.size))
-      invariant scouted <= coloring.color_count()
 
-      spec before = coloring
       spec first = start + at * block_size
       prove prospects.block.terms == order[first..first + parts[at].size]
       coloring.record(spans, prospects.block, coloring.place(spans, prospects))
-      proof one_more_block(before, coloring, spans, order, first, first + parts[at].size)
     }
   }
 
@@ -158,10 +155,7 @@ simd fn Coloring.scout(self, spans: Spans, terms: [u32], colors: [u32]) -> Prosp
     fitting = block.fitting_spans(spans)
     var kept = [u32(0); batch_size]
     for start in 0..scouted by batch_size {
-      invariant are_colors_between(promising, 0, min(start, scouted))
-
       count = @sift(colors[start..min(start + batch_size, scouted)], block.all, fitting, edit kept)
-      prove are_colors_between(kept[..count], start, min(start + batch_size, scouted))
       for at, color in kept[..count] {
         invariant are_colors_between(promising, 0, if at == 0 { start } else { kept[at - 1] + 1 })
 
@@ -199,8 +193,6 @@ inline fn Coloring.sift(
     invariant count <= at and every later in 0..count {
       every earlier in 0..later { kept[earlier] < kept[later] }
     }
-
-    invariant every place in 0..count { batch[0] <= kept[place] <= batch[at - 1] }
 
     kept[count] = color
     count += Int(not is_empty(narrowed(terms, @samples[color], fitting)))
@@ -299,8 +291,8 @@ inline fn Placing.fill(edit self, color: u32, room: Mask) {
 
   var fits = room
   while blocks.first_lane(fits) is some(lane) {
+    // Each term is waiting or has chosen, and those that chose alike are compatible.
     invariant @is_sound(color + 1) and adds_choices(@choices, old @choices, color, room)
-    invariant @choices.size > old @choices.size or fits == room
     invariant every other in 0..block_size {
       if has_lane(fits, other) {
         has_lane(room, other) and has_lane(@waiting, other) and @suits(color, other)
@@ -336,7 +328,6 @@ inline fn Placing.compatible_with(self, lane: Size, terms: Mask) -> Mask {
   for at, id in @spans.others_of(@block.terms[lane]) {
     invariant is_narrowed(fits, terms, ids[..at + 2], @fitting)
 
-    prove id == ids[at + 2]
     fits = both(fits, @fitting[id])
   }
 
@@ -456,11 +447,9 @@ inline fn Coloring.add_term(edit self, spans: Spans, term: Size, pair: Pair, col
     @add_span(color, spans, id)
   }
 
-  spec spelled = self
   @color_of[term] = color
   @is_colored = proof_only(@is_colored.with_item_at(term, true))
-  prove @are_spelled(spans) by { same_spelling(spelled, self, spans) }
-  prove @adds_term(before, spans, color, term)
+  prove @are_spelled(spans)
   proof term_is_added(before, self, spans, color, term)
 }
 
@@ -475,7 +464,6 @@ inline fn Coloring.add_span(edit self, number: Size, spans: Spans, id: SpanId) {
   claim never panics except [limits.check]
 
   spec before = self
-  proof word_of_span(spans, id)
   word = spans.words[id]
   place = number * @word_count + spans.distinct[id].from / 64
   setting = @settings[place]
@@ -503,7 +491,6 @@ inline fn Coloring.hold(edit self, number: Size, id: SpanId, adds_letters: Bool)
   claim if adds_letters { @held(number).has(id) }
   claim never panics except [limits.check]
 
-  spec before = self
   edit color = @colors[number]
   color.recent[color.size] = id
   color.size += u32(adds_letters)
@@ -511,17 +498,5 @@ inline fn Coloring.hold(edit self, number: Size, id: SpanId, adds_letters: Bool)
     limits.check(@links.size)
     @links.push(Link { row: color.recent, earlier: color.earlier })
     (color.size, color.earlier) = (0, u32(@links.size - 1))
-  }
-
-  prove every other in 0..@colors.size {
-    chain(@links, before.colors[other].earlier) == chain(before.links, before.colors[other].earlier)
-  } by {
-    same_chain(before.links, @links, before.colors[other].earlier)
-  }
-
-  prove every other in 0..@colors.size {
-    @held(other) == before.held(other) + if other == number and adds_letters { [id] } else { [] }
-  } by {
-    cases other == number
   }
 }

@@ -73,7 +73,6 @@ pub fn Conflicts.has(self, a: Size, b: Size) -> Bool {
   claim never panics
   claim terminates
 
-  proof by_letters(@spans, a, b)
   @spans.clash(a, b)
 }
 
@@ -172,7 +171,6 @@ inline fn Conflicts.compatible(self, term: Size, block: Block) -> Mask {
       has_lane(found, lane) == every place in 0..at + 2 { @spans.fits(ids[place], other) }
     }
 
-    prove id == ids[at + 2]
     found = block.fitting_span(@spans, id, found)
   }
 

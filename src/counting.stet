@@ -36,7 +36,6 @@ pub fn count_conflicts(spans: Spans) -> List<Size> {
 
   // In this order a block's terms begin alike, so most teams' shared span clashes with them all.
   firsts = spans.pairs.map(pair => pair[0])
-  prove every term, first in firsts { first < spans.distinct.size } by { spans_of(spans, term) }
   by_first_span = Buckets(firsts, spans.distinct.size)
   squads = form_squads(spans, by_first_span)
   items = by_first_span.items
@@ -45,7 +44,6 @@ pub fn count_conflicts(spans: Spans) -> List<Size> {
 
   var counts: List<Size> = List.filled(spans.size(), 0)
   for at, term in items {
-    invariant counts.size == spans.size()
     invariant every done in items[..at] {
       counts[done] == spans.size() - compatible_count(spans, done)
     }
@@ -171,13 +169,7 @@ inline fn team_row(spans: Spans, shared: SpanId, terms: [u32]) -> Row {
   claim is_team_row(spans, shared, result, terms)
 
   var row = [blocks.closed_span(spans); squad_size]
-  for place, term in terms {
-    invariant every at in 0..squad_size {
-      row[at] == if at < place { spans.pairs[terms[at]][1] } else { spans.distinct.size }
-    }
-
-    row[place] = spans.pairs[term][1]
-  }
+  for place, term in terms { row[place] = spans.pairs[term][1] }
 
   proof second_spans_make_a_row(spans, shared, row, terms)
   row
@@ -191,20 +183,14 @@ fn Squads.add_mixed(edit self, spans: Spans, terms: [u32]) {
   claim never panics
   claim terminates
 
-  spec before = self
   start = @mixed_rows.size
   var depth: Size = 2
-  for place, term in terms {
-    invariant depth >= 2 and every done in terms[..place] { spans.ids_of(done).size <= depth }
-
-    depth = max(depth, 2 + spans.others_of(term).size)
-  }
+  for term in terms { depth = max(depth, 2 + spans.others_of(term).size) }
 
   @mixed_rows.grow_by(depth, [blank; squad_size])
   @mixed_ends.push(@mixed_rows.size)
   @mixed_terms = proof_only(@mixed_terms + [terms])
   write_columns(edit @mixed_rows[start..], spans, terms)
-  proof mixed_squads_grow(before, self, spans, terms)
 }
 
 // Writes each term's spans down its own place in the rows.
@@ -216,23 +202,10 @@ inline fn write_columns(edit rows: [Row], spans: Spans, terms: [u32]) {
   claim never panics
 
   for place, term in terms {
-    invariant has_columns(rows, spans, terms[..place])
-
-    spec before = rows
-    spec ids = spans.ids_of(term)
     proof spans_of(spans, term)
     rows[0][place] = spans.pairs[term][0]
     rows[1][place] = spans.pairs[term][1]
-    for at, id in spans.others_of(term) {
-      invariant every depth in 0..rows.size {
-        every k in 0..squad_size {
-          rows[depth][k]
-            == if k == place and depth < at + 2 { ids[depth] } else { before[depth][k] }
-        }
-      }
-
-      rows[at + 2][place] = id
-    }
+    for at, id in spans.others_of(term) { rows[at + 2][place] = id }
   }
 
   spec open = rows
@@ -269,14 +242,11 @@ simd fn count_compatible(block: Block, spans: Spans, squads: Squads) -> [u32; bl
     }
 
     for at, row in rows {
-      invariant digits.size == size
       invariant has_counted(low, carries, digits, block, spans, squads.team_terms[..first + at])
 
       fits = team_fits(shared, row, fitting)
       spec terms = squads.team_terms[first + at]
-      prove is_team_row(spans, team.shared, row, terms)
       proof team_fits_count(block, spans, fitting, team.shared, row, terms, fits)
-      prove squads.team_terms[..first + at + 1] == squads.team_terms[..first + at] + [terms]
       spec before = (low, carries, digits)
       add_squad(edit low, edit carries, edit digits, fits)
       proof one_more_squad(
@@ -313,17 +283,9 @@ simd fn count_compatible(block: Block, spans: Spans, squads: Squads) -> [u32; bl
     prove is_mixed_squad(spans, rows, terms)
     fits = mixed_fits(rows, fitting)
     proof mixed_fits_count(block, spans, fitting, rows, terms, fits)
-    spec counted = squads.team_terms + squads.mixed_terms[..number]
-    prove squads.team_terms + squads.mixed_terms[..number + 1] == counted + [terms]
-    spec before = (low, carries, digits)
     add_squad(edit low, edit carries, edit digits, fits)
-    proof one_more_squad(
-      before.0, before.1, before.2, low, carries, digits, fits, block, spans, counted, terms,
-    )
   }
 
-  prove spans.size() < 1 << size
-  proof all_is_counted(low, carries, digits, block, spans, squads)
   settle(low, edit carries, edit digits)
   numbers_of(digits)
 }
@@ -335,11 +297,7 @@ inline fn team_fits(shared: Mask, row: Row, fitting: [Mask]) -> [Mask; squad_siz
   claim never panics
 
   var fits = [shared; squad_size]
-  for place in 0..squad_size {
-    invariant fit_both(fits, shared, row, fitting, place)
-
-    fits[place] = both(shared, fitting[row[place]])
-  }
+  for place in 0..squad_size { fits[place] = both(shared, fitting[row[place]]) }
 
   fits
 }
@@ -356,8 +314,6 @@ inline fn mixed_fits(rows: [Row], fitting: [Mask]) -> [Mask; squad_size] {
 
   var fits = [fitting[blank]; squad_size]
   for depth, row in rows {
-    invariant every place in 0..squad_size { fits_column(fits[place], rows, place, depth, fitting) }
-
     for place in 0..squad_size {
       invariant every k in 0..squad_size {
         fits_column(fits[k], rows, k, depth + Int(k < place), fitting)
@@ -437,8 +393,6 @@ inline fn numbers_of(digits: [Mask]) -> [u32; block_size] {
 
   var counts = [u32(0); block_size]
   for digit, mask in digits {
-    invariant every lane in 0..block_size { counts[lane] == value(digits, 0, digit, lane) }
-
     if blocks.is_empty(mask) { continue }
     for half in 0..block_size / 32 {
       invariant every lane in 0..block_size {
@@ -493,15 +447,6 @@ inline fn add_eights(edit digits: [Mask], masks: [Mask; 8]) {
   var middle = [digits[3], digits[4], digits[5]]
   var carry = add_eight(edit middle, masks)
   for digit in 0..3 { digits[3 + digit] = middle[digit] }
-  prove every lane in 0..block_size {
-    value(digits, 3, 6, lane) + worth(carry, 6, lane)
-      == value(old digits, 3, 6, lane) + 8 * lanes_in(masks, lane)
-  } by {
-    three_digits(digits[..6], 3, lane)
-    three_digits((old digits)[..6], 3, lane)
-    same_digits(digits, digits[..6], 3, 6, lane)
-    same_digits(old digits, (old digits)[..6], 3, 6, lane)
-  }
 
   proof blocks.no_lanes()
   for digit in 6..digits.size {
@@ -528,9 +473,7 @@ inline fn add_eight(edit digits: [Mask; 3], masks: [Mask; 8]) -> Mask {
       == value_of_three(old digits, lane) + lanes_in(masks, lane)
   }
 
-  prove every lane in 0..block_size { lanes_in(masks, lane) == lanes_in_eight(masks, lane) } by {
-    eight_lanes(masks, lane)
-  }
+  prove every lane in 0..block_size { lanes_in(masks, lane) == lanes_in_eight(masks, lane) }
 
   first_twos = add_two(edit digits[0], masks[0], masks[1])
   second_twos = add_two(edit digits[0], masks[2], masks[3])
@@ -549,7 +492,6 @@ inline fn add_two(edit digit: Mask, a: Mask, b: Mask) -> Mask {
 
   var carry = no_terms
   for word in 0..digit.size {
-    invariant every later in word..digit.size { digit[later] == (old digit)[later] }
     invariant every done in 0..word {
       digit[done] == (old digit)[done] ^ a[done] ^ b[done]
         and carry[done] == (a[done] & b[done]) | ((a[done] ^ b[done]) & (old digit)[done])

@@ -65,6 +65,7 @@ pub fn add_up(given: [Term], round_size: Size = 64 * 1024) -> List<Term>? {
   var combined = List<Term>()
   combined.reserve_exact(parts.sum(part => part.size))
   for at, part in take parts {
+    // The parts so far have the terms that first appear before this one's start.
     invariant is_collected(combined, given, 0, bounds[at])
 
     proof collected_join(combined, part, given, bounds[at], bounds[at + 1])
@@ -95,20 +96,11 @@ fn add_round(edit piles: [Pile], given: [Term], start: Size, end: Size) -> Bool 
   bounds = even_bounds(start, end, count)
   dealt = parallel.filled_by(count, job => deal(given, bounds[job], bounds[job + 1], count))
   if dealt.any(hands => hands.is_empty()) { return false }
-  prove every job in 0..count {
-    dealt[job].size == count and every number in 0..count {
-      is_hand(dealt[job][number], given, number, count, bounds[job], bounds[job + 1])
-    }
-  }
 
-  prove every job in 0..count + 1 { are_valid_between(given, 0, bounds[job]) } by {
-    if job > 0 { prove are_valid_between(given, bounds[job - 1], bounds[job]) }
-  }
+  prove every job in 0..count + 1 { are_valid_between(given, 0, bounds[job]) }
 
-  spec before = piles
   piles.parallel_each((number, edit pile) => {
     invariant every done in 0..number { piles[done].is_tallied(given, done, count, end) }
-    invariant every later in number..count { identical(piles[later], before[later]) }
 
     hands = dealt.map(hands => hands[number][..])
     prove every job in 0..count {
@@ -134,7 +126,7 @@ simd fn deal(given: [Term], start: Size, end: Size, pile_count: Size) -> List<Li
 
   width = given[0].letters.size
   for index in start..end {
-    invariant are_valid_between(given, start, index) and piles.size == pile_count
+    // Each hand has just its pile's terms so far, in order.
     invariant every number in 0..pile_count {
       is_hand(piles[number], given, number, pile_count, start, index)
     }
@@ -213,7 +205,6 @@ fn Pile.make_room(edit self, coming: Size) {
 
   @slots = List.filled(1 << needed.bit_width(), 0)
   for place, tally in @tallies {
-    invariant is_table_size(@slots.size) and @slots.size > needed
     invariant is_table(@slots, @tallies[..place])
 
     var slot = @home_of(tally.key)
@@ -226,8 +217,6 @@ fn Pile.make_room(edit self, coming: Size) {
       slot = @slot_after(slot)
     }
 
-    proof table_grows(@slots, @tallies[..place], tally, slot)
-    prove identical(@tallies[..place] + [tally], @tallies[..place + 1])
     @slots[slot] = u32(place + 1)
   }
 }
@@ -252,7 +241,6 @@ simd fn Pile.add(edit self, given: [Term], hands: [[Entry]], deal: ProofOnly<Dea
   // Other cores wrote the entries, and may have had the table last, so little is in the cache.
   is_wide = given[0].letters.size > 64
   for number, hand in hands {
-    invariant @is_tallied(given, deal.number, deal.count, deal.bounds[number])
     invariant is_table_size(@slots.size)
     invariant @slots.size > @tallies.size + hands[number..].sum(later => later.size)
 
@@ -260,7 +248,6 @@ simd fn Pile.add(edit self, given: [Term], hands: [[Entry]], deal: ProofOnly<Dea
     spec start = deal.bounds[number]
     for at, entry in hand {
       invariant @is_tallied(given, deal.number, deal.count, dealt_to(hand, at, start))
-      invariant is_table_size(@slots.size)
       invariant @slots.size > @tallies.size + hands[number..].sum(later => later.size) - at
 
       next.prefetch(at)
@@ -344,8 +331,6 @@ inline fn Pile.find(self, key: Word, is_same: fn(Size) -> Bool) -> Size {
   spec first = slot
   spec free = free_slot(@slots)
   while @slots[slot] != 0 {
-    invariant slot < @slots.size and are_full(@slots, first, slot)
-    invariant not is_between(first, free, slot)
     invariant every passed in 0..@slots.size {
       if is_between(first, passed, slot) {
         not (@tallies[Int(@slots[passed]) - 1].key == key

@@ -3,11 +3,11 @@
 part proofs/grouping
 
 import parallel
-import ./rules
 import ./coloring { Coloring }
 import ./counting
 import ./letters
 import ./limits
+import ./rules
 import ./sorting { Buckets }
 import ./spans { Spans }
 import ./terms { Term, are_alike }
@@ -34,7 +34,6 @@ pub fn form_groups(terms: [Term]) -> List<Group> {
   claim terminates
 
   spans = Spans(terms.map(term => term.letters[..]))
-  prove are_cut_into(terms, spans)
   groups_of(coloring.first_fit(spans, hardest_first(terms, spans)), terms, spans)
 }
 
@@ -108,10 +107,8 @@ fn heaviest_first(weights: [F64]) -> List<u32> {
 
   var order = sorting.indexes(weights.size)
   spec all = order
-  for tie in sorting.sort_roughly(
-    edit order,
-    weights.map(weight => sorting.largest_first(weight)),
-  ) {
+  keys = weights.map(weight => sorting.largest_first(weight))
+  for tie in sorting.sort_roughly(edit order, keys) {
     invariant order.size == all.size and is_permutation(order, all)
 
     prove every color in order { color < weights.size }
@@ -200,10 +197,6 @@ fn weight_of(color: Size, buckets: Buckets, terms: [Term], spans: Spans) -> F64 
 inline fn pull_of(terms: [Term], spans: Spans, term: Size) -> F64 {
   proved require are_cut_into(terms, spans), term < terms.size
   claim identical(result, rules.pull(terms, term))
-
-  prove every at, letter in terms[term].letters.bytes {
-    (spans.letter(term, at) == 0) == (letter == 'I')
-  }
 
   if spans.is_all_i(term) { 0.0 } else { terms[term].weight.abs() }
 }

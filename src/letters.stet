@@ -119,11 +119,7 @@ inline fn bits_where(letters: [u8], start: Size, holds: fn(u8) -> Bool) -> u64 {
       | (u64(masks.bitmask_x16(k => holds(letters[size - 16 + k]))) << (size - 16))
   } else {
     var bits: u64 = 0
-    for k, letter in letters {
-      invariant every j in 0..64 { has_bit(bits, j) == (j < k and holds(letters[j])) }
-
-      bits |= u64(holds(letter)) << k
-    }
+    for k, letter in letters { bits |= u64(holds(letter)) << k }
 
     bits
   }
@@ -145,16 +141,9 @@ pub simd fn text_of(words: [Word], width: Size) -> Text {
   text.reserve(width)
   for at, word in words {
     invariant text.size == min(64 * at, width) and are_letters(text.bytes)
-    invariant every position in 0..text.size {
-      letter_at(text.bytes, position) == words[position / 64].at(position % 64)
-    }
 
     var letters = [Ascii('I'); 64]
     for k in 0..64 {
-      invariant every j in 0..k {
-        is_letter(letters[j]) and letter_at(letters, j) == word.at(j)
-      }
-
       (has_x, has_z) = (((word.x >> k) & 1) == 1, ((word.z >> k) & 1) == 1)
       letters[k] = if has_x {
         if has_z { 'Y' } else { 'X' }

@@ -29,14 +29,10 @@ pub fn sort_roughly(edit items: [u32], take keys: List<u64>) -> List<Tie> {
 
   spec unsorted = packed
   numbers.sort_u64s(edit packed)
-  prove every key in packed { key & low_bits < items.size }
 
   given = copy items
   var ties = List<Tie>(), start: Size = 0
   for at, key in packed {
-    invariant every done in 0..at { items[done] == item_for(packed[done], given, low_bits) }
-    invariant start <= at and every tie in ties { tie.start < tie.end <= items.size }
-
     items[at] = given[Int(key & low_bits)]
     if at + 1 == packed.size or (key ^ packed[at + 1]) > low_bits {
       if at > start { ties.push(Tie { start, end: at + 1 }) }
@@ -92,21 +88,14 @@ pub fn Buckets.new(keys: [u32], limit: Size) -> Buckets {
   claim terminates
 
   var starts = List.filled(limit + 2, u32(0))
-  for index, key in keys {
-    invariant starts.size == limit + 2 and every done in keys[..index] { done < limit }
-    invariant every at in 0..limit + 2 { starts[at] == with_key(keys, at - 2, index).size }
-
-    starts[key + 2] += 1
-  }
+  for key in keys { starts[key + 2] += 1 }
 
   for at in 2..starts.size {
-    invariant starts.size == limit + 2
     invariant every done in 0..at { starts[done] == count_below(keys, done - 1) }
     invariant every later in at..limit + 2 {
       starts[later] == with_key(keys, later - 2, keys.size).size
     }
 
-    proof all_are_counted(keys, at - 1)
     starts[at] += starts[at - 1]
   }
 
@@ -117,8 +106,6 @@ pub fn Buckets.new(keys: [u32], limit: Size) -> Buckets {
     invariant every other in 0..limit {
       starts[other + 1] == count_below(keys, other) + with_key(keys, other, index).size
     }
-
-    invariant every other in 0..limit { has_bucket(items, keys, other, index) }
 
     spec before = items
     proof buckets_only_grow(keys, key, index + 1, keys.size)
@@ -140,7 +127,6 @@ pub inline fn Buckets.of(self, key: Size) -> [u32] {
   claim result == with_key(@keys, key, @keys.size)
   claim never panics
 
-  prove has_bucket(@items, @keys, key, @keys.size)
   proof all_are_counted(@keys, key + 1)
   @items[@starts[key]..@starts[key + 1]]
 }

@@ -147,7 +147,7 @@ pub fn Spans.clash(self, a: Size, b: Size) -> Bool {
 
   var done_a: Size = 0, done_b: Size = 0
   loop {
-    invariant done_a <= @ids_of(a).size and done_b <= @ids_of(b).size
+    // A span that's been passed agrees with all of the other term's.
     invariant @are_cleared(a, b, done_a, done_b)
     decreases @ids_of(a).size + @ids_of(b).size - done_a - done_b
 
@@ -167,8 +167,6 @@ pub inline fn Spans.is_all_i(self, term: Size) -> Bool {
   require term < @size()
   claim result == every position in 0..@width { @letter(term, position) == 0 }
 
-  proof spans_of(self, term)
-  prove @ids_of(term)[0] == @pairs[term][0]
   prove if @pairs[term][0] != blank {
     @span_letter(@pairs[term][0], @distinct[@pairs[term][0]].from) != 0
   }
@@ -182,8 +180,6 @@ pub fn Spans.alphabetical_key(self, term: Size) -> u64 {
   proved require term < @size()
   claim never panics
 
-  proof spans_of(self, term)
-  proof span_at(self, @pairs[term][0])
   proof span_at(self, @pairs[term][1])
   (span, next) = (@distinct[@pairs[term][0]], @distinct[@pairs[term][1]])
   second = match span.further {
@@ -340,35 +336,12 @@ inline fn Cut.mark(self, edit marks: ranks.Marks) {
 
   claim never panics
 
-  for at, pair in @pairs {
-    invariant marks.limit() == (old marks).limit()
-    invariant every done in @pairs[..at] { marks.has(done[0]) and marks.has(done[1]) }
-    invariant every code: Int {
-      if (old marks).has(code) { marks.has(code) }
-    }
-
-    invariant every code: Int {
-      if marks.has(code) { (old marks).has(code) or @uses(code) }
-    }
-
+  for pair in @pairs {
     marks.add(pair[0])
     marks.add(pair[1])
   }
 
-  for at, other in @others {
-    invariant marks.limit() == (old marks).limit()
-    invariant every done in @pairs { marks.has(done[0]) and marks.has(done[1]) }
-    invariant every done in @others[..at] { marks.has(done) }
-    invariant every code: Int {
-      if (old marks).has(code) { marks.has(code) }
-    }
-
-    invariant every code: Int {
-      if marks.has(code) { (old marks).has(code) or @uses(code) }
-    }
-
-    marks.add(other)
-  }
+  for other in @others { marks.add(other) }
 }
 
 inline fn Joined.add(edit self, part: Cut, in_use: ranks.Ranks) {
@@ -397,9 +370,6 @@ inline fn Joined.add(edit self, part: Cut, in_use: ranks.Ranks) {
     for at, end in part.ends {
       invariant @starts.size == before.starts.size + at
         and @starts[..before.starts.size] == before.starts
-      invariant every done in 0..at {
-        @starts[before.starts.size + done] == @others.size + part.ends[done]
-      }
 
       @starts.push(@others.size + end)
     }
@@ -444,11 +414,6 @@ simd fn cut(strings: [Str]) -> Cut {
   }
 
   for term, string in strings {
-    invariant part.pairs.size == strings.size and part.is_filling(term, 0)
-    invariant every done in 0..term {
-      cover(part.codes[done], strings[done].bytes, strings[done].size)
-    }
-
     if term + 8 < strings.size { letters.prefetch(strings[term + 8]) }
     part.add_term(term, string)
   }
@@ -466,22 +431,12 @@ inline fn Cut.add_term(edit self, term: Size, text: [u8]) {
   var count: Size = 0
   if text.size <= 64 {
     @add_word(term, edit count, text, 0)
-    proof cover_passes_blanks(@codes[term], text, 64, text.size)
     return
   }
 
   for word in 0..text.size.ceil_div(64) {
-    invariant @is_filling(term, count) and @keeps_before(old self, term)
-    invariant cover(@codes[term], text, 64 * word)
-
-    if letters.is_blank_at(text, 64 * word) {
-      proof cover_passes_blanks(@codes[term], text, 64 * word, 64 * word + 64)
-    } else {
-      @add_word(term, edit count, text, 64 * word)
-    }
+    if not letters.is_blank_at(text, 64 * word) { @add_word(term, edit count, text, 64 * word) }
   }
-
-  proof cover_passes_blanks(@codes[term], text, 64 * text.size.ceil_div(64), text.size)
 }
 
 // Adds the spans in the word at `start`. `count` is how many the term has so far.
@@ -497,8 +452,7 @@ inline fn Cut.add_word(edit self, term: Size, edit count: Size, text: [u8], star
   var left = word.used()
   spec var from = 0
   while left != 0 {
-    invariant 0 <= from <= 64 and is_rest(left, word, from)
-    invariant @is_filling(term, count) and @keeps_before(old self, term)
+    // The spans so far have all the letters before `from`.
     invariant cover(@codes[term], text, start + from)
     decreases 64 - from
 
@@ -510,13 +464,6 @@ inline fn Cut.add_word(edit self, term: Size, edit count: Size, text: [u8], star
     left = rest
     spec from = last + 1
   }
-
-  prove every k in from..64 { not has_bit(left, k) and word.at(k) == 0 }
-  prove every position in start + from..start + 64 {
-    letter_at(text, position) == word.at(position - start)
-  }
-
-  proof cover_passes_blanks(@codes[term], text, start + from, start + 64)
 }
 
 // The ends of the first span among the positions that are `left`, and the positions after it.
@@ -551,7 +498,6 @@ inline fn Cut.add_code(edit self, term: Size, count: Size, code: Code) {
   claim @codes[term] == (old @codes)[term] + [code]
   claim never panics
 
-  spec before = self
   if count < 2 {
     @pairs[term][count] = code
   } else {
@@ -561,12 +507,4 @@ inline fn Cut.add_code(edit self, term: Size, count: Size, code: Code) {
   }
 
   @codes = proof_only(@codes.with_item_at(term, @codes[term] + [code]))
-  prove every other in -1..@pairs.size {
-    @end_of(other) == before.end_of(other) + Int(other >= term and count >= 2)
-  }
-
-  prove every other in 0..@pairs.size { @holds(other) } by {
-    prove before.holds(other)
-    cases other == term
-  }
 }

@@ -146,8 +146,6 @@ fn first_fault(given: [Term]) -> TermError {
 
   width = given[0].letters.size
   for index, term in given {
-    invariant every earlier in 0..index { is_valid(given[earlier], width) }
-
     position = term.letters.bytes.skip(0, alphabet)
     if position < term.letters.size { return :bad_letter(index, position) }
     if term.letters.size != width { return :wrong_width(index, term.letters.size, width) }

@@ -8,16 +8,6 @@ pub proof fn no_lanes() {
   claim every lane in 0..block_size { not has_lane(no_terms, lane) }
 }
 
-proof fn lanes_of_words(mask: Mask) {
-  claim every word in 0..mask_words {
-    mask[word] == 0 or has_lane(mask, 64 * word + mask[word].trailing_zeros())
-  }
-
-  claim every lane in 0..block_size {
-    if has_lane(mask, lane) { mask[lane / 64] != 0 }
-  }
-}
-
 // Rows
 
 spec fn row(squares: [Square], word: Int, lane: Int) -> Word {
@@ -87,14 +77,6 @@ proof fn two_spans_make_a_row(squares: [Square], spans: Spans, term: Int, lane: 
   spans_of(spans, term)
   word_of_span(spans, pair[0])
   word_of_span(spans, pair[1])
-  letters.or_overlays(row(squares, 0, lane), spans.words[pair[0]], spans.words[pair[1]])
-  prove every position in 0..64 {
-    letters.is_overlay(
-      row_letter(squares, lane, position),
-      spans.span_letter(pair[0], position),
-      spans.span_letter(pair[1], position),
-    )
-  }
 }
 
 // Transposing
@@ -221,22 +203,6 @@ proof fn rows_become_columns(rows: [Square], squares: [Square], spans: Spans, te
   require every lane, term in terms { has_row(rows, spans, term, lane) }
   require every at, square in squares { is_transposed(square, rows[at]) }
   claim has_columns(squares, spans, terms)
-
-  prove every at in 0..squares.size {
-    every lane in 0..block_size {
-      every k in 0..64 {
-        has_lane(squares[at][k], lane) == has_bit(rows[at][lane % 64][lane / 64], k)
-      }
-    }
-  } by {
-    prove bit_in(squares[at], lane / 64, k, lane % 64) == bit_in(rows[at], lane / 64, lane % 64, k)
-  }
-
-  prove every lane in 0..block_size {
-    every position in 0..32 * squares.size {
-      column_letter(squares, lane, position) == row_letter(rows, lane, position)
-    }
-  }
 }
 
 // Fitting

@@ -68,16 +68,6 @@ spec fn Coloring.are_ids_below(self, limit: Int) -> Bool {
     }
 }
 
-proof fn same_chain(before: [Link], after: [Link], next: Int) {
-  require before.is_prefix_of(after), next == no_link or next < before.size
-  claim chain(after, next) == chain(before, next)
-  decreases max(next + 1, 0)
-
-  if 0 <= next < min(before.size, no_link) and before[next].earlier < next {
-    same_chain(before, after, before[next].earlier)
-  }
-}
-
 // Settings
 
 spec fn letter_in(settings: [Word], word_count: Int, color: Int, position: Int) -> Int {
@@ -152,12 +142,6 @@ spec fn Coloring.has_part_of_term(
   }
 }
 
-proof fn words_are_apart(word_count: Int, color: Int, word: Int, other: Int, other_word: Int) {
-  require 0 <= word < word_count, 0 <= other_word < word_count
-  claim if color < other { color * word_count + word < other * word_count + other_word }
-  claim if color > other { color * word_count + word > other * word_count + other_word }
-}
-
 proof fn setting_gains_span(
   before: Coloring,
   after: Coloring,
@@ -195,24 +179,6 @@ proof fn setting_gains_span(
   }
 
   word_of_span(spans, id)
-  letters.or_overlays(after.settings[place], setting, word)
-  prove adds_letters or every k in 0..64 { word.at(k) == 0 or setting.at(k) != 0 }
-  prove every color: Int {
-    every position: Int {
-      if color == number and position >= 0 and position / 64 == spans.distinct[id].from / 64 {
-        before.letter(color, position) == setting.at(position % 64)
-          and after.letter(color, position) == after.settings[place].at(position % 64)
-      } else {
-        after.letter(color, position) == before.letter(color, position)
-      }
-    }
-  } by {
-    unfold letter_in(before.settings, before.word_count, color, position)
-    unfold letter_in(after.settings, after.word_count, color, position)
-    if 0 <= position < 64 * before.word_count {
-      words_are_apart(before.word_count, color, position / 64, number, spans.distinct[id].from / 64)
-    }
-  }
 }
 
 proof fn span_is_held(before: Coloring, after: Coloring, spans: Spans, number: Int, id: SpanId) {
@@ -235,23 +201,9 @@ proof fn span_is_held(before: Coloring, after: Coloring, spans: Spans, number: I
   claim after.are_spelled(spans)
 }
 
-proof fn same_spelling(before: Coloring, after: Coloring, spans: Spans) {
-  require before.are_spelled(spans),
-    after.settings == before.settings,
-    after.word_count == before.word_count
-  require after.colors == before.colors, after.links == before.links
-  claim after.are_spelled(spans)
-}
-
 proof fn new_color_admits(coloring: Coloring, spans: Spans, color: Int) {
   require coloring.are_spelled(spans), color >= coloring.colors.size
   claim every position: Int { coloring.letter(color, position) == 0 }
-
-  prove every position: Int { coloring.letter(color, position) == 0 } by {
-    if coloring.word_count > 0 {
-      prove color * coloring.word_count >= coloring.colors.size * coloring.word_count
-    }
-  }
 }
 
 proof fn room_is_admitted(
@@ -274,11 +226,6 @@ proof fn room_is_admitted(
     if has_lane(room, lane) { coloring.admits(spans, color, term) }
   } by {
     prove every id in coloring.held(color) { spans.fits(id, term) }
-    prove every id in coloring.held(color) {
-      every position in 0..spans.width {
-        agree(spans.span_letter(id, position), spans.letter(term, position))
-      }
-    }
   }
 }
 
@@ -343,8 +290,6 @@ proof fn one_more_choice(before: Placing, after: Placing, color: u32, lane: Int)
   }
 
   claim after.is_sound(color + 1)
-
-  prove after.choices.all_distinct(choice => Int(choice.lane))
 
   pigeonhole_in_range(after.choices, choice => Int(choice.lane), 0, after.block.terms.size)
 }
@@ -456,13 +401,10 @@ proof fn new_colors_are_blank(before: Coloring, after: Coloring, spans: Spans) {
 
   prove every color in before.colors.size..after.colors.size {
     every position: Int { before.letter(color, position) == 0 }
-  } by {
-    new_color_admits(before, spans, color)
   }
 
   prove every color in 0..before.colors.size { after.held(color) == before.held(color) }
   prove after.are_spelled(spans)
-  prove after.are_settings_right(spans)
 }
 
 // The first `done` choices have been recorded, and the rest still can be.
@@ -509,19 +451,6 @@ proof fn one_more_recorded(
   require before.is_recording(first, spans, block, choices, done)
   require after.adds_term(before, spans, choices[done].color, block.term_in(choices[done].lane))
   claim after.is_recording(first, spans, block, choices, done + 1)
-
-  prove every at, choice in choices {
-    at == done or block.term_in(choice.lane) != block.term_in(choices[done].lane)
-  } by {
-    cases at < done
-  }
-
-  prove every at in done + 1..choices.size {
-    after.admits(spans, choices[at].color, block.term_in(choices[at].lane))
-  } by {
-    prove choices[at].color != choices[done].color
-      or spans.are_compatible(block.term_in(choices[done].lane), block.term_in(choices[at].lane))
-  }
 }
 
 proof fn all_are_recorded(
@@ -538,11 +467,6 @@ proof fn all_are_recorded(
   claim every term in 0..after.color_of.size {
     after.has(term) == (before.has(term) or any new in block.terms { new == term })
   }
-
-  prove every lane in 0..block.terms.size { after.has(block.terms[lane]) }
-  prove every color in 0..after.colors.size { after.is_used(color) } by {
-    cases color < before.colors.size
-  }
 }
 
 // The terms before `end` in the order have their colors, and the rest don't.
@@ -553,29 +477,9 @@ spec fn Coloring.has_colored(self, spans: Spans, order: [u32], end: Int) -> Bool
     and every at, term in order { @has(term) == (at < end) }
 }
 
-proof fn one_more_block(
-  before: Coloring,
-  after: Coloring,
-  spans: Spans,
-  order: [u32],
-  start: Int,
-  end: Int,
-) {
-  require is_order_of(order, spans), 0 <= start <= end <= order.size
-  require every at, term in order { before.has(term) == (at < start) }
-  require every term in 0..order.size {
-    after.has(term) == (before.has(term) or any new in order[start..end] { new == term })
-  }
-
-  claim every at, term in order { after.has(term) == (at < end) }
-
-  prove every at in start..end { order[start..end][at - start] == order[at] }
-}
-
 proof fn all_are_colored(coloring: Coloring, spans: Spans, order: [u32]) {
   require is_order_of(order, spans), coloring.has_colored(spans, order, order.size)
   claim coloring.colors_all_of(spans)
 
   pigeonhole_in_range(order, term => Int(term), 0, order.size)
-  prove every term in 0..order.size { coloring.has(term) }
 }

@@ -117,7 +117,6 @@ proof fn second_spans_make_a_row(spans: Spans, shared: Int, row: Row, terms: [In
 
   claim is_team_row(spans, shared, row, terms)
 
-  prove every place, term in terms { row[place] < spans.distinct.size } by { spans_of(spans, term) }
   prove every place, term in terms {
     every other: Int {
       spans.are_compatible(term, other)
@@ -125,10 +124,7 @@ proof fn second_spans_make_a_row(spans: Spans, shared: Int, row: Row, terms: [In
     }
   } by {
     spans_of(spans, term)
-    compatible_by_spans(spans, term, other)
   }
-
-  prove every other: Int { not spans.fits(spans.distinct.size, other) }
 }
 
 spec fn has_columns(rows: [Row], spans: Spans, terms: [Int]) -> Bool {
@@ -167,28 +163,6 @@ proof fn columns_make_a_squad(spans: Spans, open: [Row], rows: [Row], terms: [In
     compatible_by_spans(spans, term, other)
     prove every depth, id in spans.ids_of(term) { rows[depth][place] == id }
   }
-
-  prove every place in terms.size..squad_size {
-    every other: Int { not spans.fits(rows[0][place], other) }
-  }
-}
-
-proof fn mixed_squads_grow(before: Squads, after: Squads, spans: Spans, terms: [Int]) {
-  spec start = before.mixed_rows.size
-
-  require before.has_mixed_of(spans),
-    after.mixed_rows.size >= start,
-    after.mixed_rows[..start] == before.mixed_rows
-  require after.mixed_ends == before.mixed_ends + [after.mixed_rows.size],
-    after.mixed_terms == before.mixed_terms + [terms]
-  require is_mixed_squad(spans, after.mixed_rows[start..], terms)
-
-  claim after.has_mixed_of(spans)
-
-  prove every number, end in before.mixed_ends {
-    after.mixed_rows[before.mixed_end(number - 1)..end]
-      == before.mixed_rows[before.mixed_end(number - 1)..end]
-  }
 }
 
 // From squads to masks
@@ -205,14 +179,6 @@ spec fn lanes_in_eight(masks: [Mask; 8], lane: Int) -> Int {
     + Int(has_lane(masks[5], lane))
     + Int(has_lane(masks[6], lane))
     + Int(has_lane(masks[7], lane))
-}
-
-proof fn eight_lanes(masks: [Mask; 8], lane: Int) {
-  claim lanes_in(masks, lane) == lanes_in_eight(masks, lane)
-
-  prove every k in 0..8 {
-    lanes_in(masks[..k + 1], lane) == lanes_in(masks[..k], lane) + Int(has_lane(masks[k], lane))
-  }
 }
 
 spec fn has_span(fitting: [Mask], id: Int, lane: Int) -> Bool {
@@ -278,7 +244,6 @@ proof fn team_fits_count(
   prove every lane, other in block.terms {
     lanes_in(fits, lane) == compatible_in(spans, terms, other)
   } by {
-    prove every id in 0..fitting.size { has_span(fitting, id, lane) == spans.fits(id, other) }
     places_count(fits, lane, spans, terms, other)
   }
 }
@@ -297,14 +262,10 @@ proof fn mixed_fits_count(
   require every place in 0..squad_size { fits_column(fits[place], rows, place, rows.size, fitting) }
   claim are_fits_of(fits, block, spans, terms)
 
-  blank_fits(spans)
   prove every lane, other in block.terms {
     lanes_in(fits, lane) == compatible_in(spans, terms, other)
   } by {
     prove every id in 0..fitting.size { has_span(fitting, id, lane) == spans.fits(id, other) }
-    prove every place in 0..squad_size {
-      has_lane(fits[place], lane) == every row in rows { spans.fits(row[place], other) }
-    }
 
     places_count(fits, lane, spans, terms, other)
   }
@@ -322,26 +283,6 @@ proof fn team_is_skipped(block: Block, spans: Spans, squads: Squads, number: Int
   claim every other in block.terms {
     compatible_in_all(spans, squads.team_terms[..end], other)
       == compatible_in_all(spans, squads.team_terms[..start], other)
-  }
-
-  prove every lane, other in block.terms {
-    compatible_in_all(spans, squads.team_terms[..end], other)
-      == compatible_in_all(spans, squads.team_terms[..start], other)
-  } by {
-    prove not has_lane(shared, lane) and not spans.fits(squads.teams[number].shared, other)
-    prove every at in start..end { compatible_in(spans, squads.team_terms[at], other) == 0 } by {
-      prove is_team_row(
-        spans,
-        squads.teams[number].shared,
-        squads.team_rows[at],
-        squads.team_terms[at],
-      )
-      prove every place, term in squads.team_terms[at] {
-        squads.team_rows[at][place] <= spans.distinct.size and not spans.are_compatible(term, other)
-      }
-    }
-
-    prove compatible_in_all(spans, squads.team_terms[start..end], other) == 0
   }
 }
 
@@ -415,7 +356,6 @@ proof fn three_digits(digits: [Mask], start: Int, lane: Int) {
       + worth(digits[start + 2], start + 2, lane)
       + value(digits, start + 3, digits.size, lane)
 
-  first_digit(digits, start, digits.size, lane)
   first_digit(digits, start + 1, digits.size, lane)
   first_digit(digits, start + 2, digits.size, lane)
 }
@@ -428,18 +368,12 @@ proof fn next_digit(count: u32, mask: Mask, half: Int, k: Int, digit: Int) {
     count | (bit << digit) == count + worth(mask, digit, 32 * half + k)
   }
 
-  prove bit == Int(has_bit(mask[half / 2], 32 * (half % 2) + k))
   prove bit == Int(has_lane(mask, 32 * half + k))
 }
 
 proof fn nothing_is_counted(low: [Mask; 3], carries: Carries, digits: [Mask]) {
   require carries.size == 0, low == [no_terms; 3], every mask in digits { mask == no_terms }
   claim every lane: Int { tally(low, carries, digits, lane) == 0 }
-
-  blocks.no_lanes()
-  prove every end in 0..digits.size + 1 {
-    every lane: Int { value(digits, 3, end, lane) == 0 }
-  }
 }
 
 proof fn one_more_squad(
@@ -467,19 +401,4 @@ proof fn one_more_squad(
   }
 
   claim has_counted(low, carries, digits, block, spans, counted + [terms])
-}
-
-proof fn all_is_counted(
-  low: [Mask; 3],
-  carries: Carries,
-  digits: [Mask],
-  block: Block,
-  spans: Spans,
-  squads: Squads,
-) {
-  require squads.are_all_of(spans), spans.pairs.size < 1 << digits.size
-  require has_counted(low, carries, digits, block, spans, squads.team_terms + squads.mixed_terms)
-  claim every lane, other in block.terms {
-    tally(low, carries, digits, lane) == compatible_count(spans, other) <= spans.pairs.size
-  }
 }

@@ -37,13 +37,6 @@ proof fn narrow_keys_differ(a: [u8], b: [u8]) {
       and key_for(a) == key_for(b) {
     a == b
   }
-
-  if a.size == b.size <= 64 and key_for(a) == key_for(b) {
-    prove every k in 0..a.size {
-      letters.letter_at(a, k) == word_for(a, 0).at(k)
-        and letters.letter_at(b, k) == word_for(b, 0).at(k)
-    }
-  }
 }
 
 // Dealing
@@ -237,8 +230,6 @@ proof fn next_weight(given: [Term], index: Int, end: Int) {
       weights_until(given, index, end)
     },
   )
-
-  prove identical(given[..end + 1], given[..end] + [given[end]])
 }
 
 proof fn no_weights(given: [Term], index: Int, start: Int, end: Int) {
@@ -246,10 +237,7 @@ proof fn no_weights(given: [Term], index: Int, start: Int, end: Int) {
   require every other in start..end { given[other].letters != given[index].letters }
   claim identical(weights_until(given, index, end), weights_until(given, index, start))
 
-  if start < end {
-    no_weights(given, index, start, end - 1)
-    next_weight(given, index, end - 1)
-  }
+  if start < end { no_weights(given, index, start, end - 1) }
 }
 
 // Terms that go to other piles make no difference to this one.
@@ -281,12 +269,7 @@ proof fn new_tally(before: Pile, after: Pile, given: [Term], number: Int, count:
 
   claim after.is_tallied(given, number, count, index + 1)
 
-  prove terms.is_first(given, index)
-
   no_weights(given, index, 0, index)
-  next_weight(given, index, index)
-  prove identical(weights_until(given, index, index + 1), [given[index].weight])
-  prove after.has_total(given, before.tallies.size, index + 1)
   prove every place in 0..before.tallies.size { after.has_total(given, place, index + 1) } by {
     next_weight(given, before.tallies[place].index, index)
   }
@@ -386,10 +369,6 @@ proof fn collected_from(combined: [Term], kept: [Int], given: [Term], start: Int
   }
 
   claim is_collected(combined, given, start, end)
-
-  prove every at, index in kept {
-    terms.first_index(given, combined[at].letters.bytes) == index
-  }
 }
 
 proof fn collected_join(a: [Term], b: [Term], given: [Term], middle: Int, end: Int) {

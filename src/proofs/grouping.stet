@@ -38,8 +38,6 @@ proof fn bucket_has_members(colored: Coloring, spans: Spans, color: Int) {
 
   prove every term, chosen in colored.color_of {
     chosen != color or members_of(colored.color_of, color).has(term)
-  } by {
-    sorting.is_in_its_bucket(colored.color_of, term, colored.color_of.size)
   }
 }
 
@@ -100,9 +98,6 @@ proof fn colors_hold_each_once(groups: [Group], order: [u32], color_of: [u32]) {
   claim rules.holds_each_once(groups, color_of.size)
 
   pigeonhole_in_range(order, color => Int(color), 0, order.size)
-  prove every group in groups {
-    every member in group.terms { member < color_of.size }
-  }
 
   prove every term in 0..color_of.size {
     groups.flat_map(group => group.terms).count(member => member == term) == 1

@@ -28,12 +28,6 @@ proof fn buckets_only_grow(keys: [u32], key: Int, start: Int, end: Int) {
   if start < end { buckets_only_grow(keys, key, start, end - 1) }
 }
 
-proof fn buckets_are_in_order(keys: [u32], low: Int, high: Int) {
-  claim if 0 <= low < high {
-    count_below(keys, low) + with_key(keys, low, keys.size).size <= count_below(keys, high)
-  }
-}
-
 proof fn bucket_grows(before: [u32], after: [u32], keys: [u32], key: Int, index: Int) {
   require 0 <= index < keys.size, key >= 0, has_bucket(before, keys, key, index)
 
@@ -46,8 +40,6 @@ proof fn bucket_grows(before: [u32], after: [u32], keys: [u32], key: Int, index:
 
   buckets_only_grow(keys, key, index, keys.size)
   buckets_only_grow(keys, keys[index], index + 1, keys.size)
-  buckets_are_in_order(keys, key, keys[index])
-  buckets_are_in_order(keys, keys[index], key)
 }
 
 pub proof fn is_in_its_bucket(keys: [u32], index: Int, end: Int) {
@@ -90,23 +82,14 @@ proof fn buckets_hold_all(items: [u32], keys: [u32], limit: Int) {
   }
 
   all_are_counted(keys, limit)
-  prove count_below(keys, limit) == keys.size
   prove every key in 0..limit + 1 {
     every at in 0..min(count_below(keys, key), items.size) { items[at] < keys.size }
-  } by {
-    if key > 0 {
-      prove has_bucket(items, keys, key - 1, keys.size)
-      prove if at >= count_below(keys, key - 1) {
-        items[at] == with_key(keys, key - 1, keys.size)[at - count_below(keys, key - 1)]
-      }
-    }
   }
 
   prove every index in 0..keys.size {
     any item in items { item == index }
   } by {
     is_in_its_bucket(keys, index, keys.size)
-    prove has_bucket(items, keys, keys[index], keys.size)
   }
 }
 
@@ -120,7 +103,6 @@ proof fn unpacked_keys(keys: [u64], unsorted: [u64], items: [u32], given: [u32],
   require every at, packed in keys { items[at] == item_for(packed, given, low_bits) }
   claim is_permutation(items, given)
 
-  permutation_map(keys, unsorted, packed => item_for(packed, given, low_bits))
   prove items == keys.map(packed => item_for(packed, given, low_bits))
   prove given == unsorted.map(packed => item_for(packed, given, low_bits))
 }

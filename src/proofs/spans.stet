@@ -68,12 +68,6 @@ spec fn is_next_span(word: Word, from: Int, first: Int, last: Int) -> Bool {
     and every k in first + 1..last { word.at(k) == letters.z }
 }
 
-proof fn cover_passes_blanks(codes: [Code], text: [u8], start: Int, end: Int) {
-  require cover(codes, text, start), end >= min(start, text.size)
-  require every position in start..end { letter_at(text, position) == 0 }
-  claim cover(codes, text, end)
-}
-
 proof fn cover_grows(
   codes: [Code],
   text: [u8],
@@ -102,11 +96,6 @@ proof fn cover_grows(
 
   prove stretch_of(code)
     == Stretch { from: start + first, to: start + last, first: word.at(first), last: word.at(last) }
-  prove stretch_of(code).is_part_of(text)
-
-  cover_passes_blanks(codes, text, start + from, start + first)
-  prove (codes + [code])[codes.size] == code
-  prove every at, earlier in codes { (codes + [code])[at] == earlier }
 }
 
 // A Cut's layout
@@ -192,17 +181,11 @@ proof fn cut_has_codes(part: Cut, strings: [Str], width: Int) {
 
   prove every term in 0..part.pairs.size {
     is_code(part.pairs[term][0], width) and is_code(part.pairs[term][1], width)
-  } by {
-    prove part.holds(term)
   }
 
   prove every count in 0..part.pairs.size + 1 {
     every at in 0..min(part.end_of(count - 1), part.others.size) { is_code(part.others[at], width) }
-  } by {
-    if count > 0 { prove part.holds(count - 1) }
   }
-
-  prove part.end_of(part.pairs.size - 1) == part.others.size
 }
 
 spec fn start_in(starts: [Size], term: Int) -> Int { starts.get(term) else 0 }
@@ -266,24 +249,6 @@ proof fn cut_is_joined(before: Joined, after: Joined, part: Cut, in_use: [Int]) 
   claim every term, codes in part.codes {
     name(after.ids_of(before.pairs.size + term), codes, in_use)
   }
-
-  prove every term in 0..after.pairs.size {
-    start_in(after.starts, term) <= start_in(after.starts, term + 1) <= after.others.size
-  } by {
-    if term >= before.pairs.size { prove part.holds(term - before.pairs.size) }
-  }
-
-  prove every term, codes in part.codes {
-    name(after.ids_of(before.pairs.size + term), codes, in_use)
-  } by {
-    prove part.holds(term)
-    spec ids = after.ids_of(before.pairs.size + term)
-    spec start = part.end_of(term - 1)
-    prove ids
-      == after.pairs[before.pairs.size + term]
-        + after.others[before.others.size + start..before.others.size + part.end_of(term)]
-    prove every at in 2..ids.size { in_use.get(ids[at]) == part.others[start + at - 2] }
-  }
 }
 
 // What holds of every Spans
@@ -310,10 +275,6 @@ spec fn spell(ids: [SpanId], table: [Stretch], text: [u8]) -> Bool {
 proof fn named_codes_spell(ids: [SpanId], codes: [Code], in_use: [Int], text: [u8]) {
   require name(ids, codes, in_use), cover(codes, text, text.size), are_codes(in_use, text.size)
   claim spell(ids, in_use.map(code => stretch_of(code)), text)
-
-  spec table = in_use.map(code => stretch_of(code))
-  prove every at, id in ids { id < table.size and (id == blank) == (at >= codes.size) }
-  prove every at, code in codes { ids[at] != blank and table[ids[at]] == stretch_of(code) }
 }
 
 // The blank span comes first, and then real ones, in order of position and then of length.
@@ -343,15 +304,6 @@ proof fn ascending_codes_make_a_table(codes: [Int], distinct: [Span], words: [Wo
   }
 
   claim is_table(distinct, words, width)
-
-  prove stretch_of(0).is_blank()
-  prove every id in 1..distinct.size {
-    distinct[id - 1].from != distinct[id].from or distinct[id - 1].further <= distinct[id].further
-  } by {
-    prove 0 <= codes[id - 1] < codes[id]
-    unfold stretch_of(codes[id])
-    unfold stretch_of(codes[id - 1])
-  }
 }
 
 // What other modules use
@@ -394,11 +346,6 @@ pub proof fn spans_of(spans: Spans, term: Int) {
           and spans.distinct[ids[earlier]].stretch().to < spans.distinct[ids[later]].from)
     }
   }
-
-  prove spell(ids, stretches_of(spans.distinct), spans.texts[term])
-  prove every id in ids { id < spans.distinct.size and spans.is_part(id, term) } by {
-    span_at(spans, id)
-  }
 }
 
 // The term has each of the span's letters.
@@ -415,11 +362,6 @@ pub proof fn compatible_by_spans(spans: Spans, a: Int, b: Int) {
   claim spans.are_compatible(a, b) == spans.are_compatible(b, a)
 
   spans_of(spans, a)
-  if spans.are_compatible(a, b) {
-    prove every id in spans.ids_of(a) { spans.fits(id, b) }
-  } else {
-    prove not every id in spans.ids_of(a) { spans.fits(id, b) }
-  }
 }
 
 // Letters agree as bits exactly when they do as text.
@@ -427,13 +369,6 @@ pub proof fn by_letters(spans: Spans, a: Int, b: Int) {
   require 0 <= a < spans.pairs.size, 0 <= b < spans.pairs.size
   require letters.are_letters(spans.texts[a]), letters.are_letters(spans.texts[b])
   claim spans.are_compatible(a, b) == rules.are_compatible(spans.texts[a], spans.texts[b])
-
-  prove every at in 0..spans.width {
-    agree(spans.letter(a, at), spans.letter(b, at))
-      == (spans.texts[a][at] == spans.texts[b][at]
-        or spans.texts[a][at] == 'I'
-        or spans.texts[b][at] == 'I')
-  }
 }
 
 // Comparing two terms
@@ -462,13 +397,6 @@ proof fn words_agree(spans: Spans, a: Int, b: Int) {
 
   word_of_span(spans, a)
   word_of_span(spans, b)
-  if spans.distinct[a].from / 64 == spans.distinct[b].from / 64 {
-    spec start = Int(spans.distinct[a].from) / 64 * 64
-    prove every k in 0..64 {
-      spans.words[a].at(k) == spans.span_letter(a, start + k)
-        and spans.words[b].at(k) == spans.span_letter(b, start + k)
-    }
-  }
 }
 
 // A span's word has its letters.
@@ -484,8 +412,6 @@ pub proof fn word_of_span(spans: Spans, id: Int) {
         0
       }
   }
-
-  span_at(spans, id)
 }
 
 proof fn compatible_by_pairs(spans: Spans, a: Int, b: Int) {
