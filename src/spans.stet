@@ -124,12 +124,6 @@ pub inline fn Spans.others_of(self, term: Size) -> [SpanId] {
   if @has_others() { @others[@starts[term]..@starts[term + 1]] } else { @others }
 }
 
-pub inline fn Spans.each_of(self, term: Size, visit: fn(SpanId)) {
-  visit(@pairs[term][0])
-  visit(@pairs[term][1])
-  for id in @others_of(term) { visit(id) }
-}
-
 // The term's span at this place from the left, or the blank one after its last.
 inline fn Spans.nth_of(self, term: Size, place: Size) -> SpanId {
   proved require term < @size()

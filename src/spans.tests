@@ -1,5 +1,11 @@
 import ./plain
 
+fn Spans.each_of(self, term: Size, visit: fn(SpanId)) {
+  visit(@pairs[term][0])
+  visit(@pairs[term][1])
+  for id in @others_of(term) { visit(id) }
+}
+
 // Each of a term's spans, spelled out after its position.
 fn spelled(spans: Spans, term: Size) -> List<(Size, Text)> {
   var found = List<(Size, Text)>()
