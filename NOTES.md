@@ -22,3 +22,4 @@
 - If every group weighs nothing, as when the all-I term is the only one, they share the budget equally.
 - When remainders tie, the extra run goes to the heavier group, and then to the earlier one.
 - Asking the conflict graph about an index that isn't a term's is the caller's bug, and panics.
+- Grouping, or asking for the conflict graph, panics past about 4 billion combined terms or spans, or a width of about 1.4 billion, since it numbers things in 32 bits.

@@ -66,10 +66,20 @@ To time that batch, run `stet build bench/batch.stet -o tmp/batch && tmp/batch 2
 For the first row, run `stet build bench/main.stet -o tmp/bench && tmp/bench 10000 40 8`.
 
 ## How sure it is
+The proofs are of the tuned code itself, for every input, and no answer is checked at run time. The claims are in paulis.stet and src/conflicts.stet, in the words of src/terms.stet, src/rules.stet and src/runs.stet. The lemmas are in src/proofs/.
+
 **Proved,** for calls that return:
-- Run counts add up to the budget exactly, with at least one for each group. `divide_runs` refuses only a budget for which that's impossible, or a weight that's negative or not finite.
-- The step that divides runs by whole-number shares gives each group its quota to within one run, and never gives a heavier group fewer, provided that the shares are in the weights' order. Turning float weights into those shares is only tested, and so is the rule that a finished plan favors heavier groups.
+- **Combining.** No two combined terms have the same letters, none has a weight of zero, and they're in the order in which they first appeared. Each was given, and its weight is the sum of just the weights that it was given with. A term is only dropped if that sum is zero.
+- **Refused terms.** A list with a bad term is always refused, and the error names the first one and a fault that it has. A list with none is only refused as `too_heavy`, and then only if some term's total isn't under 1e280 in size.
+- **Conflicts.** `has`, `neighbors` and `counts` each give exactly what a letter-by-letter check of the combined terms does.
+- **Groups.** Each combined term is in exactly one group, and no group is empty. A group's terms are all compatible, and its setting has every letter that they need and no other. Its weight is the sum of their weights without signs, leaving out the all-I term.
+- **Runs.** They add up to the budget exactly, with at least one for each group, and a heavier group never gets fewer. A budget is only refused if it can't be spent that way, or if a weight is negative or not finite.
 
-**Checked on every call,** letter by letter: each combined term is in exactly one group, a group's terms are all compatible, and its setting measures them all. It's proved that no groups are returned unless that holds. If it didn't, the call would panic.
+**Proved to end, and not to panic:** `groups()`, `conflicts()`, and the graph's `has`, `neighbors` and `counts`, if they're given terms' indexes. The one panic that's allowed is the size limit in src/limits.stet.
 
-**Only tested:** that the conflicts match a letter-by-letter check, that the coloring ends and matches a plain greedy one, that combining keeps every nonzero term with the right total, that no two combined terms have the same letters and none has a weight of zero, the groups' weights, and which terms are refused.
+**Where the proofs stop:**
+- **Adding floats.** In the claims, a "sum" is what the method in src/totals.stet gives for a list of numbers. So it's proved which weights go into each sum, and that a weight which is given once isn't changed. That the method gives the exact sum, rounded once, is only tested, against `math.exact_sum`.
+- **Proportion.** The step that divides runs by whole-number shares gives each group its quota to within one run. That those shares are in proportion to the float weights is only tested.
+- They assume that Stet's compiler and libraries are right, that a parallel loop gives a plain loop's result, and that memory doesn't run out.
+
+**Only tested:** that combining and dividing runs end without a panic, exactly which sums are `too_heavy`, that a group's weight is always finite, that the heaviest group comes first, how ties are broken, that the order of the terms makes no difference, and that the coloring is the greedy one. Nothing is proved about how few groups there are.
