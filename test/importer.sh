@@ -10,3 +10,12 @@ readme_block() { sed -n "/^\`\`\`$1\$/,/^\`\`\`\$/p" README.md | grep -v '^```';
 
 readme_block stet | sh test/importer/release.sh "$scratch/report" > "$scratch/output"
 readme_block text | diff - "$scratch/output"
+
+# This one reaches every public call, and has no claims. So its release should have nothing to
+# prove. If it does, every user has to wait for our proofs, and can't ship unless they're found.
+sed 's|^import paulis|import lab/paulis|' test/large/main.stet |
+  sh test/importer/release.sh "$scratch/report"
+if grep '^Proved' "$scratch/report"; then
+  echo "an importer had to prove the package's claims: has a pub function a proved require?" >&2
+  exit 1
+fi
