@@ -12,6 +12,7 @@
 4. My budget is spent exactly, and every group gets at least one run. If that can't be done, I'm told.
 5. A heavier group never gets fewer runs than a lighter one.
 6. Combining duplicates doesn't change my sum, beyond one rounding of each term's weight.
+7. I can release a program that imports the package. I only wait for its proofs if I rely on its claims.
 
 ## Other rules that a user would notice
 - Duplicates are added exactly and rounded once, so their order makes no difference.

@@ -66,7 +66,7 @@ To time that batch, run `stet build bench/batch.stet -o tmp/batch && tmp/batch 2
 For the first row, run `stet build bench/main.stet -o tmp/bench && tmp/bench 10000 40 8`.
 
 ## How sure it is
-The proofs are of the tuned code itself, for every input, and no answer is checked at run time. The claims are in paulis.stet and src/conflicts.stet, in the words of src/terms.stet, src/rules.stet and src/runs.stet. The lemmas are in src/proofs/.
+The proofs are of the tuned code itself, for every input, and no answer is checked at run time. The claims are in paulis.stet, src/observable.stet and src/conflicts.stet, in the words of src/terms.stet, src/rules.stet and src/runs.stet. The lemmas are in src/proofs/.
 
 **Proved,** for calls that return:
 - **Combining.** No two combined terms have the same letters, none has a weight of zero, and they're in the order in which they first appeared. Each was given, and its weight is the sum of just the weights that it was given with. A term is only dropped if that sum is zero.

@@ -5,11 +5,13 @@ pub module
 import ./src/rules
 import ./src/conflicts
 import ./src/grouping
+import ./src/observable
 import ./src/runs
 import ./src/terms
 
 pub type Term = terms.Term
 pub type TermError = terms.TermError
+pub type Observable = observable.Observable
 pub type Conflicts = conflicts.Conflicts
 pub type Group = grouping.Group
 pub type BudgetError = runs.BudgetError
@@ -55,47 +57,6 @@ pub fn plan(given: [Term], budget: Int) -> Plan fails TermError | BudgetError {
   groups = observable.groups()
   counts = divide_runs(groups.map(group => group.weight), budget)
   Plan { terms: observable.terms, groups, runs: counts }
-}
-
-// A weighted sum of terms. They all have the same width, no two have the same letters, and none has
-// a weight of zero. The package refers to a term by its index in `terms`.
-pub type Observable { pub readonly terms: List<Term> }
-  claim terms.are_combined(@terms) and terms.are_alike(@terms)
-
-// Combines the duplicates among `given`, and drops the terms whose weight comes to zero.
-pub fn Observable.new(given: [Term]) -> Observable fails TermError {
-  claim if succeeds {
-    terms.has_totals_of(result.terms, given) and terms.are_in_order(result.terms, given)
-  }
-
-  claim if succeeds { terms.are_valid(given) }
-  claim if fails error { terms.is_reason(error, given) }
-
-  Observable { terms: terms.combine(given) }
-}
-
-// Packs the terms into bits, ready to say which pairs of them can't share a run.
-pub fn Observable.conflicts(self) -> Conflicts {
-  claim result.size() == @terms.size
-  claim every index, term in @terms { result.text_of(index) == term.letters.bytes }
-  claim never panics except [limits.check]
-  claim terminates
-
-  conflicts.among(@terms.map(term => term.letters[..]))
-}
-
-// Puts each term in one group of compatible terms. The heaviest group comes first. The coloring is
-// greedy, so there may be a way to use fewer groups.
-pub fn Observable.groups(self) -> List<Group> {
-  claim rules.is_grouping(result, @terms)
-  claim every group in result {
-    rules.is_tidy(group, @terms) and rules.is_weighed(group, @terms)
-  }
-
-  claim never panics except [limits.check]
-  claim terminates
-
-  grouping.form_groups(@terms)
 }
 
 // Gives each group one run, and divides the rest of the budget in proportion to the weights. They

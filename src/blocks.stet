@@ -121,7 +121,7 @@ pub spec fn Block.term_in(self, lane: Int) -> Int {
   if 0 <= lane < @terms.size { @terms[lane] } else { -1 }
 }
 
-pub simd fn Block.new(spans: Spans, terms: [u32]) -> Block {
+internal simd fn Block.new(spans: Spans, terms: [u32]) -> Block {
   require terms.size <= block_size
   proved require every term in terms { term < spans.size() }
   claim result.terms == terms and result.is_from(spans)
@@ -397,7 +397,7 @@ pub inline fn Block.fitting_at(self, position: Size, terms: Mask) -> [Mask; 4] {
 }
 
 // Those of `terms` that fit all the letters of one span.
-pub inline fn Block.fitting_span(self, spans: Spans, id: SpanId, terms: Mask) -> Mask {
+internal inline fn Block.fitting_span(self, spans: Spans, id: SpanId, terms: Mask) -> Mask {
   proved require @is_from(spans), id < spans.distinct.size
   claim every lane in 0..@terms.size {
     has_lane(result, lane) == (has_lane(terms, lane) and spans.fits(id, @terms[lane]))
@@ -434,7 +434,7 @@ pub spec fn Block.are_fitting(self, masks: [Mask], spans: Spans) -> Bool {
 }
 
 // For each span's id, the terms that fit all of its letters.
-pub simd fn Block.fitting_spans(self, spans: Spans) -> List<Mask> {
+internal simd fn Block.fitting_spans(self, spans: Spans) -> List<Mask> {
   proved require @is_from(spans)
   claim @are_fitting(result, spans)
   claim never panics

@@ -88,7 +88,7 @@ data Prospects { block: Block, promising: List<u32>, scouted: Size }
 const blocks_per_round = 8
 
 // Colors the terms in the order given. Scouting only pays once there are many colors to rule out.
-pub fn first_fit(spans: Spans, order: [u32], scout_from: Size = 4096) -> Coloring {
+internal fn first_fit(spans: Spans, order: [u32], scout_from: Size = 4096) -> Coloring {
   proved require is_order_of(order, spans)
   claim result.colors_all_of(spans)
   claim never panics except [limits.check]

@@ -39,7 +39,7 @@ pub spec fn Conflicts.conflicting(self, term: Int, end: Int) -> [Int] {
 }
 
 // The strings have to be of I, X, Y and Z, and all of one width.
-pub fn among(strings: [Str]) -> Conflicts {
+internal fn among(strings: [Str]) -> Conflicts {
   proved require every string in strings {
     string.size == strings[0].size and letters.are_letters(string.bytes)
   }

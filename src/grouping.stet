@@ -23,7 +23,7 @@ pub data Group {
 }
 
 // Groups terms that have been checked and combined. The heaviest group comes first.
-pub fn form_groups(terms: [Term]) -> List<Group> {
+internal fn form_groups(terms: [Term]) -> List<Group> {
   proved require are_alike(terms)
   claim rules.is_grouping(result, terms)
   claim every group in result {

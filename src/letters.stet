@@ -73,7 +73,7 @@ pub inline fn Word.clashes(self, other: Word) -> Bool {
 }
 
 // The word that begins at `start`, in letters that are all I, X, Y or Z.
-pub inline fn word_at(letters: [u8], start: Size) -> Word {
+internal inline fn word_at(letters: [u8], start: Size) -> Word {
   proved require starts_word(letters, start)
   claim result.spells(letters, start)
 
@@ -84,7 +84,7 @@ pub inline fn word_at(letters: [u8], start: Size) -> Word {
 }
 
 // Whether the word at `start` is all I, as most of a wide term's are.
-pub inline fn is_blank_at(letters: [u8], start: Size) -> Bool {
+internal inline fn is_blank_at(letters: [u8], start: Size) -> Bool {
   proved require starts_word(letters, start)
   claim result == every at in start..min(start + 64, letters.size) { letters[at] == 'I' }
 
@@ -92,7 +92,7 @@ pub inline fn is_blank_at(letters: [u8], start: Size) -> Bool {
 }
 
 // Whether the word at `start` has only I, X, Y and Z.
-pub inline fn is_valid_at(letters: [u8], start: Size) -> Bool {
+internal inline fn is_valid_at(letters: [u8], start: Size) -> Bool {
   proved require starts_word(letters, start)
   claim result == every at in start..min(start + 64, letters.size) { is_letter(letters[at]) }
 
@@ -126,7 +126,7 @@ inline fn bits_where(letters: [u8], start: Size, holds: fn(u8) -> Bool) -> u64 {
 }
 
 // The letters that these words stand for.
-pub simd fn text_of(words: [Word], width: Size) -> Text {
+internal simd fn text_of(words: [Word], width: Size) -> Text {
   proved require words.size == max(width.ceil_div(64), 1)
   claim result.size == width and are_letters(result.bytes)
   claim every position in 0..width {

@@ -77,7 +77,7 @@ pub spec fn with_key(keys: [u32], key: Int, end: Int) -> [Int] {
 
 pub spec fn Buckets.limit(self) -> Int { @starts.size - 2 }
 
-pub fn Buckets.new(keys: [u32], limit: Size) -> Buckets {
+internal fn Buckets.new(keys: [u32], limit: Size) -> Buckets {
   proved require max(keys.size, limit) <= limits.most, every key in keys { key < limit }
   claim result.keys == keys and result.limit() == limit
   claim (every item in result.items { item < keys.size }) and every index in 0..keys.size {
@@ -122,7 +122,7 @@ pub fn Buckets.new(keys: [u32], limit: Size) -> Buckets {
 }
 
 // The indexes that have this key, in ascending order.
-pub inline fn Buckets.of(self, key: Size) -> [u32] {
+internal inline fn Buckets.of(self, key: Size) -> [u32] {
   proved require key < @limit()
   claim result == with_key(@keys, key, @keys.size)
   claim never panics

@@ -133,7 +133,7 @@ inline fn Spans.nth_of(self, term: Size, place: Size) -> SpanId {
 }
 
 // Whether, at some position, the two terms have different letters and neither is I.
-pub fn Spans.clash(self, a: Size, b: Size) -> Bool {
+internal fn Spans.clash(self, a: Size, b: Size) -> Bool {
   proved require a < @size(), b < @size()
   claim result == not @are_compatible(a, b)
   claim never panics
@@ -170,7 +170,7 @@ pub inline fn Spans.is_all_i(self, term: Size) -> Bool {
 
 // A term with a smaller key comes earlier in the alphabet. The key is made of the first two letters
 // that aren't I, which saves reading through a wide term's Is.
-pub fn Spans.alphabetical_key(self, term: Size) -> u64 {
+internal fn Spans.alphabetical_key(self, term: Size) -> u64 {
   proved require term < @size()
   claim never panics
 
@@ -224,7 +224,7 @@ data Cut {
 data Joined { pairs: List<Pair> = [], others: List<SpanId> = [], starts: List<Size> = [] }
 
 // The strings have to be of I, X, Y and Z.
-pub simd fn Spans.new(strings: [Str]) -> Spans {
+internal simd fn Spans.new(strings: [Str]) -> Spans {
   proved require every string in strings { string.size == strings[0].size }
   claim result.texts.size == strings.size
   claim every term, string in strings { result.texts[term] == string.bytes }

@@ -1,0 +1,48 @@
+// A sum whose terms have been checked and combined, which is what the rest of the package needs.
+
+import ./conflicts { Conflicts }
+import ./grouping { Group }
+import ./limits
+import ./rules
+import ./terms { Term, TermError }
+
+// A weighted sum of terms. They all have the same width, no two have the same letters, and none has
+// a weight of zero. The package refers to a term by its index in `terms`.
+pub type Observable { pub readonly terms: List<Term> }
+  claim terms.are_combined(@terms) and terms.are_alike(@terms)
+
+// Combines the duplicates among `given`, and drops the terms whose weight comes to zero.
+pub fn Observable.new(given: [Term]) -> Observable fails TermError {
+  claim if succeeds {
+    terms.has_totals_of(result.terms, given) and terms.are_in_order(result.terms, given)
+  }
+
+  claim if succeeds { terms.are_valid(given) }
+  claim if fails error { terms.is_reason(error, given) }
+
+  Observable { terms: terms.combine(given) }
+}
+
+// Packs the terms into bits, ready to say which pairs of them can't share a run.
+pub fn Observable.conflicts(self) -> Conflicts {
+  claim result.size() == @terms.size
+  claim every index, term in @terms { result.text_of(index) == term.letters.bytes }
+  claim never panics except [limits.check]
+  claim terminates
+
+  conflicts.among(@terms.map(term => term.letters[..]))
+}
+
+// Puts each term in one group of compatible terms. The heaviest group comes first. The coloring is
+// greedy, so there may be a way to use fewer groups.
+pub fn Observable.groups(self) -> List<Group> {
+  claim rules.is_grouping(result, @terms)
+  claim every group in result {
+    rules.is_tidy(group, @terms) and rules.is_weighed(group, @terms)
+  }
+
+  claim never panics except [limits.check]
+  claim terminates
+
+  grouping.form_groups(@terms)
+}
