@@ -138,7 +138,7 @@ fn Coloring.scout_all(self, spans: Spans, parts: [[u32]], scouted: Size) -> List
   claim terminates
 
   colors = sorting.indexes(scouted)
-  parallel.map(parts, terms => @scout(spans, terms, colors))
+  parallel.filled_by(parts.size, at => @scout(spans, parts[at], colors))
 }
 
 simd fn Coloring.scout(self, spans: Spans, terms: [u32], colors: [u32]) -> Prospects {

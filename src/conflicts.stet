@@ -60,7 +60,8 @@ fn pack(spans: Spans) -> List<Block> {
   claim terminates
 
   terms = sorting.indexes(spans.size())
-  parallel.map(chunks.of(terms, block_size), block => Block(spans, block))
+  parts = chunks.of(terms, block_size)
+  parallel.filled_by(parts.size, at => Block(spans, parts[at]))
 }
 
 // The number of terms.

@@ -40,7 +40,8 @@ pub fn count_conflicts(spans: Spans) -> List<Size> {
   squads = form_squads(spans, by_first_span)
   items = by_first_span.items
   parts = chunks.of(items, block_size)
-  compatible = parallel.map(parts, terms => count_compatible(Block(spans, terms), spans, squads))
+  compatible =
+    parallel.filled_by(parts.size, at => count_compatible(Block(spans, parts[at]), spans, squads))
 
   var counts: List<Size> = List.filled(spans.size(), 0)
   for at, term in items {

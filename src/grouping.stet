@@ -57,9 +57,7 @@ fn groups_of(colored: Coloring, terms: [Term], spans: Spans) -> List<Group> {
   weights =
     for_each_color(colored.color_count(), color => { weight_of(color, members, terms, spans) })
   order = heaviest_first(weights)
-  groups = for_each_color(order.size, at => {
-    group_of(order[at], colored, members, spans, weights[order[at]])
-  })
+  groups = groups_in(order, colored, members, spans, weights)
 
   prove every at, group in groups {
     rules.can_share_a_run(group, terms)
@@ -74,6 +72,29 @@ fn groups_of(colored: Coloring, terms: [Term], spans: Spans) -> List<Group> {
 
   proof colors_hold_each_once(groups, order, colored.color_of)
   groups
+}
+
+// The group of each color in `order`.
+fn groups_in(
+  order: [u32],
+  colored: Coloring,
+  members: Buckets,
+  spans: Spans,
+  weights: [F64],
+) -> List<Group> {
+  proved require colored.colors_all_of(spans), are_members_of(members, colored)
+  proved require weights.size == colored.color_count(),
+    every color in order { color < weights.size }
+  claim result.size == order.size
+  claim every at, group in result {
+    is_group_of(group, colored, order[at], spans.width)
+      and identical(group.weight, weights[order[at]])
+  }
+
+  claim never panics
+  claim terminates
+
+  for_each_color(order.size, at => group_of(order[at], colored, members, spans, weights[order[at]]))
 }
 
 inline fn group_of(

@@ -391,7 +391,7 @@ fn cut_all(jobs: [[Str]], width: ProofOnly<Size>) -> List<Cut> {
   claim never panics
   claim terminates
 
-  parallel.map(jobs, job => cut(job))
+  parallel.filled_by(jobs.size, at => cut(jobs[at]))
 }
 
 simd fn cut(strings: [Str]) -> Cut {
