@@ -36,13 +36,19 @@ test "no terms and no budget make an empty plan" {
 
 type Letter = Int where 0 <= it < 4
 
+// Generated floats don't add up to an overflow by themselves, so a few of the largest are added.
+type HugeCount = Int where 0 <= it <= 2
+
 test "any weights give a plan or a refusal, and never a panic" (
   drawn: List<([Letter; 3], F64)>,
+  huge_count: HugeCount,
   spare: u32,
 ) {
-  given = drawn.map(((letters, weight)) => {
+  var given = drawn.map(((letters, weight)) => {
     term(letters.map(letter => "IXYZ"[letter]).utf8_lossy(), weight)
   })
+
+  given.grow_by(huge_count, term("XYZ", F64.max_value()))
 
   budget = given.size + spare
   made = plan(given, budget) catch e {
@@ -56,6 +62,7 @@ test "any weights give a plan or a refusal, and never a panic" (
     return
   }
 
+  expect made.groups.all(group => group.weight.is_finite())
   expect made.runs.sum() == budget
   expect made.runs.reversed().is_sorted()
 }
