@@ -38,8 +38,10 @@ demo/main.stet does the same for a hydrogen molecule: `stet build demo/main.stet
 - A setting has the basis to measure at each position, or I where the group needs none.
 - A group's weight is the sum of its terms' weights without their signs. The all-I term is a constant, so it adds nothing.
 - Each group gets one run, and the rest are divided in proportion to weight, by largest remainder.
-- Terms with the most conflicts are colored first. That's greedy, so fewer groups may be possible.
+- Terms with the most conflicts are colored first. That's greedy, so far fewer groups may be possible: a 32 by 32 spin lattice gets 3 if its couplings are equal, and about 10 if they differ.
 - A `TermError` refuses a letter other than I, X, Y or Z, terms of different widths, and weights that aren't finite or whose total overflows. A `BudgetError` refuses a budget that's smaller than the number of groups, and says how many runs are needed.
+
+If your own claims rely on the package's, your first release proves those again, which takes a minute or two. Otherwise it proves none of them.
 
 ## Speed
 Terms are cut into *spans*: stretches of letters with only Zs between their two ends. A molecule's terms have two each, and share them. A block of 512 terms has a mask for every span, so one AND tests 512 pairs. The graph's edges are never stored, so time grows with the square of the number of terms, but memory doesn't.
@@ -75,11 +77,11 @@ The proofs are of the tuned code itself, for every input, and no answer is check
 - **Groups.** Each combined term is in exactly one group, and no group is empty. A group's terms are all compatible, and its setting has every letter that they need and no other. Its weight is the sum of their weights without signs, leaving out the all-I term.
 - **Runs.** They add up to the budget exactly, with at least one for each group, and a heavier group never gets fewer. A budget is only refused if it can't be spent that way, or if a weight is negative or not finite.
 
-**Proved to end, and not to panic:** `groups()`, `conflicts()`, and the graph's `has`, `neighbors` and `counts`, if they're given terms' indexes. The one panic that's allowed is the size limit in src/limits.stet.
+**Proved to end, and not to panic:** `groups()`, `conflicts()`, and the graph's `has`, `neighbors` and `counts`, if they're given terms' indexes. The one panic that's allowed is the size limit in src/limits.stet. That smaller sums never trip it is only tested.
 
 **Where the proofs stop:**
 - **Adding floats.** In the claims, a "sum" is what the method in src/totals.stet gives for a list of numbers. So it's proved which weights go into each sum, and that a weight which is given once isn't changed. That the method gives the exact sum, rounded once, is only tested, against `math.exact_sum`.
-- **Proportion.** The step that divides runs by whole-number shares gives each group its quota to within one run. That those shares are in proportion to the float weights is only tested.
+- **Proportion.** That the runs are in proportion to the weights is only tested. One step is proved: given whole-number shares, each group gets its quota to within one run. The shares keep 62 bits of the heaviest weight, and drop anything smaller.
 - They assume that Stet's compiler and libraries are right, that a parallel loop gives a plain loop's result, and that memory doesn't run out.
 
-**Only tested:** that combining and dividing runs end without a panic, exactly which sums are `too_heavy`, that a group's weight is always finite, that the heaviest group comes first, how ties are broken, that the order of the terms makes no difference, and that the coloring is the greedy one. Nothing is proved about how few groups there are.
+**Only tested:** that combining and dividing runs end without a panic, exactly which sums are `too_heavy`, that combined weights and groups' weights are always finite, which group a `bad_weight` names, that the heaviest group comes first, how ties are broken, that the order of the terms makes no difference, and that the coloring is the greedy one. Nothing is proved about how few groups there are.
