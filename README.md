@@ -41,7 +41,7 @@ demo/main.stet does the same for a hydrogen molecule: `stet build demo/main.stet
 - Terms with the most conflicts are colored first. That's greedy, so far fewer groups may be possible: a 32 by 32 spin lattice gets 3 if its couplings are equal, and about 10 if they differ.
 - A `TermError` refuses a letter other than I, X, Y or Z, terms of different widths, and weights that aren't finite or whose total overflows. A `BudgetError` refuses a budget that's smaller than the number of groups, and says how many runs are needed.
 
-If your own claims rely on the package's, your first release proves those again, which takes a minute or two. Otherwise it proves none of them.
+If your own proofs rely on the package's claims, your first release proves those again, which takes a minute or two. Otherwise it proves none of them.
 
 ## Speed
 Terms are cut into *spans*: stretches of letters with only Zs between their two ends. A molecule's terms have two each, and share them. A block of 512 terms has a mask for every span, so one AND tests 512 pairs. The graph's edges are never stored, so time grows with the square of the number of terms, but memory doesn't.
