@@ -1,12 +1,7 @@
 # Notes
 
 ## Open questions about the spec
-- **How much does the number of groups matter?** SPEC.md doesn't ask for few. Here terms with equally many conflicts are colored heaviest first, which suits spin models badly if their couplings differ. XX, YY and ZZ couplings always fit in 3 groups, but with random weights a chain of 50 got 6, a 32 by 32 lattice 10, and all pairs of 100 sites 25. Breaking those ties by letters alone gives 3 for each, and moves the benchmark molecules' counts by under 0.1%. But it changes most plans, and the answers pinned in test/batch.expected.
-- **What makes a group heavier?** SPEC.md doesn't say. Here a group's weight is the sum of its terms' weights without their signs, which bounds how far one run's answer can swing.
-- **Does the all-I term count toward that weight?** Here it doesn't. It's a constant, often the largest in the sum, and runs spent on it would buy nothing. It still belongs to exactly one group.
-- **Is a tiny weight zero?** Here only an exact zero is. 0.1, 0.2 and -0.3 leave about 3e-17 as floats, so that term is kept, and may take a group and a run of its own. A caller who wants a cutoff applies it first.
-- **Can the terms come from someone hostile?** Here they're trusted. Duplicates are found by a fixed hash, and 200,000 terms that were made to collide took 40 s to combine, where others take 0.02 s. Ruling that out would take a secret seed from the caller, or a fallback to sorting.
-- **Must the proportions be exact for any budget?** Here weights are cut to 62 bits, counted from the top of the heaviest. Exact fractions would be slower. The cut can decide a near tie for one run, as when weights of 3, 1 and 1e-30 divide 5 runs as 3, 1, 1 and not 2, 2, 1. It can move more only with an enormous budget: 923 runs out of 2^63, in one trial.
+None.
 
 ## Rules that must always hold
 1. No term is lost or counted twice: after duplicates are combined, every nonzero term is in exactly one group.
@@ -16,8 +11,14 @@
 5. A heavier group never gets fewer runs than a lighter one.
 6. Combining duplicates doesn't change my sum, beyond one rounding of each term's weight.
 7. I can release a program that imports the package. I only wait for its proofs if I rely on its claims.
+8. An *unmixed* sum, in which no combined term has two different letters from X, Y and Z, never gets more groups than the number of those letters that it uses. A constant alone still gets its one group.
+9. If I change my weights and the same combined terms remain, the same terms share a group, with the same setting. Only the groups' order, weights and runs can change.
 
 ## Other rules that a user would notice
+- Terms with the most conflicts choose first, and each joins the earliest group that it fits. Those with equally many go in alphabetical order (I, X, Y, Z, from the left), whatever their weights.
+- If that gives an unmixed sum more groups than the letters that it uses, its groups are formed afresh. The terms with X choose first, then those with Y, then those with Z, and each joins the earliest group that it fits. The all-I term joins the group that's formed first.
+- Groups of equal weight are listed in the order in which they were formed.
+- Only an exact zero is dropped. 0.1, 0.2 and -0.3 leave about 3e-17 as floats, so that term is kept, and may take a group and a run of its own. A caller who wants a cutoff applies it first.
 - Duplicates are added exactly and rounded once, so their order makes no difference.
 - The order of the terms changes their indexes, but not the settings, weights or run counts.
 - A bad term is refused even if its weight is zero, and the error gives its index in the caller's own list. Lower-case letters are refused.
@@ -25,5 +26,6 @@
 - If no nonzero term is left, a budget of 0 gives an empty plan, and a larger one fails with `nothing_to_measure`.
 - If every group weighs nothing, as when the all-I term is the only one, they share the budget equally.
 - When remainders tie, the extra run goes to the heavier group, and then to the earlier one.
+- When runs are divided, weights are cut to 62 bits, counted from the top of the heaviest. That can decide a near tie for one run, as when weights of 3, 1 and 1e-30 divide 5 runs as 3, 1, 1 and not 2, 2, 1. It can move more only with an enormous budget: 923 runs out of 2^63, in one trial.
 - Asking the conflict graph about an index that isn't a term's is the caller's bug, and panics.
 - Grouping, or asking for the conflict graph, panics past about 4 billion combined terms or spans, or a width of about 1.4 billion, since it numbers things in 32 bits. Memory is likely to run out first: even two terms take about 300 MB at a width of a million.

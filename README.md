@@ -40,6 +40,7 @@ demo/main.stet does the same for a hydrogen molecule: `stet build demo/main.stet
 - Each group gets one run, and the rest are divided in proportion to weight, by largest remainder.
 - Terms with the most conflicts are colored first. That's greedy, so far fewer groups may be possible: a 32 by 32 spin lattice gets 3 if its couplings are equal, and about 10 if they differ.
 - A `TermError` refuses a letter other than I, X, Y or Z, terms of different widths, and weights that aren't finite or whose total overflows. A `BudgetError` refuses a budget that's smaller than the number of groups, and says how many runs are needed.
+- The terms are trusted. Duplicates are found by a fixed hash, so a list that was made to collide can take far longer to combine: 40 s for 200,000 terms, where others take 0.02 s.
 
 If your own proofs rely on the package's claims, your first release proves those again, which takes a minute or two. Otherwise it proves none of them.
 
