@@ -38,7 +38,7 @@ demo/main.stet does the same for a hydrogen molecule: `stet build demo/main.stet
 - A setting has the basis to measure at each position, or I where the group needs none.
 - A group's weight is the sum of its terms' weights without their signs. The all-I term is a constant, so it adds nothing.
 - Each group gets one run, and the rest are divided in proportion to weight, by largest remainder.
-- Terms with the most conflicts are colored first. That's greedy, so far fewer groups may be possible: a 32 by 32 spin lattice gets 3 if its couplings are equal, and about 10 if they differ.
+- Terms with the most conflicts are colored first, and those with equally many in alphabetical order. So the weights never decide which terms share a group. The coloring is greedy, and fewer groups may be possible.
 - A `TermError` refuses a letter other than I, X, Y or Z, terms of different widths, and weights that aren't finite or whose total overflows. A `BudgetError` refuses a budget that's smaller than the number of groups, and says how many runs are needed.
 - The terms are trusted. Duplicates are found by a fixed hash, so a list that was made to collide can take far longer to combine: 40 s for 200,000 terms, where others take 0.02 s.
 

@@ -34,6 +34,31 @@ test "no terms and no budget make an empty plan" {
   expect plan([], 0) == Plan { terms: [], groups: [], runs: [] }
 }
 
+// Each group's setting, terms, weight and runs.
+fn outline(given: [Term], budget: Int) -> List<(Text, List<Size>, F64, Int)> {
+  made = plan(given, budget)
+  List.filled_by(made.groups.size, at => {
+    group = made.groups[at]
+    (group.setting, group.terms, group.weight, made.runs[at])
+  })
+}
+
+test "terms with equally many conflicts go by their letters, and not their weights" {
+  given = [term("XI", 4.0), term("ZI", 1.0), term("IX", 2.0), term("IZ", 3.0)]
+  expect outline(given, 12) == [("XX", [0, 2], 6.0, 7), ("ZZ", [1, 3], 4.0, 5)]
+}
+
+test "a chain with unequal couplings gets three groups" {
+  given = List.filled_by(3 * 49, number => {
+    site = number / 3
+    coupling = ["XX", "YY", "ZZ"][number % 3]
+    term("I".repeat(site) + coupling + "I".repeat(48 - site), F64(1 + 7 * number % 31))
+  })
+
+  expect Observable(given).groups().map(group => (group.setting, group.terms.size, group.weight))
+    == [("Z".repeat(50), 49, 817.0), ("Y".repeat(50), 49, 784.0), ("X".repeat(50), 49, 751.0)]
+}
+
 type Letter = Int where 0 <= it < 4
 
 // Generated floats don't add up to an overflow by themselves, so a few of the largest are added.

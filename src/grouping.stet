@@ -33,8 +33,9 @@ internal fn form_groups(terms: [Term]) -> List<Group> {
   claim never panics except [limits.check]
   claim terminates
 
-  spans = Spans(terms.map(term => term.letters[..]))
-  groups_of(coloring.first_fit(spans, hardest_first(terms, spans)), terms, spans)
+  strings = terms.map(term => term.letters[..])
+  spans = Spans(strings)
+  groups_of(coloring.first_fit(spans, hardest_first(strings, spans)), terms, spans)
 }
 
 fn groups_of(colored: Coloring, terms: [Term], spans: Spans) -> List<Group> {
@@ -145,51 +146,30 @@ inline fn for_each_color<T>(count: Size, make: pure fn(Int) -> T) -> List<T> {
 }
 
 // Terms with many conflicts choose first, which tends to need fewer groups (Welsh and Powell).
-// Ties go by weight and then by letters, so the order of the caller's list makes no difference.
-fn hardest_first(terms: [Term], spans: Spans) -> List<u32> {
-  proved require terms.size == spans.size()
+// Ties go by letters, so the order of the caller's list makes no difference.
+fn hardest_first(strings: [Str], spans: Spans) -> List<u32> {
+  proved require strings.size == spans.size()
   claim coloring.is_order_of(result, spans)
   claim never panics
   claim terminates
 
   counts = counting.count_conflicts(spans)
-  count_bits = max(terms.size.bit_width(), 1)
-  var order = sorting.indexes(terms.size)
+  count_bits = max(strings.size.bit_width(), 1)
+  var order = sorting.indexes(strings.size)
   spec all = order
-  keys = List.filled_by(terms.size, term => {
-    (~u64(counts[term]) <<% (64 - count_bits))
-      | (sorting.largest_first(terms[term].weight) >> count_bits)
+  alphabetical = spans.alphabetical_keys()
+  keys = List.filled_by(strings.size, term => {
+    (~u64(counts[term]) <<% (64 - count_bits)) | (alphabetical[term] >> count_bits)
   })
 
   for tie in sorting.sort_roughly(edit order, keys) {
     invariant order.size == all.size and is_permutation(order, all)
 
-    prove every term in order { term < terms.size }
-    break_ties(edit order[tie.start..tie.end], terms, spans)
+    prove every term in order { term < strings.size }
+    order[tie.start..tie.end].sort_by(term => strings[term])
   }
 
   order
-}
-
-// The terms all have the same number of conflicts.
-fn break_ties(edit ties: [u32], terms: [Term], spans: Spans) {
-  proved require terms.size == spans.size(), ties.size > 0, every term in ties { term < terms.size }
-  claim is_permutation(ties, old ties)
-  claim never panics
-  claim terminates
-
-  weight = terms[ties[0]].weight.abs()
-  if ties.size > 8 and ties.all(term => terms[term].weight.abs() == weight) {
-    keys = ties.map(term => spans.alphabetical_key(term))
-    for alike in sorting.sort_roughly(edit ties, keys) {
-      invariant is_permutation(ties, old ties)
-
-      prove every term in ties { term < terms.size }
-      ties[alike.start..alike.end].sort_by(term => terms[term].letters[..])
-    }
-  } else {
-    ties.sort_by(term => (-terms[term].weight.abs(), terms[term].letters[..]))
-  }
 }
 
 fn weight_of(color: Size, buckets: Buckets, terms: [Term], spans: Spans) -> F64 {

@@ -1,3 +1,4 @@
+import random
 import ./plain
 
 fn term(letters: Str, weight: F64) -> Term { Term { letters, weight } }
@@ -56,6 +57,14 @@ test "the order of the terms makes no difference" (seed: u64, count: Count, widt
   terms = random_terms(seed, count, width)
   expect form_groups(terms).map(group => (group.setting, group.weight))
     == form_groups(terms.reversed()).map(group => (group.setting, group.weight))
+}
+
+test "the weights don't decide which terms share a group" (seed: u64, count: Count, width: Width) {
+  terms = random_terms(seed, count, width)
+  var rng = random.new(seed)
+  reweighed = terms.map(kept => term(kept.letters, rng.float() + 0.5))
+  expect form_groups(terms).map(group => (group.terms, group.setting)).sorted()
+    == form_groups(reweighed).map(group => (group.terms, group.setting)).sorted()
 }
 
 test "a lattice's many ties go by letters" {

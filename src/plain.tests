@@ -43,12 +43,13 @@ pub fn combine(given: [Term]) -> List<Term> {
     .filter(term => term.weight != 0.0)
 }
 
-// Colors the terms with the most conflicts first, and returns the heaviest group first.
+// Colors the terms with the most conflicts first, and those with equally many in alphabetical
+// order. It returns the heaviest group first.
 pub fn groups(combined: [Term]) -> List<Group> {
   strings = combined.map(term => term.letters)
   counts = List.filled_by(strings.size, term => neighbors(strings, term).size)
   var order: List<Size> = List.filled_by(strings.size, term => term)
-  order.sort_by(term => (-counts[term], -combined[term].weight.abs(), strings[term][..]))
+  order.sort_by(term => (-counts[term], strings[term][..]))
 
   first_fit(order.map(term => strings[term]))
     .map(color => group_of(combined, color.map(at => order[at]).sorted()))

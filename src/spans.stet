@@ -168,26 +168,28 @@ pub inline fn Spans.is_all_i(self, term: Size) -> Bool {
   @pairs[term][0] == blank
 }
 
-// A term with a smaller key comes earlier in the alphabet. The key is made of the first two letters
-// that aren't I, which saves reading through a wide term's Is.
-internal fn Spans.alphabetical_key(self, term: Size) -> u64 {
-  proved require term < @size()
+// For each term, a key that's only smaller than another's if it comes earlier in the alphabet. It's
+// made of the term's first two spans, high bits first, which saves reading its letters.
+pub fn Spans.alphabetical_keys(self) -> List<u64> {
+  claim result.size == @size()
   claim never panics
+  claim terminates
 
-  proof span_at(self, @pairs[term][1])
-  (span, next) = (@distinct[@pairs[term][0]], @distinct[@pairs[term][1]])
-  second = match span.further {
-    0 => @alphabetical_rank(next.from, next.first)
-    1 => @alphabetical_rank(span.to(), span.last)
-    else => @alphabetical_rank(span.from + 1, letters.z)
-  }
-
-  (@alphabetical_rank(span.from, span.first) << 32) | (second << (32 - (3 * @width).bit_width()))
+  rank_bits = max((3 * @width).bit_width(), 1) + tail_bits
+  span_keys = @distinct.map(span => span.alphabetical_rank(@width) << (64 - rank_bits))
+  @pairs.map(pair => span_keys[pair[0]] | (span_keys[pair[1]] >> rank_bits))
 }
 
-// I comes first in the alphabet, so the more of them there are before a letter, the lower it ranks.
-fn Spans.alphabetical_rank(self, position: Size, letter: Letter) -> u64 {
-  if letter == 0 { 0 } else { u64(3 * (@width - 1 - position) + [0, 1, 3, 2][letter]) }
+// After its first letter, a span has up to 63 Zs, and then an I, an X or a Y.
+const tail_bits = 8
+
+// I comes first in the alphabet, so the more of them there are before a span, the lower it ranks.
+// Z comes last, so the more of them follow its first letter, the higher it ranks.
+fn Span.alphabetical_rank(self, width: Size) -> u64 {
+  if @first == 0 { return 0 }
+  head = 3 * (width - 1 - @from) + [0, 1, 3, 2][@first]
+  tail = if @further == 0 { 0 } else { 3 * (Int(@further) - 1) + [0, 1, 3, 2][@last] }
+  u64((head << tail_bits) + tail)
 }
 
 // A span as one number: its position, 6 bits for its length less one, and its two end letters. The

@@ -64,5 +64,15 @@ test "they do when several threads cut the terms" {
 test "alphabetical keys never disagree with the alphabet" (seed: u64, width: u8, most: u8) {
   strings = plain.random_strings(seed, 10, width, most) + plain.random_chains(seed, 10, width, 3)
   spans = Spans(strings.sorted().map(string => string[..]))
-  expect List.filled_by(spans.size(), term => spans.alphabetical_key(term)).is_sorted()
+  expect spans.alphabetical_keys().is_sorted()
+}
+
+test "they don't for any four letters, even after a long span or across two words" {
+  before = each("", "X", "I".repeat(62), "Y{"Z".repeat(each(59, 61))}")
+  strings = List.filled_by(256, number => {
+    concat([before, [6, 4, 2, 0].map(shift => "IXYZ"[(number >> shift) % 4])]).utf8_lossy()
+  })
+
+  expect strings.is_sorted()
+  expect Spans(strings.map(string => string[..])).alphabetical_keys().is_sorted()
 }

@@ -1,6 +1,6 @@
 #!/bin/sh
-# Every answer on the batch in bench/batch.stet has to stay as it was before the package was tuned,
-# with and without AVX-512, and on one core or on all of them.
+# Every answer on the batch in bench/batch.stet has to stay as it's pinned in batch.expected, with
+# and without AVX-512, and on one core or on all of them.
 set -e
 
 for flag in "" --no-avx512; do
