@@ -39,6 +39,7 @@ demo/main.stet does the same for a hydrogen molecule: `stet build demo/main.stet
 - A group's weight is the sum of its terms' weights without their signs. The all-I term is a constant, so it adds nothing.
 - Each group gets one run, and the rest are divided in proportion to weight, by largest remainder.
 - Terms with the most conflicts are colored first, and those with equally many in alphabetical order. So the weights never decide which terms share a group. The coloring is greedy, and fewer groups may be possible.
+- A sum is *unmixed* if none of its combined terms has two different letters from X, Y and Z, as with XX, YY and ZZ couplings. It never gets more groups than the number of those letters that it uses, though a constant alone still gets one. If the order above would give more, the terms with X are colored first, then those with Y, and then those with Z.
 - A `TermError` refuses a letter other than I, X, Y or Z, terms of different widths, and weights that aren't finite or whose total overflows. A `BudgetError` refuses a budget that's smaller than the number of groups, and says how many runs are needed.
 - The terms are trusted. Duplicates are found by a fixed hash, so a list that was made to collide can take far longer to combine: 40 s for 200,000 terms, where others take 0.02 s.
 

@@ -59,6 +59,42 @@ test "a chain with unequal couplings gets three groups" {
     == [("Z".repeat(50), 49, 817.0), ("Y".repeat(50), 49, 784.0), ("X".repeat(50), 49, 751.0)]
 }
 
+fn of_weight_one(strings: [Str]) -> List<Term> { strings.map(letters => term(letters, 1.0)) }
+
+// With the most conflicts first, these take three groups.
+fn two_letters() -> List<Term> { of_weight_one(["IIX", "IIZ", "IXX", "XXI", "ZII", "ZZI"]) }
+
+test "an unmixed sum with more groups than letters is grouped afresh" {
+  expect outline(two_letters(), 11) == [("XXX", [0, 2, 3], 3.0, 6), ("ZZZ", [1, 4, 5], 3.0, 5)]
+  expect plan(two_letters(), 2).runs == [1, 1]
+}
+
+test "only the combined terms count as mixed, or as using a letter" {
+  more = [term("III", 5.0), term("XYZ", 1.0), term("XYZ", -1.0), term("YII", 0.0)]
+  expect outline(two_letters() + more, 11)
+    == [("XXX", [0, 2, 3, 6], 3.0, 6), ("ZZZ", [1, 4, 5], 3.0, 5)]
+}
+
+test "a mixed sum keeps its groups" {
+  expect outline(two_letters() + [term("XYZ", 1.0)], 10)
+    == [("XXX", [0, 2, 3], 3.0, 4), ("XYZ", [1, 6], 2.0, 3), ("ZZI", [4, 5], 2.0, 3)]
+}
+
+test "an unmixed sum keeps its groups if they're few enough" {
+  given = [term("XII", 1.0), term("IYI", 1.0), term("YIY", 1.0), term("IZZ", 2.0)]
+  expect outline(given, 12) == [("XZZ", [0, 3], 3.0, 7), ("YYY", [1, 2], 2.0, 5)]
+}
+
+test "groups that are formed afresh come in the order X, Y, Z if they weigh the same" {
+  expect outline(of_weight_one(["IYYI", "IZIZ", "XIIX", "XIXI", "YIIY", "ZIII"]), 100)
+    == [("XIXX", [2, 3], 2.0, 34), ("YYYY", [0, 4], 2.0, 33), ("ZZIZ", [1, 5], 2.0, 33)]
+}
+
+test "a term that's grouped afresh joins another letter's group if it fits" {
+  given = two_letters().map(kept => term(kept.letters + "I", 1.0)) + [term("IIIZ", 1.0)]
+  expect outline(given, 9) == [("XXXZ", [0, 2, 3, 6], 4.0, 5), ("ZZZI", [1, 4, 5], 3.0, 4)]
+}
+
 type Letter = Int where 0 <= it < 4
 
 // Generated floats don't add up to an overflow by themselves, so a few of the largest are added.
@@ -134,6 +170,22 @@ test "every answer matches the plain version's" (
   }
 
   expect_plain_answers(plain.random_sum(seed, strings, 2 * count))
+}
+
+test "they match for an unmixed sum, which gets no more groups than it has letters" (
+  seed: u64,
+  count: Count,
+  width: Width,
+  most: u8,
+) {
+  used = ["XYZ", "XYZ", "XY", "XZ", "YZ", "Y"][Int(seed % 6)]
+  strings = plain.random_unmixed(seed, count + 1, width, 1 + most % 4, used)
+  given = plain.random_sum(seed, strings, 2 * count)
+  expect_plain_answers(given)
+
+  observable = Observable(given)
+  letter_count = plain.letters_used(observable.terms.map(kept => kept.letters))
+  expect observable.groups().size <= max(letter_count, 1)
 }
 
 test "they match at each width where the packing changes" {

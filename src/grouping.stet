@@ -12,6 +12,7 @@ import ./sorting { Buckets }
 import ./spans { Spans }
 import ./terms { Term, are_alike }
 import ./totals { Total }
+import ./unmixed
 
 pub data Group {
   // The basis to measure at each position. It's I where none of the group's terms needs one.
@@ -35,7 +36,22 @@ internal fn form_groups(terms: [Term]) -> List<Group> {
 
   strings = terms.map(term => term.letters[..])
   spans = Spans(strings)
-  groups_of(coloring.first_fit(spans, hardest_first(strings, spans)), terms, spans)
+  groups_of(color_terms(strings, spans), terms, spans)
+}
+
+// It isn't given the weights, so they can't change which terms share a group.
+fn color_terms(strings: [Str], spans: Spans) -> Coloring {
+  proved require strings.size == spans.size()
+  claim result.colors_all_of(spans)
+  claim never panics except [limits.check]
+  claim terminates
+
+  colored = coloring.first_fit(spans, hardest_first(strings, spans))
+  if unmixed.of(spans) is some(sum) and colored.color_count() > sum.letter_count() {
+    return coloring.first_fit(spans, sum.by_letter())
+  }
+
+  colored
 }
 
 fn groups_of(colored: Coloring, terms: [Term], spans: Spans) -> List<Group> {

@@ -67,8 +67,8 @@ test "the weights don't decide which terms share a group" (seed: u64, count: Cou
     == form_groups(reweighed).map(group => (group.terms, group.setting)).sorted()
 }
 
-test "a lattice's many ties go by letters" {
-  side = each(3, 9)
+// XX, YY and ZZ on each pair of neighbors, with the edges wrapped around.
+fn lattice(side: Size) -> List<Term> {
   var terms = List<Term>()
   for site in 0..side * side {
     for other in [site / side * side + (site + 1) % side, (site + side) % (side * side)] {
@@ -80,7 +80,20 @@ test "a lattice's many ties go by letters" {
     }
   }
 
+  terms
+}
+
+test "a lattice's many ties go by letters" {
+  terms = lattice(each(3, 9))
   expect form_groups(terms) == plain.groups(terms)
+}
+
+test "a lattice with a tenth of its couplings missing gets three groups" {
+  var terms = lattice(12), rng = random.new(u64(each(1, 2)))
+  rng.shuffle(edit terms)
+  terms.truncate(terms.size * 9 / 10)
+  groups = form_groups(terms)
+  expect groups.size == 3 and groups == plain.groups(terms)
 }
 
 test "a group's weight is rounded once, even if two floats can't hold its parts" {

@@ -9,7 +9,12 @@ pub data Word { x: u64 = 0, z: u64 = 0 }
 // One position's two bits: 0 for I, 1 for X, 2 for Z and 3 for Y.
 pub type Letter = u8 where it < 4
 
+pub const x: Letter = 1
+pub const y: Letter = 3
 pub const z: Letter = 2
+
+// 0 for I, 1 for X, 2 for Y and 3 for Z.
+pub inline fn place_in_alphabet(letter: Letter) -> Int { [0, 1, 3, 2][letter] }
 
 pub spec fn is_letter(byte: u8) -> Bool { byte is 'I' | 'X' | 'Y' | 'Z' }
 

@@ -44,17 +44,38 @@ pub fn combine(given: [Term]) -> List<Term> {
 }
 
 // Colors the terms with the most conflicts first, and those with equally many in alphabetical
-// order. It returns the heaviest group first.
+// order. If that gives an unmixed sum more groups than letters, it starts again with X, then Y and
+// then Z. It returns the heaviest group first.
 pub fn groups(combined: [Term]) -> List<Group> {
   strings = combined.map(term => term.letters)
   counts = List.filled_by(strings.size, term => neighbors(strings, term).size)
   var order: List<Size> = List.filled_by(strings.size, term => term)
   order.sort_by(term => (-counts[term], strings[term][..]))
 
-  first_fit(order.map(term => strings[term]))
-    .map(color => group_of(combined, color.map(at => order[at]).sorted()))
-    .sorted_by(group => -group.weight)
+  var formed = groups_in_order(strings, order)
+  if is_unmixed(strings) and formed.size > max(letters_used(strings), 1) {
+    all = order.sorted()
+    formed = groups_in_order(
+      strings,
+      "XYZ".bytes.flat_map(letter => all.filter(term => strings[term].has(letter))),
+    )
+
+    formed[0].append(all.filter(term => letters_used([strings[term]]) == 0))
+  }
+
+  formed.map(members => group_of(combined, members.sorted())).sorted_by(group => -group.weight)
 }
+
+fn groups_in_order(strings: [Text], order: [Size]) -> List<List<Size>> {
+  first_fit(order.map(term => strings[term])).map(color => color.map(at => order[at]))
+}
+
+// How many of X, Y and Z appear.
+pub fn letters_used(strings: [Text]) -> Size {
+  "XYZ".bytes.count(letter => strings.any(string => string.has(letter)))
+}
+
+pub fn is_unmixed(strings: [Text]) -> Bool { strings.all(string => letters_used([string]) <= 1) }
 
 fn group_of(combined: [Term], members: [Size]) -> Group {
   var setting = List.filled(combined[0].letters.size, u8('I')), weights = List<F64>()
@@ -115,6 +136,21 @@ pub fn random_chains(seed: u64, count: Size, width: Size, most: Size) -> List<Te
   }
 
   strings
+}
+
+// Each string has one of these letters, in up to `most` stretches of one to three positions.
+pub fn random_unmixed(seed: u64, count: Size, width: Size, most: Size, used: Str) -> List<Text> {
+  var rng = random.new(seed)
+  List.filled_by(count, _ => {
+    var letters = List.filled(width, u8('I'))
+    letter = used[rng.below(used.size)]
+    for _ in 0..if width == 0 { 0 } else { rng.below(most + 1) } {
+      first = rng.below(width)
+      letters[first..min(first + 1 + rng.below(3), width)].fill(letter)
+    }
+
+    letters.utf8_lossy()
+  })
 }
 
 // Picks `count` terms from the strings. Their weights tie, nearly tie, cancel, or are far apart.

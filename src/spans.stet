@@ -40,6 +40,11 @@ pub spec fn Stretch.at(self, position: Int) -> Int {
   }
 }
 
+// Whether it has no letter but this one. The blank span has none at all.
+pub inline fn Span.has_only(self, letter: Letter) -> Bool {
+  @first == 0 or (@first == letter and @last == letter and (@further < 2 or letter == letters.z))
+}
+
 fn Span.word(self) -> Word {
   claim if @stretch().is_blank() or @stretch().is_real() { @stretch().is_in(result) }
 
@@ -187,8 +192,8 @@ const tail_bits = 8
 // Z comes last, so the more of them follow its first letter, the higher it ranks.
 fn Span.alphabetical_rank(self, width: Size) -> u64 {
   if @first == 0 { return 0 }
-  head = 3 * (width - 1 - @from) + [0, 1, 3, 2][@first]
-  tail = if @further == 0 { 0 } else { 3 * (Int(@further) - 1) + [0, 1, 3, 2][@last] }
+  head = 3 * (width - 1 - @from) + letters.place_in_alphabet(@first)
+  tail = if @further == 0 { 0 } else { 3 * (Int(@further) - 1) + letters.place_in_alphabet(@last) }
   u64((head << tail_bits) + tail)
 }
 

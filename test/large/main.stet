@@ -59,6 +59,39 @@ fn check_plan(given: [Term], plan: Plan, budget: Int) {
   insist(plan.runs.reversed().is_sorted(), "a heavier group never gets fewer runs")
 }
 
+// XX, YY and ZZ couplings on a square lattice, of which about a tenth are missing.
+fn spin_lattice(side: Size) -> List<Term> {
+  var rng = random.new(3), terms = List<Term>()
+  for site in 0..side * side {
+    for other in [site / side * side + (site + 1) % side, (site + side) % (side * side)] {
+      for letter in "XYZ".bytes {
+        var letters = List.filled(side * side, u8('I'))
+        (letters[site], letters[other]) = (letter, letter)
+        terms.push(Term { letters: letters.utf8_lossy(), weight: F64(rng.below(10)) })
+      }
+    }
+  }
+
+  terms
+}
+
+// Its groups are too large to check pair by pair, so each term is checked against its setting.
+fn check_lattice(side: Size) {
+  plan = paulis.plan(spin_lattice(side), 1_000_000_007)
+  insist(plan.groups.size == 3, "an unmixed sum gets no more groups than it has letters")
+  members = plan.groups.flat_map(group => group.terms).sorted()
+  insist(members == List.filled_by(plan.terms.size, at => at), "each term is in one group")
+  for group in plan.groups {
+    for member in group.terms {
+      for at, letter in plan.terms[member].letters.bytes {
+        insist(letter == 'I' or letter == group.setting[at], "a setting measures its terms")
+      }
+    }
+  }
+
+  Console.print("{plan.terms.size} couplings of {side * side} sites make 3 groups")
+}
+
 fn main() {
   for (count, width, most, step) in [
     (5_000, 30, 12, 1),
@@ -71,4 +104,6 @@ fn main() {
     check_plan(given, plan, 1_000_000_007)
     Console.print("{plan.terms.size} terms of width {width} make {plan.groups.size} groups")
   }
+
+  check_lattice(64)
 }
