@@ -1,23 +1,68 @@
 // A sum is unmixed if no term has two different letters from X, Y and Z, as in most spin models.
 // Terms with the same letter never conflict, so it needs at most one group for each letter.
 
-import ./letters { Letter }
+part proofs/unmixed
+
+import ./letters { Letter, agree }
+import ./limits
 import ./sorting
-import ./spans { Spans }
+import ./spans { Spans, blank, span_at, spans_of }
 
 // `letter_of` has the one letter that each term has besides I, or I if it has no other.
 pub type Unmixed { letter_of: List<Letter> }
+  claim @letter_of.size <= limits.most
+
+// The term has this letter and no other besides I. If the letter is I, the term is all I.
+pub spec fn is_made_of(spans: Spans, term: Int, letter: Int) -> Bool {
+  (every position in 0..spans.width {
+    spans.letter(term, position) == 0 or spans.letter(term, position) == letter
+  }) and (letter == 0 or any position in 0..spans.width { spans.letter(term, position) == letter })
+}
+
+// The term has two different letters from X, Y and Z.
+pub spec fn is_mixed(spans: Spans, term: Int) -> Bool {
+  any a in 0..spans.width {
+    any b in 0..spans.width { not agree(spans.letter(term, a), spans.letter(term, b)) }
+  }
+}
+
+pub spec fn Unmixed.is_from(self, spans: Spans) -> Bool {
+  @letter_of.size == spans.pairs.size
+    and every term, letter in @letter_of { is_made_of(spans, term, letter) }
+}
 
 // It's none if the sum is mixed.
 pub fn of(spans: Spans) -> Unmixed? {
+  claim if result is some(sum) {
+    sum.is_from(spans)
+  } else {
+    any term in 0..spans.size() { is_mixed(spans, term) }
+  }
+
+  claim never panics
+  claim terminates
+
   var letter_of = List<Letter>()
-  for term in 0..spans.size() { letter_of.push(try only_letter(spans, term)) }
+  for term in 0..spans.size() {
+    invariant letter_of.size == term
+    invariant every done, letter in letter_of { is_made_of(spans, done, letter) }
+
+    letter_of.push(try only_letter(spans, term))
+  }
+
   Unmixed { letter_of }
 }
 
 fn only_letter(spans: Spans, term: Size) -> Letter? {
+  proved require term < spans.size()
+  claim if result is some(letter) { is_made_of(spans, term, letter) } else { is_mixed(spans, term) }
+  claim never panics
+  claim terminates
+
+  proof spans_of(spans, term)
   pair = spans.pairs[term]
   letter = spans.distinct[pair[0]].first
+  proof spans_have_only(spans, term, letter)
   if pair.all(id => spans.distinct[id].has_only(letter))
       and spans.others_of(term).all(id => spans.distinct[id].has_only(letter)) {
     letter
@@ -33,6 +78,11 @@ pub fn Unmixed.letter_count(self) -> Size {
 
 // The all-I term, and then the terms with X, those with Y and those with Z.
 pub fn Unmixed.by_letter(self) -> List<u32> {
+  claim result.size == @letter_of.size and every term in result { term < result.size }
+  claim result.all_distinct(term => term)
+  claim never panics
+  claim terminates
+
   var order = sorting.indexes(@letter_of.size)
   order.sort_by_int(term => letters.place_in_alphabet(@letter_of[term]))
   order
