@@ -56,7 +56,7 @@ pub inline fn is_empty(mask: Mask) -> Bool {
 // The place in its block of the mask's first term.
 pub inline fn first_lane(mask: Mask) -> Size? {
   claim if result is some(lane) {
-    has_lane(mask, lane)
+    has_lane(mask, lane) and every earlier in 0..lane { not has_lane(mask, earlier) }
   } else {
     every lane in 0..block_size { not has_lane(mask, lane) }
   }

@@ -3,7 +3,7 @@
 // A term conflicts with one of a color's terms exactly when it clashes with one of their spans. So
 // a block is tested against a color at once, by the spans that added a letter to its setting.
 
-part proofs/coloring
+part proofs/coloring, proofs/greedy
 
 import parallel
 import ./blocks { Block, Mask, block_size, both, has_lane, is_empty }
@@ -12,7 +12,7 @@ import ./letters { Word, agree }
 import ./limits
 import ./ranks { is_ascending }
 import ./sorting
-import ./spans { Pair, SpanId, Spans, blank, compatible_by_spans, spans_of, word_of_span }
+import ./spans { Pair, SpanId, Spans, blank, compatible_by_spans, span_at, spans_of, word_of_span }
 
 // Some of a color's spans. Any of them may be blank or repeated, which changes nothing.
 type Row = [SpanId; 8]
@@ -63,6 +63,25 @@ pub spec fn Coloring.colors_all_of(self, spans: Spans) -> Bool {
     }
 }
 
+// Each term has the earliest color that it fits. Any before that had a term that conflicts with it.
+pub spec fn Coloring.is_greedy(self, spans: Spans, order: [u32]) -> Bool {
+  every at in 0..order.size { @is_first_fit(spans, order, at) }
+}
+
+pub spec fn Coloring.is_first_fit(self, spans: Spans, order: [u32], at: Int) -> Bool {
+  opaque
+  every color in 0..@color_at(order, at) {
+    any earlier in 0..min(at, order.size) {
+      @color_at(order, earlier) == color and not spans.are_compatible(order[earlier], order[at])
+    }
+  }
+}
+
+// The color of the term at this place in the order, or -1.
+pub spec fn Coloring.color_at(self, order: [u32], at: Int) -> Int {
+  if 0 <= at < order.size and order[at] < @color_of.size { @color_of[order[at]] } else { -1 }
+}
+
 pub spec fn Coloring.has_width(self, width: Int) -> Bool {
   @word_count == max(width.ceil_div(64), 1)
 }
@@ -90,7 +109,7 @@ const blocks_per_round = 8
 // Colors the terms in the order given. Scouting only pays once there are many colors to rule out.
 internal fn first_fit(spans: Spans, order: [u32], scout_from: Size = 4096) -> Coloring {
   proved require is_order_of(order, spans)
-  claim result.colors_all_of(spans)
+  claim result.colors_all_of(spans) and result.is_greedy(spans, order)
   claim never panics except [limits.check]
   claim terminates
 
@@ -106,15 +125,27 @@ internal fn first_fit(spans: Spans, order: [u32], scout_from: Size = 4096) -> Co
     spec start = number * blocks_per_round * block_size
 
     invariant coloring.has_colored(spans, order, start)
+    invariant coloring.is_greedy_before(spans, order, start)
 
+    spec scouting = coloring
     scouted = if coloring.color_count() < scout_from { 0 } else { coloring.color_count() }
     parts = chunks.of(round, block_size)
     for at, prospects in coloring.scout_all(spans, parts, scouted) {
       invariant coloring.has_colored(spans, order, min(start + at * block_size, start + round.size))
+      invariant coloring.is_greedy_before(
+        spans,
+        order,
+        min(start + at * block_size, start + round.size),
+      )
+      invariant coloring.extends(scouting)
 
       spec first = start + at * block_size
       prove prospects.block.terms == order[first..first + parts[at].size]
-      coloring.record(spans, prospects.block, coloring.place(spans, prospects))
+      spec before = coloring
+      proof still_ruled_out(scouting, coloring, spans, prospects)
+      choices = coloring.place(spans, prospects)
+      coloring.record(spans, prospects.block, choices)
+      proof block_is_greedy(before, coloring, spans, order, first, prospects.block, choices)
     }
   }
 
@@ -134,6 +165,7 @@ fn Coloring.scout_all(self, spans: Spans, parts: [[u32]], scouted: Size) -> List
   proved require every terms in parts { is_block_of(terms, spans) }
   claim result.size == parts.size
   claim every at, prospects in result { prospects.are_for(parts[at], spans, scouted) }
+  claim every prospects in result { @rules_out_the_rest(spans, prospects) }
   claim never panics
   claim terminates
 
@@ -144,7 +176,7 @@ fn Coloring.scout_all(self, spans: Spans, parts: [[u32]], scouted: Size) -> List
 simd fn Coloring.scout(self, spans: Spans, terms: [u32], colors: [u32]) -> Prospects {
   proved require @is_sound(spans), is_block_of(terms, spans)
   proved require colors.size <= @colors.size, every at, color in colors { color == at }
-  claim result.are_for(terms, spans, colors.size)
+  claim result.are_for(terms, spans, colors.size) and @rules_out_the_rest(spans, result)
   claim never panics
   claim terminates
 
@@ -155,11 +187,24 @@ simd fn Coloring.scout(self, spans: Spans, terms: [u32], colors: [u32]) -> Prosp
     fitting = block.fitting_spans(spans)
     var kept = [u32(0); batch_size]
     for start in 0..scouted by batch_size {
-      count = @sift(colors[start..min(start + batch_size, scouted)], block.all, fitting, edit kept)
+      invariant every color in 0..min(start, scouted) {
+        promising.has(color) or @shuts_out_all(spans, block, color, block.all)
+      }
+
+      batch = colors[start..min(start + batch_size, scouted)]
+      count = @sift(batch, block.all, fitting, edit kept)
+      proof sifted_out(self, spans, block, fitting, batch, block.all, kept[..count])
       for at, color in kept[..count] {
         invariant are_colors_between(promising, 0, if at == 0 { start } else { kept[at - 1] + 1 })
+        invariant every other in 0..start + batch.size {
+          promising.has(other)
+            or @shuts_out_all(spans, block, other, block.all)
+            or any later in at..count { kept[later] == other }
+        }
 
-        if not is_empty(@fits(color, block.all, fitting)) { promising.push(color) }
+        room = @fits(color, block.all, fitting)
+        proof the_rest_are_shut_out(self, spans, block, fitting, color, block.all, room)
+        if not is_empty(room) { promising.push(color) }
       }
     }
   }
@@ -186,12 +231,17 @@ inline fn Coloring.sift(
 
   claim result <= batch.size
     and are_colors_between(kept[..result], batch[0], batch[batch.size - 1] + 1)
+  claim every color in batch { kept[..result].has(color) or @misses(color, terms, fitting) }
   claim never panics
 
   var count: Size = 0
   for at, color in batch {
     invariant count <= at and every later in 0..count {
       every earlier in 0..later { kept[earlier] < kept[later] }
+    }
+
+    invariant every done in batch[..at] {
+      (any place in 0..count { kept[place] == done }) or @misses(done, terms, fitting)
     }
 
     kept[count] = color
@@ -219,7 +269,8 @@ simd fn Coloring.place(self, spans: Spans, prospects: Prospects) -> List<Choice>
   proved require @colors.size + prospects.block.terms.size <= limits.most
   proved require are_colors_between(prospects.promising, 0, prospects.scouted),
     prospects.scouted <= @colors.size
-  claim @can_take(result, spans, prospects.block)
+  proved require @rules_out_the_rest(spans, prospects)
+  claim @can_take(result, spans, prospects.block) and @are_earliest(result, spans, prospects.block)
   claim terminates
   claim never panics
 
@@ -234,24 +285,41 @@ simd fn Coloring.place(self, spans: Spans, prospects: Prospects) -> List<Choice>
   fitting = block.fitting_spans(spans)
   var placing = Placing { spans, block, fitting, waiting: block.all }, kept = [u32(0); batch_size]
   placing.choices.reserve_exact(block.terms.size)
+  proof only_candidates_are_open(self, spans, prospects, candidates)
   for start in 0..candidates.size by batch_size {
     invariant placing.is_for(spans, block, fitting) and @admits_all(placing.choices, spans, block)
     invariant placing.is_sound(
       if start < candidates.size { candidates[start] } else { @colors.size }
     )
 
+    invariant every color in 0..@colors.size {
+      @is_done_with(placing.choices, spans, block, color)
+        or any later in start..candidates.size { candidates[later] == color }
+    }
+
+    proof none_left_waiting(self, placing, candidates[start])
     if is_empty(placing.waiting) { break }
     batch = candidates[start..min(start + batch_size, candidates.size)]
     count = @sift(batch, placing.waiting, fitting, edit kept)
     prove are_colors_between(kept[..count], batch[0], batch[batch.size - 1] + 1)
+    proof sifted_out(self, spans, block, fitting, batch, placing.waiting, kept[..count])
+    proof shut_colors_are_done(self, placing, batch[0])
     for color in kept[..count] { @colors.prefetch(color) }
     for at, color in kept[..count] {
       invariant placing.is_for(spans, block, fitting) and @admits_all(placing.choices, spans, block)
       invariant placing.is_sound(if at == 0 { batch[0] } else { kept[at - 1] + 1 })
+      invariant every other in 0..@colors.size {
+        @is_done_with(placing.choices, spans, block, other)
+          or (any later in at..count { kept[later] == other })
+          or any later in start + batch_size..candidates.size { candidates[later] == other }
+      }
 
+      spec before = placing
       room = @fits(color, placing.waiting, fitting)
+      proof the_rest_are_shut_out(self, spans, block, fitting, color, placing.waiting, room)
       proof room_is_admitted(self, spans, block, fitting, color, room)
       placing.fill(color, room)
+      proof one_more_done(self, before, placing, color, room)
     }
   }
 
@@ -264,10 +332,13 @@ simd fn Coloring.place(self, spans: Spans, prospects: Prospects) -> List<Choice>
       any choice in placing.choices { choice.color == color }
     }
 
+    invariant every color in 0..new_color { @is_done_with(placing.choices, spans, block, color) }
     decreases block_size - placing.choices.size
 
+    spec before = placing
     proof new_color_admits(self, spans, new_color)
     placing.fill(new_color, placing.waiting)
+    proof one_more_done(self, before, placing, new_color, before.waiting)
     new_color += 1
   }
 
@@ -285,6 +356,10 @@ inline fn Placing.fill(edit self, color: u32, room: Mask) {
 
   claim @is_for(old @spans, old @block, old @fitting) and @is_sound(color + 1)
   claim adds_choices(@choices, old @choices, color, room)
+  claim every lane in 0..block_size {
+    if has_lane(room, lane) { settles(@choices, @spans, @block, color, lane) }
+  }
+
   claim @choices.size > old @choices.size
     or every lane in 0..block_size { not has_lane(room, lane) }
   claim never panics
@@ -296,6 +371,12 @@ inline fn Placing.fill(edit self, color: u32, room: Mask) {
     invariant every other in 0..block_size {
       if has_lane(fits, other) {
         has_lane(room, other) and has_lane(@waiting, other) and @suits(color, other)
+      }
+    }
+
+    invariant every other in 0..block_size {
+      if has_lane(room, other) {
+        has_lane(fits, other) or settles(@choices, @spans, @block, color, other)
       }
     }
 
@@ -315,9 +396,10 @@ inline fn Placing.compatible_with(self, lane: Size, terms: Mask) -> Mask {
     @block.are_fitting(@fitting, @spans),
     lane < @block.terms.size
   claim every other in 0..block_size {
-    if has_lane(result, other) {
-      has_lane(terms, other) and @spans.are_compatible(@block.terms[lane], @block.term_in(other))
-    }
+    has_lane(result, other)
+      == (has_lane(terms, other)
+        and other < @block.terms.size
+        and @spans.are_compatible(@block.terms[lane], @block.term_in(other)))
   }
 
   claim never panics
@@ -327,14 +409,16 @@ inline fn Placing.compatible_with(self, lane: Size, terms: Mask) -> Mask {
   var fits = narrowed(terms, @block.pairs[lane], @fitting)
   for at, id in @spans.others_of(@block.terms[lane]) {
     invariant is_narrowed(fits, terms, ids[..at + 2], @fitting)
+    invariant keeps_fitting(fits, terms, ids, @fitting)
 
     fits = both(fits, @fitting[id])
   }
 
   prove every other in 0..block_size {
-    if has_lane(fits, other) {
-      @spans.are_compatible(@block.terms[lane], @block.term_in(other))
-    }
+    has_lane(fits, other)
+      == (has_lane(terms, other)
+        and other < @block.terms.size
+        and @spans.are_compatible(@block.terms[lane], @block.term_in(other)))
   } by {
     compatible_by_spans(@spans, @block.terms[lane], @block.term_in(other))
   }
@@ -347,6 +431,7 @@ inline fn Coloring.fits(self, color: Size, terms: Mask, fitting: [Mask]) -> Mask
   proved require @are_linked()
   proved require color < @colors.size, @are_ids_below(fitting.size)
   claim is_narrowed(result, terms, @held(color), fitting)
+  claim keeps_fitting(result, terms, @tried(color), fitting)
   claim never panics
 
   var fits = narrowed(terms, @colors[color].recent, fitting), next = @colors[color].earlier
@@ -359,6 +444,8 @@ inline fn Coloring.fits(self, color: Size, terms: Mask, fitting: [Mask]) -> Mask
       }
     }
 
+    invariant keeps_fitting(fits, terms, @tried(color), fitting)
+    invariant every id in chain(@links, next) { @tried(color).has(id) }
     decreases if next == no_link { 0 } else { Int(next) + 1 }
 
     fits = narrowed(fits, @links[next].row, fitting)
@@ -370,12 +457,13 @@ inline fn Coloring.fits(self, color: Size, terms: Mask, fitting: [Mask]) -> Mask
 
 inline fn narrowed<n>(terms: Mask, ids: [SpanId; n], fitting: [Mask]) -> Mask {
   proved require n > 0, every id in ids { id < fitting.size }
-  claim is_narrowed(result, terms, ids, fitting)
+  claim is_narrowed(result, terms, ids, fitting) and keeps_fitting(result, terms, ids, fitting)
   claim never panics
 
   var fits = fitting[ids[0]]
   for k in 1..n {
     invariant is_narrowed(fits, fits, ids[..k], fitting)
+      and keeps_fitting(fits, terms, ids, fitting)
 
     fits = both(fits, fitting[ids[k]])
   }
@@ -394,6 +482,7 @@ simd fn Coloring.record(edit self, spans: Spans, block: Block, choices: [Choice]
   proved require @colors.size + block.terms.size <= limits.most
   claim @is_sound(spans) and @has_no_unused_color()
   claim old @colors.size <= @colors.size <= old @colors.size + block.terms.size
+  claim @extends(old self) and @has_all(choices, block)
   claim every term in 0..spans.size() {
     @has(term) == ((old self).has(term) or any new in block.terms { new == term })
   }
@@ -419,6 +508,7 @@ simd fn Coloring.record(edit self, spans: Spans, block: Block, choices: [Choice]
   proof all_are_recorded(before, self, spans, block, choices)
   for choice in choices {
     invariant @samples.size == @colors.size and every sample in @samples { are_ids(sample, spans) }
+    invariant @are_samples_own(spans)
 
     recent = @colors[choice.color].recent
     @samples[choice.color] = [recent[0], recent[1], recent[2], recent[3]]
@@ -473,6 +563,7 @@ inline fn Coloring.add_span(edit self, number: Size, spans: Spans, id: SpanId) {
 
   @hold(number, id, adds_letters)
   proof span_is_held(before, self, spans, number, id)
+  proof span_is_own(before, self, spans, number, id)
 }
 
 // A span that adds no letter is written too, and overwritten by the next. That saves a branch.
@@ -486,6 +577,12 @@ inline fn Coloring.hold(edit self, number: Size, id: SpanId, adds_letters: Bool)
 
   claim every color in 0..@colors.size {
     every held in (old self).held(color) { @held(color).has(held) }
+  }
+
+  claim every color in 0..@colors.size {
+    every tried in @tried(color) {
+      (old self).tried(color).has(tried) or (color == number and tried == id)
+    }
   }
 
   claim if adds_letters { @held(number).has(id) }

@@ -94,6 +94,8 @@ spec fn Coloring.is_well_formed(self, spans: Spans) -> Bool {
     and @are_linked()
     and @are_ids_below(spans.distinct.size)
     and @are_spelled(spans)
+    and @are_rows_own(spans)
+    and @are_samples_own(spans)
 }
 
 // The term could join this color.
@@ -405,6 +407,8 @@ proof fn new_colors_are_blank(before: Coloring, after: Coloring, spans: Spans) {
 
   prove every color in 0..before.colors.size { after.held(color) == before.held(color) }
   prove after.are_spelled(spans)
+
+  new_spans_are_own(before, after, spans)
 }
 
 // The first `done` choices have been recorded, and the rest still can be.
