@@ -22,6 +22,7 @@ pub data Plan { terms: List<Term>, groups: List<Group>, runs: List<Int> }
 // Combines duplicates, groups the terms and divides the budget among the groups.
 pub fn plan(given: [Term], budget: Int) -> Plan fails TermError | BudgetError {
   claim if succeeds { rules.is_grouping(result.groups, result.terms) }
+  claim if succeeds { rules.are_few(result.groups, result.terms) }
   claim if succeeds {
     every group in result.groups {
       rules.is_tidy(group, result.terms) and rules.is_weighed(group, result.terms)

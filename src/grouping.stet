@@ -26,7 +26,7 @@ pub data Group {
 // Groups terms that have been checked and combined. The heaviest group comes first.
 internal fn form_groups(terms: [Term]) -> List<Group> {
   proved require are_alike(terms)
-  claim rules.is_grouping(result, terms)
+  claim rules.is_grouping(result, terms) and rules.are_few(result, terms)
   claim every group in result {
     rules.is_tidy(group, terms) and rules.is_weighed(group, terms)
   }
@@ -36,6 +36,7 @@ internal fn form_groups(terms: [Term]) -> List<Group> {
 
   strings = terms.map(term => term.letters[..])
   spans = Spans(strings)
+  proof letters_are_kept(terms, spans)
   groups_of(color_terms(strings, spans), terms, spans)
 }
 
@@ -43,20 +44,24 @@ internal fn form_groups(terms: [Term]) -> List<Group> {
 fn color_terms(strings: [Str], spans: Spans) -> Coloring {
   proved require strings.size == spans.size()
   claim result.colors_all_of(spans)
+  claim unmixed.has_mixed_term(spans) or result.color_count() <= max(unmixed.letters_in(spans), 1)
   claim never panics except [limits.check]
   claim terminates
 
   colored = coloring.first_fit(spans, hardest_first(strings, spans))
-  if unmixed.of(spans) is some(sum) and colored.color_count() > sum.letter_count() {
-    return coloring.first_fit(spans, sum.by_letter())
-  }
+  sum = unmixed.of(spans) else return colored
+  proof unmixed.letters_are_counted(sum, spans)
+  if colored.color_count() <= sum.letter_count() { return colored }
 
-  colored
+  order = sum.by_letter()
+  afresh = coloring.first_fit(spans, order)
+  proof unmixed.colors_are_few(sum, spans, order, afresh)
+  afresh
 }
 
 fn groups_of(colored: Coloring, terms: [Term], spans: Spans) -> List<Group> {
   proved require are_cut_into(terms, spans), colored.colors_all_of(spans)
-  claim rules.is_grouping(result, terms)
+  claim rules.is_grouping(result, terms) and result.size == colored.color_count()
   claim every group in result {
     rules.is_tidy(group, terms) and rules.is_weighed(group, terms)
   }

@@ -34,9 +34,10 @@ pub fn Observable.conflicts(self) -> Conflicts {
 }
 
 // Puts each term in one group of compatible terms. The heaviest group comes first. The coloring is
-// greedy, so there may be a way to use fewer groups.
+// greedy, so there may be a way to use fewer groups. But if no term has two different letters from
+// X, Y and Z, there's at most one group for each of those that's used, or one for a constant alone.
 pub fn Observable.groups(self) -> List<Group> {
-  claim rules.is_grouping(result, @terms)
+  claim rules.is_grouping(result, @terms) and rules.are_few(result, @terms)
   claim every group in result {
     rules.is_tidy(group, @terms) and rules.is_weighed(group, @terms)
   }

@@ -58,3 +58,22 @@ pub spec fn pull(terms: [Term], index: Int) -> F64 {
 pub spec fn is_weighed(group: Group, terms: [Term]) -> Bool {
   identical(group.weight, totals.sum_of(group.terms.map(member => pull(terms, member))))
 }
+
+// No term has two different letters from X, Y and Z.
+pub spec fn is_unmixed(terms: [Term]) -> Bool {
+  every term in terms {
+    every a in term.letters.bytes {
+      every b in term.letters.bytes { a == b or a == 'I' or b == 'I' }
+    }
+  }
+}
+
+pub spec fn is_used(terms: [Term], letter: u8) -> Bool {
+  any term in terms { term.letters.bytes.has(letter) }
+}
+
+// An unmixed sum has no more groups than the letters that it uses, or one for a constant alone.
+pub spec fn are_few(groups: [Group], terms: [Term]) -> Bool {
+  used = Int(is_used(terms, 'X')) + Int(is_used(terms, 'Y')) + Int(is_used(terms, 'Z'))
+  not is_unmixed(terms) or groups.size <= max(used, 1)
+}

@@ -3,6 +3,7 @@
 
 part proofs/unmixed
 
+import ./coloring { Coloring }
 import ./letters { Letter, agree }
 import ./limits
 import ./sorting
@@ -26,6 +27,20 @@ pub spec fn is_mixed(spans: Spans, term: Int) -> Bool {
   }
 }
 
+pub spec fn has_mixed_term(spans: Spans) -> Bool {
+  any term in 0..spans.pairs.size { is_mixed(spans, term) }
+}
+
+pub spec fn is_used(spans: Spans, letter: Int) -> Bool {
+  any term in 0..spans.pairs.size {
+    any position in 0..spans.width { spans.letter(term, position) == letter }
+  }
+}
+
+pub spec fn letters_in(spans: Spans) -> Int {
+  Int(is_used(spans, letters.x)) + Int(is_used(spans, letters.y)) + Int(is_used(spans, letters.z))
+}
+
 pub spec fn Unmixed.is_from(self, spans: Spans) -> Bool {
   @letter_of.size == spans.pairs.size
     and every term, letter in @letter_of { is_made_of(spans, term, letter) }
@@ -33,12 +48,7 @@ pub spec fn Unmixed.is_from(self, spans: Spans) -> Bool {
 
 // It's none if the sum is mixed.
 pub fn of(spans: Spans) -> Unmixed? {
-  claim if result is some(sum) {
-    sum.is_from(spans)
-  } else {
-    any term in 0..spans.size() { is_mixed(spans, term) }
-  }
-
+  claim if result is some(sum) { sum.is_from(spans) } else { has_mixed_term(spans) }
   claim never panics
   claim terminates
 
@@ -76,10 +86,21 @@ pub fn Unmixed.letter_count(self) -> Size {
   [letters.x, letters.y, letters.z].count(letter => @letter_of.has(letter))
 }
 
+pub spec fn Unmixed.is_by_letter(self, order: [u32]) -> Bool {
+  every later in 0..order.size {
+    every earlier in 0..later { @place_of(order[earlier]) <= @place_of(order[later]) }
+  }
+}
+
+// Where the term's letter is in the alphabet.
+pub spec fn Unmixed.place_of(self, term: Int) -> Int {
+  letters.place_in_alphabet(@letter_of.get(term) else 0)
+}
+
 // The all-I term, and then the terms with X, those with Y and those with Z.
 pub fn Unmixed.by_letter(self) -> List<u32> {
   claim result.size == @letter_of.size and every term in result { term < result.size }
-  claim result.all_distinct(term => term)
+  claim result.all_distinct(term => term) and @is_by_letter(result)
   claim never panics
   claim terminates
 

@@ -105,3 +105,12 @@ proof fn colors_hold_each_once(groups: [Group], order: [u32], color_of: [u32]) {
     times_held(groups, order, color_of, term)
   }
 }
+
+// The spans are only mixed, or use a letter, if the terms' own letters say so.
+proof fn letters_are_kept(terms: [Term], spans: Spans) {
+  require are_cut_into(terms, spans)
+  claim not (unmixed.has_mixed_term(spans) and rules.is_unmixed(terms))
+  claim if unmixed.is_used(spans, letters.x) { rules.is_used(terms, 'X') }
+  claim if unmixed.is_used(spans, letters.y) { rules.is_used(terms, 'Y') }
+  claim if unmixed.is_used(spans, letters.z) { rules.is_used(terms, 'Z') }
+}

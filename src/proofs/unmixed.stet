@@ -1,4 +1,4 @@
-// Why a term's spans show whether it's mixed.
+// Why a term's spans show whether it's mixed, and why an unmixed sum needs few colors.
 
 part of unmixed
 
@@ -53,4 +53,62 @@ proof fn spans_have_only(spans: Spans, term: Int, letter: Letter) {
   } by {
     span_has_only(spans, id, letter)
   }
+}
+
+pub proof fn letters_are_counted(sum: Unmixed, spans: Spans) {
+  require sum.is_from(spans)
+  claim sum.letter_count() == letters_in(spans)
+
+  prove every letter in [letters.x, letters.y, letters.z] {
+    sum.letter_of.has(letter) == is_used(spans, letter)
+  }
+}
+
+// How many of the letters that the sum uses come before this place in the alphabet.
+spec fn used_before(spans: Spans, place: Int) -> Int {
+  Int(place > 1 and is_used(spans, letters.x)) + Int(place > 2 and is_used(spans, letters.y))
+}
+
+// A term only passes over a color for a term with an earlier letter, since its own never conflicts.
+proof fn color_is_early(sum: Unmixed, spans: Spans, order: [u32], colored: Coloring, at: Int) {
+  require sum.is_from(spans), coloring.is_order_of(order, spans), sum.is_by_letter(order)
+  require colored.is_greedy(spans, order), 0 <= at < order.size
+  claim colored.color_at(order, at) <= used_before(spans, sum.place_of(order[at]))
+  decreases at
+
+  spec color = colored.color_at(order, at)
+  if color > 0 {
+    prove colored.is_first_fit(spans, order, at)
+    prove any earlier in 0..at {
+      colored.color_at(order, earlier) == color - 1
+        and not spans.are_compatible(order[earlier], order[at])
+    }
+
+    prove every earlier in 0..at {
+      if not spans.are_compatible(order[earlier], order[at]) {
+        colored.color_at(order, earlier) < used_before(spans, sum.place_of(order[at]))
+      }
+    } by {
+      color_is_early(sum, spans, order, colored, earlier)
+      prove is_made_of(spans, order[earlier], sum.letter_of[order[earlier]])
+      prove is_made_of(spans, order[at], sum.letter_of[order[at]])
+      prove 0 < sum.place_of(order[earlier]) < sum.place_of(order[at])
+    }
+  }
+}
+
+pub proof fn colors_are_few(sum: Unmixed, spans: Spans, order: [u32], colored: Coloring) {
+  require sum.is_from(spans), coloring.is_order_of(order, spans), sum.is_by_letter(order)
+  require colored.colors_all_of(spans), colored.is_greedy(spans, order)
+  claim colored.color_count() <= max(letters_in(spans), 1)
+
+  pigeonhole_in_range(order, term => Int(term), 0, order.size)
+  prove every at in 0..order.size { colored.color_at(order, at) < max(letters_in(spans), 1) } by {
+    color_is_early(sum, spans, order, colored, at)
+    prove is_made_of(spans, order[at], sum.letter_of[order[at]])
+  }
+
+  prove every color in colored.color_of { color < max(letters_in(spans), 1) }
+  prove colored.color_count() == 0
+    or any color in colored.color_of { color == colored.color_count() - 1 }
 }
