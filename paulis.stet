@@ -52,6 +52,9 @@ pub fn plan(given: [Term], budget: Int) -> Plan fails TermError | BudgetError {
   claim if fails TermError(error) { terms.is_reason(error, given) }
   claim if Observable(given) returns combined {
     succeeds == runs.can_divide(combined.groups().map(group => group.weight), budget)
+      and if succeeds {
+        identical(result.terms, combined.terms) and identical(result.groups, combined.groups())
+      }
   }
 
   observable = Observable(given)

@@ -31,14 +31,21 @@ internal fn form_groups(terms: [Term]) -> List<Group> {
     rules.is_tidy(group, terms) and rules.is_weighed(group, terms)
   }
 
+  // The groups are the colors of the terms' letters, which `weights_dont_regroup` relies on.
+  spec cut = Spans(strings_of(terms))
+  claim Spans(strings_of(terms)) returns _ and color_terms(strings_of(terms), cut) returns _
+  claim are_groups_of(result, color_terms(strings_of(terms), cut), cut.width)
+
   claim never panics except [limits.check]
   claim terminates
 
-  strings = terms.map(term => term.letters[..])
+  strings = strings_of(terms)
   spans = Spans(strings)
   proof letters_are_kept(terms, spans)
   groups_of(color_terms(strings, spans), terms, spans)
 }
+
+fn strings_of(terms: [Term]) -> List<Str> { terms.map(term => term.letters[..]) }
 
 // It isn't given the weights, so they can't change which terms share a group.
 fn color_terms(strings: [Str], spans: Spans) -> Coloring {
@@ -61,7 +68,7 @@ fn color_terms(strings: [Str], spans: Spans) -> Coloring {
 
 fn groups_of(colored: Coloring, terms: [Term], spans: Spans) -> List<Group> {
   proved require are_cut_into(terms, spans), colored.colors_all_of(spans)
-  claim rules.is_grouping(result, terms) and result.size == colored.color_count()
+  claim rules.is_grouping(result, terms) and are_groups_of(result, colored, spans.width)
   claim every group in result {
     rules.is_tidy(group, terms) and rules.is_weighed(group, terms)
   }
@@ -93,6 +100,7 @@ fn groups_of(colored: Coloring, terms: [Term], spans: Spans) -> List<Group> {
   }
 
   proof colors_hold_each_once(groups, order, colored.color_of)
+  proof pigeonhole_in_range(order, color => Int(color), 0, order.size)
   groups
 }
 

@@ -47,3 +47,11 @@ pub fn Observable.groups(self) -> List<Group> {
 
   grouping.form_groups(@terms)
 }
+
+// Whatever the weights are, the same terms share a group, with the same setting.
+pub proof fn weights_dont_regroup(a: Observable, b: Observable) {
+  require rules.have_same_letters(a.terms, b.terms)
+  claim rules.are_matched(a.groups(), b.groups())
+
+  grouping.weights_dont_regroup(a.terms, b.terms)
+}

@@ -77,3 +77,17 @@ pub spec fn are_few(groups: [Group], terms: [Term]) -> Bool {
   used = Int(is_used(terms, 'X')) + Int(is_used(terms, 'Y')) + Int(is_used(terms, 'Z'))
   not is_unmixed(terms) or groups.size <= max(used, 1)
 }
+
+// They differ in nothing but their weights.
+pub spec fn have_same_letters(a: [Term], b: [Term]) -> Bool {
+  a.size == b.size and every index, term in a { term.letters == b[index].letters }
+}
+
+// Each of the groups has a match among the others, with the same terms and the same setting.
+pub spec fn are_matched(groups: [Group], others: [Group]) -> Bool {
+  every group in groups {
+    any other in others {
+      other.terms == group.terms and other.setting == group.setting
+    }
+  }
+}

@@ -29,6 +29,17 @@ spec fn is_group_of(group: Group, colored: Coloring, color: Int, width: Int) -> 
     }
 }
 
+// There's a group for each color, and no other.
+spec fn are_groups_of(groups: [Group], colored: Coloring, width: Int) -> Bool {
+  groups.size == colored.color_count()
+    and (every group in groups {
+      any color in 0..groups.size { is_group_of(group, colored, color, width) }
+    })
+    and every color in 0..groups.size {
+      any group in groups { is_group_of(group, colored, color, width) }
+    }
+}
+
 proof fn bucket_has_members(colored: Coloring, spans: Spans, color: Int) {
   require colored.colors_all_of(spans), 0 <= color < colored.color_count()
   claim members_of(colored.color_of, color).size > 0
@@ -113,4 +124,45 @@ proof fn letters_are_kept(terms: [Term], spans: Spans) {
   claim if unmixed.is_used(spans, letters.x) { rules.is_used(terms, 'X') }
   claim if unmixed.is_used(spans, letters.y) { rules.is_used(terms, 'Y') }
   claim if unmixed.is_used(spans, letters.z) { rules.is_used(terms, 'Z') }
+}
+
+proof fn color_has_one_setting(a: Group, b: Group, colored: Coloring, color: Int, width: Int) {
+  require is_group_of(a, colored, color, width), is_group_of(b, colored, color, width)
+  claim a.setting == b.setting
+
+  prove every position in 0..width { a.setting.bytes[position] == b.setting.bytes[position] } by {
+    prove letters.letter_at(a.setting.bytes, position)
+      == letters.letter_at(b.setting.bytes, position)
+  }
+}
+
+proof fn same_colors_match(groups: [Group], others: [Group], colored: Coloring, width: Int) {
+  require are_groups_of(groups, colored, width), are_groups_of(others, colored, width)
+  claim rules.are_matched(groups, others)
+
+  prove every group in groups {
+    every other in others {
+      every color in 0..groups.size {
+        if is_group_of(group, colored, color, width) and is_group_of(other, colored, color, width) {
+          other.setting == group.setting
+        }
+      }
+    }
+  } by {
+    color_has_one_setting(group, other, colored, color, width)
+  }
+}
+
+pub proof fn weights_dont_regroup(a: [Term], b: [Term]) {
+  require are_alike(a), are_alike(b), rules.have_same_letters(a, b)
+  claim rules.are_matched(form_groups(a), form_groups(b))
+
+  prove identical(strings_of(a), strings_of(b))
+
+  if form_groups(a) returns groups {
+    if form_groups(b) returns others {
+      spec spans = Spans(strings_of(a))
+      same_colors_match(groups, others, color_terms(strings_of(a), spans), spans.width)
+    }
+  }
 }
