@@ -137,7 +137,6 @@ internal fn first_fit(spans: Spans, order: [u32], scout_from: Size = 4096) -> Co
         order,
         min(start + at * block_size, start + round.size),
       )
-      invariant coloring.extends(scouting)
 
       spec first = start + at * block_size
       prove prospects.block.terms == order[first..first + parts[at].size]
@@ -238,10 +237,6 @@ inline fn Coloring.sift(
   for at, color in batch {
     invariant count <= at and every later in 0..count {
       every earlier in 0..later { kept[earlier] < kept[later] }
-    }
-
-    invariant every done in batch[..at] {
-      (any place in 0..count { kept[place] == done }) or @misses(done, terms, fitting)
     }
 
     kept[count] = color
@@ -444,7 +439,6 @@ inline fn Coloring.fits(self, color: Size, terms: Mask, fitting: [Mask]) -> Mask
       }
     }
 
-    invariant keeps_fitting(fits, terms, @tried(color), fitting)
     invariant every id in chain(@links, next) { @tried(color).has(id) }
     decreases if next == no_link { 0 } else { Int(next) + 1 }
 

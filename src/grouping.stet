@@ -57,7 +57,6 @@ fn color_terms(strings: [Str], spans: Spans) -> Coloring {
 
   colored = coloring.first_fit(spans, hardest_first(strings, spans))
   sum = unmixed.of(spans) else return colored
-  proof unmixed.letters_are_counted(sum, spans)
   if colored.color_count() <= sum.letter_count() { return colored }
 
   order = sum.by_letter()
@@ -194,7 +193,6 @@ fn hardest_first(strings: [Str], spans: Spans) -> List<u32> {
   for tie in sorting.sort_roughly(edit order, keys) {
     invariant order.size == all.size and is_permutation(order, all)
 
-    prove every term in order { term < strings.size }
     order[tie.start..tie.end].sort_by(term => strings[term])
   }
 

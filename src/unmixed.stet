@@ -53,12 +53,7 @@ pub fn of(spans: Spans) -> Unmixed? {
   claim terminates
 
   var letter_of = List<Letter>()
-  for term in 0..spans.size() {
-    invariant letter_of.size == term
-    invariant every done, letter in letter_of { is_made_of(spans, done, letter) }
-
-    letter_of.push(try only_letter(spans, term))
-  }
+  for term in 0..spans.size() { letter_of.push(try only_letter(spans, term)) }
 
   Unmixed { letter_of }
 }

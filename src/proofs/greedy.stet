@@ -59,8 +59,6 @@ proof fn new_spans_are_own(before: Coloring, after: Coloring, spans: Spans) {
   }
 
   claim after.are_rows_own(spans) and after.are_samples_own(spans)
-
-  span_at(spans, blank)
 }
 
 // So a term that fails the test has a conflict
@@ -180,11 +178,9 @@ proof fn sifted_out(
     kept.has(color) or coloring.shuts_out_all(spans, block, color, terms)
   }
 
-  prove every lane in 0..block_size { not has_lane(blocks.no_terms, lane) }
   prove every color in batch {
     if not kept.has(color) { coloring.shuts_out_all(spans, block, color, terms) }
   } by {
-    prove coloring.misses(color, terms, fitting)
     misfits_are_shut_out(
       coloring,
       spans,
@@ -347,9 +343,7 @@ proof fn block_is_greedy(
 
   pigeonhole_in_range(order, term => Int(term), 0, order.size)
   prove every at in 0..first { after.color_at(order, at) == before.color_at(order, at) }
-  prove every at in 0..first { after.is_first_fit(spans, order, at) } by {
-    prove before.is_first_fit(spans, order, at)
-  }
+  prove every at in 0..first { after.is_first_fit(spans, order, at) }
 
   prove every choice in choices { after.color_at(order, first + choice.lane) == choice.color }
   prove every choice in choices {
@@ -363,9 +357,7 @@ proof fn block_is_greedy(
     prove before.is_done_with(choices, spans, block, color)
     prove before.shuts_out(spans, color, block.terms[choice.lane])
       or settles(choices, spans, block, color, choice.lane)
-    cases before.shuts_out(spans, color, block.terms[choice.lane])
   }
 
-  prove every choice in choices { after.is_first_fit(spans, order, first + choice.lane) }
   prove every lane in 0..block.terms.size { after.is_first_fit(spans, order, first + lane) }
 }

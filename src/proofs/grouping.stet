@@ -126,31 +126,9 @@ proof fn letters_are_kept(terms: [Term], spans: Spans) {
   claim if unmixed.is_used(spans, letters.z) { rules.is_used(terms, 'Z') }
 }
 
-proof fn color_has_one_setting(a: Group, b: Group, colored: Coloring, color: Int, width: Int) {
-  require is_group_of(a, colored, color, width), is_group_of(b, colored, color, width)
-  claim a.setting == b.setting
-
-  prove every position in 0..width { a.setting.bytes[position] == b.setting.bytes[position] } by {
-    prove letters.letter_at(a.setting.bytes, position)
-      == letters.letter_at(b.setting.bytes, position)
-  }
-}
-
 proof fn same_colors_match(groups: [Group], others: [Group], colored: Coloring, width: Int) {
   require are_groups_of(groups, colored, width), are_groups_of(others, colored, width)
   claim rules.are_matched(groups, others)
-
-  prove every group in groups {
-    every other in others {
-      every color in 0..groups.size {
-        if is_group_of(group, colored, color, width) and is_group_of(other, colored, color, width) {
-          other.setting == group.setting
-        }
-      }
-    }
-  } by {
-    color_has_one_setting(group, other, colored, color, width)
-  }
 }
 
 pub proof fn weights_dont_regroup(a: [Term], b: [Term]) {

@@ -16,7 +16,6 @@ proof fn span_has_only(spans: Spans, id: Int, letter: Letter) {
     }
   }
 
-  span_at(spans, id)
   prove span.has_only(letter)
     or spans.span_letter(id, span.from) != letter
     or spans.span_letter(id, span.stretch().to) != letter
@@ -36,11 +35,8 @@ proof fn spans_have_only(spans: Spans, term: Int, letter: Letter) {
   spec first = spans.pairs[term][0]
   spec from = spans.distinct[first].from
   spans_of(spans, term)
-  span_at(spans, first)
   prove first == blank
-      or (letter != 0 and from < spans.width and spans.letter(term, from) == letter) by {
-    prove spans.span_letter(first, from) == letter
-  }
+    or (letter != 0 and from < spans.width and spans.letter(term, from) == letter)
 
   prove every id in spans.ids_of(term) {
     if spans.distinct[id].has_only(letter) {
@@ -52,15 +48,6 @@ proof fn spans_have_only(spans: Spans, term: Int, letter: Letter) {
     }
   } by {
     span_has_only(spans, id, letter)
-  }
-}
-
-pub proof fn letters_are_counted(sum: Unmixed, spans: Spans) {
-  require sum.is_from(spans)
-  claim sum.letter_count() == letters_in(spans)
-
-  prove every letter in [letters.x, letters.y, letters.z] {
-    sum.letter_of.has(letter) == is_used(spans, letter)
   }
 }
 
@@ -78,20 +65,14 @@ proof fn color_is_early(sum: Unmixed, spans: Spans, order: [u32], colored: Color
 
   spec color = colored.color_at(order, at)
   if color > 0 {
-    prove colored.is_first_fit(spans, order, at)
-    prove any earlier in 0..at {
-      colored.color_at(order, earlier) == color - 1
-        and not spans.are_compatible(order[earlier], order[at])
-    }
-
     prove every earlier in 0..at {
       if not spans.are_compatible(order[earlier], order[at]) {
         colored.color_at(order, earlier) < used_before(spans, sum.place_of(order[at]))
       }
     } by {
       color_is_early(sum, spans, order, colored, earlier)
-      prove is_made_of(spans, order[earlier], sum.letter_of[order[earlier]])
-      prove is_made_of(spans, order[at], sum.letter_of[order[at]])
+
+      // Two terms that conflict each have a letter, and not the same one.
       prove 0 < sum.place_of(order[earlier]) < sum.place_of(order[at])
     }
   }
@@ -105,10 +86,7 @@ pub proof fn colors_are_few(sum: Unmixed, spans: Spans, order: [u32], colored: C
   pigeonhole_in_range(order, term => Int(term), 0, order.size)
   prove every at in 0..order.size { colored.color_at(order, at) < max(letters_in(spans), 1) } by {
     color_is_early(sum, spans, order, colored, at)
-    prove is_made_of(spans, order[at], sum.letter_of[order[at]])
   }
 
   prove every color in colored.color_of { color < max(letters_in(spans), 1) }
-  prove colored.color_count() == 0
-    or any color in colored.color_of { color == colored.color_count() - 1 }
 }
