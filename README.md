@@ -77,6 +77,8 @@ The proofs are of the tuned code itself, for every input, and no answer is check
 - **Refused terms.** A list with a bad term is always refused, and the error names the first one and a fault that it has. A list with none is only refused as `too_heavy`, and then only if some term's total isn't under 1e280 in size.
 - **Conflicts.** `has`, `neighbors` and `counts` each give exactly what a letter-by-letter check of the combined terms does.
 - **Groups.** Each combined term is in exactly one group, and no group is empty. A group's terms are all compatible, and its setting has every letter that they need and no other. Its weight is the sum of their weights without signs, leaving out the all-I term.
+- **Few groups.** An unmixed sum gets no more groups than the number of letters from X, Y and Z that it uses, or one if it's a constant alone.
+- **Changing the weights.** If two sums have the same combined terms in the same order, whatever their weights, then the same terms share a group, with the same setting.
 - **Runs.** They add up to the budget exactly, with at least one for each group, and a heavier group never gets fewer. A budget is only refused if it can't be spent that way, or if a weight is negative or not finite.
 
 **Proved to end, and not to panic:** `groups()`, `conflicts()`, and the graph's `has`, `neighbors` and `counts`, if they're given terms' indexes. The one panic that's allowed is the size limit in src/limits.stet. That smaller sums never trip it is only tested.
@@ -86,4 +88,4 @@ The proofs are of the tuned code itself, for every input, and no answer is check
 - **Proportion.** That the runs are in proportion to the weights is only tested. One step is proved: given whole-number shares, each group gets its quota to within one run. The shares keep 62 bits of the heaviest weight, and drop anything smaller.
 - They assume that Stet's compiler and libraries are right, that a parallel loop gives a plain loop's result, and that memory doesn't run out.
 
-**Only tested:** that combining and dividing runs end without a panic, exactly which sums are `too_heavy`, that combined weights and groups' weights are always finite, which group a `bad_weight` names, that the heaviest group comes first, how ties are broken, that the order of the terms makes no difference, and that the coloring is the greedy one. Nothing is proved about how few groups there are.
+**Only tested:** that combining and dividing runs end without a panic, exactly which sums are `too_heavy`, that combined weights and groups' weights are always finite, which group a `bad_weight` names, that the heaviest group comes first, how ties are broken, and that the order of the terms makes no difference. It's proved that the coloring gives each term the earliest group that it fits. But that the terms with the most conflicts choose first, and exactly when a sum is grouped afresh, are only tested. Nothing is proved about how few groups a mixed sum gets.
