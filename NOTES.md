@@ -12,11 +12,16 @@ None.
 6. Combining duplicates doesn't change my sum, beyond one rounding of each term's weight.
 7. I can release a program that imports the package. I only wait for its proofs if I rely on its claims.
 8. An *unmixed* sum, in which no combined term has two different letters from X, Y and Z, never gets more groups than the number of those letters that it uses. A constant alone still gets its one group.
-9. If I change my weights and the same combined terms remain, the same terms share a group, with the same setting. Only the groups' order, weights and runs can change.
+9. If I change my weights and the same combined terms remain, the same terms share a group, with the same setting. Only the groups' order, weights and runs can change. This is the one rule that a frugal plan doesn't keep.
+10. A frugal plan's total spread is never above that of the ordinary plan's groups.
+11. A budget for an error, divided by the same deviations, gives at most that error, apart from rounding.
+12. Every combined term counts exactly once in an estimate.
+13. Reordering a group's outcomes, or splitting a count between repeats, changes no answer at all.
 
 ## Other rules that a user would notice
 - Terms with the most conflicts choose first, and each joins the earliest group that it fits. Those with equally many go in alphabetical order (I, X, Y, Z, from the left), whatever their weights.
 - If that gives an unmixed sum more groups than the letters that it uses, its groups are formed afresh. The terms with X choose first, then those with Y, then those with Z, and each joins the earliest group that it fits. The all-I term joins the group that's formed first.
+- For a frugal plan of a mixed sum, the terms also choose by weight without sign, largest first, with ties in alphabetical order. The all-I term takes its turn too. Those groups are used only if their total spread is below the ordinary groups' by over a billionth of the latter.
 - Groups of equal weight are listed in the order in which they were formed.
 - Only an exact zero is dropped. 0.1, 0.2 and -0.3 leave about 3e-17 as floats, so that term is kept, and may take a group and a run of its own. A caller who wants a cutoff applies it first.
 - Duplicates are added exactly and rounded once, so their order makes no difference.
@@ -27,5 +32,10 @@ None.
 - If every group weighs nothing, as when the all-I term is the only one, they share the budget equally.
 - When remainders tie, the extra run goes to the heavier group, and then to the earlier one.
 - When runs are divided, weights are cut to 62 bits, counted from the top of the heaviest. That can decide a near tie for one run, as when weights of 3, 1 and 1e-30 divide 5 runs as 3, 1, 1 and not 2, 2, 1. It can move more only with an enormous budget: 923 runs out of 2^63, in one trial.
+- If a group's outcomes have several faults, the one that's named is the first of: a malformed outcome, a negative count, no runs, too many runs. The outcome isn't named, so their order can't change a refusal. Any group's fault comes before an answer that's too large.
+- Each group may have up to 2^63 - 1 runs, whatever the others have.
+- An outcome needs a 0 or 1 even where the setting is I, though it makes no difference there.
+- An estimate trusts its plan, and doesn't read its groups' weights or its runs. One that was built or changed by hand isn't checked, and may panic.
+- Floats under about 1e-308 have fewer digits, so spreads and other answers that small do too. A frugal plan compares the spreads as they're rounded.
 - Asking the conflict graph about an index that isn't a term's is the caller's bug, and panics.
 - Grouping, or asking for the conflict graph, panics past about 4 billion combined terms or spans, or a width of about 1.4 billion, since it numbers things in 32 bits. Memory is likely to run out first: even two terms take about 300 MB at a width of a million.
