@@ -1,0 +1,30 @@
+// How much a group's value varies from run to run, if nothing is known about the state.
+
+import math
+import ./terms { Term }
+
+// The square root of the sum of the members' squared weights, leaving out the all-I term.
+pub fn of(terms: [Term], members: [Size]) -> F64 { norm(varying_weights(terms, members)) }
+
+// The members' weights, with 0 for the all-I term, whose value is the same in every run.
+pub fn varying_weights(terms: [Term], members: [Size]) -> List<F64> {
+  members.map(member => {
+    term = terms[member]
+    if term.letters.bytes.skip(0, "I") == term.letters.size { 0.0 } else { term.weight }
+  })
+}
+
+// The square root of the sum of their squares. They're scaled first, so that the squares neither
+// overflow nor vanish. The sum is exact, so lists whose squares have the same total tie.
+pub fn norm(numbers: [F64]) -> F64 {
+  exponent = largest_exponent(numbers)
+  scaled = numbers.map(number => number.ldexp(-exponent))
+  math.exact_dot(scaled, scaled).sqrt().ldexp(exponent)
+}
+
+// The least power of two that they're all under in size, or 0 if they're all zero.
+pub fn largest_exponent(numbers: [F64]) -> Int {
+  var largest = 0.0
+  for number in numbers { largest = max(largest, number.abs()) }
+  largest.frexp().1
+}
