@@ -2,6 +2,7 @@
 
 part proofs/grouping
 
+import math
 import parallel
 import ./coloring { Coloring }
 import ./counting
@@ -10,6 +11,7 @@ import ./limits
 import ./rules
 import ./sorting { Buckets }
 import ./spans { Spans }
+import ./spreads
 import ./terms { Term, are_alike }
 import ./totals { Total }
 import ./unmixed
@@ -19,9 +21,13 @@ pub data Group {
   setting: Text,
   // Indexes into the combined terms, in ascending order.
   terms: List<Size>,
-  // The sum of the terms' weights without their signs, leaving out the all-I term.
+  // The sum of the terms' weights without their signs. For a frugal group it's their spread, the
+  // square root of the sum of their squares. Both leave out the all-I term.
   weight: F64,
 }
+
+// Which of those a group's weight is.
+pub type Weighing = by_sum | by_spread
 
 // Groups terms that have been checked and combined. The heaviest group comes first.
 internal fn form_groups(terms: [Term]) -> List<Group> {
@@ -42,8 +48,27 @@ internal fn form_groups(terms: [Term]) -> List<Group> {
   strings = strings_of(terms)
   spans = Spans(strings)
   proof letters_are_kept(terms, spans)
-  groups_of(color_terms(strings, spans), terms, spans)
+  groups_of(color_terms(strings, spans), terms, spans, :by_sum)
 }
+
+// Like `form_groups`, but a group's weight is its spread, and a mixed sum gets other groups if that
+// lowers their total. The runs that an error takes grow with the square of that total.
+internal fn form_frugal_groups(terms: [Term]) -> List<Group> {
+  proved require are_alike(terms)
+
+  strings = strings_of(terms)
+  spans = Spans(strings)
+  ordinary = groups_of(color_terms(strings, spans), terms, spans, :by_spread)
+  if unmixed.of(spans) is not none { return ordinary }
+
+  tried = groups_of(coloring.first_fit(spans, largest_first(terms)), terms, spans, :by_spread)
+  if is_clearly_below(total_weight(tried), total_weight(ordinary)) { tried } else { ordinary }
+}
+
+pub fn total_weight(groups: [Group]) -> F64 { math.exact_sum(groups.map(group => group.weight)) }
+
+// By over a part in a billion, so that rounding never decides between totals that are equal.
+fn is_clearly_below(total: F64, other: F64) -> Bool { other - total > 1e-9 * other.abs() }
 
 fn strings_of(terms: [Term]) -> List<Str> { terms.map(term => term.letters[..]) }
 
@@ -65,7 +90,7 @@ fn color_terms(strings: [Str], spans: Spans) -> Coloring {
   afresh
 }
 
-fn groups_of(colored: Coloring, terms: [Term], spans: Spans) -> List<Group> {
+fn groups_of(colored: Coloring, terms: [Term], spans: Spans, weighing: Weighing) -> List<Group> {
   proved require are_cut_into(terms, spans), colored.colors_all_of(spans)
   claim rules.is_grouping(result, terms) and are_groups_of(result, colored, spans.width)
   claim every group in result {
@@ -82,8 +107,11 @@ fn groups_of(colored: Coloring, terms: [Term], spans: Spans) -> List<Group> {
     bucket_has_members(colored, spans, color)
   }
 
-  weights =
-    for_each_color(colored.color_count(), color => { weight_of(color, members, terms, spans) })
+  weights = for_each_color(colored.color_count(), color => match weighing {
+    :by_sum => weight_of(color, members, terms, spans)
+    :by_spread => spreads.of(terms, members.of(color).map(member => Size(member)))
+  })
+
   order = heaviest_first(weights)
   groups = groups_in(order, colored, members, spans, weights)
 
@@ -194,6 +222,17 @@ fn hardest_first(strings: [Str], spans: Spans) -> List<u32> {
     invariant order.size == all.size and is_permutation(order, all)
 
     order[tie.start..tie.end].sort_by(term => strings[term])
+  }
+
+  order
+}
+
+// The terms by weight without sign, largest first, and in alphabetical order if those are equal.
+fn largest_first(terms: [Term]) -> List<u32> {
+  var order = sorting.indexes(terms.size)
+  keys = terms.map(term => sorting.largest_first(term.weight))
+  for tie in sorting.sort_roughly(edit order, keys) {
+    order[tie.start..tie.end].sort_by(term => (-terms[term].weight.abs(), terms[term].letters[..]))
   }
 
   order

@@ -101,3 +101,39 @@ test "a group's weight is rounded once, even if two floats can't hold its parts"
   terms = [term("ZII", 1.0), term("IZI", -F64.epsilon() / 2.0), term("IIZ", 1e-200)]
   expect form_groups(terms).map(group => group.weight) == [1.0 + F64.epsilon()]
 }
+
+// XII and IZI share a group if they choose first. Whether that's better depends on their weight.
+fn close_call(weight: F64) -> List<Term> {
+  [term("XII", weight), term("IZI", weight)]
+    + ["IXI", "ZII", "XXY", "ZZY"].map(letters => term(letters, 1.0))
+}
+
+test "the largest terms choose first only if that saves over a part in a billion" {
+  // The totals are equal at a weight of 4, and a further 1 saves about 0.056 of them.
+  scale = each(1.0, 1e200, 1e-200)
+  (weight, group_count) = each((3.0, 2), (4.0, 2), (4.0 + 1.7e-8, 2), (4.0 + 1.9e-8, 3), (5.0, 3))
+  terms = close_call(weight).map(kept => term(kept.letters, kept.weight * scale))
+  expect form_frugal_groups(terms).size == group_count
+}
+
+test "the largest terms come first whatever their signs, and equal ones go by letters" {
+  terms = [term("ZI", 1.0), term("XI", -1.0), term("ZZ", -1.0 - F64.epsilon()), term("II", 1.0)]
+  expect largest_first(terms + [term("YY", 0.5), term("YZ", 2.0)]) == [5, 2, 3, 1, 0, 4]
+}
+
+expect form_frugal_groups([]).is_empty()
+
+test "frugal groups match the plain version's, and never have more spread in all" (
+  seed: u64,
+  count: Count,
+  width: Width,
+) {
+  strings = plain.random_strings(seed, count + 1, width, 5)
+  terms = plain.combine(plain.random_sum(seed, strings, count))
+  frugal = form_frugal_groups(terms)
+  expect frugal == plain.frugal_groups(terms)
+  expect plain.total_spread(terms, frugal.map(group => group.terms))
+    <= plain.total_spread(terms, form_groups(terms).map(group => group.terms))
+  expect frugal.map(group => (group.setting, group.weight))
+    == form_frugal_groups(terms.reversed()).map(group => (group.setting, group.weight))
+}

@@ -48,6 +48,11 @@ pub fn Observable.groups(self) -> List<Group> {
   grouping.form_groups(@terms)
 }
 
+// Groups that usually reach a wanted error in fewer runs. Each one's weight is its spread, and the
+// heaviest comes first. They have the same terms as `groups()`, unless the sum is mixed and letting
+// the largest terms choose first lowers the total spread by over a part in a billion.
+pub fn Observable.frugal_groups(self) -> List<Group> { grouping.form_frugal_groups(@terms) }
+
 // Whatever the weights are, the same terms share a group, with the same setting.
 pub proof fn weights_dont_regroup(a: Observable, b: Observable) {
   require rules.have_same_letters(a.terms, b.terms)

@@ -1,5 +1,6 @@
-// Slow and obvious versions, written from SPEC.md, and inputs to compare them on.
+// Slow and obvious versions, written from SPEC.md and the tickets, and inputs to compare them on.
 
+import big { Integer }
 import math
 import random
 import ./grouping { Group }
@@ -43,10 +44,17 @@ pub fn combine(given: [Term]) -> List<Term> {
     .filter(term => term.weight != 0.0)
 }
 
+// The heaviest group comes first.
+pub fn groups(combined: [Term]) -> List<Group> {
+  ordinary_members(combined)
+    .map(members => group_of(combined, members.sorted()))
+    .sorted_by(group => -group.weight)
+}
+
 // Colors the terms with the most conflicts first, and those with equally many in alphabetical
 // order. If that gives an unmixed sum more groups than letters, it starts again with X, then Y and
-// then Z. It returns the heaviest group first.
-pub fn groups(combined: [Term]) -> List<Group> {
+// then Z.
+fn ordinary_members(combined: [Term]) -> List<List<Size>> {
   strings = combined.map(term => term.letters)
   counts = List.filled_by(strings.size, term => neighbors(strings, term).size)
   var order: List<Size> = List.filled_by(strings.size, term => term)
@@ -63,7 +71,60 @@ pub fn groups(combined: [Term]) -> List<Group> {
     formed[0].append(all.filter(term => letters_used([strings[term]]) == 0))
   }
 
-  formed.map(members => group_of(combined, members.sorted())).sorted_by(group => -group.weight)
+  formed
+}
+
+// A mixed sum also tries the largest terms first, and uses those groups if their total spread is
+// lower by over a part in a billion.
+pub fn frugal_groups(combined: [Term]) -> List<Group> {
+  strings = combined.map(term => term.letters)
+  var order: List<Size> = List.filled_by(strings.size, term => term)
+  order.sort_by(term => (-combined[term].weight.abs(), strings[term][..]))
+
+  (ordinary, tried) = (ordinary_members(combined), groups_in_order(strings, order))
+  is_better = total_spread(combined, tried) / total_spread(combined, ordinary) < 0.999_999_999
+  formed = if is_better and not is_unmixed(strings) { tried } else { ordinary }
+  formed
+    .map(members => Group {
+      ..group_of(combined, members.sorted()),
+      weight: spread(combined, members),
+    })
+    .sorted_by(group => -group.weight)
+}
+
+pub fn total_spread(combined: [Term], formed: [List<Size>]) -> F64 {
+  math.exact_sum(formed.map(members => spread(combined, members)))
+}
+
+fn spread(combined: [Term], members: [Size]) -> F64 {
+  root_of(squared_spread(combined, members), Integer.from_int(1))
+}
+
+// In units squared.
+fn squared_spread(combined: [Term], members: [Size]) -> Integer {
+  var total = Integer.from_int(0)
+  for member in members {
+    term = combined[member]
+    if letters_used([term.letters]) > 0 { total = total.add(in_units(term.weight).pow(2)) }
+  }
+
+  total
+}
+
+// A unit is 2^-1126. Every float is a whole number of them, so sums and squares of those are exact.
+const unit_bits = 1126
+
+fn in_units(number: F64) -> Integer {
+  (fraction, exponent) = number.frexp()
+  digits = Integer.from_float(fraction.ldexp(53)) else panic("it isn't finite")
+  digits.shl(unit_bits + exponent - 53)
+}
+
+// The square root of `square / divisor`, where `square` is in units squared.
+fn root_of(square: Integer, divisor: Integer) -> F64 {
+  half = square.magnitude.bit_length() / 2
+  scaled = square.divide_to_float(divisor.shl(2 * half)) else panic("the divisor is zero")
+  scaled.sqrt().ldexp(half - unit_bits)
 }
 
 fn groups_in_order(strings: [Text], order: [Size]) -> List<List<Size>> {
