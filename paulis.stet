@@ -63,6 +63,14 @@ pub fn plan(given: [Term], budget: Int) -> Plan fails TermError | BudgetError {
   Plan { terms: observable.terms, groups, runs: counts }
 }
 
+// Like `plan`, but with the frugal groups, whose weights are their spreads.
+pub fn frugal_plan(given: [Term], budget: Int) -> Plan fails TermError | BudgetError {
+  observable = Observable(given)
+  groups = observable.frugal_groups()
+  counts = divide_runs(groups.map(group => group.weight), budget)
+  Plan { terms: observable.terms, groups, runs: counts }
+}
+
 // Gives each group one run, and divides the rest of the budget in proportion to the weights. They
 // can be the groups' own, or others, such as standard deviations from an earlier experiment.
 pub fn divide_runs(weights: [F64], budget: Int) -> List<Int> fails BudgetError {
