@@ -3,6 +3,7 @@
 pub module
 
 import ./src/rules
+import ./src/budgets
 import ./src/conflicts
 import ./src/grouping
 import ./src/observable
@@ -15,6 +16,7 @@ pub type Observable = observable.Observable
 pub type Conflicts = conflicts.Conflicts
 pub type Group = grouping.Group
 pub type BudgetError = runs.BudgetError
+pub type TargetError = budgets.TargetError
 
 // Measure `groups[i].setting` for `runs[i]` runs. A group's terms are indexes into `terms`.
 pub data Plan { terms: List<Term>, groups: List<Group>, runs: List<Int> }
@@ -85,4 +87,10 @@ pub fn divide_runs(weights: [F64], budget: Int) -> List<Int> fails BudgetError {
   claim if fails :nothing_to_measure { weights.is_empty() }
 
   runs.divide(weights, budget)
+}
+
+// The budget that gives at most this error, if `divide_runs` divides it by the same deviations.
+// Before any run, give it the groups' spreads, which are the frugal groups' weights.
+pub fn budget_for_error(deviations: [F64], error: F64) -> Int fails TargetError {
+  budgets.for_error(deviations, error)
 }
