@@ -106,7 +106,7 @@ internal inline fn is_valid_at(letters: [u8], start: Size) -> Bool {
 
 // Tests up to 64 letters from `start`, which is a multiple of 64. Where they don't fill a vector,
 // it reads some of them twice, so that it never reads past the end.
-inline fn bits_where(letters: [u8], start: Size, holds: fn(u8) -> Bool) -> u64 {
+internal inline fn bits_where(letters: [u8], start: Size, holds: fn(u8) -> Bool) -> u64 {
   proved require starts_word(letters, start)
   claim every k in 0..64 {
     has_bit(result, k) == (start + k < letters.size and holds(letters[start + k]))

@@ -165,6 +165,21 @@ pub fn divide(weights: [F64], budget: Int) -> List<Int> {
   runs
 }
 
+// -1 if the outcome has an odd number of 1s where the term isn't I.
+pub fn sign(term: Str, outcome: Str) -> Int {
+  var so_far = 1
+  for position in 0..term.size {
+    if term[position] != 'I' and outcome[position] == '1' { so_far = -so_far }
+  }
+
+  so_far
+}
+
+pub fn random_bits(seed: u64, count: Size, width: Size) -> List<Text> {
+  var rng = random.new(seed)
+  List.filled_by(count, _ => List.filled_by(width, _ => "01"[rng.below(2)]).utf8_lossy())
+}
+
 // Each string has up to `most` letters that aren't I. If that's few, many pairs are compatible.
 pub fn random_strings(seed: u64, count: Size, width: Size, most: Size) -> List<Text> {
   var rng = random.new(seed), strings = List<Text>()
