@@ -1,0 +1,26 @@
+fn fault_of(counted: [(Str, Int)]) -> EstimateError? {
+  fault_in(counted.map(((bits, count)) => Outcome { bits, count }), width: 2, group: 1)
+}
+
+test "a malformed outcome is refused, even with a count of zero" {
+  bits = each("", "0", "011", "0X", "2 ", "é")
+  expect fault_of([("01", 1), (bits, each(0, 1))]) == :bad_outcome(1)
+}
+
+test "a group needs from one run up to the most that a budget holds" {
+  expect fault_of([]) == :no_runs(1) and fault_of([("01", 0)]) == :no_runs(1)
+  expect fault_of([("01", 0), ("11", 1)]) is none
+  expect fault_of([("01", 1 << 62), ("10", (1 << 62) - 1)]) is none
+  expect fault_of([("01", 1 << 62), (each("01", "10"), 1 << 62)]) == :too_many_runs(1)
+}
+
+test "a negative count is refused, even if a repeat makes up for it" {
+  expect fault_of([("01", each(0, 1, 5)), ("01", each(-1, Int.min_value()))]) == :negative_count(1)
+}
+
+test "of several faults, the same one is named in any order" {
+  var counted: List<(Str, Int)> = [("00", Int.max_value()), ("00", 9), ("01", -1)]
+  expect [counted, counted.reversed()].all(list => fault_of(list) == :negative_count(1))
+  counted.push(("0", 0))
+  expect [counted, counted.reversed()].all(list => fault_of(list) == :bad_outcome(1))
+}
