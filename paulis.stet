@@ -1,12 +1,15 @@
 // Groups quantum measurement terms that can share a run, and divides a budget of runs among them.
+// From the outcomes of those runs, it estimates the terms' sum.
 
 pub module
 
 import ./src/rules
 import ./src/budgets
 import ./src/conflicts
+import ./src/estimates
 import ./src/grouping
 import ./src/observable
+import ./src/outcomes
 import ./src/runs
 import ./src/terms
 
@@ -17,6 +20,9 @@ pub type Conflicts = conflicts.Conflicts
 pub type Group = grouping.Group
 pub type BudgetError = runs.BudgetError
 pub type TargetError = budgets.TargetError
+pub type Outcome = outcomes.Outcome
+pub type Estimate = estimates.Estimate
+pub type EstimateError = outcomes.EstimateError
 
 // Measure `groups[i].setting` for `runs[i]` runs. A group's terms are indexes into `terms`.
 pub data Plan { terms: List<Term>, groups: List<Group>, runs: List<Int> }
@@ -87,6 +93,12 @@ pub fn divide_runs(weights: [F64], budget: Int) -> List<Int> fails BudgetError {
   claim if fails :nothing_to_measure { weights.is_empty() }
 
   runs.divide(weights, budget)
+}
+
+// Estimates the sum from a list of outcomes for each of the plan's groups, in order. The counts
+// needn't match the plan's runs, and repeated outcomes add up, so rounds can be pooled.
+pub fn estimate(measured: Plan, seen: [List<Outcome>]) -> Estimate fails EstimateError {
+  estimates.of(measured.terms, measured.groups, seen)
 }
 
 // The budget that gives at most this error, if `divide_runs` divides it by the same deviations.
