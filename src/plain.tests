@@ -3,7 +3,9 @@
 import big { Integer }
 import math
 import random
+import ./estimates { Estimate }
 import ./grouping { Group }
+import ./outcomes { Outcome }
 import ./terms { Term }
 
 // Two terms can share a run if, at every position, their letters agree or one is I.
@@ -163,6 +165,41 @@ pub fn divide(weights: [F64], budget: Int) -> List<Int> {
   order.sort_by(group => (-(spare * shares[group] % total), -weights[group]))
   for group in order[..budget - runs.sum()] { runs[group] += 1 }
   runs
+}
+
+// Follows the definitions run by run, in whole numbers. The outcomes have to be free of faults.
+pub fn estimate(combined: [Term], measured: [Group], seen: [List<Outcome>]) -> Estimate {
+  var means = List<F64>(), deviations = List<F64>(), error = 0.0
+  for number, group in measured {
+    list = seen[number]
+    runs = Integer.from_int(list.sum(outcome => outcome.count))
+    values = list.map(outcome => value_of(combined, group, outcome.bits))
+    var total = Integer.from_int(0)
+    for at, value in values { total = total.add(value.mul_int(list[at].count)) }
+    means.push(total.divide_to_float(runs.shl(unit_bits)) else panic("there are no runs"))
+
+    // The mean is total / runs, so each square is multiplied by runs^2 to keep it whole.
+    var squares = squared_spread(combined, group.terms).mul(runs.pow(2))
+    for at, value in values {
+      squares = squares.add(value.mul(runs).sub(total).pow(2).mul_int(list[at].count))
+    }
+
+    deviations.push(root_of(squares, runs.pow(3)))
+    error = error.hypot(root_of(squares, runs.pow(4)))
+  }
+
+  Estimate { value: math.exact_sum(means), deviations, error }
+}
+
+// A run's value, in units.
+fn value_of(combined: [Term], group: Group, outcome: Str) -> Integer {
+  var value = Integer.from_int(0)
+  for member in group.terms {
+    term = combined[member]
+    value = value.add(in_units(term.weight).mul_int(sign(term.letters, outcome)))
+  }
+
+  value
 }
 
 // -1 if the outcome has an odd number of 1s where the term isn't I.
