@@ -1,6 +1,6 @@
 // Times the package on random terms: bench TERMS WIDTH LETTERS
 
-import paulis { Observable, Term }
+import paulis { Observable, Outcome, Plan, Term }
 import random
 
 // Each term has up to `letters` letters that aren't I.
@@ -13,6 +13,15 @@ fn random_terms(count: Size, width: Size, letters: Size) -> List<Term> {
   }
 
   terms
+}
+
+// A hundred for each group.
+fn random_outcomes(plan: Plan) -> List<List<Outcome>> {
+  var rng = random.new(2)
+  plan.groups.map(group => List.filled_by(100, _ => Outcome {
+    bits: List.filled_by(group.setting.size, _ => "01"[rng.below(2)]).utf8_lossy(),
+    count: 1 + rng.below(1000),
+  }))
 }
 
 fn timed<R: Owned, E>(name: Str, work: fn() -> R fails E) -> R fails E {
@@ -35,6 +44,9 @@ fn main() -> u8 {
   graph = timed("pack", () => observable.conflicts())
   counts = timed("test all pairs", () => graph.counts())
   plan = timed("the whole plan", () => paulis.plan(terms, 1000 * terms.size))
+  frugal = timed("a frugal plan", () => paulis.frugal_plan(terms, 1000 * terms.size))
+  seen = random_outcomes(frugal)
+  _ = timed("its estimate", () => paulis.estimate(frugal, seen))
   Console.print("{counts.size} terms, {counts.sum() / 2} conflicts, {plan.groups.size} groups")
   0
 }

@@ -1,6 +1,6 @@
 // Checks the package against a letter-by-letter version at full size. test/large.sh runs it.
 
-import paulis { Observable, Plan, Term }
+import paulis { Observable, Outcome, Plan, Term }
 import random
 
 // Each term has up to `most` letters that aren't I. Whole weights let duplicates cancel.
@@ -59,6 +59,60 @@ fn check_plan(given: [Term], plan: Plan, budget: Int) {
   insist(plan.runs.reversed().is_sorted(), "a heavier group never gets fewer runs")
 }
 
+fn squared_spread(plan: Plan, group: Size) -> F64 {
+  plan.groups[group].terms.sum(member => {
+    term = plan.terms[member]
+    if term.letters.bytes.all(letter => letter == 'I') { 0.0 } else { term.weight * term.weight }
+  })
+}
+
+fn total_spread(plan: Plan) -> F64 {
+  List.filled_by(plan.groups.size, group => squared_spread(plan, group).sqrt()).sum()
+}
+
+fn value_of(plan: Plan, group: Size, bits: Str) -> F64 {
+  plan.groups[group].terms.sum(member => {
+    term = plan.terms[member]
+    var flips = 0
+    for at, letter in term.letters.bytes { flips += Int(letter != 'I' and bits[at] == '1') }
+    if flips % 2 == 1 { -term.weight } else { term.weight }
+  })
+}
+
+// Gives each group this many random outcomes, and works out every answer from its definition.
+fn check_estimate(plan: Plan, outcome_count: Size) {
+  var rng = random.new(4)
+  seen = plan.groups.map(group => List.filled_by(outcome_count, _ => Outcome {
+    bits: List.filled_by(group.setting.size, _ => "01"[rng.below(2)]).utf8_lossy(),
+    count: 1 + rng.below(1_000_000),
+  }))
+
+  found = paulis.estimate(plan, seen)
+
+  var value = 0.0, squared_error = 0.0
+  for group, list in seen {
+    counted = list.map(outcome => (F64(outcome.count), value_of(plan, group, outcome.bits)))
+    runs = counted.sum(((count, _)) => count)
+    mean = counted.sum(((count, run)) => count * run) / runs
+    squares = counted.sum(((count, run)) => count * (run - mean) * (run - mean))
+    deviation = ((squares + squared_spread(plan, group)) / runs).sqrt()
+    insist(found.deviations[group].is_near(deviation, 1e-9 * deviation), "a deviation is right")
+    value += mean
+    squared_error += deviation * deviation / runs
+  }
+
+  weight = plan.terms.sum(term => term.weight.abs())
+  insist(found.value.is_near(value, 1e-12 * weight), "the estimate is right")
+  insist(found.error.is_near(squared_error.sqrt(), 1e-9 * found.error), "the error is right")
+  check_budget(found.deviations, found.error / 2.0)
+}
+
+fn check_budget(deviations: [F64], wanted: F64) {
+  runs = paulis.divide_runs(deviations, paulis.budget_for_error(deviations, wanted))
+  squares = List.filled_by(runs.size, at => deviations[at] * deviations[at] / F64(runs[at]))
+  insist(squares.sum().sqrt() <= wanted * (1.0 + 1e-12), "a budget gives at most its error")
+}
+
 // XX, YY and ZZ couplings on a square lattice, of which about a tenth are missing.
 fn spin_lattice(side: Size) -> List<Term> {
   var rng = random.new(3), terms = List<Term>()
@@ -89,6 +143,12 @@ fn check_lattice(side: Size) {
     }
   }
 
+  frugal = Observable(plan.terms).frugal_groups()
+  insist(
+    frugal.map(group => group.terms).sorted() == plan.groups.map(group => group.terms).sorted(),
+    "an unmixed sum's frugal groups are its ordinary ones",
+  )
+  check_estimate(plan, 10)
   Console.print("{plan.terms.size} couplings of {side * side} sites make 3 groups")
 }
 
@@ -102,6 +162,10 @@ fn main() {
     check_conflicts(Observable(given), step)
     plan = paulis.plan(given, 1_000_000_007)
     check_plan(given, plan, 1_000_000_007)
+    frugal = paulis.frugal_plan(given, 1_000_000_007)
+    check_plan(given, frugal, 1_000_000_007)
+    insist(total_spread(frugal) <= total_spread(plan) * (1.0 + 1e-12), "a frugal plan is no worse")
+    check_estimate(frugal, 200_000 / frugal.groups.size)
     Console.print("{plan.terms.size} terms of width {width} make {plan.groups.size} groups")
   }
 
