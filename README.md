@@ -1,6 +1,6 @@
 # paulis
 
-A Stet package that plans the measurement of a weighted sum of terms, each a string of I, X, Y and Z. Two terms can share a run if, at every position, their letters agree or one is I. The package combines duplicates, tests every pair with SIMD, colors the conflict graph to form groups, and divides a budget of runs among them.
+A Stet package that plans the measurement of a weighted sum of terms, each a string of I, X, Y and Z. Two terms can share a run if, at every position, their letters agree or one is I. The package combines duplicates, tests every pair with SIMD, colors the conflict graph to form groups, and divides a budget of runs among them. From the runs' outcomes it estimates the sum, and says how many runs a wanted error takes.
 
 Add it to your project with `stet add DIR lab/paulis`, where DIR is this folder.
 
@@ -34,16 +34,84 @@ demo/main.stet does the same for a hydrogen molecule: `stet build demo/main.stet
 | `observable.conflicts()` | The conflict graph, with `has(a, b)`, `neighbors(a)`, `counts()` and `size()`. |
 | `observable.groups()` | The groups, heaviest first. Each has a `setting`, its `terms` and a `weight`. |
 | `divide_runs(weights, budget)` | Run counts for the groups' weights, or for weights of your own. |
+| `frugal_plan(terms, budget)` | A plan that usually reaches a wanted error in fewer runs. |
+| `observable.frugal_groups()` | That plan's groups, with no budget. |
+| `estimate(plan, outcomes)` | The sum's estimated `value`, the groups' `deviations` and the `error`, for either kind of plan. |
+| `budget_for_error(deviations, error)` | The budget that a wanted error takes. |
 
 - A setting has the basis to measure at each position, or I where the group needs none.
-- A group's weight is the sum of its terms' weights without their signs. The all-I term is a constant, so it adds nothing.
+- In an ordinary plan, a group's weight is the sum of its terms' weights without their signs. The all-I term is a constant, so it adds nothing.
 - Each group gets one run, and the rest are divided in proportion to weight, by largest remainder.
-- Terms with the most conflicts are colored first, and those with equally many in alphabetical order. So the weights never decide which terms share a group. The coloring is greedy, and fewer groups may be possible.
+- Terms with the most conflicts are colored first, and those with equally many in alphabetical order. So in an ordinary plan, the weights never decide which terms share a group. The coloring is greedy, and fewer groups may be possible.
 - A sum is *unmixed* if none of its combined terms has two different letters from X, Y and Z, as with XX, YY and ZZ couplings. It never gets more groups than the number of those letters that it uses, though a constant alone still gets one. If the order above would give more, the terms with X are colored first, then those with Y, and then those with Z.
 - A `TermError` refuses a letter other than I, X, Y or Z, terms of different widths, and weights that aren't finite or whose total overflows. A `BudgetError` refuses a budget that's smaller than the number of groups, and says how many runs are needed.
 - The terms are trusted. Duplicates are found by a fixed hash, so a list that was made to collide can take far longer to combine: 40 s for 200,000 terms, where others take 0.02 s.
 
 If your own proofs rely on the package's claims, your first release proves those again, which takes a minute or two. Otherwise it proves none of them.
+
+## Measuring to a wanted error
+This is a whole experiment: a small first round, a budget from its deviations, a second round and the pooled estimate.
+
+```stet
+import lab/paulis { Outcome, Term }
+import random
+
+// This stands in for your device. Its qubits are all 0, so Z gives 0, and X or Y tosses a coin.
+fn measure(setting: Str, runs: Int, edit rng: random.Rng) -> List<Outcome> {
+  var counts = Map<Text, Int>()
+  for _ in 0..runs {
+    bits = setting.bytes.map(basis => "01"[if basis is 'X' | 'Y' { rng.below(2) } else { 0 }])
+    counts.increment(bits.utf8_lossy())
+  }
+
+  counts.map((bits, count) => Outcome { bits, count })
+}
+
+fn main() {
+  terms = [
+    Term { letters: "ZI", weight: 4.0 },
+    Term { letters: "IZ", weight: -3.0 },
+    Term { letters: "ZX", weight: 1.0 },
+    Term { letters: "XZ", weight: 1.0 },
+    Term { letters: "II", weight: 9.0 },
+  ]
+  var rng = random.new(1), outcomes = List<List<Outcome>>()
+
+  // A small first round shows how much each group varies.
+  plan = paulis.frugal_plan(terms, 200)
+  for index, group in plan.groups {
+    outcomes.push(measure(group.setting, plan.runs[index], edit rng))
+  }
+
+  first = paulis.estimate(plan, outcomes)
+  Console.print("After {plan.runs} runs: {first.value.to_fixed(3)} ± {first.error.to_fixed(3)}")
+
+  // The second has the same groups. Its budget is divided by the deviations that it came from.
+  budget = paulis.budget_for_error(first.deviations, 0.02)
+  runs = paulis.divide_runs(first.deviations, budget)
+  for index, group in plan.groups {
+    outcomes[index] += measure(group.setting, runs[index], edit rng)
+  }
+
+  pooled = paulis.estimate(plan, outcomes)
+  Console.print("After {runs} more: {pooled.value.to_fixed(3)} ± {pooled.error.to_fixed(3)}")
+}
+```
+```text
+After [142, 29, 29] runs: 10.069 ± 0.269
+After [2569, 6222, 6193] more: 10.005 ± 0.018
+```
+
+The true sum here is 10. **The error is itself estimated, and covers only sampling noise.** It's one standard error, so the truth is further off than that about a third of the time. It says nothing about a device's own faults, such as drift or misread qubits. If the first round understates a deviation, the pooled error can come out above the one that you wanted.
+
+- A group's *spread* is the square root of the sum of its terms' squared weights, leaving out the all-I term. That's a frugal group's `weight`, so before any run you can give those weights to `budget_for_error`.
+- A frugal plan of an unmixed sum has the ordinary groups. For a mixed sum it also tries letting the largest terms choose first, and uses those groups if their total spread is lower by over a part in a billion. So its groups depend on the weights, and there may be more of them, each of which needs a run.
+- An `Outcome` has `bits`, a 0 or 1 for every position from the left, and a `count`. Counts needn't match the plan's runs, and repeats add up. Neither the outcomes' order nor how a count is split changes any answer.
+- A run's value is the sum of its group's terms' weights, each negated if the outcome has an odd number of 1s where that term isn't I. The estimate is the sum of the groups' mean values.
+- A group's *deviation* is √((the sum of its runs' squared differences from its mean + spread²) / runs). The spread keeps a few runs that happen to agree from looking certain. The *error* is the square root of the sum of each group's deviation² / runs.
+- A budget is (the deviations' total / error)², rounded up, plus the number of groups. Rounding may move it by one run or a part in a billion.
+- Spreads, deviations and errors are right to nine digits, and the estimate to a trillionth of the weights' total without signs, unless they're so small (under about 1e-308) that a float has too few digits. Weights near 1e200 or 1e-200 work, and a huge constant doesn't blur a deviation.
+- An `EstimateError` refuses the wrong number of lists, or else names the first group with a malformed outcome, a negative count, no runs or over 2^63 - 1 of them. A `TargetError` refuses a wanted error that isn't positive and finite, and then the first deviation that's negative or not finite. Both refuse an answer that's `too_large` to hold.
 
 ## Speed
 Terms are cut into *spans*: stretches of letters with only Zs between their two ends. A molecule's terms have two each, and share them. A block of 512 terms has a mask for every span, so one AND tests 512 pairs. The graph's edges are never stored, so time grows with the square of the number of terms, but memory doesn't.

@@ -6,10 +6,18 @@ set -e
 scratch=$(mktemp -d)
 trap 'rm -rf "$scratch"' EXIT
 
-readme_block() { sed -n "/^\`\`\`$1\$/,/^\`\`\`\$/p" README.md | grep -v '^```'; }
+# Prints the README's block number $2 of those in the language $1.
+readme_block() {
+  awk -v start="\`\`\`$1" -v number="$2" '
+    /^```/ { is_inside = $0 == start && ++seen == number; next }
+    is_inside
+  ' README.md
+}
 
-readme_block stet | sh test/importer/release.sh "$scratch/report" > "$scratch/output"
-readme_block text | diff - "$scratch/output"
+for example in 1 2; do
+  readme_block stet $example | sh test/importer/release.sh "$scratch/report" > "$scratch/output"
+  readme_block text $example | diff - "$scratch/output"
+done
 
 # This one reaches every public call, and has no claims. So its release should have nothing to
 # prove. If it does, every user has to wait for our proofs, and can't ship unless they're found.
