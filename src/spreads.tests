@@ -26,3 +26,9 @@ test "a norm is the same in any order, and close to one that's made by hypot" (d
   for number in numbers { expected = expected.hypot(number) }
   expect (norm(numbers) - expected).abs() <= 1e-13 * expected
 }
+
+test "a wide term isn't taken for the all-I term, wherever its letter is" {
+  position = each(0, 63, 64, 128, 149)
+  wide = Term { letters: "I".repeat(position) + "Z" + "I".repeat(149 - position), weight: 2.0 }
+  expect of([wide, Term { letters: "I".repeat(150), weight: 9.0 }], [0, 1]) == 2.0
+}
