@@ -73,6 +73,43 @@ pub fn plan(given: [Term], budget: Int) -> Plan fails TermError | BudgetError {
 
 // Like `plan`, but with the frugal groups, whose weights are their spreads.
 pub fn frugal_plan(given: [Term], budget: Int) -> Plan fails TermError | BudgetError {
+  claim if succeeds { rules.is_grouping(result.groups, result.terms) }
+  claim if succeeds { rules.are_few(result.groups, result.terms) }
+  claim if succeeds {
+    every group in result.groups {
+      rules.is_tidy(group, result.terms) and rules.has_its_spread(group, result.terms)
+    }
+  }
+
+  claim if succeeds {
+    result.runs.size == result.groups.size and result.runs.sum() == budget
+  }
+
+  claim if succeeds {
+    every count in result.runs { count >= 1 }
+  }
+
+  claim if succeeds {
+    terms.are_combined(result.terms) and terms.has_totals_of(result.terms, given)
+  }
+
+  claim if succeeds {
+    runs.favors_heavier(result.groups.map(group => group.weight), result.runs)
+  }
+
+  claim if succeeds {
+    terms.are_valid(given) and terms.are_in_order(result.terms, given)
+  }
+
+  claim if fails TermError(error) { terms.is_reason(error, given) }
+  claim if Observable(given) returns combined {
+    succeeds == runs.can_divide(combined.frugal_groups().map(group => group.weight), budget)
+      and if succeeds {
+        identical(result.terms, combined.terms)
+          and identical(result.groups, combined.frugal_groups())
+      }
+  }
+
   observable = Observable(given)
   groups = observable.frugal_groups()
   counts = divide_runs(groups.map(group => group.weight), budget)

@@ -27,7 +27,7 @@ pub data Group {
 }
 
 // Which of those a group's weight is.
-pub type Weighing = by_sum | by_spread
+type Weighing = by_sum | by_spread
 
 // Groups terms that have been checked and combined. The heaviest group comes first.
 internal fn form_groups(terms: [Term]) -> List<Group> {
@@ -55,20 +55,39 @@ internal fn form_groups(terms: [Term]) -> List<Group> {
 // lowers their total. The runs that an error takes grow with the square of that total.
 internal fn form_frugal_groups(terms: [Term]) -> List<Group> {
   proved require are_alike(terms)
+  claim rules.is_grouping(result, terms) and rules.are_few(result, terms)
+  claim every group in result {
+    rules.is_tidy(group, terms) and rules.has_its_spread(group, terms)
+  }
+
+  claim if form_groups(terms) returns groups { rules.are_frugal(result, groups, terms) }
+  claim never panics except [limits.check]
+  claim terminates
 
   strings = strings_of(terms)
   spans = Spans(strings)
   ordinary = groups_of(color_terms(strings, spans), terms, spans, :by_spread)
+  proof letters_are_kept(terms, spans)
+  proof if form_groups(terms) returns groups {
+    same_colors_match(ordinary, groups, color_terms(strings, spans), spans.width)
+    same_colors_match(groups, ordinary, color_terms(strings, spans), spans.width)
+    prove rules.are_reweighed(ordinary, groups, terms)
+  }
+
   if unmixed.of(spans) is not none { return ordinary }
 
   tried = groups_of(coloring.first_fit(spans, largest_first(terms)), terms, spans, :by_spread)
   if is_clearly_below(total_weight(tried), total_weight(ordinary)) { tried } else { ordinary }
 }
 
-pub fn total_weight(groups: [Group]) -> F64 { math.exact_sum(groups.map(group => group.weight)) }
+fn total_weight(groups: [Group]) -> F64 { math.exact_sum(groups.map(group => group.weight)) }
 
 // By over a part in a billion, so that rounding never decides between totals that are equal.
-fn is_clearly_below(total: F64, other: F64) -> Bool { other - total > 1e-9 * other.abs() }
+fn is_clearly_below(total: F64, other: F64) -> Bool {
+  claim if result { total < other }
+
+  other - total > 1e-9 * other.abs()
+}
 
 fn strings_of(terms: [Term]) -> List<Str> { terms.map(term => term.letters[..]) }
 
@@ -94,7 +113,7 @@ fn groups_of(colored: Coloring, terms: [Term], spans: Spans, weighing: Weighing)
   proved require are_cut_into(terms, spans), colored.colors_all_of(spans)
   claim rules.is_grouping(result, terms) and are_groups_of(result, colored, spans.width)
   claim every group in result {
-    rules.is_tidy(group, terms) and rules.is_weighed(group, terms)
+    rules.is_tidy(group, terms) and is_weighed(group, terms, weighing)
   }
 
   claim never panics
@@ -107,9 +126,8 @@ fn groups_of(colored: Coloring, terms: [Term], spans: Spans, weighing: Weighing)
     bucket_has_members(colored, spans, color)
   }
 
-  weights = for_each_color(colored.color_count(), color => match weighing {
-    :by_sum => weight_of(color, members, terms, spans)
-    :by_spread => spreads.of(terms, members.of(color).map(member => Size(member)))
+  weights = for_each_color(colored.color_count(), color => {
+    weight_of(color, members, terms, spans, weighing)
   })
 
   order = heaviest_first(weights)
@@ -118,11 +136,14 @@ fn groups_of(colored: Coloring, terms: [Term], spans: Spans, weighing: Weighing)
   prove every at, group in groups {
     rules.can_share_a_run(group, terms)
       and rules.is_tidy(group, terms)
-      and rules.is_weighed(group, terms)
+      and is_weighed(group, terms, weighing)
   } by {
     prove is_group_of(group, colored, order[at], spans.width)
       and identical(group.weight, weights[order[at]])
-    prove identical(weights[order[at]], weight_for(terms, members_of(colored.color_of, order[at])))
+    prove identical(
+      weights[order[at]],
+      weight_for(terms, members_of(colored.color_of, order[at]), weighing),
+    )
     color_makes_a_group(group, colored, order[at], spans, terms)
   }
 
@@ -229,19 +250,48 @@ fn hardest_first(strings: [Str], spans: Spans) -> List<u32> {
 
 // The terms by weight without sign, largest first, and in alphabetical order if those are equal.
 fn largest_first(terms: [Term]) -> List<u32> {
+  proved require terms.size <= limits.most
+  claim result.size == terms.size and every term in result { term < terms.size }
+  claim result.all_distinct(term => term)
+  claim never panics
+  claim terminates
+
   var order = sorting.indexes(terms.size)
+  spec all = order
   keys = terms.map(term => sorting.largest_first(term.weight))
   for tie in sorting.sort_roughly(edit order, keys) {
+    invariant order.size == all.size and is_permutation(order, all)
+
+    prove every term in order { term < terms.size }
     order[tie.start..tie.end].sort_by(term => (-terms[term].weight.abs(), terms[term].letters[..]))
   }
 
   order
 }
 
-fn weight_of(color: Size, buckets: Buckets, terms: [Term], spans: Spans) -> F64 {
+fn weight_of(
+  color: Size,
+  buckets: Buckets,
+  terms: [Term],
+  spans: Spans,
+  weighing: Weighing,
+) -> F64 {
   proved require are_cut_into(terms, spans), buckets.keys.size == terms.size
   proved require color < buckets.limit(), members_of(buckets.keys, color).size > 0
-  claim identical(result, weight_for(terms, members_of(buckets.keys, color)))
+  claim identical(result, weight_for(terms, members_of(buckets.keys, color), weighing))
+  claim never panics
+  claim terminates
+
+  match weighing {
+    :by_sum => sum_of(color, buckets, terms, spans)
+    :by_spread => spreads.of(terms, buckets.of(color).map(member => Size(member)))
+  }
+}
+
+fn sum_of(color: Size, buckets: Buckets, terms: [Term], spans: Spans) -> F64 {
+  proved require are_cut_into(terms, spans), buckets.keys.size == terms.size
+  proved require color < buckets.limit(), members_of(buckets.keys, color).size > 0
+  claim identical(result, weight_for(terms, members_of(buckets.keys, color), :by_sum))
   claim never panics
   claim terminates
 

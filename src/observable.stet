@@ -51,7 +51,18 @@ pub fn Observable.groups(self) -> List<Group> {
 // Groups that usually reach a wanted error in fewer runs. Each one's weight is its spread, and the
 // heaviest comes first. They have the same terms as `groups()`, unless the sum is mixed and letting
 // the largest terms choose first lowers the total spread by over a part in a billion.
-pub fn Observable.frugal_groups(self) -> List<Group> { grouping.form_frugal_groups(@terms) }
+pub fn Observable.frugal_groups(self) -> List<Group> {
+  claim rules.is_grouping(result, @terms) and rules.are_few(result, @terms)
+  claim every group in result {
+    rules.is_tidy(group, @terms) and rules.has_its_spread(group, @terms)
+  }
+
+  claim if @groups() returns ordinary { rules.are_frugal(result, ordinary, @terms) }
+  claim never panics except [limits.check]
+  claim terminates
+
+  grouping.form_frugal_groups(@terms)
+}
 
 // Whatever the weights are, the same terms share a group, with the same setting.
 pub proof fn weights_dont_regroup(a: Observable, b: Observable) {

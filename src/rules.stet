@@ -1,7 +1,9 @@
 // What conflicts and groups have to be, letter by letter. The claims are stated in these words,
 // which share nothing with the code that packs and colors the terms.
 
+import math
 import ./grouping { Group }
+import ./spreads
 import ./terms { Term }
 import ./totals
 
@@ -59,6 +61,22 @@ pub spec fn is_weighed(group: Group, terms: [Term]) -> Bool {
   identical(group.weight, totals.sum_of(group.terms.map(member => pull(terms, member))))
 }
 
+// A term's weight, or 0 if it's all I.
+pub spec fn varying_weight(terms: [Term], index: Int) -> F64 {
+  term = terms.get(index) else return 0.0
+  if every letter in term.letters.bytes { letter == 'I' } { 0.0 } else { term.weight }
+}
+
+// The proofs show which weights go into a spread. That `norm` is accurate is only tested.
+pub spec fn spread(terms: [Term], members: [Int]) -> F64 {
+  if members.size > 1 << 48 { return F64.nan() }
+  spreads.norm(members.map(member => varying_weight(terms, member)))
+}
+
+pub spec fn has_its_spread(group: Group, terms: [Term]) -> Bool {
+  identical(group.weight, spread(terms, group.terms))
+}
+
 // No term has two different letters from X, Y and Z.
 pub spec fn is_unmixed(terms: [Term]) -> Bool {
   every term in terms {
@@ -90,4 +108,25 @@ pub spec fn are_matched(groups: [Group], others: [Group]) -> Bool {
       other.terms == group.terms and other.setting == group.setting
     }
   }
+}
+
+// They're the ordinary groups, in some order, with their spreads as their weights.
+pub spec fn are_reweighed(groups: [Group], ordinary: [Group], terms: [Term]) -> Bool {
+  groups.size == ordinary.size
+    and are_matched(groups, ordinary)
+    and are_matched(ordinary, groups)
+    and every group in groups { has_its_spread(group, terms) }
+}
+
+// They're the ordinary groups, unless the sum is mixed and their total spread is lower.
+pub spec fn are_frugal(groups: List<Group>, ordinary: [Group], terms: [Term]) -> Bool {
+  any kept: List<Group> {
+    are_reweighed(kept, ordinary, terms)
+      and (identical(groups, kept)
+        or (not is_unmixed(terms) and total_spread(groups) < total_spread(kept)))
+  }
+}
+
+pub spec fn total_spread(groups: [Group]) -> F64 {
+  if groups.size > 1 << 48 { F64.nan() } else { math.exact_sum(groups.map(group => group.weight)) }
 }

@@ -16,8 +16,18 @@ spec fn are_members_of(members: Buckets, colored: Coloring) -> Bool {
   members.keys == colored.color_of and members.limit() == colored.color_count()
 }
 
-spec fn weight_for(terms: [Term], members: [Int]) -> F64 {
-  totals.sum_of(members.map(member => rules.pull(terms, member)))
+spec fn weight_for(terms: [Term], members: [Int], weighing: Weighing) -> F64 {
+  match weighing {
+    :by_sum => totals.sum_of(members.map(member => rules.pull(terms, member)))
+    :by_spread => rules.spread(terms, members)
+  }
+}
+
+spec fn is_weighed(group: Group, terms: [Term], weighing: Weighing) -> Bool {
+  match weighing {
+    :by_sum => rules.is_weighed(group, terms)
+    :by_spread => rules.has_its_spread(group, terms)
+  }
 }
 
 spec fn is_group_of(group: Group, colored: Coloring, color: Int, width: Int) -> Bool {
