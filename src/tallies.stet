@@ -4,7 +4,7 @@
 import big { Integer }
 import math
 import ./outcomes { Outcome }
-import ./signs { Support }
+import ./signs { Ones, Support }
 import ./spreads
 import ./terms { Term }
 
@@ -34,7 +34,7 @@ pub simd fn Tally.new(terms: [Term], members: [Size], seen: [Outcome]) -> Tally 
   var runs = 0, balances = List.filled(members.size, 0)
   var values = Integer.from_int(0), squares = Integer.from_int(0)
   for outcome in seen {
-    ones = signs.ones_of(outcome.bits)
+    ones = Ones(outcome.bits)
     var units: i128 = 0
     for at, support in supports {
       sign = support.sign_in(ones)

@@ -37,7 +37,7 @@ proof fn whole_word(words: [u64], at: Int) {
   one_more_bit(words[at], 63)
 }
 
-proof fn one_more_bit(word: u64, k: Int) {
+pub proof fn one_more_bit(word: u64, k: Int) {
   require 0 <= k < 64
   claim (word & ((u64(1) << k) - 1)).count_ones() + Int(has_bit(word, k))
     == if k == 63 { word.count_ones() } else { (word & ((u64(1) << (k + 1)) - 1)).count_ones() }
