@@ -135,7 +135,28 @@ pub fn divide_runs(weights: [F64], budget: Int) -> List<Int> fails BudgetError {
 // Estimates the sum from a list of outcomes for each of the plan's groups, in order. The counts
 // needn't match the plan's runs, and repeated outcomes add up, so rounds can be pooled.
 pub fn estimate(measured: Plan, seen: [List<Outcome>]) -> Estimate fails EstimateError {
+  claim if succeeds {
+    estimates.are_usable(seen, measured.groups) and result.deviations.size == measured.groups.size
+  }
+
+  claim if succeeds and rules.is_grouping(measured.groups, measured.terms) {
+    estimates.counts_each_once(result.value, measured.terms, measured.groups, seen)
+  }
+
+  claim if fails error { estimates.is_reason(error, measured.groups, seen) }
+
   estimates.of(measured.terms, measured.groups, seen)
+}
+
+// Reordering outcomes, or splitting a count between repeats, changes no answer at all.
+pub proof fn only_the_runs_matter(measured: Plan, a: [List<Outcome>], b: [List<Outcome>]) {
+  require estimates.are_usable(a, measured.groups), estimates.are_usable(b, measured.groups)
+  require every at in 0..measured.groups.size { outcomes.are_same_runs(a[at], b[at]) }
+  claim if estimate(measured, a) returns found {
+    if estimate(measured, b) returns again { identical(again, found) }
+  }
+
+  estimates.only_the_runs_matter(measured.terms, measured.groups, a, b)
 }
 
 // The budget that gives at most this error, if `divide_runs` divides it by the same deviations.

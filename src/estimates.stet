@@ -1,8 +1,11 @@
 // Estimates a sum, and the error of that estimate, from the outcomes of its groups' runs.
 
+part proofs/estimates
+
 import math
 import ./grouping { Group }
 import ./outcomes { EstimateError, Outcome }
+import ./rules
 import ./spreads
 import ./tallies { Tally }
 import ./terms { Term }
@@ -16,16 +19,92 @@ pub data Estimate {
   error: F64,
 }
 
+// There's a list for each group, and none has a fault.
+pub spec fn are_usable(seen: [List<Outcome>], groups: [Group]) -> Bool {
+  seen.size == groups.size
+    and every at, group in groups { outcomes.are_usable(seen[at], group.setting.size) }
+}
+
+// The number of lists is wrong, or the error names the first group with a fault, and that fault.
+// Only lists with no fault are refused as too large.
+pub spec fn is_reason(error: EstimateError, groups: [Group], seen: [List<Outcome>]) -> Bool {
+  match error {
+    :wrong_list_count(given, expected) =>
+      given == seen.size and expected == groups.size and given != expected
+    :bad_outcome(group) | :negative_count(group) | :no_runs(group) | :too_many_runs(group) => group
+        < groups.size
+      and seen.size == groups.size
+      and (every at in 0..group { outcomes.are_usable(seen[at], groups[at].setting.size) })
+      and outcomes.is_fault(error, seen[group], groups[group].setting.size, group)
+    :too_large => are_usable(seen, groups)
+  }
+}
+
+// The value has one product for each term: its weight, times its mean sign in its group's runs.
+pub spec fn counts_each_once(
+  value: F64,
+  terms: [Term],
+  groups: [Group],
+  seen: [List<Outcome>],
+) -> Bool {
+  any means: List<F64> {
+    means.size == terms.size
+      and are_mean_signs(means, terms, groups, seen)
+      and identical(value, math.exact_dot(terms.map(term => term.weight), means))
+  }
+}
+
+spec fn are_mean_signs(
+  means: [F64],
+  terms: [Term],
+  groups: [Group],
+  seen: [List<Outcome>],
+) -> Bool {
+  seen.size == groups.size and every number, group in groups {
+    every member in group.terms {
+      member < means.size
+        and is_ratio(
+          means[member],
+          tallies.balance(terms, member, seen[number]),
+          outcomes.runs_in(seen[number]),
+        )
+    }
+  }
+}
+
+spec fn is_ratio(ratio: F64, part: Int, whole: Int) -> Bool {
+  -(1 << 63) <= min(part, whole)
+    and max(part, whole) < 1 << 63
+    and identical(ratio, F64(part) / F64(whole))
+}
+
 // `seen` has a list of outcomes for each group.
 pub fn of(terms: [Term], groups: [Group], seen: [List<Outcome>]) -> Estimate fails EstimateError {
+  claim if succeeds {
+    are_usable(seen, groups) and result.deviations.size == groups.size
+  }
+
+  claim if succeeds and rules.holds_each_once(groups, terms.size) {
+    counts_each_once(result.value, terms, groups, seen)
+  }
+
+  claim if fails error { is_reason(error, groups, seen) }
+
   if refusal(groups, seen) is some(reason) { fail reason }
 
+  proof if rules.holds_each_once(groups, terms.size) { once_means_apart(groups, terms.size) }
   made = from_tallies(terms, groups, tally_all(terms, groups, seen))
   if not made.is_finite() { fail :too_large }
   made
 }
 
 fn refusal(groups: [Group], seen: [List<Outcome>]) -> EstimateError? {
+  claim if result is some(reason) {
+    reason is not :too_large and is_reason(reason, groups, seen)
+  } else {
+    are_usable(seen, groups)
+  }
+
   if seen.size != groups.size { return :wrong_list_count(seen.size, groups.size) }
   for at, group in groups {
     if outcomes.fault_in(seen[at], group.setting.size, at) is some(fault) { return fault }
@@ -35,6 +114,10 @@ fn refusal(groups: [Group], seen: [List<Outcome>]) -> EstimateError? {
 }
 
 fn tally_all(terms: [Term], groups: [Group], seen: [List<Outcome>]) -> List<Tally> {
+  proved require are_usable(seen, groups)
+  claim result.size == groups.size
+    and every at, tally in result { tally.is_of(terms, groups[at].terms, seen[at]) }
+
   List.filled_by(groups.size, at => Tally(terms, groups[at].terms, seen[at]))
 }
 
@@ -48,9 +131,32 @@ fn from_tallies(terms: [Term], groups: [Group], tallied: [Tally]) -> Estimate {
 // Each term's mean sign in its group's runs. Weighing these gives the sum of the groups' means, but
 // rounds it only once, so a small term isn't lost among large ones that cancel.
 fn mean_signs(term_count: Size, groups: [Group], tallied: [Tally]) -> List<F64> {
+  claim result.size == term_count
+  claim if are_apart(groups) {
+    every number, group in groups {
+      has_means(result, group, tallied.get(number), group.terms.size)
+    }
+  }
+
   var means = List.filled(term_count, 0.0)
   for number, group in groups {
-    for at, member in group.terms { means[member] = tallied[number].mean_sign(at) }
+    invariant means.size == term_count
+      and if are_apart(groups) {
+        every done in 0..number {
+          has_means(means, groups[done], tallied.get(done), groups[done].terms.size)
+        }
+      }
+
+    for at, member in group.terms {
+      invariant means.size == term_count
+        and if are_apart(groups) {
+          has_means(means, group, tallied.get(number), at) and every done in 0..number {
+            has_means(means, groups[done], tallied.get(done), groups[done].terms.size)
+          }
+        }
+
+      means[member] = tallied[number].mean_sign(at)
+    }
   }
 
   means

@@ -1,7 +1,27 @@
 // What the runs of a plan gave, and why that may be refused.
 
+part proofs/outcomes
+
 // `count` runs gave these `bits`: a 0 or 1 for every position, from the left.
 pub data Outcome { bits: Text, count: Int }
+
+pub spec fn runs_in(outcomes: [Outcome]) -> Int { outcomes.sum(outcome => outcome.count) }
+
+spec fn runs_with(outcomes: [Outcome], bits: [u8]) -> Int {
+  outcomes.sum(outcome => if outcome.bits.bytes == bits { outcome.count } else { 0 })
+}
+
+// They have equally many runs of each outcome, however those are ordered or split between repeats.
+pub spec fn are_same_runs(a: [Outcome], b: [Outcome]) -> Bool {
+  every outcome in a + b {
+    runs_with(a, outcome.bits.bytes) == runs_with(b, outcome.bits.bytes)
+  }
+}
+
+// Adds up a value for every run.
+pub spec fn total(outcomes: [Outcome], value: fn([u8]) -> Int) -> Int {
+  outcomes.sum(outcome => outcome.count * value(outcome.bits.bytes))
+}
 
 // A group with several faults is refused for the first that's listed here, and no outcome is named.
 // So the order of the outcomes can't change a refusal.
@@ -27,8 +47,41 @@ EstimateError is Shown {
   }
 }
 
+spec fn are_well_formed(outcomes: [Outcome], width: Int) -> Bool {
+  every outcome in outcomes {
+    outcome.bits.size == width and every bit in outcome.bits.bytes { bit is '0' | '1' }
+  }
+}
+
+spec fn are_countable(outcomes: [Outcome], width: Int) -> Bool {
+  are_well_formed(outcomes, width) and every outcome in outcomes { outcome.count >= 0 }
+}
+
+pub spec fn are_usable(outcomes: [Outcome], width: Int) -> Bool {
+  are_countable(outcomes, width) and 0 < runs_in(outcomes) < 1 << 63
+}
+
+// The error names this group, and the first fault that its outcomes have.
+pub spec fn is_fault(error: EstimateError, outcomes: [Outcome], width: Int, group: Int) -> Bool {
+  match error {
+    :bad_outcome(named) => named == group and not are_well_formed(outcomes, width)
+    :negative_count(named) =>
+      named == group and are_well_formed(outcomes, width) and not are_countable(outcomes, width)
+    :no_runs(named) => named == group and are_countable(outcomes, width) and runs_in(outcomes) == 0
+    :too_many_runs(named) =>
+      named == group and are_countable(outcomes, width) and runs_in(outcomes) >= 1 << 63
+    :wrong_list_count(_, _) | :too_large => false
+  }
+}
+
 // Why this group's outcomes can't be used, or none if they can.
 pub fn fault_in(outcomes: [Outcome], width: Size, group: Size) -> EstimateError? {
+  claim if result is some(fault) {
+    is_fault(fault, outcomes, width, group)
+  } else {
+    are_usable(outcomes, width)
+  }
+
   if not outcomes.all(outcome => are_bits(outcome.bits, width)) { return :bad_outcome(group) }
   if outcomes.any(outcome => outcome.count < 0) { return :negative_count(group) }
 

@@ -15,7 +15,7 @@ internal fn of(terms: [Term], members: [Size]) -> F64 {
 }
 
 // The members' weights, with 0 for the all-I term, whose value is the same in every run.
-internal fn varying_weights(terms: [Term], members: [Size]) -> List<F64> {
+pub fn varying_weights(terms: [Term], members: [Size]) -> List<F64> {
   require every member in members { member < terms.size }
   claim identical(result, members.map(member => rules.varying_weight(terms, member)))
   claim never panics

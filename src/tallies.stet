@@ -1,6 +1,8 @@
 // Adds up a group's runs in whole numbers. Nothing is rounded, so it can't matter how the outcomes
 // are ordered or split, and values that nearly agree keep their differences.
 
+part proofs/tallies
+
 import big { Integer }
 import math
 import ./outcomes { Outcome }
@@ -8,10 +10,25 @@ import ./signs { Ones, Support }
 import ./spreads
 import ./terms { Term }
 
+// A group's terms' weights, as whole numbers of 2^exponent, with 0 for the all-I term.
+pub data Weights { units: List<i128>, exponent: Int }
+
+// A deviation can be as little as 2^-32 of the largest weight, and needs 30 bits of its own. This
+// leaves 32 more for what's cut from the smaller weights, and an i128 still holds 2^32 of them.
+const weight_bits = 94
+
+fn Weights.new(terms: [Term], members: [Size]) -> Weights {
+  varying = spreads.varying_weights(terms, members)
+  exponent = spreads.largest_exponent(varying) - weight_bits
+  units = varying.map(weight => {
+    Integer.from_float(weight.ldexp(-exponent))?.to_i128() else panic("a plan's weights are finite")
+  })
+
+  Weights { units, exponent }
+}
+
 pub data Tally {
-  // The group's terms' weights, in units of 2^unit_exponent, with 0 for the all-I term.
-  weights: List<i128>,
-  unit_exponent: Int,
+  weights: Weights,
   runs: Int,
   // For each term, the runs in which its sign was 1, less those in which it was -1.
   balances: List<Int>,
@@ -20,26 +37,62 @@ pub data Tally {
   squares: Integer,
 }
 
-// A deviation can be as little as 2^-32 of the largest weight, and needs 30 bits of its own. This
-// leaves 32 more for what's cut from the smaller weights, and an i128 still holds 2^32 of them.
-const weight_bits = 94
+// It's the tally of these runs of the group that has these members.
+pub spec fn Tally.is_of(self, terms: [Term], members: [Size], seen: [Outcome]) -> Bool {
+  Weights(terms, members) returns _
+    and identical(@weights, Weights(terms, members))
+    and @runs == outcomes.runs_in(seen)
+    and @balances.size == members.size
+    and (every at, member in members { @balances[at] == balance(terms, member, seen) })
+    and @has_totals_of(terms, members, seen)
+}
 
-// The outcomes have to be free of faults.
-pub simd fn Tally.new(terms: [Term], members: [Size], seen: [Outcome]) -> Tally {
-  varying = spreads.varying_weights(terms, members)
-  unit_exponent = spreads.largest_exponent(varying) - weight_bits
-  weights = varying.map(weight => in_units(weight, unit_exponent))
+// The runs in which a term's sign was 1, less those in which it was -1.
+pub spec fn balance(terms: [Term], index: Int, seen: [Outcome]) -> Int {
+  outcomes.total(seen, bits => signs.sign(letters_of(terms, index), bits))
+}
+
+spec fn letters_of(terms: [Term], index: Int) -> [u8] {
+  if terms.get(index) is some(term) { term.letters.bytes } else { [] }
+}
+
+internal simd fn Tally.new(terms: [Term], members: [Size], seen: [Outcome]) -> Tally {
+  proved require seen.size > 0, outcomes.are_usable(seen, seen[0].bits.size)
+  require every member in members {
+    member < terms.size and terms[member].letters.size == seen[0].bits.size
+  }
+
+  claim result.is_of(terms, members, seen)
+
+  weights = Weights(terms, members)
   supports = members.map(member => Support(terms[member].letters))
 
   var runs = 0, balances = List.filled(members.size, 0)
   var values = Integer.from_int(0), squares = Integer.from_int(0)
-  for outcome in seen {
+  for number, outcome in seen {
+    invariant runs == outcomes.runs_in(seen[..number]) and balances.size == members.size
+    invariant every at, member in members { balances[at] == balance(terms, member, seen[..number]) }
+    invariant values.value() == total_of_values(terms, members, weights.units, seen[..number])
+    invariant squares.value() == total_of_squares(terms, members, weights.units, seen[..number])
+
+    spec before = balances
     ones = Ones(outcome.bits)
     var units: i128 = 0
     for at, support in supports {
+      invariant units == units_before(terms, members, weights.units, outcome.bits.bytes, at)
+      invariant balances.size == members.size and every other, member in members {
+        balances[other]
+          == before[other]
+            + if other < at {
+              outcome.count * signs.sign(letters_of(terms, member), outcome.bits.bytes)
+            } else {
+              0
+            }
+      }
+
       sign = support.sign_in(ones)
-      balances[at] += sign * outcome.count
-      units += sign * weights[at]
+      balances[at] += outcome.count * sign
+      units += sign * weights.units[at]
     }
 
     value = Integer.from_i128(units)
@@ -49,12 +102,7 @@ pub simd fn Tally.new(terms: [Term], members: [Size], seen: [Outcome]) -> Tally 
     squares = squares.add(repeated.mul(value))
   }
 
-  Tally { weights, unit_exponent, runs, balances, values, squares }
-}
-
-// Any fraction of a unit is dropped.
-fn in_units(weight: F64, unit_exponent: Int) -> i128 {
-  Integer.from_float(weight.ldexp(-unit_exponent))?.to_i128() else panic("a weight is finite")
+  Tally { weights, runs, balances, values, squares }
 }
 
 // The mean sign of the term at this place in the group.
@@ -66,6 +114,6 @@ pub fn Tally.deviation(self) -> F64 {
   runs = F64(@runs)
   excess = @squares.mul_int(@runs).sub(@values.mul(@values))
   squared_differences = (excess.to_float() else panic("it's under 2^400")) / runs
-  squared_spread = math.exact_sum(@weights.map(weight => F64(weight) * F64(weight)))
-  ((squared_differences + squared_spread) / runs).sqrt().ldexp(@unit_exponent)
+  squared_spread = math.exact_sum(@weights.units.map(weight => F64(weight) * F64(weight)))
+  ((squared_differences + squared_spread) / runs).sqrt().ldexp(@weights.exponent)
 }
