@@ -1,5 +1,4 @@
 import random
-import ./runs
 import ./spreads
 
 test "a budget is the square of the total over the error, and one more run for each group" {
