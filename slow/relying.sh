@@ -11,4 +11,5 @@ output=$(sed 's|^import paulis|import lab/paulis|' slow/relying/main.stet |
   sh test/importer/release.sh "$report")
 grep '^Proved' "$report"
 [ "$output" = "[7, 5] [1, 1]
-[1] false" ]
+[1] false
+[7, 5] [61, 41]" ]

@@ -1,6 +1,6 @@
 // A caller whose own claims rest on the package's. slow/relying.sh releases it as a user would.
 
-import paulis { Observable, Plan, Term }
+import paulis { Observable, Outcome, Plan, Term }
 
 fn plan_for(terms: [Term], budget: Int) -> Plan {
   claim if succeeds { result.runs.sum() == budget }
@@ -15,6 +15,26 @@ fn plan_for(terms: [Term], budget: Int) -> Plan {
   }
 
   paulis.plan(terms, budget)
+}
+
+fn frugal_plan_for(terms: [Term], budget: Int) -> Plan {
+  claim if succeeds { result.runs.sum() == budget }
+  claim if succeeds {
+    every group in result.groups {
+      every member in group.terms { member < result.terms.size }
+    }
+  }
+
+  paulis.frugal_plan(terms, budget)
+}
+
+fn second_round(plan: Plan, seen: [List<Outcome>], error: F64) -> List<Int> {
+  claim if succeeds {
+    result.size == plan.groups.size and every runs in result { runs >= 1 }
+  }
+
+  deviations = paulis.estimate(plan, seen).deviations
+  paulis.divide_runs(deviations, paulis.budget_for_error(deviations, error))
 }
 
 fn conflict_counts(observable: Observable) -> List<Size> {
@@ -40,4 +60,11 @@ fn main() {
   observable = Observable(terms)
   Console.print("{plan_for(terms, 12).runs} {conflict_counts(observable)}")
   Console.print("{neighbors_of_first(observable)} {conflicts_with_itself(observable, 0)}")
+
+  frugal = frugal_plan_for(terms, 12)
+  seen: List<List<Outcome>> = [
+    [Outcome { bits: "00", count: 1 }],
+    [Outcome { bits: "01", count: 1 }],
+  ]
+  Console.print("{frugal.runs} {second_round(frugal, seen, 0.25)}")
 }
