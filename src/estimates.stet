@@ -31,13 +31,22 @@ pub spec fn is_reason(error: EstimateError, groups: [Group], seen: [List<Outcome
   match error {
     :wrong_list_count(given, expected) =>
       given == seen.size and expected == groups.size and given != expected
-    :bad_outcome(group) | :negative_count(group) | :no_runs(group) | :too_many_runs(group) => group
-        < groups.size
-      and seen.size == groups.size
-      and (every at in 0..group { outcomes.are_usable(seen[at], groups[at].setting.size) })
-      and outcomes.is_fault(error, seen[group], groups[group].setting.size, group)
+    :bad_outcome(group) | :negative_count(group) | :no_runs(group) | :too_many_runs(group) =>
+      is_first_fault(error, groups, seen, group)
     :too_large => are_usable(seen, groups)
   }
+}
+
+spec fn is_first_fault(
+  error: EstimateError,
+  groups: [Group],
+  seen: [List<Outcome>],
+  group: Size,
+) -> Bool {
+  group < groups.size
+    and seen.size == groups.size
+    and (every at in 0..group { outcomes.are_usable(seen[at], groups[at].setting.size) })
+    and outcomes.is_fault(error, seen[group], groups[group].setting.size, group)
 }
 
 // The value has one product for each term: its weight, times its mean sign in its group's runs.
@@ -140,13 +149,6 @@ fn mean_signs(term_count: Size, groups: [Group], tallied: [Tally]) -> List<F64> 
 
   var means = List.filled(term_count, 0.0)
   for number, group in groups {
-    invariant means.size == term_count
-      and if are_apart(groups) {
-        every done in 0..number {
-          has_means(means, groups[done], tallied.get(done), groups[done].terms.size)
-        }
-      }
-
     for at, member in group.terms {
       invariant means.size == term_count
         and if are_apart(groups) {

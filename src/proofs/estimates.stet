@@ -28,13 +28,6 @@ proof fn distinct_means_apart(groups: [Group]) {
   if groups.size > 0 { distinct_means_apart(groups[..groups.size - 1]) }
 }
 
-proof fn once_means_distinct(members: [Size]) {
-  require every term in members { members.count(member => member == term) <= 1 }
-  claim members.all_distinct(member => member)
-
-  if members.size > 0 { once_means_distinct(members[..members.size - 1]) }
-}
-
 proof fn is_held_once(groups: [Group], term_count: Int, term: Int) {
   require rules.holds_each_once(groups, term_count), 0 <= term < term_count
   claim groups.flat_map(group => group.terms).count(member => member == term) == 1
@@ -49,7 +42,6 @@ proof fn once_means_apart(groups: [Group], term_count: Int) {
     is_held_once(groups, term_count, term)
   }
 
-  once_means_distinct(members)
   distinct_means_apart(groups)
 }
 
@@ -70,8 +62,6 @@ pub proof fn only_the_runs_matter(
       prove every at, group in groups { identical(from_a[at], from_b[at]) } by {
         tallies.same_runs_same_tally(terms, group.terms, a[at], b[at], from_a[at], from_b[at])
       }
-
-      prove identical(from_a, from_b)
     }
   }
 }

@@ -33,6 +33,8 @@ pub proof fn same_runs_same_total(a: [Outcome], b: [Outcome], value: fn([u8]) ->
       runs_with(rest_a, outcome.bits.bytes) == runs_with(rest_b, outcome.bits.bytes)
     } by {
       others_are_left(a, bits, outcome.bits.bytes)
+
+      // Both lists lose the runs with those bits, and keep all their others.
       others_are_left(b, bits, outcome.bits.bytes)
     }
 
