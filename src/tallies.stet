@@ -67,6 +67,9 @@ internal simd fn Tally.new(terms: [Term], members: [Size], seen: [Outcome]) -> T
   weights = Weights(terms, members)
   supports = members.map(member => Support(terms[member].letters))
 
+  // Looking a weight up by its sign is quicker than a branch, or than multiplying in 128 bits.
+  signed = weights.units.map(weight => [weight, -weight])
+
   var runs = 0, balances = List.filled(members.size, 0)
   var values = Integer.from_int(0), squares = Integer.from_int(0)
   for number, outcome in seen {
@@ -92,7 +95,7 @@ internal simd fn Tally.new(terms: [Term], members: [Size], seen: [Outcome]) -> T
 
       sign = support.sign_in(ones)
       balances[at] += outcome.count * sign
-      units += sign * weights.units[at]
+      units += signed[at][Int(sign < 0)]
     }
 
     value = Integer.from_i128(units)
