@@ -35,7 +35,7 @@ None.
 - If a group's outcomes have several faults, the one that's named is the first of: a malformed outcome, a negative count, no runs, too many runs. The outcome isn't named, so their order can't change a refusal. Any group's fault comes before an answer that's too large.
 - Each group may have up to 2^63 - 1 runs, whatever the others have.
 - An outcome needs a 0 or 1 even where the setting is I, though it makes no difference there.
-- An estimate trusts its plan, and doesn't read its groups' weights or its runs. One that was built or changed by hand isn't checked, and may panic.
+- An estimate trusts its plan, and doesn't read its groups' weights or its runs. A plan that was built or changed by hand is the caller's to get right: a term that's in no group adds nothing, and a bad index, width or weight may panic.
 - Floats under about 1e-308 have fewer digits, so spreads and other answers that small do too. A frugal plan compares the spreads as they're rounded.
 - Asking the conflict graph about an index that isn't a term's is the caller's bug, and panics.
 - Grouping, or asking for the conflict graph, panics past about 4 billion combined terms or spans, or a width of about 1.4 billion, since it numbers things in 32 bits. Memory is likely to run out first: even two terms take about 300 MB at a width of a million.

@@ -116,7 +116,7 @@ The true sum here is 10. **The error is itself estimated, and covers only sampli
 ## Speed
 Terms are cut into *spans*: stretches of letters with only Zs between their two ends. A molecule's terms have two each, and share them. A block of 512 terms has a mask for every span, so one AND tests 512 pairs. The graph's edges are never stored, so time grows with the square of the number of terms, but memory doesn't.
 
-A call on more than a thousand or so terms uses all cores, and its answers are the same on any number. `STET_CORES=1` keeps a program to one.
+Planning more than a thousand or so terms uses all cores, and its answers are the same on any number. `STET_CORES=1` keeps a program to one.
 
 These times are from a shared Xeon with four cores and AVX-512, and vary by a third from run to run. Each sum is planned from its raw terms, and then asked for its counts of conflicts. A molecule's terms are each given about four times.
 
@@ -137,23 +137,33 @@ To time that batch, run `stet build bench/batch.stet -o tmp/batch && tmp/batch 2
 
 For the first row, run `stet build bench/main.stet -o tmp/bench && tmp/bench 10000 40 8`.
 
+A frugal plan of a mixed sum colors it twice, and takes about half as long again for those sums. An estimate uses one core. Each outcome that's listed takes about 100 ns, and a few more for each term in its group, whatever its count is.
+
 ## How sure it is
-The proofs are of the tuned code itself, for every input, and no answer is checked at run time. The claims are in paulis.stet, src/observable.stet and src/conflicts.stet, in the words of src/terms.stet, src/rules.stet and src/runs.stet. The lemmas are in src/proofs/.
+The proofs are of the tuned code itself, for every input, and no answer is checked at run time. The claims are in paulis.stet, src/observable.stet and src/conflicts.stet, in the words of src/terms.stet, src/rules.stet, src/runs.stet, src/outcomes.stet, src/estimates.stet and src/budgets.stet. The lemmas are in src/proofs/.
 
 **Proved,** for calls that return:
 - **Combining.** No two combined terms have the same letters, none has a weight of zero, and they're in the order in which they first appeared. Each was given, and its weight is the sum of just the weights that it was given with. A term is only dropped if that sum is zero.
 - **Refused terms.** A list with a bad term is always refused, and the error names the first one and a fault that it has. A list with none is only refused as `too_heavy`, and then only if some term's total isn't under 1e280 in size.
 - **Conflicts.** `has`, `neighbors` and `counts` each give exactly what a letter-by-letter check of the combined terms does.
-- **Groups.** Each combined term is in exactly one group, and no group is empty. A group's terms are all compatible, and its setting has every letter that they need and no other. Its weight is the sum of their weights without signs, leaving out the all-I term.
+- **Groups.** Each combined term is in exactly one group, and no group is empty. A group's terms are all compatible, and its setting has every letter that they need and no other. An ordinary group's weight is the sum of their weights without signs, leaving out the all-I term.
 - **Few groups.** An unmixed sum gets no more groups than the number of letters from X, Y and Z that it uses, or one if it's a constant alone.
-- **Changing the weights.** If two sums have the same combined terms in the same order, whatever their weights, then the same terms share a group, with the same setting.
+- **Changing the weights.** If two sums have the same combined terms in the same order, whatever their weights, then the same terms share an ordinary group, with the same setting.
 - **Runs.** They add up to the budget exactly, with at least one for each group, and a heavier group never gets fewer. A budget is only refused if it can't be spent that way, or if a weight is negative or not finite.
+- **Frugal plans.** The rules above hold for them too, except where they say "ordinary". A frugal group's weight is the spread of just its own terms, leaving out the all-I term. The groups are the ordinary ones, unless the sum is mixed and their total spread is lower.
+- **Estimates.** Every combined term counts exactly once, as its weight times its mean sign in its own group's runs. Those signs are what a letter-by-letter count gives.
+- **Pooling.** Two estimates from equally many runs of each outcome are identical, with their deviations and errors, however the outcomes were ordered or split.
+- **Refused outcomes.** The wrong number of lists is always refused. Otherwise a list with a fault always is, and the error names the first such group and its fault. Lists with none are only refused as `too_large`.
+- **Budgets for an error.** `divide_runs` accepts one, with the same deviations. A bad error is always refused, and then the first bad deviation. Other input is only refused as `too_large`.
 
-**Proved to end, and not to panic:** `groups()`, `conflicts()`, and the graph's `has`, `neighbors` and `counts`, if they're given terms' indexes. The one panic that's allowed is the size limit in src/limits.stet. That smaller sums never trip it is only tested.
+**Proved to end, and not to panic:** `groups()`, `frugal_groups()`, `conflicts()`, and the graph's `has`, `neighbors` and `counts`, if they're given terms' indexes. The one panic that's allowed is the size limit in src/limits.stet. That smaller sums never trip it is only tested.
 
 **Where the proofs stop:**
 - **Adding floats.** In the claims, a "sum" is what the method in src/totals.stet gives for a list of numbers. So it's proved which weights go into each sum, and that a weight which is given once isn't changed. That the method gives the exact sum, rounded once, is only tested, against `math.exact_sum`.
 - **Proportion.** That the runs are in proportion to the weights is only tested. One step is proved: given whole-number shares, each group gets its quota to within one run. The shares keep 62 bits of the heaviest weight, and drop anything smaller.
+- **Accuracy.** The formulas for spreads, deviations, errors and budgets are only tested, as is how far rounding moves them or the estimate. The tests compare them with versions that use exact whole numbers. That a budget gives at most its error is also only tested, up to 2^62 runs.
 - They assume that Stet's compiler and libraries are right, that a parallel loop gives a plain loop's result, and that memory doesn't run out.
 
 **Only tested:** that combining and dividing runs end without a panic, exactly which sums are `too_heavy`, that combined weights and groups' weights are always finite, which group a `bad_weight` names, that the heaviest group comes first, how ties are broken, and that the order of the terms makes no difference. It's proved that the coloring gives each term the earliest group that it fits. But that the terms with the most conflicts choose first, and exactly when a sum is grouped afresh, are only tested. Nothing is proved about how few groups a mixed sum gets.
+
+For measuring to an error, these are only tested: that the largest terms choose first, that their groups are used just when they save over a part in a billion, that estimates and budgets end without a panic, exactly which answers are `too_large`, and that the outcomes' order doesn't change a refusal.
