@@ -52,14 +52,12 @@ pub inline fn Ones.new(outcome: [u8]) -> Ones {
   Ones { words, outcome: proof_only(outcome) }
 }
 
-pub inline fn Support.sign_in(self, ones: Ones) -> Int {
-  claim if @term.size == ones.outcome.size { result == sign(@term, ones.outcome) }
+internal inline fn Support.sign_in(self, ones: Ones) -> Int {
+  proved require @term.size == ones.outcome.size
+  claim result == sign(@term, ones.outcome)
 
-  proof if @term.size == ones.outcome.size {
-    pieces_count(@pieces, @term, ones.words, ones.outcome, ones.words.size)
-    none_past_the_end(@term, ones.outcome, 64 * ones.words.size)
-  }
-
+  proof pieces_count(@pieces, @term, ones.words, ones.outcome, ones.words.size)
+  proof none_past_the_end(@term, ones.outcome, 64 * ones.words.size)
   flips = @pieces.sum(piece => (piece.used & ones.words[piece.word]).count_ones())
   prove flips == flips_in(@pieces, ones.words)
   1 - 2 * (flips & 1)

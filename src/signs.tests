@@ -1,6 +1,10 @@
 import ./plain
 
-fn sign_of(term: Str, outcome: Str) -> Int { Support(term).sign_in(Ones(outcome)) }
+fn sign_of(term: Str, outcome: Str) -> Int {
+  require term.size == outcome.size
+
+  Support(term).sign_in(Ones(outcome))
+}
 
 test "a sign goes by the 1s where the term isn't I, from the left" {
   expect ["000", "100", "010", "001", "110", "111"].map(outcome => sign_of("XZI", outcome))
