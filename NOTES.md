@@ -1,7 +1,7 @@
 # Notes
 
 ## Open questions about the spec
-None.
+Should a budget for an error, in batches, ever be more than the next whole number of batches? The ticket only asks for that, but it can break rule 11. Deviations of 5, 1 and 1 need 787 runs for an error of 0.25. In batches of 100, 800 is divided as 400, 200 and 200, which gives 0.269. In batches of 1,000, 1,000 can't be divided at all. For now the rule wins on just such inputs, and these get 900 and 3,000.
 
 ## Rules that must always hold
 1. No term is lost or counted twice: after duplicates are combined, every nonzero term is in exactly one group.
@@ -14,9 +14,11 @@ None.
 8. An *unmixed* sum, in which no combined term has two different letters from X, Y and Z, never gets more groups than the number of those letters that it uses. A constant alone still gets its one group.
 9. If I change my weights and the same combined terms remain, the same terms share a group, with the same setting. Only the groups' order, weights and runs can change. This is the one rule that a frugal plan doesn't keep.
 10. A frugal plan's total spread is never above that of the ordinary plan's groups.
-11. A budget for an error, divided by the same deviations, gives at most that error, apart from rounding.
+11. A budget for an error, divided by the same deviations and with the same batch size if it has one, gives at most that error, apart from rounding.
 12. Every combined term counts exactly once in an estimate.
 13. Reordering a group's outcomes, or splitting a count between repeats, changes no answer at all.
+14. With a batch size, every group's runs are a whole number of batches, and at least one.
+15. A batch size of 1 gives exactly the answers and refusals that I get without one.
 
 ## Other rules that a user would notice
 - Terms with the most conflicts choose first, and each joins the earliest group that it fits. Those with equally many go in alphabetical order (I, X, Y, Z, from the left), whatever their weights.
@@ -32,6 +34,8 @@ None.
 - If every group weighs nothing, as when the all-I term is the only one, they share the budget equally.
 - When remainders tie, the extra run goes to the heavier group, and then to the earlier one.
 - When runs are divided, weights are cut to 62 bits, counted from the top of the heaviest. That can decide a near tie for one run, as when weights of 3, 1 and 1e-30 divide 5 runs as 3, 1, 1 and not 2, 2, 1. It can move more only with an enormous budget: 923 runs out of 2^63, in one trial.
+- With a batch size, the refusal that's named is the first of: a bad term, a batch size under 1, a bad weight, a budget with less than a batch for each group, nothing to measure, a budget that isn't whole batches.
+- If a budget for an error has to go past the next whole number of batches, it's one that gives the error where one batch fewer doesn't. A still smaller one may do too, since adding a batch to a budget can take one from a group. It goes past by at most a batch for each group.
 - If a group's outcomes have several faults, the one that's named is the first of: a malformed outcome, a negative count, no runs, too many runs. The outcome isn't named, so their order can't change a refusal. Any group's fault comes before an answer that's too large.
 - Each group may have up to 2^63 - 1 runs, whatever the others have.
 - An outcome needs a 0 or 1 even where the setting is I, though it makes no difference there.
