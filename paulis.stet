@@ -4,6 +4,7 @@
 pub module
 
 import ./src/rules
+import ./src/batches
 import ./src/budgets
 import ./src/conflicts
 import ./src/estimates
@@ -19,6 +20,7 @@ pub type Observable = observable.Observable
 pub type Conflicts = conflicts.Conflicts
 pub type Group = grouping.Group
 pub type BudgetError = runs.BudgetError
+pub type BatchError = batches.BatchError
 pub type TargetError = budgets.TargetError
 pub type Outcome = outcomes.Outcome
 pub type Estimate = estimates.Estimate
@@ -130,6 +132,24 @@ pub fn divide_runs(weights: [F64], budget: Int) -> List<Int> fails BudgetError {
   claim if fails :nothing_to_measure { weights.is_empty() }
 
   runs.divide(weights, budget)
+}
+
+// Like `divide_runs`, but each group gets a whole number of batches. The budget and the answers are
+// still counted in runs.
+pub fn divide_runs_in_batches(weights: [F64], budget: Int, batch_size: Int) -> List<Int>
+    fails BudgetError | BatchError {
+  claim succeeds == batches.can_divide(weights, budget, batch_size)
+  claim if succeeds { result.size == weights.size and result.sum() == budget }
+  claim if succeeds {
+    batches.are_whole(result, batch_size) and runs.favors_heavier(weights, result)
+  }
+
+  claim if fails BatchError(reason) { batches.is_reason(reason, weights.size, budget, batch_size) }
+  claim if fails BudgetError(:too_few_runs(needed)) {
+    budget < needed and needed == weights.size * batch_size
+  }
+
+  batches.divide(weights, budget, batch_size)
 }
 
 // Estimates the sum from a list of outcomes for each of the plan's groups, in order. The counts

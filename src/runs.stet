@@ -39,10 +39,7 @@ pub fn divide(weights: [F64], budget: Int) -> List<Int> fails BudgetError {
   claim if fails :too_few_runs(needed) { budget < needed and needed == weights.size }
   claim if fails :nothing_to_measure { weights.is_empty() }
 
-  if weights.find_where(weight => not (weight.is_finite() and weight >= 0.0)) is some(group) {
-    fail :bad_weight(group)
-  }
-
+  check_weights(weights)
   if budget < weights.size { fail :too_few_runs(weights.size) }
   if weights.is_empty() {
     if budget > 0 { fail :nothing_to_measure }
@@ -50,6 +47,12 @@ pub fn divide(weights: [F64], budget: Int) -> List<Int> fails BudgetError {
   }
 
   split(budget - weights.size, weights, whole_shares(weights)).map(extra => extra + 1)
+}
+
+pub fn check_weights(weights: [F64]) fails BudgetError {
+  if weights.find_where(weight => not (weight.is_finite() and weight >= 0.0)) is some(group) {
+    fail :bad_weight(group)
+  }
 }
 
 // A weight as a whole number. Floats can't count a large budget to the last run, and these can.
