@@ -118,6 +118,70 @@ pub fn frugal_plan(given: [Term], budget: Int) -> Plan fails TermError | BudgetE
   Plan { terms: observable.terms, groups, runs: counts }
 }
 
+// Like `plan`, with the same terms and groups, but each group gets a whole number of batches.
+pub fn plan_in_batches(given: [Term], budget: Int, batch_size: Int) -> Plan
+    fails TermError | BudgetError | BatchError {
+  claim if succeeds {
+    result.runs.size == result.groups.size and result.runs.sum() == budget
+  }
+
+  claim if succeeds {
+    terms.are_valid(given) and batches.are_whole(result.runs, batch_size)
+  }
+
+  claim if succeeds {
+    runs.favors_heavier(result.groups.map(group => group.weight), result.runs)
+  }
+
+  claim if fails TermError(error) { terms.is_reason(error, given) }
+  claim if Observable(given) returns combined {
+    succeeds == batches.can_divide(combined.groups().map(group => group.weight), budget, batch_size)
+      and if succeeds {
+        identical(result.terms, combined.terms) and identical(result.groups, combined.groups())
+      }
+  }
+
+  observable = Observable(given)
+  groups = observable.groups()
+  counts = divide_runs_in_batches(groups.map(group => group.weight), budget, batch_size)
+  Plan { terms: observable.terms, groups, runs: counts }
+}
+
+// Like `frugal_plan`, with the same terms and groups, but each group gets a whole number of
+// batches.
+pub fn frugal_plan_in_batches(given: [Term], budget: Int, batch_size: Int) -> Plan
+    fails TermError | BudgetError | BatchError {
+  claim if succeeds {
+    result.runs.size == result.groups.size and result.runs.sum() == budget
+  }
+
+  claim if succeeds {
+    terms.are_valid(given) and batches.are_whole(result.runs, batch_size)
+  }
+
+  claim if succeeds {
+    runs.favors_heavier(result.groups.map(group => group.weight), result.runs)
+  }
+
+  claim if fails TermError(error) { terms.is_reason(error, given) }
+  claim if Observable(given) returns combined {
+    succeeds == batches.can_divide(
+      combined.frugal_groups().map(group => group.weight),
+      budget,
+      batch_size,
+    )
+      and if succeeds {
+        identical(result.terms, combined.terms)
+          and identical(result.groups, combined.frugal_groups())
+      }
+  }
+
+  observable = Observable(given)
+  groups = observable.frugal_groups()
+  counts = divide_runs_in_batches(groups.map(group => group.weight), budget, batch_size)
+  Plan { terms: observable.terms, groups, runs: counts }
+}
+
 // Gives each group one run, and divides the rest of the budget in proportion to the weights. They
 // can be the groups' own, or others, such as standard deviations from an earlier experiment.
 pub fn divide_runs(weights: [F64], budget: Int) -> List<Int> fails BudgetError {
