@@ -254,3 +254,25 @@ pub fn budget_for_error(deviations: [F64], error: F64) -> Int fails TargetError 
 
   budgets.for_error(deviations, error)
 }
+
+// Raises that budget to a whole number of batches. It gives at most this error, if
+// `divide_runs_in_batches` divides it by the same deviations, with the same batch size.
+pub fn budget_for_error_in_batches(deviations: [F64], error: F64, batch_size: Int) -> Int
+    fails TargetError | BatchError {
+  claim if succeeds {
+    budgets.is_valid(error) and batches.can_divide(deviations, result, batch_size)
+  }
+
+  claim if fails TargetError(reason) {
+    batch_size >= 1 and budgets.is_reason(reason, deviations, error)
+  }
+
+  claim if fails BatchError(reason) { batch_size < 1 and reason is :bad_size }
+  claim if succeeds {
+    if budget_for_error(deviations, error) returns budget {
+      budget <= result < budget + (deviations.size + 1) * batch_size
+    }
+  }
+
+  budgets.for_error_in_batches(deviations, error, batch_size)
+}

@@ -1,6 +1,7 @@
 // Works out the budget of runs that a wanted error takes.
 
 import math
+import ./batches { BatchError }
 import ./runs
 
 pub type TargetError = bad_error | bad_deviation(group: Size) | too_large
@@ -51,4 +52,46 @@ pub fn for_error(deviations: [F64], error: F64) -> Int fails TargetError {
   ratio = math.exact_sum(deviations.map(deviation => deviation.ldexp(-exponent))) / scaled_error
   spare = (ratio * ratio).ceil().to_int(low: 0) else fail :too_large
   spare.checked_add(deviations.size) else fail :too_large
+}
+
+// Raises that budget to a whole number of batches. Each group's first batch is given whatever its
+// deviation, so that may leave the heavy groups short. Only then is it raised further.
+pub fn for_error_in_batches(deviations: [F64], error: F64, batch_size: Int) -> Int
+    fails TargetError | BatchError {
+  claim if succeeds {
+    is_valid(error) and batches.can_divide(deviations, result, batch_size)
+  }
+
+  claim if fails TargetError(reason) { batch_size >= 1 and is_reason(reason, deviations, error) }
+  claim if fails BatchError(reason) { batch_size < 1 and reason is :bad_size }
+
+  batches.check_size(batch_size)
+  budget = for_error(deviations, error)
+
+  // These count batches. `high` is always enough: it starts with one to spare for each group, so
+  // that none falls below its share. The fewest are tried first, and then the range is halved.
+  var low = max(budget.ceil_div(batch_size), deviations.size)
+  var high = (budget - deviations.size).ceil_div(batch_size) + deviations.size
+  var tried = low
+  while low < high {
+    if gives_error(deviations, error, tried, batch_size) { high = tried } else { low = tried + 1 }
+    tried = low + (high - low) / 2
+  }
+
+  high.checked_mul(batch_size) else fail TargetError.too_large
+}
+
+// Whether this many batches give at most the error, if they're divided by the deviations.
+fn gives_error(deviations: [F64], error: F64, batch_count: Int, batch_size: Int) -> Bool {
+  counts = runs.divide(deviations, batch_count) catch _ {
+    panic("the deviations are valid, and each has a batch")
+  }
+
+  squares = List.filled_by(counts.size, group => {
+    ratio = deviations[group] / error
+    ratio * ratio / (F64(counts[group]) * F64(batch_size))
+  })
+
+  // The margin covers the rounding here, so that giving exactly the error never costs a batch.
+  math.exact_sum(squares) <= 1.0 + 8.0 * F64.epsilon()
 }

@@ -62,3 +62,71 @@ test "a budget that's divided by the same deviations gives at most its error" (
   error = spreads.norm(List.filled_by(counts.size, at => deviations[at] / F64(counts[at]).sqrt()))
   expect error <= wanted * (1.0 + 1e-14)
 }
+
+test "a budget in batches is raised to a whole number of them" {
+  expect for_error([5.0], 0.25) == 401 and for_error_in_batches([5.0], 0.25, 100) == 500
+  expect for_error_in_batches([5.0, 1.0, 1.0], 0.25, 1) == 787
+  expect for_error_in_batches([5.0, 1.0, 1.0], 0.25, 10) == 790
+  expect for_error_in_batches([], 0.25, 100) == 0
+}
+
+test "it's raised further if a group would have no batch, or the error would be missed" {
+  expect for_error_in_batches([5.0, 1.0, 1.0], 0.25, 1000) == 3000
+  expect for_error_in_batches([0.0, 0.0], 0.25, 100) == 200
+
+  // These runs give an error of 0.269.
+  expect batches.divide([5.0, 1.0, 1.0], 800, 100) == [400, 200, 200]
+  scale = each(1.0, 1e300, 1e-300)
+  expect for_error_in_batches([5.0 * scale, scale, scale], 0.25 * scale, 100) == 900
+}
+
+test "it isn't raised further if it gives exactly the error" {
+  count = each(1..50)
+  deviations = List.filled(count, 5.0) + [0.0]
+  expect for_error_in_batches(deviations, 0.25, 100) == 400 * count * count + 100
+}
+
+test "a batch size under 1 is refused before the error and the deviations" {
+  expect for_error_in_batches([each(5.0, -1.0)], 0.0, each(0, -100)) fails BatchError.bad_size
+  expect for_error_in_batches([-1.0], 0.0, each(1, 100)) fails TargetError.bad_error
+  expect for_error_in_batches([1.0, -1.0], 1.0, each(1, 100)) fails TargetError.bad_deviation(1)
+}
+
+test "a budget in batches is refused only if it's too large to hold" {
+  expect for_error_in_batches([1.0], 1e-10, each(1, 100)) fails TargetError.too_large
+  expect for_error_in_batches([1.0, 1.0], 1.0, 1 << 62) fails TargetError.too_large
+  expect for_error_in_batches([3e9], 1.0, 1 << 62) fails TargetError.too_large
+  expect for_error_in_batches([3e9], 1.0, Int.max_value()) == Int.max_value()
+}
+
+// It's infinite if some group would get no batch.
+fn error_from(deviations: [F64], budget: Int, size: Int) -> F64 {
+  if budget < deviations.size * size { return F64.infinity() }
+  counts = batches.divide(deviations, budget, size)
+  spreads.norm(List.filled_by(counts.size, at => deviations[at] / F64(counts[at]).sqrt()))
+}
+
+test "a budget in batches gives at most its error, and is only raised further if it must be" (
+  seed: u64,
+  count: u8,
+  range: u8,
+) {
+  var rng = random.new(seed)
+  top = rng.below(1400) - 700
+  deviations = List.filled_by(Int(count) + 1, _ => {
+    if rng.below(8) == 0 { 0.0 } else { rng.float().ldexp(top - rng.below(Int(range) + 1)) }
+  })
+
+  total = deviations.sum()
+  wanted = if total == 0.0 { 1.0 } else { (total * (1.0 + rng.float())).ldexp(rng.below(36) - 31) }
+  size = 1 + rng.below(1 << rng.below(50))
+  budget = for_error_in_batches(deviations, wanted, size)
+  expect error_from(deviations, budget, size) <= wanted * (1.0 + 1e-14)
+
+  rounded = for_error(deviations, wanted).round_up(size)
+  expect rounded <= budget <= rounded + deviations.size * size
+  if budget > rounded {
+    expect error_from(deviations, rounded, size) > wanted
+    expect error_from(deviations, budget - size, size) > wanted
+  }
+}
