@@ -38,6 +38,7 @@ demo/main.stet does the same for a hydrogen molecule: `stet build demo/main.stet
 | `observable.frugal_groups()` | That plan's groups, with no budget. |
 | `estimate(plan, outcomes)` | The sum's estimated `value`, the groups' `deviations` and the `error`, for either kind of plan. |
 | `budget_for_error(deviations, error)` | The budget that a wanted error takes. |
+| `plan_in_batches`, `frugal_plan_in_batches`, `divide_runs_in_batches`, `budget_for_error_in_batches` | The same in whole batches. Each takes a batch size as its last argument. |
 
 - A setting has the basis to measure at each position, or I where the group needs none.
 - In an ordinary plan, a group's weight is the sum of its terms' weights without their signs. The all-I term is a constant, so it adds nothing.
@@ -113,6 +114,42 @@ The true sum here is 10. **The error is itself estimated, and covers only sampli
 - Spreads, deviations and errors are right to nine digits, and the estimate to a trillionth of the weights' total without signs, unless they're so small (under about 1e-308) that a float has too few digits. Weights near 1e200 or 1e-200 work, and a huge constant doesn't blur a deviation.
 - An `EstimateError` refuses the wrong number of lists, or else names the first group with a malformed outcome, a negative count, no runs or over 2^63 - 1 of them. A `TargetError` refuses a wanted error that isn't positive and finite, and then the first deviation that's negative or not finite. Both refuse an answer that's `too_large` to hold.
 
+## Running in batches
+If your device runs a setting in batches of a fixed size, add `_in_batches` to a call's name, and give the batch size last. The budget and the answers are still counted in runs.
+
+```stet
+import lab/paulis { Term }
+
+const batch_size = 100
+
+fn main() {
+  terms = [
+    Term { letters: "ZI", weight: 1.5 },
+    Term { letters: "XX", weight: -1.0 },
+    Term { letters: "IZ", weight: 1.5 },
+  ]
+
+  plan = paulis.plan_in_batches(terms, 1000, batch_size)
+  Console.print("The first round: {plan.runs}")
+
+  deviations = [5.0, 2.0]  // These stand in for the deviations in that round's estimate.
+  budget = paulis.budget_for_error_in_batches(deviations, 0.1, batch_size)
+  runs = paulis.divide_runs_in_batches(deviations, budget, batch_size)
+  Console.print("The second, of {budget} runs: {runs}")
+}
+```
+```text
+The first round: [700, 300]
+The second, of 5000 runs: [3500, 1500]
+```
+
+- Each group gets one batch, and the other batches are divided just as runs are. The terms and the groups don't depend on the batch size, and a size of 1 changes no answer or refusal. An estimate's counts needn't be whole batches.
+- A budget for an error is the usual one, raised to a whole number of batches. **It's raised further if that would leave a group with no batch, or miss the error,** by at most a batch for each group. Deviations of 5, 1 and 1 need 787 runs for an error of 0.25, but 900 in batches of 100, since 800 would give 0.269.
+- These calls keep the usual refusals, and `too_few_runs` gives the runs that a batch for each group takes. They can also fail with a `BatchError`:
+  - `bad_size` refuses a batch size under 1. Only bad terms come before it.
+  - `needs_huge_budget(needed)` takes the place of `too_few_runs` past 2^56 runs, which is the most that its `Size` holds, and `too_large` does past 2^63 - 1.
+  - `not_whole` refuses a budget that isn't a whole number of batches, and comes last.
+
 ## Speed
 Terms are cut into *spans*: stretches of letters with only Zs between their two ends. A molecule's terms have two each, and share them. A block of 512 terms has a mask for every span, so one AND tests 512 pairs. The graph's edges are never stored, so time grows with the square of the number of terms, but memory doesn't.
 
@@ -126,7 +163,7 @@ These times are from a shared Xeon with four cores and AVX-512, and vary by a th
 | Fifty small molecules | 7,000 | 20 | 0.16 s | 0.21 s |
 | Ten spin lattices | 5,952 | 1,024 | 0.05 s | 0.08 s |
 
-To time that batch, run `stet build bench/batch.stet -o tmp/batch && tmp/batch 20`. With only AVX2 it takes about a fifth longer. Random terms share less, and take these times on four cores:
+To time those sums, run `stet build bench/batch.stet -o tmp/batch && tmp/batch 20`. With only AVX2 it takes about a fifth longer. Random terms share less, and take these times on four cores:
 
 | Terms | Width | Letters that aren't I | Testing all pairs | The whole plan |
 |-:|-:|-:|-:|-:|

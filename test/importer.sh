@@ -14,10 +14,14 @@ readme_block() {
   ' README.md
 }
 
-for example in 1 2; do
+for example in 1 2 3; do
   readme_block stet $example | sh test/importer/release.sh "$scratch/report" > "$scratch/output"
   readme_block text $example | diff - "$scratch/output"
 done
+
+sed 's|^import paulis|import lab/paulis|' test/unbatched/main.stet |
+  sh test/importer/release.sh "$scratch/report" > "$scratch/output"
+echo "200 -1" | diff - "$scratch/output"
 
 # This one reaches every public call, and has no claims. So its release should have nothing to
 # prove. If it does, every user has to wait for our proofs, and can't ship unless they're found.

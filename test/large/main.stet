@@ -108,9 +108,27 @@ fn check_estimate(plan: Plan, outcome_count: Size) {
 }
 
 fn check_budget(deviations: [F64], wanted: F64) {
-  runs = paulis.divide_runs(deviations, paulis.budget_for_error(deviations, wanted))
-  squares = List.filled_by(runs.size, at => deviations[at] * deviations[at] / F64(runs[at]))
-  insist(squares.sum().sqrt() <= wanted * (1.0 + 1e-12), "a budget gives at most its error")
+  budget = paulis.budget_for_error_in_batches(deviations, wanted, 100)
+  for runs in [
+    paulis.divide_runs(deviations, paulis.budget_for_error(deviations, wanted)),
+    paulis.divide_runs_in_batches(deviations, budget, 100),
+  ] {
+    squares = List.filled_by(runs.size, at => deviations[at] * deviations[at] / F64(runs[at]))
+    insist(squares.sum().sqrt() <= wanted * (1.0 + 1e-12), "a budget gives at most its error")
+  }
+}
+
+// These batches are so large that the budget only just fits.
+fn check_batches(given: [Term], plan: Plan, frugal: Plan) {
+  size = Int.max_value() / plan.runs.sum()
+  budget = plan.runs.sum() * size
+  for (single, batched) in [
+    (plan, paulis.plan_in_batches(given, budget, size)),
+    (frugal, paulis.frugal_plan_in_batches(given, budget, size)),
+  ] {
+    runs = single.runs.map(count => count * size)
+    insist(batched == Plan { ..single, runs }, "batches are divided as runs are")
+  }
 }
 
 // XX, YY and ZZ couplings on a square lattice, of which about a tenth are missing.
@@ -165,6 +183,7 @@ fn main() {
     frugal = paulis.frugal_plan(given, 1_000_000_007)
     check_plan(given, frugal, 1_000_000_007)
     insist(total_spread(frugal) <= total_spread(plan) * (1.0 + 1e-12), "a frugal plan is no worse")
+    check_batches(given, plan, frugal)
     check_estimate(frugal, 200_000 / frugal.groups.size)
     Console.print("{plan.terms.size} terms of width {width} make {plan.groups.size} groups")
   }
