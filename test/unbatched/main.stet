@@ -1,8 +1,6 @@
 // A caller that gives no batch size, and relies on just which refusals it can get, and on their
 // ranges. test/importer.sh checks that it's still released with no edit.
 
-must only panic explicitly
-
 import paulis { BudgetError, TargetError, TermError }
 
 fn make_every_call() fails TermError | BudgetError | TargetError {
@@ -12,6 +10,8 @@ fn make_every_call() fails TermError | BudgetError | TargetError {
 }
 
 fn runs_to_ask_for(error: BudgetError) -> Int {
+  claim never panics
+
   match error {
     :too_few_runs(needed) => needed * 100
     :nothing_to_measure | :bad_weight(_) => 0
