@@ -64,6 +64,11 @@ pub fn for_error_in_batches(deviations: [F64], error: F64, batch_size: Int) -> I
 
   claim if fails TargetError(reason) { batch_size >= 1 and is_reason(reason, deviations, error) }
   claim if fails BatchError(reason) { batch_size < 1 and reason is :bad_size }
+  claim if succeeds {
+    if for_error(deviations, error) returns usual {
+      usual <= result < usual + (deviations.size + 1) * batch_size
+    }
+  }
 
   batches.check_size(batch_size)
   budget = for_error(deviations, error)
@@ -73,7 +78,11 @@ pub fn for_error_in_batches(deviations: [F64], error: F64, batch_size: Int) -> I
   var low = max(budget.ceil_div(batch_size), deviations.size)
   var high = (budget - deviations.size).ceil_div(batch_size) + deviations.size
   var tried = low
+  spec fewest = low
+  spec most = high
   while low < high {
+    invariant fewest <= low <= tried <= high <= most and (tried < high or low == high)
+
     if gives_error(deviations, error, tried, batch_size) { high = tried } else { low = tried + 1 }
     tried = low + (high - low) / 2
   }
