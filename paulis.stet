@@ -216,6 +216,15 @@ pub fn divide_runs_in_batches(weights: [F64], budget: Int, batch_size: Int) -> L
   batches.divide(weights, budget, batch_size)
 }
 
+// Each group gets as many batches as it would get runs, from a budget of that many runs.
+pub proof fn batches_are_divided_as_runs(weights: [F64], budget: Int, batch_size: Int) {
+  claim if divide_runs_in_batches(weights, budget, batch_size) returns batched {
+    if divide_runs(weights, budget / batch_size) returns counts {
+      every at in 0..weights.size { batched[at] == counts[at] * batch_size }
+    }
+  }
+}
+
 // Estimates the sum from a list of outcomes for each of the plan's groups, in order. The counts
 // needn't match the plan's runs, and repeated outcomes add up, so rounds can be pooled.
 pub fn estimate(measured: Plan, seen: [List<Outcome>]) -> Estimate fails EstimateError {
@@ -275,4 +284,29 @@ pub fn budget_for_error_in_batches(deviations: [F64], error: F64, batch_size: In
   }
 
   budgets.for_error_in_batches(deviations, error, batch_size)
+}
+
+// In batches of 1, the same budgets can be divided, and every answer is the usual one.
+pub proof fn batches_of_one_change_no_answer(
+  given: [Term],
+  weights: [F64],
+  budget: Int,
+  error: F64,
+) {
+  claim batches.can_divide(weights, budget, 1) == runs.can_divide(weights, budget)
+  claim if plan(given, budget) returns usual {
+    if plan_in_batches(given, budget, 1) returns batched { identical(batched, usual) }
+  }
+
+  claim if frugal_plan(given, budget) returns usual {
+    if frugal_plan_in_batches(given, budget, 1) returns batched { identical(batched, usual) }
+  }
+
+  claim if divide_runs(weights, budget) returns usual {
+    if divide_runs_in_batches(weights, budget, 1) returns batched { identical(batched, usual) }
+  }
+
+  claim if budget_for_error(weights, error) returns usual {
+    if budget_for_error_in_batches(weights, error, 1) returns batched { identical(batched, usual) }
+  }
 }

@@ -67,6 +67,7 @@ pub fn for_error_in_batches(deviations: [F64], error: F64, batch_size: Int) -> I
   claim if succeeds {
     if for_error(deviations, error) returns usual {
       usual <= result < usual + (deviations.size + 1) * batch_size
+        and if batch_size == 1 { result == usual }
     }
   }
 
