@@ -12,4 +12,5 @@ output=$(sed 's|^import paulis|import lab/paulis|' slow/relying/main.stet |
 grep '^Proved' "$report"
 [ "$output" = "[7, 5] [1, 1]
 [1] false
-[7, 5] [61, 41]" ]
+[7, 5] [61, 41]
+[60, 50] [10, 10]" ]

@@ -37,6 +37,24 @@ fn second_round(plan: Plan, seen: [List<Outcome>], error: F64) -> List<Int> {
   paulis.divide_runs(deviations, paulis.budget_for_error(deviations, error))
 }
 
+fn plan_in_tens(terms: [Term], budget: Int, is_frugal: Bool) -> Plan {
+  claim if succeeds {
+    result.runs.sum() == budget and every runs in result.runs { runs >= 10 and runs % 10 == 0 }
+  }
+
+  if is_frugal {
+    paulis.frugal_plan_in_batches(terms, budget, 10)
+  } else {
+    paulis.plan_in_batches(terms, budget, 10)
+  }
+}
+
+fn budget_in_tens(deviations: [F64], error: F64) -> Int {
+  claim if succeeds { result % 10 == 0 and result >= 10 * deviations.size }
+
+  paulis.budget_for_error_in_batches(deviations, error, 10)
+}
+
 fn conflict_counts(observable: Observable) -> List<Size> {
   claim result.size == observable.terms.size
 
@@ -67,4 +85,7 @@ fn main() {
     [Outcome { bits: "01", count: 1 }],
   ]
   Console.print("{frugal.runs} {second_round(frugal, seen, 0.25)}")
+
+  budget = budget_in_tens([1.5, 1.0], 0.25)
+  Console.print("{plan_in_tens(terms, budget, false).runs} {plan_in_tens(terms, 20, true).runs}")
 }
