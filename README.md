@@ -176,8 +176,10 @@ For the first row, run `stet build bench/main.stet -o tmp/bench && tmp/bench 100
 
 A frugal plan of a mixed sum colors it twice, and takes about half as long again for those sums. An estimate uses one core. Each outcome that's listed takes about 100 ns, and a few more for each term in its group, whatever its count is.
 
+A budget for an error in batches may try dividing several budgets. That takes about 0.2 ms for 300 groups, and 0.1 s for 100,000.
+
 ## How sure it is
-The proofs are of the tuned code itself, for every input, and no answer is checked at run time. The claims are in paulis.stet, src/observable.stet and src/conflicts.stet, in the words of src/terms.stet, src/rules.stet, src/runs.stet, src/outcomes.stet, src/estimates.stet and src/budgets.stet. The lemmas are in src/proofs/.
+The proofs are of the tuned code itself, for every input, and no answer is checked at run time. The claims are in paulis.stet, src/observable.stet and src/conflicts.stet, in the words of src/terms.stet, src/rules.stet, src/runs.stet, src/batches.stet, src/outcomes.stet, src/estimates.stet and src/budgets.stet. The lemmas are in src/proofs/.
 
 **Proved,** for calls that return:
 - **Combining.** No two combined terms have the same letters, none has a weight of zero, and they're in the order in which they first appeared. Each was given, and its weight is the sum of just the weights that it was given with. A term is only dropped if that sum is zero.
@@ -192,6 +194,8 @@ The proofs are of the tuned code itself, for every input, and no answer is check
 - **Pooling.** Two estimates from equally many runs of each outcome are identical, with their deviations and errors, however the outcomes were ordered or split.
 - **Refused outcomes.** The wrong number of lists is always refused. Otherwise a list with a fault always is, and the error names the first such group and its fault. Lists with none are only refused as `too_large`.
 - **Budgets for an error.** `divide_runs` accepts one, with the same deviations. A bad error is always refused, and then the first bad deviation. Other input is only refused as `too_large`.
+- **Batches.** Every group's runs are a whole number of batches, and at least one. They add up to the budget, and each group gets as many batches as it would get runs from a budget of that many. A plan has the same terms and groups whatever the batch size. A budget is only refused if it can't be spent that way, or if a weight or the batch size is bad. A size of 1 changes no answer.
+- **Budgets in batches.** `divide_runs_in_batches` accepts one, with the same deviations and batch size. It's never under the usual budget, and is at most a batch for each group past the next whole number of batches.
 
 **Proved to end, and not to panic:** `groups()`, `frugal_groups()`, `conflicts()`, and the graph's `has`, `neighbors` and `counts`, if they're given terms' indexes. The one panic that's allowed is the size limit in src/limits.stet. That smaller sums never trip it is only tested.
 
@@ -204,3 +208,5 @@ The proofs are of the tuned code itself, for every input, and no answer is check
 **Only tested:** that combining and dividing runs end without a panic, exactly which sums are `too_heavy`, that combined weights and groups' weights are always finite, which group a `bad_weight` names, that the heaviest group comes first, how ties are broken, and that the order of the terms makes no difference. It's proved that the coloring gives each term the earliest group that it fits. But that the terms with the most conflicts choose first, and exactly when a sum is grouped afresh, are only tested. Nothing is proved about how few groups a mixed sum gets.
 
 For measuring to an error, these are only tested: that the largest terms choose first, that their groups are used just when they save over a part in a billion, that estimates and budgets end without a panic, exactly which answers are `too_large`, and that the outcomes' order doesn't change a refusal.
+
+For batches, these are only tested: that a budget gives at most its error, that it only goes past the next whole number of batches when that wouldn't do, the full order of the refusals, that a size of 1 changes none of them, and that the calls end without a panic.
