@@ -179,34 +179,31 @@ A frugal plan of a mixed sum colors it twice, and takes about half as long again
 A budget for an error in batches may try dividing several budgets. That takes about 0.2 ms for 300 groups, and 0.1 s for 100,000.
 
 ## How sure it is
-The proofs are of the tuned code itself, for every input, and no answer is checked at run time. The claims are in paulis.stet, src/observable.stet and src/conflicts.stet, in the words of src/terms.stet, src/rules.stet, src/runs.stet, src/batches.stet, src/outcomes.stet, src/estimates.stet and src/budgets.stet. The lemmas are in src/proofs/.
+The proofs are of the tuned code itself, for every input, and no answer is checked at run time. The claims are in paulis.stet, src/observable.stet and src/conflicts.stet, and the lemmas are in src/proofs/. The proofs assume that Stet's compiler and libraries are right, that a parallel loop gives a plain loop's result, and that memory doesn't run out.
 
-**Proved,** for calls that return:
-- **Combining.** No two combined terms have the same letters, none has a weight of zero, and they're in the order in which they first appeared. Each was given, and its weight is the sum of just the weights that it was given with. A term is only dropped if that sum is zero.
-- **Refused terms.** A list with a bad term is always refused, and the error names the first one and a fault that it has. A list with none is only refused as `too_heavy`, and then only if some term's total isn't under 1e280 in size.
+**Proved,** for every call that ends with an answer or a refusal:
+- **Combining.** No two combined terms have the same letters, none has a weight of zero, and they're in the order in which they first appeared. Each is one of your terms, with the sum of the weights that you gave it. A term is only dropped if that sum is zero.
+- **Refused terms.** A list with a bad term is always refused, and the error names the first one and a fault that it has. A list of good terms can only be refused as `too_heavy`, and only if some term's total reaches 1e280 in size.
 - **Conflicts.** `has`, `neighbors` and `counts` each give exactly what a letter-by-letter check of the combined terms does.
-- **Groups.** Each combined term is in exactly one group, and no group is empty. A group's terms are all compatible, and its setting has every letter that they need and no other. An ordinary group's weight is the sum of their weights without signs, leaving out the all-I term.
-- **Few groups.** An unmixed sum gets no more groups than the number of letters from X, Y and Z that it uses, or one if it's a constant alone.
+- **Groups.** In either kind of plan, each combined term is in exactly one group, and no group is empty. A group's terms are all compatible, and its setting has every letter that they need and no other.
+- **Groups' weights.** An ordinary group's weight is the sum of its terms' weights without signs, and a frugal group's is their spread. Both leave out the all-I term.
+- **Few groups.** In either kind of plan, an unmixed sum gets no more groups than the number of letters from X, Y and Z that it uses, or one if it's a constant alone. Nothing is proved about how few a mixed sum gets.
 - **Changing the weights.** If two sums have the same combined terms in the same order, whatever their weights, then the same terms share an ordinary group, with the same setting.
+- **Frugal plans.** A frugal plan has the ordinary groups, unless the sum is mixed and the groups that it has instead have a lower total spread.
 - **Runs.** They add up to the budget exactly, with at least one for each group, and a heavier group never gets fewer. A budget is only refused if it can't be spent that way, or if a weight is negative or not finite.
-- **Frugal plans.** The rules above hold for them too, except where they say "ordinary". A frugal group's weight is the spread of just its own terms, leaving out the all-I term. The groups are the ordinary ones, unless the sum is mixed and their total spread is lower.
-- **Estimates.** Every combined term counts exactly once, as its weight times its mean sign in its own group's runs. Those signs are what a letter-by-letter count gives.
-- **Pooling.** Two estimates from equally many runs of each outcome are identical, with their deviations and errors, however the outcomes were ordered or split.
-- **Refused outcomes.** The wrong number of lists is always refused. Otherwise a list with a fault always is, and the error names the first such group and its fault. Lists with none are only refused as `too_large`.
-- **Budgets for an error.** `divide_runs` accepts one, with the same deviations. A bad error is always refused, and then the first bad deviation. Other input is only refused as `too_large`.
-- **Batches.** Every group's runs are a whole number of batches, and at least one. They add up to the budget, and each group gets as many batches as it would get runs from a budget of that many. A plan has the same terms and groups whatever the batch size. A budget is only refused if it can't be spent that way, or if a weight or the batch size is bad. A size of 1 changes no answer.
-- **Budgets in batches.** `divide_runs_in_batches` accepts one, with the same deviations and batch size. It's never under the usual budget, and is at most a batch for each group past the next whole number of batches.
+- **Batches.** The same holds in batches, and every group's runs are a whole number of them, and at least one. A batch size under 1 is refused. A plan has the same terms and groups whatever the size, and a size of 1 changes no answer. `divide_runs_in_batches` divides batches just as `divide_runs` divides runs. That plans do so too is only tested.
+- **Estimates.** If your plan is as the package made it, every combined term counts exactly once, as its weight times its mean sign in its own group's runs. Those signs are what a letter-by-letter count gives. Nothing checks that you gave each group its own outcomes, and not another's.
+- **Pooling.** Reordering a group's outcomes, or splitting a count between repeats, changes no estimate, deviation or error.
+- **Refused outcomes.** The wrong number of lists is always refused. Otherwise a list with a fault always is, and the error names the first such group and its fault.
+- **Budgets for an error.** You can always divide one by the same deviations, with the same batch size if it has one. **That it then gives your error is only tested,** up to 2^62 runs. In batches it's never under the usual budget, and is at most a batch for each group past the next whole number of batches. A bad wanted error is always refused, and then the first bad deviation.
 
-**Proved to end, and not to panic:** `groups()`, `frugal_groups()`, `conflicts()`, and the graph's `has`, `neighbors` and `counts`, if they're given terms' indexes. The one panic that's allowed is the size limit in src/limits.stet. That smaller sums never trip it is only tested.
+**Proved to end, and not to panic:** `groups()`, `frugal_groups()` and `conflicts()`, and the graph's `has`, `neighbors` and `counts` if they're given terms' indexes. The one panic that's allowed is the size limit in src/limits.stet, and it's only tested that smaller sums never trip it. For every other call, `plan` included, ending without a panic is only tested.
 
-**Where the proofs stop:**
-- **Adding floats.** In the claims, a "sum" is what the method in src/totals.stet gives for a list of numbers. So it's proved which weights go into each sum, and that a weight which is given once isn't changed. That the method gives the exact sum, rounded once, is only tested, against `math.exact_sum`.
-- **Proportion.** That the runs are in proportion to the weights is only tested. One step is proved: given whole-number shares, each group gets its quota to within one run. The shares keep 62 bits of the heaviest weight, and drop anything smaller.
-- **Accuracy.** The formulas for spreads, deviations, errors and budgets are only tested, as is how far rounding moves them or the estimate. The tests compare them with versions that use exact whole numbers. That a budget gives at most its error is also only tested, up to 2^62 runs.
-- They assume that Stet's compiler and libraries are right, that a parallel loop gives a plain loop's result, and that memory doesn't run out.
-
-**Only tested:** that combining and dividing runs end without a panic, exactly which sums are `too_heavy`, that combined weights and groups' weights are always finite, which group a `bad_weight` names, that the heaviest group comes first, how ties are broken, and that the order of the terms makes no difference. It's proved that the coloring gives each term the earliest group that it fits. But that the terms with the most conflicts choose first, and exactly when a sum is grouped afresh, are only tested. Nothing is proved about how few groups a mixed sum gets.
-
-For measuring to an error, these are only tested: that the largest terms choose first, that their groups are used just when they save over a part in a billion, that estimates and budgets end without a panic, exactly which answers are `too_large`, and that the outcomes' order doesn't change a refusal.
-
-For batches, these are only tested: that a budget gives at most its error, that it only goes past the next whole number of batches when that wouldn't do, the full order of the refusals, that a size of 1 changes none of them, and that the calls end without a panic.
+**Only tested:**
+- **Arithmetic with floats.** It's proved which weights go into each sum or spread above, but not that the number comes out right. That goes for deviations, errors and budgets too, and for how far rounding moves them or the estimate. Tests compare them all with exact versions. They also check that a sum is rounded only once, and that combined weights and groups' weights are finite.
+- **Proportion.** That the runs are in proportion to the weights. One step is proved: once the weights are cut to whole numbers of up to 62 bits, each group gets its share of the spare runs to within one.
+- **What's too large.** It's proved that an estimate or a budget for an error can only refuse good input as `too_large`. That it does so only when the answer won't fit is tested, and so is exactly which sums are `too_heavy`.
+- **Which groups are formed.** It's proved that each term joins the earliest group that it fits. The order in which terms choose is only tested, as is exactly when a sum is grouped afresh, and that a frugal plan takes other groups just when they save over a part in a billion.
+- **Order.** That the heaviest group comes first, how ties are broken, and that the order of your terms changes only their indexes.
+- **Which refusal you get.** Which group a `bad_weight` names, the full order of refusals in batches, and that neither a batch size of 1 nor the outcomes' order changes a refusal.
+- **Extra batches.** That a budget for an error only goes past the next whole number of batches when that wouldn't do.
