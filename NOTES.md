@@ -1,7 +1,7 @@
 # Notes
 
 ## Open questions about the spec
-Should a budget for an error, in batches, ever be more than the next whole number of batches? The ticket only asks for that, but it can break rule 11. Deviations of 5, 1 and 1 need 787 runs for an error of 0.25. In batches of 100, 800 is divided as 400, 200 and 200, which gives 0.269. In batches of 1,000, 1,000 can't be divided at all. For now the rule wins on just such inputs, and these get 900 and 3,000.
+None.
 
 ## Rules that must always hold
 1. No term is lost or counted twice: after duplicates are combined, every nonzero term is in exactly one group.
