@@ -293,6 +293,19 @@ test "a plan in batches refuses bad terms, then the batch size, and then the bud
   expect either_in_batches(given, 1050, 100, is_frugal) fails BatchError.not_whole
 }
 
+test "a budget that's too small is told whether each group needs a run or a batch" {
+  (budget, size, reason) = each(
+    (150, 100, "the budget has to be at least 200, so that each group has a batch"),
+    (1, 1, "the budget has to be at least 2, so that each group has a run"),
+  )
+  (given, is_frugal) = (two_groups(), each(false, true))
+  expect (("{either_in_batches(given, budget, size, is_frugal)}") catch e { "{e}" }) == reason
+  expect (("{divide_runs_in_batches([3.0, 1.0], budget, size)}") catch e { "{e}" }) == reason
+  if size == 1 {
+    expect (("{either_plan(given, budget, is_frugal)}") catch e { "{e}" }) == reason
+  }
+}
+
 test "a batch size changes only a plan's runs, and a size of 1 changes nothing" (
   seed: u64,
   count: Count,
