@@ -210,7 +210,7 @@ pub fn divide_runs_in_batches(weights: [F64], budget: Int, batch_size: Int) -> L
 
   claim if fails BatchError(reason) { batches.is_reason(reason, weights.size, budget, batch_size) }
   claim if fails BudgetError(:too_few_runs(needed)) {
-    budget < needed and needed == weights.size * batch_size
+    batch_size == 1 and budget < needed and needed == weights.size
   }
 
   batches.divide(weights, budget, batch_size)

@@ -49,7 +49,7 @@ pub fn divide(weights: [F64], budget: Int, batch_size: Int) -> List<Int>
 
   claim if fails BatchError(reason) { is_reason(reason, weights.size, budget, batch_size) }
   claim if fails BudgetError(:too_few_runs(needed)) {
-    budget < needed and needed == weights.size * batch_size
+    batch_size == 1 and budget < needed and needed == weights.size
   }
 
   check_size(batch_size)

@@ -35,6 +35,21 @@ test "it's told so however many they are, unless they're too many to hold" {
   expect divide([3.0, 1.0], 10.pow(18), 1 << 62) fails BatchError.too_large
 }
 
+type GroupCount = Int where 0 <= it <= 5
+type BatchSize = Int where 1 <= it <= 1 << 60
+
+test "a budget that's too small is told the least that works, and what each group needs" (
+  count: GroupCount,
+  size: BatchSize,
+  short: u32,
+) {
+  (weights, least) = (List.filled(count, 1.0), count * size)
+  share = if size == 1 { "run" } else { "batch" }
+  expect divide(weights, least, size) == List.filled(count, size)
+  expect (("{divide(weights, least - 1 - short, size)}") catch e { "{e}" })
+    == "the budget has to be at least {least}, so that each group has a {share}"
+}
+
 test "a budget that isn't whole batches is refused last" {
   expect divide([], each(5, 10), 10) fails BudgetError.nothing_to_measure
   expect divide([3.0, 1.0], each(21, 29, Int.max_value()), 10) fails BatchError.not_whole
