@@ -145,9 +145,10 @@ The second, of 5000 runs: [3500, 1500]
 
 - Each group gets one batch, and the other batches are divided just as runs are. The terms and the groups don't depend on the batch size, and a size of 1 changes no answer or refusal. An estimate's counts needn't be whole batches.
 - A budget for an error is the usual one, raised to a whole number of batches. **It's raised further if that would leave a group with no batch, or miss the error,** by at most a batch for each group. Deviations of 5, 1 and 1 need 787 runs for an error of 0.25, but 900 in batches of 100, since 800 would give 0.269.
-- These calls keep the usual refusals, and `too_few_runs` gives the runs that a batch for each group takes. They can also fail with a `BatchError`:
+- These calls keep the usual refusals, and can also fail with a `BatchError`:
   - `bad_size` refuses a batch size under 1. Only bad terms come before it.
-  - `needs_huge_budget(needed)` takes the place of `too_few_runs` past 2^56 runs, which is the most that its `Size` holds, and `too_large` does past 2^63 - 1.
+  - `needs_larger_budget(needed)` takes the place of `too_few_runs` if the batch size is above 1, and gives the runs that a batch for each group takes.
+  - `needs_huge_budget(needed)` takes its place in turn past 2^56 runs, which is the most that its `Size` holds, and `too_large` does past 2^63 - 1.
   - `not_whole` refuses a budget that isn't a whole number of batches, and comes last.
 
 ## Speed

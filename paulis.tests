@@ -286,9 +286,7 @@ test "a plan in batches refuses bad terms, then the batch size, and then the bud
   (given, is_frugal) = (two_groups(), each(false, true))
   expect either_in_batches([term("ZW", 1.0)], 1000, 0, is_frugal) fails TermError.bad_letter(0, 1)
   expect either_in_batches(given, each(1, 1000), each(0, -100), is_frugal) fails BatchError.bad_size
-  expect either_in_batches(given, each(100, 150), 100, is_frugal) fails BudgetError.too_few_runs(
-    200
-  )
+  expect either_in_batches(given, each(100, 150), 100, is_frugal) fails :needs_larger_budget(200)
   expect either_in_batches([], 1050, 100, is_frugal) fails BudgetError.nothing_to_measure
   expect either_in_batches(given, 1050, 100, is_frugal) fails BatchError.not_whole
 }

@@ -3,19 +3,28 @@
 import ./runs { BudgetError }
 
 // Callers that give no batch size rely on a `BudgetError`'s cases and on their ranges, so these are
-// kept apart. `needs_huge_budget` is `too_few_runs` for a number of runs that isn't a `Size`.
-pub type BatchError = bad_size | needs_huge_budget(needed: Int) | too_large | not_whole
+// kept apart. `needed` is the runs that a batch for each group takes. A huge one isn't a `Size`.
+pub type BatchError =
+  | bad_size
+  | needs_larger_budget(needed: Size)
+  | needs_huge_budget(needed: Int)
+  | too_large
+  | not_whole
 
 BatchError is Shown {
   fn text(self) -> Text {
     match self {
       :bad_size => "the batch size has to be at least 1"
-      :needs_huge_budget(needed) =>
-        "the budget has to be at least {needed}, so that each group has a batch"
+      :needs_larger_budget(needed) => asking_for(needed)
+      :needs_huge_budget(needed) => asking_for(needed)
       :too_large => "a batch for each group takes more runs than a budget can hold"
       :not_whole => "the budget has to be a whole number of batches"
     }
   }
+}
+
+fn asking_for(needed: Int) -> Text {
+  "the budget has to be at least {needed}, so that each group has a batch"
 }
 
 pub spec fn can_divide(weights: [F64], budget: Int, batch_size: Int) -> Bool {
@@ -32,6 +41,7 @@ pub spec fn is_reason(reason: BatchError, group_count: Int, budget: Int, batch_s
   least = group_count * batch_size
   match reason {
     :bad_size => batch_size < 1
+    :needs_larger_budget(needed) => batch_size > 1 and budget < needed and needed == least
     :needs_huge_budget(needed) => budget < needed and needed == least and needed > 1 << 56
     :too_large => least > Int.max_value()
     :not_whole => batch_size >= 1 and 0 < least <= budget and budget % batch_size != 0
@@ -56,7 +66,9 @@ pub fn divide(weights: [F64], budget: Int, batch_size: Int) -> List<Int>
   runs.check_weights(weights)
   needed = weights.size.checked_mul(batch_size) else fail BatchError.too_large
   if budget < needed {
-    fail BudgetError.too_few_runs(Size.of(needed) else fail BatchError.needs_huge_budget(needed))
+    if batch_size == 1 { fail BudgetError.too_few_runs(weights.size) }
+    least = Size.of(needed) else fail BatchError.needs_huge_budget(needed)
+    fail BatchError.needs_larger_budget(least)
   }
 
   if weights.is_empty() and budget > 0 { fail BudgetError.nothing_to_measure }

@@ -22,12 +22,13 @@ test "a batch size under 1 is refused first, and then a bad weight" {
 
 test "a budget that's too small is told the runs that a batch for each group takes" {
   budget = each(19, 10, 0, -5, Int.min_value())
-  expect divide([3.0, 1.0], budget, 10) fails BudgetError.too_few_runs(20)
-  expect divide([], each(-1, -10), 10) fails BudgetError.too_few_runs(0)
+  expect divide([3.0, 1.0], budget, 10) fails BatchError.needs_larger_budget(20)
+  expect divide([], each(-1, -10), 10) fails BatchError.needs_larger_budget(0)
+  expect divide([3.0, 1.0], 1, 1) fails BudgetError.too_few_runs(2)
 }
 
 test "it's told so however many they are, unless they're too many to hold" {
-  expect divide([1.0], 5, 1 << 56) fails BudgetError.too_few_runs(72_057_594_037_927_936)
+  expect divide([1.0], 5, 1 << 56) fails BatchError.needs_larger_budget(72_057_594_037_927_936)
   expect divide([1.0], 5, (1 << 56) + 1) fails BatchError.needs_huge_budget(72_057_594_037_927_937)
   expect divide([1.0], 5, Int.max_value()) fails BatchError.needs_huge_budget(
     9_223_372_036_854_775_807
