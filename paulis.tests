@@ -434,3 +434,17 @@ test "a small term still counts among large ones that cancel" {
   made = plan([term("ZI", 1e200), term("IZ", 1e-200), term("XI", 1e200)], 2)
   expect estimate(made, [counted([("01", 3)]), counted([("11", 5)])]).value == -1e-200
 }
+
+// Its groups are ZZ [0, 1] and XX [2, 3], whose weight doesn't show the constant.
+fn light_plan() -> Plan {
+  plan([term("ZI", 4.0), term("IZ", -3.0), term("XX", 0.001), term("II", 7.0)], 100)
+}
+
+fn only(bits: Str) -> List<Outcome> { counted([(bits, 1000)]) }
+
+test "a plan whose light group was removed is refused, and doesn't lose its constant" {
+  var made = light_plan()
+  expect estimate(made, [only("00"), only("00")]).value == 8.001
+  made.groups.truncate(1)
+  expect estimate(made, [only("00")]) fails _
+}
