@@ -232,7 +232,8 @@ pub fn estimate(measured: Plan, seen: [List<Outcome>]) -> Estimate fails Estimat
     estimates.are_usable(seen, measured.groups) and result.deviations.size == measured.groups.size
   }
 
-  claim if succeeds and rules.is_grouping(measured.groups, measured.terms) {
+  claim if succeeds { rules.is_grouping(measured.groups, measured.terms) }
+  claim if succeeds {
     estimates.counts_each_once(result.value, measured.terms, measured.groups, seen)
   }
 

@@ -93,10 +93,8 @@ pub fn of(terms: [Term], groups: [Group], seen: [List<Outcome>]) -> Estimate fai
     are_usable(seen, groups) and result.deviations.size == groups.size
   }
 
-  claim if succeeds and rules.holds_each_once(groups, terms.size) {
-    counts_each_once(result.value, terms, groups, seen)
-  }
-
+  claim if succeeds { rules.is_grouping(groups, terms) }
+  claim if succeeds { counts_each_once(result.value, terms, groups, seen) }
   claim if fails error { is_reason(error, groups, seen) }
 
   if refusal(groups, seen) is some(reason) { fail reason }
