@@ -15,7 +15,7 @@ None.
 9. If I change my weights and the same combined terms remain, the same terms share a group, with the same setting. Only the groups' order, weights and runs can change. This is the one rule that a frugal plan doesn't keep.
 10. A frugal plan's total spread is never above that of the ordinary plan's groups.
 11. A budget for an error, divided by the same deviations and with the same batch size if it has one, gives at most that error, apart from rounding.
-12. Every combined term counts exactly once in an estimate.
+12. Whatever plan I give, an estimate counts each of its terms exactly once, in a setting that measures it, or refuses.
 13. Reordering a group's outcomes, or splitting a count between repeats, changes no answer at all.
 14. With a batch size, every group's runs are a whole number of batches, and at least one.
 15. A batch size of 1 gives exactly the answers and refusals that I get without one.
@@ -39,7 +39,7 @@ None.
 - If a group's outcomes have several faults, the one that's named is the first of: a malformed outcome, a negative count, no runs, too many runs. The outcome isn't named, so their order can't change a refusal. Any group's fault comes before an answer that's too large.
 - Each group may have up to 2^63 - 1 runs, whatever the others have.
 - An outcome needs a 0 or 1 even where the setting is I, though it makes no difference there.
-- An estimate trusts its plan, and doesn't read its groups' weights or its runs. A plan that was built or changed by hand is the caller's to get right: a term that's in no group adds nothing, and a bad index, width or weight may panic.
+- An estimate doesn't read its plan's runs or its groups' weights. It trusts the terms' weights, and one that isn't finite may panic. A hand-made group may have no terms, and still needs its list of outcomes.
 - Floats under about 1e-308 have fewer digits, so spreads and other answers that small do too. A frugal plan compares the spreads as they're rounded.
 - Asking the conflict graph about an index that isn't a term's is the caller's bug, and panics.
 - Grouping, or asking for the conflict graph, panics past about 4 billion combined terms or spans, or a width of about 1.4 billion, since it numbers things in 32 bits. Memory is likely to run out first: even two terms take about 300 MB at a width of a million.

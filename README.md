@@ -112,7 +112,8 @@ The true sum here is 10. **The error is itself estimated, and covers only sampli
 - A group's *deviation* is √((the sum of its runs' squared differences from its mean + spread²) / runs). The spread keeps a few runs that happen to agree from looking certain. The *error* is the square root of the sum of each group's deviation² / runs.
 - A budget is (the deviations' total / error)², rounded up, plus the number of groups. Rounding may move it by one run or a part in a billion.
 - Spreads, deviations and errors are right to nine digits, and the estimate to a trillionth of the weights' total without signs, unless they're so small (under about 1e-308) that a float has too few digits. Weights near 1e200 or 1e-200 work, and a huge constant doesn't blur a deviation.
-- An `EstimateError` refuses the wrong number of lists, or else names the first group with a malformed outcome, a negative count, no runs or over 2^63 - 1 of them. A `TargetError` refuses a wanted error that isn't positive and finite, and then the first deviation that's negative or not finite. Both refuse an answer that's `too_large` to hold.
+- You can edit a plan, or make your own. An estimate refuses it as `bad_group` for the first group that lists a term which doesn't exist, or which its setting can't measure, by width or by letter. Otherwise `not_listed_once` names the first term that isn't listed exactly once. To leave terms out, plan again without them.
+- An `EstimateError` refuses a faulty plan, then the wrong number of lists, and then the first group with a malformed outcome, a negative count, no runs or over 2^63 - 1 of them. A `TargetError` refuses a wanted error that isn't positive and finite, and then the first deviation that's negative or not finite. Both refuse an answer that's `too_large` to hold.
 
 ## Running in batches
 If your device runs a setting in batches of a fixed size, add `_in_batches` to a call's name, and give the batch size last. The budget and the answers are still counted in runs.
@@ -193,9 +194,9 @@ The proofs are of the tuned code itself, for every input, and no answer is check
 - **Frugal plans.** A frugal plan has the ordinary groups, unless the sum is mixed and the groups that it has instead have a lower total spread.
 - **Runs.** They add up to the budget exactly, with at least one for each group, and a heavier group never gets fewer. A budget is only refused if it can't be spent that way, or if a weight is negative or not finite.
 - **Batches.** The same holds in batches, and every group's runs are a whole number of them, and at least one. A batch size under 1 is refused. A plan has the same terms and groups whatever the size, and a size of 1 changes no answer. `divide_runs_in_batches` divides batches just as `divide_runs` divides runs. That plans do so too is only tested.
-- **Estimates.** If your plan is as the package made it, every combined term counts exactly once, as its weight times its mean sign in its own group's runs. Those signs are what a letter-by-letter count gives. Nothing checks that you gave each group its own outcomes, and not another's.
+- **Estimates.** Whatever plan you give, an estimate counts each of its terms exactly once, as its weight times its mean sign in the runs of a group whose setting measures it. Those signs are what a letter-by-letter count gives. Nothing checks that you gave each group its own outcomes, and not another's.
 - **Pooling.** Reordering a group's outcomes, or splitting a count between repeats, changes no estimate, deviation or error.
-- **Refused outcomes.** The wrong number of lists is always refused. Otherwise a list with a fault always is, and the error names the first such group and its fault.
+- **Refused plans and outcomes.** A faulty plan is always refused, and the error names the first group at fault, or else the first term. Then the wrong number of lists is. Otherwise a list with a fault always is, and the error names the first such group and its fault.
 - **Budgets for an error.** You can always divide one by the same deviations, with the same batch size if it has one. **That it then gives your error is only tested,** up to 2^62 runs. In batches it's never under the usual budget, and is at most a batch for each group past the next whole number of batches. A bad wanted error is always refused, and then the first bad deviation.
 
 **Proved to end, and not to panic:** `groups()`, `frugal_groups()` and `conflicts()`, and the graph's `has`, `neighbors` and `counts` if they're given terms' indexes. The one panic that's allowed is the size limit in src/limits.stet, and it's only tested that smaller sums never trip it. For every other call, `plan` included, ending without a panic is only tested.

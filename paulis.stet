@@ -237,7 +237,9 @@ pub fn estimate(measured: Plan, seen: [List<Outcome>]) -> Estimate fails Estimat
     estimates.counts_each_once(result.value, measured.terms, measured.groups, seen)
   }
 
-  claim if fails error { estimates.is_reason(error, measured.groups, seen) }
+  claim if fails error {
+    estimates.is_reason(error, measured.terms, measured.groups, seen)
+  }
 
   estimates.of(measured.terms, measured.groups, seen)
 }

@@ -5,6 +5,7 @@ part proofs/estimates
 import math
 import ./grouping { Group }
 import ./outcomes { EstimateError, Outcome }
+import ./plans
 import ./rules
 import ./spreads
 import ./tallies { Tally }
@@ -25,15 +26,22 @@ pub spec fn are_usable(seen: [List<Outcome>], groups: [Group]) -> Bool {
     and every at, group in groups { outcomes.are_usable(seen[at], group.setting.size) }
 }
 
-// The number of lists is wrong, or the error names the first group with a fault, and that fault.
-// Only lists with no fault are refused as too large.
-pub spec fn is_reason(error: EstimateError, groups: [Group], seen: [List<Outcome>]) -> Bool {
+// A faulty plan comes first, then the wrong number of lists, and then the first group whose list
+// has a fault. Only lists with no fault are refused as too large.
+pub spec fn is_reason(
+  error: EstimateError,
+  terms: [Term],
+  groups: [Group],
+  seen: [List<Outcome>],
+) -> Bool {
+  is_sound = rules.is_grouping(groups, terms)
   match error {
+    :bad_group(_) | :not_listed_once(_) => plans.is_fault(error, terms, groups)
     :wrong_list_count(given, expected) =>
-      given == seen.size and expected == groups.size and given != expected
+      is_sound and given == seen.size and expected == groups.size and given != expected
     :bad_outcome(group) | :negative_count(group) | :no_runs(group) | :too_many_runs(group) =>
-      is_first_fault(error, groups, seen, group)
-    :too_large => are_usable(seen, groups)
+      is_sound and is_first_fault(error, groups, seen, group)
+    :too_large => is_sound and are_usable(seen, groups)
   }
 }
 
@@ -95,23 +103,24 @@ pub fn of(terms: [Term], groups: [Group], seen: [List<Outcome>]) -> Estimate fai
 
   claim if succeeds { rules.is_grouping(groups, terms) }
   claim if succeeds { counts_each_once(result.value, terms, groups, seen) }
-  claim if fails error { is_reason(error, groups, seen) }
+  claim if fails error { is_reason(error, terms, groups, seen) }
 
-  if refusal(groups, seen) is some(reason) { fail reason }
+  if refusal(terms, groups, seen) is some(reason) { fail reason }
 
-  proof if rules.holds_each_once(groups, terms.size) { once_means_apart(groups, terms.size) }
+  proof once_means_apart(groups, terms.size)
   made = from_tallies(terms, groups, tally_all(terms, groups, seen))
   if not made.is_finite() { fail :too_large }
   made
 }
 
-fn refusal(groups: [Group], seen: [List<Outcome>]) -> EstimateError? {
+fn refusal(terms: [Term], groups: [Group], seen: [List<Outcome>]) -> EstimateError? {
   claim if result is some(reason) {
-    reason is not :too_large and is_reason(reason, groups, seen)
+    reason is not :too_large and is_reason(reason, terms, groups, seen)
   } else {
-    are_usable(seen, groups)
+    rules.is_grouping(groups, terms) and are_usable(seen, groups)
   }
 
+  if plans.fault_in(terms, groups) is some(fault) { return fault }
   if seen.size != groups.size { return :wrong_list_count(seen.size, groups.size) }
   for at, group in groups {
     if outcomes.fault_in(seen[at], group.setting.size, at) is some(fault) { return fault }

@@ -26,6 +26,8 @@ pub spec fn total(outcomes: [Outcome], value: fn([u8]) -> Int) -> Int {
 // A group with several faults is refused for the first that's listed here, and no outcome is named.
 // So the order of the outcomes can't change a refusal.
 pub type EstimateError =
+  | bad_group(group: Size)
+  | not_listed_once(term: Size)
   | wrong_list_count(given: Size, expected: Size)
   | bad_outcome(group: Size)
   | negative_count(group: Size)
@@ -36,6 +38,9 @@ pub type EstimateError =
 EstimateError is Shown {
   fn text(self) -> Text {
     match self {
+      :bad_group(group) =>
+        "group {group} lists a term that doesn't exist, or that its setting can't measure"
+      :not_listed_once(term) => "the plan's groups don't list term {term} exactly once"
       :wrong_list_count(given, expected) =>
         "the plan needs {expected.with_noun("list", "lists")} of outcomes, but was given {given}"
       :bad_outcome(group) => "an outcome of group {group} isn't one 0 or 1 for each position"
@@ -70,7 +75,7 @@ pub spec fn is_fault(error: EstimateError, outcomes: [Outcome], width: Int, grou
     :no_runs(named) => named == group and are_countable(outcomes, width) and runs_in(outcomes) == 0
     :too_many_runs(named) =>
       named == group and are_countable(outcomes, width) and runs_in(outcomes) >= 1 << 63
-    :wrong_list_count(_, _) | :too_large => false
+    else => false
   }
 }
 
