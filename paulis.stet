@@ -9,6 +9,7 @@ import ./src/budgets
 import ./src/conflicts
 import ./src/estimates
 import ./src/grouping
+import ./src/labels
 import ./src/observable
 import ./src/outcomes
 import ./src/runs
@@ -23,6 +24,7 @@ pub type BudgetError = runs.BudgetError
 pub type BatchError = batches.BatchError
 pub type TargetError = budgets.TargetError
 pub type Outcome = outcomes.Outcome
+pub type Labelled = labels.Labelled
 pub type Estimate = estimates.Estimate
 pub type EstimateError = outcomes.EstimateError
 
@@ -242,6 +244,13 @@ pub fn estimate(measured: Plan, seen: [List<Outcome>]) -> Estimate fails Estimat
   }
 
   estimates.of(measured.terms, measured.groups, seen)
+}
+
+// Like `estimate`, but the lists may come in any order. Each goes to the group with exactly its
+// setting, and groups that share a setting take its lists in order. Answers and refusals follow the
+// plan's order of groups.
+pub fn estimate_labelled(measured: Plan, lists: [Labelled]) -> Estimate fails EstimateError {
+  estimate(measured, lists.map(list => list.outcomes))
 }
 
 // Reordering outcomes, or splitting a count between repeats, changes no answer at all.

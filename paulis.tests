@@ -485,3 +485,21 @@ test "an edited plan that measures each term once still gives its estimate" {
     expect estimate(made, made.groups.map(_ => only("00"))).value == 8.001
   }
 }
+
+fn labelled(setting: Str, seen: [Outcome]) -> Labelled { Labelled { setting, outcomes: seen } }
+
+// The group X comes first if its weight is over 2.
+fn z_and_x(x_weight: F64) -> Plan { plan([term("Z", 2.0), term("X", x_weight)], 100) }
+
+test "labelled lists go to their own groups, in either order and whatever the weights are" {
+  var lists = [labelled("Z", only("0")), labelled("X", counted([("0", 500), ("1", 500)]))]
+  expect estimate(z_and_x(3.0), lists.map(list => list.outcomes)).value == 3.0
+  if each(false, true) { lists.reverse() }
+
+  light = estimate_labelled(z_and_x(1.0), lists)
+  expect light.value == 2.0 and light.error.is_near(0.03170173, 5e-9)
+
+  heavy = estimate_labelled(z_and_x(3.0), lists)
+  expect heavy.value == 2.0 and heavy.error.is_near(0.09493682, 5e-9)
+  expect heavy.deviations[0].is_near(3.0015, 5e-7) and heavy.deviations[1].is_near(0.06324555, 5e-9)
+}
