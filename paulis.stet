@@ -250,6 +250,17 @@ pub fn estimate(measured: Plan, seen: [List<Outcome>]) -> Estimate fails Estimat
 // setting, and groups that share a setting take its lists in order. Answers and refusals follow the
 // plan's order of groups.
 pub fn estimate_labelled(measured: Plan, lists: [Labelled]) -> Estimate fails EstimateError {
+  spec seen = labels.in_plan_order(lists, measured.groups)
+
+  claim if succeeds { rules.is_grouping(measured.groups, measured.terms) }
+  claim if succeeds {
+    estimates.counts_each_once(result.value, measured.terms, measured.groups, seen)
+  }
+
+  claim if succeeds {
+    estimates.are_usable(seen, measured.groups) and result.deviations.size == measured.groups.size
+  }
+
   estimate(measured, lists.map(list => list.outcomes))
 }
 
