@@ -19,6 +19,7 @@ None.
 13. Reordering a group's outcomes, or splitting a count between repeats, changes no answer at all.
 14. With a batch size, every group's runs are a whole number of batches, and at least one.
 15. A batch size of 1 gives exactly the answers and refusals that I get without one.
+16. A labelled list only ever counts for a group with that setting.
 
 ## Other rules that a user would notice
 - Terms with the most conflicts choose first, and each joins the earliest group that it fits. Those with equally many go in alphabetical order (I, X, Y, Z, from the left), whatever their weights.

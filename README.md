@@ -36,7 +36,8 @@ demo/main.stet does the same for a hydrogen molecule: `stet build demo/main.stet
 | `divide_runs(weights, budget)` | Run counts for the groups' weights, or for weights of your own. |
 | `frugal_plan(terms, budget)` | A plan that usually reaches a wanted error in fewer runs. |
 | `observable.frugal_groups()` | That plan's groups, with no budget. |
-| `estimate(plan, outcomes)` | The sum's estimated `value`, the groups' `deviations` and the `error`, for either kind of plan. |
+| `estimate_labelled(plan, lists)` | The sum's estimated `value`, the groups' `deviations` and the `error`, for either kind of plan. Each list of outcomes is labelled with its setting. |
+| `estimate(plan, outcomes)` | The same from lists with no labels, which **have to be in the order of this plan's groups.** |
 | `budget_for_error(deviations, error)` | The budget that a wanted error takes. |
 | `plan_in_batches`, `frugal_plan_in_batches`, `divide_runs_in_batches`, `budget_for_error_in_batches` | The same in whole batches. Each takes a batch size as its last argument. |
 
@@ -54,7 +55,7 @@ If your own proofs rely on the package's claims, your first release proves those
 This is a whole experiment: a small first round, a budget from its deviations, a second round and the pooled estimate.
 
 ```stet
-import lab/paulis { Outcome, Term }
+import lab/paulis { Labelled, Outcome, Term }
 import random
 
 // This stands in for your device. Its qubits are all 0, so Z gives 0, and X or Y tosses a coin.
@@ -76,25 +77,26 @@ fn main() {
     Term { letters: "XZ", weight: 1.0 },
     Term { letters: "II", weight: 9.0 },
   ]
-  var rng = random.new(1), outcomes = List<List<Outcome>>()
+  var rng = random.new(1), lists = List<Labelled>()
 
   // A small first round shows how much each group varies.
   plan = paulis.frugal_plan(terms, 200)
   for index, group in plan.groups {
-    outcomes.push(measure(group.setting, plan.runs[index], edit rng))
+    outcomes = measure(group.setting, plan.runs[index], edit rng)
+    lists.push(Labelled { setting: group.setting, outcomes })
   }
 
-  first = paulis.estimate(plan, outcomes)
+  first = paulis.estimate_labelled(plan, lists)
   Console.print("After {plan.runs} runs: {first.value.to_fixed(3)} ± {first.error.to_fixed(3)}")
 
   // The second has the same groups. Its budget is divided by the deviations that it came from.
   budget = paulis.budget_for_error(first.deviations, 0.02)
   runs = paulis.divide_runs(first.deviations, budget)
-  for index, group in plan.groups {
-    outcomes[index] += measure(group.setting, runs[index], edit rng)
+  for index, edit list in lists {
+    list.outcomes += measure(list.setting, runs[index], edit rng)
   }
 
-  pooled = paulis.estimate(plan, outcomes)
+  pooled = paulis.estimate_labelled(plan, lists)
   Console.print("After {runs} more: {pooled.value.to_fixed(3)} ± {pooled.error.to_fixed(3)}")
 }
 ```
@@ -107,13 +109,15 @@ The true sum here is 10. **The error is itself estimated, and covers only sampli
 
 - A group's *spread* is the square root of the sum of its terms' squared weights, leaving out the all-I term. That's a frugal group's `weight`, so before any run you can give those weights to `budget_for_error`.
 - A frugal plan of an unmixed sum has the ordinary groups. For a mixed sum it also tries letting the largest terms choose first, and uses those groups if their total spread is lower by over a part in a billion. So its groups depend on the weights, and there may be more of them, each of which needs a run.
+- A `Labelled` list has a `setting` and its `outcomes`. Give one for each group, in any order. Each goes to the group with exactly that setting, and if a hand-made plan repeats a setting, those groups take its lists in order. Deviations and refusals follow the plan's order of groups.
+- **Lists with no labels go by position, and the wrong order gives a wrong answer with no warning.** New weights can reorder the groups. The plans for Z 2, X 1 and for Z 2, X 3 have the same settings in opposite orders, so giving the first's lists to the second can turn 2 into 3 ± 0.06. Use labels, above all if you save or reuse lists.
 - An `Outcome` has `bits`, a 0 or 1 for every position from the left, and a `count`. Counts needn't match the plan's runs, and repeats add up. Neither the outcomes' order nor how a count is split changes any answer.
 - A run's value is the sum of its group's terms' weights, each negated if the outcome has an odd number of 1s where that term isn't I. The estimate is the sum of the groups' mean values.
 - A group's *deviation* is √((the sum of its runs' squared differences from its mean + spread²) / runs). The spread keeps a few runs that happen to agree from looking certain. The *error* is the square root of the sum of each group's deviation² / runs.
 - A budget is (the deviations' total / error)², rounded up, plus the number of groups. Rounding may move it by one run or a part in a billion.
 - Spreads, deviations and errors are right to nine digits, and the estimate to a trillionth of the weights' total without signs, unless they're so small (under about 1e-308) that a float has too few digits. Weights near 1e200 or 1e-200 work, and a huge constant doesn't blur a deviation.
 - You can edit a plan, or make your own. An estimate refuses it as `bad_group` for the first group that lists a term which doesn't exist, or which its setting can't measure, by width or by letter. Otherwise `not_listed_once` names the first term that isn't listed exactly once. To leave terms out, plan again without them.
-- An `EstimateError` refuses a faulty plan, then the wrong number of lists, and then the first group with a malformed outcome, a negative count, no runs or over 2^63 - 1 of them. A `TargetError` refuses a wanted error that isn't positive and finite, and then the first deviation that's negative or not finite. Both refuse an answer that's `too_large` to hold.
+- An `EstimateError` refuses a faulty plan, then the wrong number of lists, then the first group that's left with no labelled list (`no_list`), and then the first group with a malformed outcome, a negative count, no runs or over 2^63 - 1 of them. A `TargetError` refuses a wanted error that isn't positive and finite, and then the first deviation that's negative or not finite. Both refuse an answer that's `too_large` to hold.
 
 ## Running in batches
 If your device runs a setting in batches of a fixed size, add `_in_batches` to a call's name, and give the batch size last. The budget and the answers are still counted in runs.
@@ -194,9 +198,10 @@ The proofs are of the tuned code itself, for every input, and no answer is check
 - **Frugal plans.** A frugal plan has the ordinary groups, unless the sum is mixed and the groups that it has instead have a lower total spread.
 - **Runs.** They add up to the budget exactly, with at least one for each group, and a heavier group never gets fewer. A budget is only refused if it can't be spent that way, or if a weight is negative or not finite.
 - **Batches.** The same holds in batches, and every group's runs are a whole number of them, and at least one. A batch size under 1 is refused. A plan has the same terms and groups whatever the size, and a size of 1 changes no answer. `divide_runs_in_batches` divides batches just as `divide_runs` divides runs. That plans do so too is only tested.
-- **Estimates.** Whatever plan you give, an estimate counts each of its terms exactly once, as its weight times its mean sign in the runs of a group whose setting measures it. Those signs are what a letter-by-letter count gives. Nothing checks that you gave each group its own outcomes, and not another's.
+- **Estimates.** Whatever plan you give, an estimate counts each of its terms exactly once, as its weight times its mean sign in the runs of a group whose setting measures it. Those signs are what a letter-by-letter count gives.
+- **Labels.** A labelled list only ever counts for a group with that setting, and groups that share one take its lists in order. The answers are those for the same lists with no labels, in the plan's order. Without labels, nothing checks that you gave each group its own outcomes.
 - **Pooling.** Reordering a group's outcomes, or splitting a count between repeats, changes no estimate, deviation or error.
-- **Refused plans and outcomes.** A faulty plan is always refused, and the error names the first group at fault, or else the first term. Then the wrong number of lists is. Otherwise a list with a fault always is, and the error names the first such group and its fault.
+- **Refused plans and outcomes.** A faulty plan is always refused, and the error names the first group at fault, or else the first term. Then the wrong number of lists is, and then the first group that's left with no labelled list. Otherwise a list with a fault always is, and the error names the first such group and its fault.
 - **Budgets for an error.** You can always divide one by the same deviations, with the same batch size if it has one. **That it then gives your error is only tested,** up to 2^62 runs. In batches it's never under the usual budget, and is at most a batch for each group past the next whole number of batches. A bad wanted error is always refused, and then the first bad deviation.
 
 **Proved to end, and not to panic:** `groups()`, `frugal_groups()` and `conflicts()`, and the graph's `has`, `neighbors` and `counts` if they're given terms' indexes. The one panic that's allowed is the size limit in src/limits.stet, and it's only tested that smaller sums never trip it. For every other call, `plan` included, ending without a panic is only tested.

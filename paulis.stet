@@ -229,6 +229,8 @@ pub proof fn batches_are_divided_as_runs(weights: [F64], budget: Int, batch_size
 
 // Estimates the sum from a list of outcomes for each of the plan's groups, in order. The counts
 // needn't match the plan's runs, and repeated outcomes add up, so rounds can be pooled.
+// Careful: new weights can reorder the groups, and lists in the wrong order give a wrong answer.
+// `estimate_labelled` rules that out.
 pub fn estimate(measured: Plan, seen: [List<Outcome>]) -> Estimate fails EstimateError {
   claim if succeeds {
     estimates.are_usable(seen, measured.groups) and result.deviations.size == measured.groups.size
@@ -261,7 +263,20 @@ pub fn estimate_labelled(measured: Plan, lists: [Labelled]) -> Estimate fails Es
     estimates.are_usable(seen, measured.groups) and result.deviations.size == measured.groups.size
   }
 
-  estimate(measured, lists.map(list => list.outcomes))
+  claim if succeeds { lists.size == measured.groups.size }
+  claim if fails error {
+    estimates.is_labelled_reason(error, measured.terms, measured.groups, lists)
+  }
+
+  estimates.of_labelled(measured.terms, measured.groups, lists)
+}
+
+// Labels only decide which list a group gets. Every answer is then the one that `estimate` gives.
+pub proof fn labels_only_order_the_lists(measured: Plan, lists: [Labelled], seen: [List<Outcome>]) {
+  require seen == labels.in_plan_order(lists, measured.groups)
+  claim if estimate_labelled(measured, lists) returns found {
+    if estimate(measured, seen) returns again { identical(again, found) }
+  }
 }
 
 // Reordering outcomes, or splitting a count between repeats, changes no answer at all.

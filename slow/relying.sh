@@ -13,4 +13,5 @@ grep '^Proved' "$report"
 [ "$output" = "[7, 5] [1, 1]
 [1] false
 [7, 5] [61, 41]
+[1.5, 1]
 [60, 50] [10, 10]" ]

@@ -4,6 +4,7 @@ part proofs/estimates
 
 import math
 import ./grouping { Group }
+import ./labels { Labelled }
 import ./outcomes { EstimateError, Outcome }
 import ./plans
 import ./rules
@@ -42,6 +43,27 @@ pub spec fn is_reason(
     :bad_outcome(group) | :negative_count(group) | :no_runs(group) | :too_many_runs(group) =>
       is_sound and is_first_fault(error, groups, seen, group)
     :too_large => is_sound and are_usable(seen, groups)
+    :no_list(_) => false
+  }
+}
+
+// With labels, the first group that's left with no list comes just after the wrong number of lists.
+pub spec fn is_labelled_reason(
+  error: EstimateError,
+  terms: [Term],
+  groups: [Group],
+  lists: [Labelled],
+) -> Bool {
+  is_sound = rules.is_grouping(groups, terms)
+  match error {
+    :bad_group(_) | :not_listed_once(_) => plans.is_fault(error, terms, groups)
+    :wrong_list_count(given, expected) =>
+      is_sound and given == lists.size and expected == groups.size and given != expected
+    :no_list(group) =>
+      is_sound and lists.size == groups.size and labels.is_first_without(lists, groups, group)
+    else => lists.size == groups.size
+      and labels.have_lists(lists, groups, groups.size)
+      and is_reason(error, terms, groups, labels.in_plan_order(lists, groups))
   }
 }
 
@@ -105,7 +127,41 @@ pub fn of(terms: [Term], groups: [Group], seen: [List<Outcome>]) -> Estimate fai
   claim if succeeds { counts_each_once(result.value, terms, groups, seen) }
   claim if fails error { is_reason(error, terms, groups, seen) }
 
-  if refusal(terms, groups, seen) is some(reason) { fail reason }
+  check_plan(terms, groups, seen.size)
+  from_lists(terms, groups, borrowed(seen))
+}
+
+fn borrowed(seen: [List<Outcome>]) -> List<[Outcome]> { seen.map(list => list[..]) }
+
+pub fn of_labelled(terms: [Term], groups: [Group], lists: [Labelled]) -> Estimate
+    fails EstimateError {
+  check_plan(terms, groups, lists.size)
+  from_lists(terms, groups, labels.assign(lists, groups))
+}
+
+// The plan has to be sound, and have a group for each list.
+fn check_plan(terms: [Term], groups: [Group], list_count: Size) fails EstimateError {
+  if plans.fault_in(terms, groups) is some(fault) { fail fault }
+  if list_count != groups.size { fail :wrong_list_count(list_count, groups.size) }
+}
+
+fn from_lists(terms: [Term], groups: [Group], seen: [[Outcome]]) -> Estimate fails EstimateError {
+  proved require rules.is_grouping(groups, terms), seen.size == groups.size
+  claim if succeeds {
+    are_usable(seen, groups) and result.deviations.size == groups.size
+  }
+
+  claim if succeeds { counts_each_once(result.value, terms, groups, seen) }
+  claim if succeeds {
+    tally_all(terms, groups, seen) returns _
+      and identical(result, from_tallies(terms, groups, tally_all(terms, groups, seen)))
+  }
+
+  claim if fails error { is_reason(error, terms, groups, seen) }
+
+  for at, group in groups {
+    if outcomes.fault_in(seen[at], group.setting.size, at) is some(fault) { fail fault }
+  }
 
   proof once_means_apart(groups, terms.size)
   made = from_tallies(terms, groups, tally_all(terms, groups, seen))
@@ -113,23 +169,7 @@ pub fn of(terms: [Term], groups: [Group], seen: [List<Outcome>]) -> Estimate fai
   made
 }
 
-fn refusal(terms: [Term], groups: [Group], seen: [List<Outcome>]) -> EstimateError? {
-  claim if result is some(reason) {
-    reason is not :too_large and is_reason(reason, terms, groups, seen)
-  } else {
-    rules.is_grouping(groups, terms) and are_usable(seen, groups)
-  }
-
-  if plans.fault_in(terms, groups) is some(fault) { return fault }
-  if seen.size != groups.size { return :wrong_list_count(seen.size, groups.size) }
-  for at, group in groups {
-    if outcomes.fault_in(seen[at], group.setting.size, at) is some(fault) { return fault }
-  }
-
-  none
-}
-
-fn tally_all(terms: [Term], groups: [Group], seen: [List<Outcome>]) -> List<Tally> {
+fn tally_all(terms: [Term], groups: [Group], seen: [[Outcome]]) -> List<Tally> {
   proved require are_usable(seen, groups)
   claim result.size == groups.size
     and every at, tally in result { tally.is_of(terms, groups[at].terms, seen[at]) }

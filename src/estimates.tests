@@ -72,3 +72,18 @@ test "if no outcome has a 1, the estimate is the sum of all the weights" (
   zeros = seen.map(list => list.map(outcome => Outcome { ..outcome, bits: "0".repeat(width) }))
   expect of(terms, groups, zeros).value == math.exact_sum(terms.map(term => term.weight))
 }
+
+test "labelled lists in any order give what they do in the plan's order" (
+  seed: u64,
+  count: Count,
+  width: Width,
+) {
+  Experiment { terms, groups, seen } = random_experiment(seed, count, width)
+  var rng = random.new(seed)
+  var lists = List.filled_by(groups.size, at => {
+    Labelled { setting: groups[at].setting, outcomes: seen[at] }
+  })
+
+  rng.shuffle(edit lists)
+  expect of_labelled(terms, groups, lists) == of(terms, groups, seen)
+}

@@ -29,6 +29,7 @@ pub type EstimateError =
   | bad_group(group: Size)
   | not_listed_once(term: Size)
   | wrong_list_count(given: Size, expected: Size)
+  | no_list(group: Size)
   | bad_outcome(group: Size)
   | negative_count(group: Size)
   | no_runs(group: Size)
@@ -43,6 +44,7 @@ EstimateError is Shown {
       :not_listed_once(term) => "the plan's groups don't list term {term} exactly once"
       :wrong_list_count(given, expected) =>
         "the plan needs {expected.with_noun("list", "lists")} of outcomes, but was given {given}"
+      :no_list(group) => "group {group} is left with no list that's labelled with its setting"
       :bad_outcome(group) => "an outcome of group {group} isn't one 0 or 1 for each position"
       :negative_count(group) => "an outcome of group {group} has a negative count"
       :no_runs(group) => "group {group} has no runs"

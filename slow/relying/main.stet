@@ -1,6 +1,6 @@
 // A caller whose own claims rest on the package's. slow/relying.sh releases it as a user would.
 
-import paulis { Observable, Outcome, Plan, Term }
+import paulis { Labelled, Observable, Outcome, Plan, Term }
 
 fn plan_for(terms: [Term], budget: Int) -> Plan {
   claim if succeeds { result.runs.sum() == budget }
@@ -35,6 +35,17 @@ fn second_round(plan: Plan, seen: [List<Outcome>], error: F64) -> List<Int> {
 
   deviations = paulis.estimate(plan, seen).deviations
   paulis.divide_runs(deviations, paulis.budget_for_error(deviations, error))
+}
+
+fn deviations_from(plan: Plan, lists: [Labelled]) -> List<F64> {
+  claim if succeeds { result.size == lists.size }
+  claim if succeeds {
+    every group in plan.groups {
+      every member in group.terms { member < plan.terms.size }
+    }
+  }
+
+  paulis.estimate_labelled(plan, lists).deviations
 }
 
 fn plan_in_tens(terms: [Term], budget: Int, is_frugal: Bool) -> Plan {
@@ -85,6 +96,12 @@ fn main() {
     [Outcome { bits: "01", count: 1 }],
   ]
   Console.print("{frugal.runs} {second_round(frugal, seen, 0.25)}")
+
+  lists = [
+    Labelled { setting: "XX", outcomes: seen[1] },
+    Labelled { setting: "ZI", outcomes: seen[0] },
+  ]
+  Console.print("{deviations_from(frugal, lists)}")
 
   budget = budget_in_tens([1.5, 1.0], 0.25)
   Console.print("{plan_in_tens(terms, budget, false).runs} {plan_in_tens(terms, 20, true).runs}")

@@ -57,8 +57,8 @@ pub proof fn only_the_runs_matter(
     if of(terms, groups, b) returns again { identical(again, found) }
   }
 
-  if tally_all(terms, groups, a) returns from_a {
-    if tally_all(terms, groups, b) returns from_b {
+  if tally_all(terms, groups, borrowed(a)) returns from_a {
+    if tally_all(terms, groups, borrowed(b)) returns from_b {
       prove every at, group in groups { identical(from_a[at], from_b[at]) } by {
         tallies.same_runs_same_tally(terms, group.terms, a[at], b[at], from_a[at], from_b[at])
       }

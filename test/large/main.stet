@@ -1,6 +1,6 @@
 // Checks the package against a letter-by-letter version at full size. test/large.sh runs it.
 
-import paulis { Observable, Outcome, Plan, Term }
+import paulis { Labelled, Observable, Outcome, Plan, Term }
 import random
 
 // Each term has up to `most` letters that aren't I. Whole weights let duplicates cancel.
@@ -88,6 +88,11 @@ fn check_estimate(plan: Plan, outcome_count: Size) {
   }))
 
   found = paulis.estimate(plan, seen)
+  lists = List.filled_by(seen.size, at => {
+    Labelled { setting: plan.groups[at].setting, outcomes: seen[at] }
+  })
+
+  insist(paulis.estimate_labelled(plan, lists.reversed()) == found, "lists go by their labels")
 
   var value = 0.0, squared_error = 0.0
   for group, list in seen {
