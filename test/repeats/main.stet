@@ -1,6 +1,7 @@
 // Times estimates from runs that are each listed by themselves. test/repeats.sh runs it.
 
 import paulis { Outcome, Plan, Term }
+import random
 
 const width = 100
 
@@ -45,4 +46,44 @@ fn check_two_by_turns(plan: Plan) {
   insist(taken < 2s, "a million runs of two outcomes take no more than a second or two")
 }
 
-fn main() { check_two_by_turns(all_pairs()) }
+type Order = together | by_turns | shuffled
+
+// Listing each run should take about as long as listing each outcome once, and reading the rest. An
+// estimate of a constant stands for that reading.
+fn check_repeats(plan: Plan, outcome_count: Size, order: Order) {
+  var rng = random.new(u64(outcome_count))
+  count = 300_000 / outcome_count
+  merged = [
+    List.filled_by(outcome_count, _ => {
+      Outcome { bits: List.filled_by(width, _ => "01"[rng.below(2)]).utf8_lossy(), count }
+    }),
+  ]
+
+  var seen = [
+    List.filled_by(outcome_count * count, run => {
+      at = if order is :together { run / count } else { run % outcome_count }
+      Outcome { ..merged[0][at], count: 1 }
+    }),
+  ]
+  if order is :shuffled { rng.shuffle(edit seen[0]) }
+
+  expected = paulis.estimate(plan, merged)
+  constant = paulis.plan([Term { letters: "I".repeat(width), weight: 1.0 }], 1)
+  fair = time_of(() => {
+    _ = paulis.estimate(plan, merged)
+    _ = paulis.estimate(constant, seen)
+  })
+
+  taken = time_of(() => insist(paulis.estimate(plan, seen) == expected, "repeats add up"))
+  Console.print("Runs of {outcome_count} outcomes, {order.name}, take {taken} against {fair}")
+  insist(taken < fair * 5 + 100ms, "a repeat costs about as much as reading it")
+}
+
+fn main() {
+  plan = all_pairs()
+  for outcome_count in [3, 100, 5_000] {
+    for order in Order.all { check_repeats(plan, outcome_count, order) }
+  }
+
+  check_two_by_turns(plan)
+}
