@@ -180,7 +180,7 @@ To time those sums, run `stet build bench/batch.stet -o tmp/batch && tmp/batch 2
 
 For the first row, run `stet build bench/main.stet -o tmp/bench && tmp/bench 10000 40 8`.
 
-A frugal plan of a mixed sum colors it twice, and takes about half as long again for those sums. An estimate uses one core. Each outcome that's listed takes about 100 ns, and a few more for each term in its group, whatever its count is.
+A frugal plan of a mixed sum colors it twice, and takes about half as long again for those sums. An estimate uses one core. Each distinct outcome takes about 100 ns, and a few more for each term in its group, whatever its count is. A repeat is only read, wherever it is in its list, so you can list each run by itself: a million runs of two outcomes, for a group of 4,950 terms of width 100, take 0.03 s.
 
 A budget for an error in batches may try dividing several budgets. That takes about 0.2 ms for 300 groups, and 0.1 s for 100,000.
 
@@ -213,4 +213,5 @@ The proofs are of the tuned code itself, for every input, and no answer is check
 - **Which groups are formed.** It's proved that each term joins the earliest group that it fits. The order in which terms choose is only tested, as is exactly when a sum is grouped afresh, and that a frugal plan takes other groups just when they save over a part in a billion.
 - **Order.** That the heaviest group comes first, how ties are broken, and that the order of your terms changes only their indexes.
 - **Which refusal you get.** Which group a `bad_weight` names, the full order of refusals in batches, and that neither a batch size of 1 nor the outcomes' order changes a refusal.
+- **Repeats.** That repeated outcomes are found, so that they cost little. It's proved that merging them changes no answer.
 - **Extra batches.** That a budget for an error only goes past the next whole number of batches when that wouldn't do.

@@ -7,7 +7,7 @@ pub data Outcome { bits: Text, count: Int }
 
 pub spec fn runs_in(outcomes: [Outcome]) -> Int { outcomes.sum(outcome => outcome.count) }
 
-spec fn runs_with(outcomes: [Outcome], bits: [u8]) -> Int {
+pub spec fn runs_with(outcomes: [Outcome], bits: [u8]) -> Int {
   outcomes.sum(outcome => if outcome.bits.bytes == bits { outcome.count } else { 0 })
 }
 
@@ -54,7 +54,7 @@ EstimateError is Shown {
   }
 }
 
-spec fn are_well_formed(outcomes: [Outcome], width: Int) -> Bool {
+pub spec fn are_well_formed(outcomes: [Outcome], width: Int) -> Bool {
   every outcome in outcomes {
     outcome.bits.size == width and every bit in outcome.bits.bytes { bit is '0' | '1' }
   }

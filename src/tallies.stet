@@ -6,7 +6,8 @@ part proofs/tallies
 import big { Integer }
 import math
 import ./outcomes { Outcome }
-import ./signs { Ones, Support }
+import ./repeats
+import ./signs { Packed, Support }
 import ./spreads
 import ./terms { Term }
 
@@ -70,42 +71,60 @@ internal simd fn Tally.new(terms: [Term], members: [Size], seen: [Outcome]) -> T
   // Looking a weight up by its sign is quicker than a branch, or than multiplying in 128 bits.
   signed = weights.units.map(weight => [weight, -weight])
 
+  packed = Packed(seen, seen[0].bits.size)
+  counts = repeats.merged_counts(seen, packed)
+  spec merged = repeats.with_counts(seen, counts)
+
   var runs = 0, balances = List.filled(members.size, 0)
   var values = Integer.from_int(0), squares = Integer.from_int(0)
-  for number, outcome in seen {
-    invariant runs == outcomes.runs_in(seen[..number]) and balances.size == members.size
-    invariant every at, member in members { balances[at] == balance(terms, member, seen[..number]) }
-    invariant values.value() == total_of_values(terms, members, weights.units, seen[..number])
-    invariant squares.value() == total_of_squares(terms, members, weights.units, seen[..number])
+  for number, count in counts {
+    invariant runs == outcomes.runs_in(merged[..number]) and balances.size == members.size
+    invariant every at, member in members {
+      balances[at] == balance(terms, member, merged[..number])
+    }
+
+    invariant values.value() == total_of_values(terms, members, weights.units, merged[..number])
+    invariant squares.value() == total_of_squares(terms, members, weights.units, merged[..number])
+
+    if count == 0 { continue }
 
     spec before = balances
-    ones = Ones(outcome.bits)
+    ones = packed.ones(number)
     var units: i128 = 0
     for at, support in supports {
-      invariant units == units_before(terms, members, weights.units, outcome.bits.bytes, at)
+      invariant units == units_before(terms, members, weights.units, ones.outcome, at)
       invariant balances.size == members.size and every other, member in members {
         balances[other]
           == before[other]
             + if other < at {
-              outcome.count * signs.sign(letters_of(terms, member), outcome.bits.bytes)
+              count * signs.sign(letters_of(terms, member), ones.outcome)
             } else {
               0
             }
       }
 
       sign = support.sign_in(ones)
-      balances[at] += outcome.count * sign
+      balances[at] += count * sign
       units += signed[at][Int(sign < 0)]
     }
 
     value = Integer.from_i128(units)
-    repeated = value.mul_int(outcome.count)
-    runs += outcome.count
-    values = values.add(repeated)
-    squares = squares.add(repeated.mul(value))
+    runs += count
+
+    // In a long list most counts are 1, and what that saves here pays for finding the repeats.
+    if count == 1 {
+      values = values.add(value)
+      squares = squares.add(value.mul(value))
+    } else {
+      repeated = value.mul_int(count)
+      values = values.add(repeated)
+      squares = squares.add(repeated.mul(value))
+    }
   }
 
-  Tally { weights, runs, balances, values, squares }
+  tally = Tally { weights, runs, balances, values, squares }
+  proof is_of_the_same_runs(tally, terms, members, merged, seen)
+  tally
 }
 
 // The mean sign of the term at this place in the group.

@@ -24,6 +24,33 @@ spec fn total_of_squares(terms: [Term], members: [Int], weights: [i128], seen: [
 
 spec fn square(number: Int) -> Int { number * number }
 
+proof fn is_of_the_same_runs(
+  tally: Tally,
+  terms: [Term],
+  members: [Size],
+  a: [Outcome],
+  b: [Outcome],
+) {
+  require outcomes.are_same_runs(a, b), tally.is_of(terms, members, a)
+  claim tally.is_of(terms, members, b)
+
+  spec weights = tally.weights.units
+  outcomes.same_runs_same_total(a, b, _ => 1)
+  outcomes.same_runs_same_total(
+    a,
+    b,
+    bits => units_before(terms, members, weights, bits, members.size),
+  )
+  outcomes.same_runs_same_total(
+    a,
+    b,
+    bits => square(units_before(terms, members, weights, bits, members.size)),
+  )
+  prove every member in members { balance(terms, member, a) == balance(terms, member, b) } by {
+    outcomes.same_runs_same_total(a, b, bits => signs.sign(letters_of(terms, member), bits))
+  }
+}
+
 pub proof fn same_runs_same_tally(
   terms: [Term],
   members: [Size],
@@ -36,22 +63,7 @@ pub proof fn same_runs_same_tally(
   require tally_a.is_of(terms, members, a), tally_b.is_of(terms, members, b)
   claim identical(tally_a, tally_b)
 
-  spec weights = tally_a.weights.units
-  outcomes.same_runs_same_total(a, b, _ => 1)
-  outcomes.same_runs_same_total(
-    a,
-    b,
-    bits => units_before(terms, members, weights, bits, members.size),
-  )
-  outcomes.same_runs_same_total(
-    a,
-    b,
-    bits => square(units_before(terms, members, weights, bits, members.size)),
-  )
-  prove every at, member in members { tally_a.balances[at] == tally_b.balances[at] } by {
-    outcomes.same_runs_same_total(a, b, bits => signs.sign(letters_of(terms, member), bits))
-  }
-
+  is_of_the_same_runs(tally_a, terms, members, a, b)
   tally_a.values.equals_by_value(tally_b.values)
   tally_a.squares.equals_by_value(tally_b.squares)
 }
