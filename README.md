@@ -38,7 +38,7 @@ demo/main.stet does the same for a hydrogen molecule: `stet build demo/main.stet
 | `observable.frugal_groups()` | That plan's groups, with no budget. |
 | `estimate_labelled(plan, lists)` | The sum's estimated `value`, the groups' `deviations` and the `error`, for either kind of plan. Each list of outcomes is labelled with its setting. |
 | `estimate(plan, outcomes)` | The same from lists with no labels, which **have to be in the order of this plan's groups.** |
-| `budget_for_error(deviations, error)` | The budget that a wanted error takes. |
+| `budget_for_error(deviations, error)` | The budget that a wanted error takes, if those deviations are right. [Spreads and errors can be far too small.](#measuring-to-a-wanted-error) |
 | `plan_in_batches`, `frugal_plan_in_batches`, `divide_runs_in_batches`, `budget_for_error_in_batches` | The same in whole batches. Each takes a batch size as its last argument. |
 
 - A setting has the basis to measure at each position, or I where the group needs none.
@@ -107,13 +107,22 @@ After [2569, 6222, 6193] more: 10.005 ± 0.018
 
 The true sum here is 10. **The error is itself estimated, and covers only sampling noise.** It's one standard error, so the truth is further off than that about a third of the time. It says nothing about a device's own faults, such as drift or misread qubits. If the first round understates a deviation, the pooled error can come out above the one that you wanted.
 
-- A group's *spread* is the square root of the sum of its terms' squared weights, leaving out the all-I term. That's a frugal group's `weight`, so before any run you can give those weights to `budget_for_error`.
+**The error can also be far too small,** since the package can't know what no run has shown. Take a Z of weight 1 on each of 100 qubits, which are either all 0 or all 1.
+- **A spread assumes that terms vary independently.** If the qubits are all 1 half the time, the spread is 10 but the true deviation is 100. So a budget from the spread gives ten times the wanted error.
+- **A rare outcome that no run saw is missing from both the estimate and its error.** If they're all 1 in 1% of runs, the true sum is 98. But 200 runs, and a second round for an error of 0.1, end with 100 ± 0.04 about 8% of the time.
+
+If your terms may vary together, you can:
+- **Budget for the worst case.** Whatever the state, a group's true deviation is at most the sum of its terms' weights without signs, which is an *ordinary* group's `weight`. Give those weights to `budget_for_error` and `divide_runs`, and rely on the error that you asked for, even if the estimate reports less. That can be costly: about a million runs here, for 0.1.
+- **Take a larger first round,** and budget from its deviations, not from spreads. If an outcome comes up once in n runs, its group needs about 3n runs for a 95% chance of seeing it at all, and more to measure it. Missing it can move the estimate by twice that sum of weights, divided by n. Here 2,000 runs would see it about 20 times.
+
+### The rules in full
+- A group's *spread* is the square root of the sum of its terms' squared weights, leaving out the all-I term. That's a frugal group's `weight`, so before any run you can give those weights to `budget_for_error`. That assumes that the terms vary independently, and asks for far too few runs if they vary together, as above.
 - A frugal plan of an unmixed sum has the ordinary groups. For a mixed sum it also tries letting the largest terms choose first, and uses those groups if their total spread is lower by over a part in a billion. So its groups depend on the weights, and there may be more of them, each of which needs a run.
 - A `Labelled` list has a `setting` and its `outcomes`. Give one for each group, in any order. Each goes to the group with exactly that setting, and if a hand-made plan repeats a setting, those groups take its lists in order. Deviations and refusals follow the plan's order of groups.
 - **Lists with no labels go by position, and the wrong order gives a wrong answer with no warning.** New weights can reorder the groups. The plans for Z 2, X 1 and for Z 2, X 3 have the same settings in opposite orders, so giving the first's lists to the second can turn 2 into 3 ± 0.06. Use labels, above all if you save or reuse lists.
 - An `Outcome` has `bits`, a 0 or 1 for every position from the left, and a `count`. Counts needn't match the plan's runs, and repeats add up. Neither the outcomes' order nor how a count is split changes any answer.
 - A run's value is the sum of its group's terms' weights, each negated if the outcome has an odd number of 1s where that term isn't I. The estimate is the sum of the groups' mean values.
-- A group's *deviation* is √((the sum of its runs' squared differences from its mean + spread²) / runs). The spread keeps a few runs that happen to agree from looking certain. The *error* is the square root of the sum of each group's deviation² / runs.
+- A group's *deviation* is √((the sum of its runs' squared differences from its mean + spread²) / runs). The spread keeps a few runs that happen to agree from looking certain, but doesn't make up for a rare outcome that none of them saw. The *error* is the square root of the sum of each group's deviation² / runs.
 - A budget is (the deviations' total / error)², rounded up, plus the number of groups. Rounding may move it by one run or a part in a billion.
 - Spreads, deviations and errors are right to nine digits, and the estimate to a trillionth of the weights' total without signs, unless they're so small (under about 1e-308) that a float has too few digits. Weights near 1e200 or 1e-200 work, and a huge constant doesn't blur a deviation.
 - You can edit a plan, or make your own. An estimate refuses it as `bad_group` for the first group that lists a term which doesn't exist, or which its setting can't measure, by width or by letter. Otherwise `not_listed_once` names the first term that isn't listed exactly once. To leave terms out, plan again without them.

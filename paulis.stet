@@ -291,7 +291,8 @@ pub proof fn only_the_runs_matter(measured: Plan, a: [List<Outcome>], b: [List<O
 }
 
 // The budget that gives at most this error, if `divide_runs` divides it by the same deviations.
-// Before any run, give it the groups' spreads, which are the frugal groups' weights.
+// Before any run, give it the groups' spreads, which are the frugal groups' weights. Those assume
+// that terms vary independently. The ordinary groups' weights cover the worst case.
 pub fn budget_for_error(deviations: [F64], error: F64) -> Int fails TargetError {
   claim if succeeds {
     budgets.is_valid(error) and runs.can_divide(deviations, result)

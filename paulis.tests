@@ -530,3 +530,20 @@ test "groups that share a setting take its lists in order" {
   expect estimate_labelled(made, [second, xx, first]).value == 8.001
   expect estimate_labelled(made, [xx, first, xx]) fails :no_list(1)
 }
+
+fn hundred_zs() -> List<Term> {
+  List.filled_by(100, at => term("I".repeat(at) + "Z" + "I".repeat(99 - at), 1.0))
+}
+
+test "an error knows nothing of an outcome that no run saw" {
+  found = estimate(plan(hundred_zs(), 252), [counted([("0".repeat(100), 252)])])
+  expect found.value == 100.0 and found.error.is_near(0.03968254, 5e-9)
+}
+
+test "if terms vary together, a budget from their weight gives the error, unlike their spread's" {
+  (is_frugal, error) = each((false, 0.1), (true, 1.0))
+  made = either_plan(hundred_zs(), 1, is_frugal)
+  budget = budget_for_error(made.groups.map(group => group.weight), 0.1)
+  seen = counted([("0".repeat(100), budget / 2), ("1".repeat(100), budget - budget / 2)])
+  expect estimate(made, [seen]).error.is_near(error, 1e-4 * error)
+}

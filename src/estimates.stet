@@ -17,7 +17,8 @@ pub data Estimate {
   value: F64,
   // How much each group's value varies from run to run.
   deviations: List<F64>,
-  // The standard error of `value`. It's itself estimated, and covers only sampling noise.
+  // The standard error of `value`. It's itself estimated, and covers only sampling noise. A rare
+  // outcome that no run saw can leave it far too small.
   error: F64,
 }
 

@@ -1,4 +1,4 @@
-// How much a group's value varies from run to run, if nothing is known about the state.
+// How much a group's value varies from run to run, if its terms vary independently.
 
 import math
 import ./rules
