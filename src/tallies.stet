@@ -122,9 +122,8 @@ internal simd fn Tally.new(terms: [Term], members: [Size], seen: [Outcome]) -> T
     }
   }
 
-  tally = Tally { weights, runs, balances, values, squares }
-  proof is_of_the_same_runs(tally, terms, members, merged, seen)
-  tally
+  proof same_runs_same_totals(terms, members, weights.units, merged, seen)
+  Tally { weights, runs, balances, values, squares }
 }
 
 // The mean sign of the term at this place in the group.

@@ -24,17 +24,19 @@ spec fn total_of_squares(terms: [Term], members: [Int], weights: [i128], seen: [
 
 spec fn square(number: Int) -> Int { number * number }
 
-proof fn is_of_the_same_runs(
-  tally: Tally,
+proof fn same_runs_same_totals(
   terms: [Term],
   members: [Size],
+  weights: [i128],
   a: [Outcome],
   b: [Outcome],
 ) {
-  require outcomes.are_same_runs(a, b), tally.is_of(terms, members, a)
-  claim tally.is_of(terms, members, b)
+  require outcomes.are_same_runs(a, b)
+  claim outcomes.runs_in(a) == outcomes.runs_in(b)
+  claim total_of_values(terms, members, weights, a) == total_of_values(terms, members, weights, b)
+  claim total_of_squares(terms, members, weights, a) == total_of_squares(terms, members, weights, b)
+  claim every member in members { balance(terms, member, a) == balance(terms, member, b) }
 
-  spec weights = tally.weights.units
   outcomes.same_runs_same_total(a, b, _ => 1)
   outcomes.same_runs_same_total(
     a,
@@ -63,7 +65,7 @@ pub proof fn same_runs_same_tally(
   require tally_a.is_of(terms, members, a), tally_b.is_of(terms, members, b)
   claim identical(tally_a, tally_b)
 
-  is_of_the_same_runs(tally_a, terms, members, a, b)
+  same_runs_same_totals(terms, members, tally_a.weights.units, a, b)
   tally_a.values.equals_by_value(tally_b.values)
   tally_a.squares.equals_by_value(tally_b.squares)
 }
