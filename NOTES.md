@@ -4,22 +4,19 @@
 None.
 
 ## Rules that must always hold
-1. No term is lost or counted twice: after duplicates are combined, every nonzero term is in exactly one group.
+1. No term is lost or counted twice. After duplicates are combined, every nonzero term is in exactly one group. Whatever plan I give an estimate, it counts each term exactly once, in a setting that measures it, or refuses.
 2. I can measure a whole group in one run: its terms are all compatible, and its setting has every letter that they need.
 3. Two terms are reported to conflict exactly when a letter-by-letter check says so.
-4. My budget is spent exactly, and every group gets at least one run. If that can't be done, I'm told.
+4. My budget is spent exactly, and every group gets a whole number of batches, and at least one. If that can't be done, I'm told. Giving no batch size is the same as giving 1, in every answer and refusal.
 5. A heavier group never gets fewer runs than a lighter one.
-6. Combining duplicates doesn't change my sum, beyond one rounding of each term's weight.
+6. Combining duplicates doesn't change my sum, beyond one rounding of each term's weight. They're added exactly, so their order makes no difference.
 7. I can release a program that imports the package. I only wait for its proofs if I rely on its claims.
 8. An *unmixed* sum, in which no combined term has two different letters from X, Y and Z, never gets more groups than the number of those letters that it uses. A constant alone still gets its one group.
-9. If I change my weights and the same combined terms remain, the same terms share a group, with the same setting. Only the groups' order, weights and runs can change. This is the one rule that a frugal plan doesn't keep.
+9. In an ordinary plan, if I change my weights and the same combined terms remain, the same terms share a group, with the same setting. Only the groups' order, weights and runs can change.
 10. A frugal plan's total spread is never above that of the ordinary plan's groups.
 11. A budget for an error, divided by the same deviations and with the same batch size if it has one, gives at most that error, apart from rounding.
-12. Whatever plan I give, an estimate counts each of its terms exactly once, in a setting that measures it, or refuses.
-13. Reordering a group's outcomes, or splitting a count between repeats, changes no answer at all.
-14. With a batch size, every group's runs are a whole number of batches, and at least one.
-15. A batch size of 1 gives exactly the answers and refusals that I get without one.
-16. A labelled list only ever counts for a group with that setting.
+12. Reordering a group's outcomes, or splitting a count between repeats, changes no answer or refusal.
+13. A labelled list only ever counts for a group with that setting.
 
 ## Other rules that a user would notice
 - Terms with the most conflicts choose first, and each joins the earliest group that it fits. Those with equally many go in alphabetical order (I, X, Y, Z, from the left), whatever their weights.
@@ -27,7 +24,6 @@ None.
 - For a frugal plan of a mixed sum, the terms also choose by weight without sign, largest first, with ties in alphabetical order. The all-I term takes its turn too. Those groups are used only if their total spread is below the ordinary groups' by over a billionth of the latter.
 - Groups of equal weight are listed in the order in which they were formed.
 - Only an exact zero is dropped. 0.1, 0.2 and -0.3 leave about 3e-17 as floats, so that term is kept, and may take a group and a run of its own. A caller who wants a cutoff applies it first.
-- Duplicates are added exactly and rounded once, so their order makes no difference.
 - The order of the terms changes their indexes, but not the settings, weights or run counts.
 - A bad term is refused even if its weight is zero, and the error gives its index in the caller's own list. Lower-case letters are refused.
 - Terms of width zero are allowed, and count as the all-I term.
@@ -37,7 +33,7 @@ None.
 - When runs are divided, weights are cut to 62 bits, counted from the top of the heaviest. That can decide a near tie for one run, as when weights of 3, 1 and 1e-30 divide 5 runs as 3, 1, 1 and not 2, 2, 1. It can move more only with an enormous budget: 923 runs out of 2^63, in one trial.
 - With a batch size, the refusal that's named is the first of: a bad term, a batch size under 1, a bad weight, a budget with less than a batch for each group, nothing to measure, a budget that isn't whole batches.
 - If a budget for an error has to go past the next whole number of batches, it's one that gives the error where one batch fewer doesn't. A still smaller one may do too, since adding a batch to a budget can take one from a group. It goes past by at most a batch for each group.
-- If a group's outcomes have several faults, the one that's named is the first of: a malformed outcome, a negative count, no runs, too many runs. The outcome isn't named, so their order can't change a refusal. Any group's fault comes before an answer that's too large.
+- If a group's outcomes have several faults, the one that's named is the first of: a malformed outcome, a negative count, no runs, too many runs. The outcome isn't named. Any group's fault comes before an answer that's too large.
 - Each group may have up to 2^63 - 1 runs, whatever the others have.
 - An outcome needs a 0 or 1 even where the setting is I, though it makes no difference there.
 - An estimate doesn't read its plan's runs or its groups' weights. It trusts the terms' weights, and one that isn't finite may panic. A hand-made group may have no terms, and still needs its list of outcomes.
