@@ -1,6 +1,5 @@
+import ./src/helpers { counted, printed, term }
 import ./src/plain
-
-fn term(letters: Str, weight: F64) -> Term { Term { letters, weight } }
 
 test "a plan combines, groups and divides" {
   given = [term("ZI", 1.0), term("XX", -1.0), term("YY", 0.0), term("IZ", 1.5), term("ZI", 0.5)]
@@ -297,10 +296,10 @@ test "a budget that's too small is told whether each group needs a run or a batc
     (1, 1, "the budget has to be at least 2, so that each group has a run"),
   )
   (given, is_frugal) = (two_groups(), each(false, true))
-  expect (("{either_in_batches(given, budget, size, is_frugal)}") catch e { "{e}" }) == reason
-  expect (("{divide_runs_in_batches([3.0, 1.0], budget, size)}") catch e { "{e}" }) == reason
+  expect printed(() => either_in_batches(given, budget, size, is_frugal)) == reason
+  expect printed(() => divide_runs_in_batches([3.0, 1.0], budget, size)) == reason
   if size == 1 {
-    expect (("{either_plan(given, budget, is_frugal)}") catch e { "{e}" }) == reason
+    expect printed(() => either_plan(given, budget, is_frugal)) == reason
   }
 }
 
@@ -322,22 +321,23 @@ test "a batch size changes only a plan's runs, and a size of 1 changes nothing" 
 
 test "batches of 1 are divided or refused just as runs are" (drawn: List<F64>, budget: Int) {
   for weights in [drawn, drawn.map(weight => weight.abs()), []] {
-    expect (("{divide_runs_in_batches(weights, budget, 1)}") catch BudgetError(e) { "{e}" })
-      == (("{divide_runs(weights, budget)}") catch e { "{e}" })
+    expect printed(() => divide_runs_in_batches(weights, budget, 1))
+      == printed(() => divide_runs(weights, budget))
   }
-}
-
-fn counted(pairs: [(Str, Int)]) -> List<Outcome> {
-  pairs.map(((bits, count)) => Outcome { bits, count })
 }
 
 fn is_close(found: F64, expected: F64) -> Bool {
   (found - expected).abs() <= 1e-14 * expected.abs()
 }
 
-// Its groups are ZZ [0, 1] and XX [2, 3].
-fn small_plan(is_frugal: Bool, constant: F64 = 7.0, scale: F64 = 1.0) -> Plan {
-  given = [term("ZI", 4.0), term("IZ", -3.0), term("XX", 2.0), term("II", constant)]
+// Its groups are ZZ [0, 1] and XX [2, 3], whose weight doesn't show the constant.
+fn small_plan(
+  is_frugal: Bool = false,
+  xx_weight: F64 = 2.0,
+  constant: F64 = 7.0,
+  scale: F64 = 1.0,
+) -> Plan {
+  given = [term("ZI", 4.0), term("IZ", -3.0), term("XX", xx_weight), term("II", constant)]
   either_plan(given.map(kept => term(kept.letters, kept.weight * scale)), 100, is_frugal)
 }
 
@@ -435,15 +435,10 @@ test "a small term still counts among large ones that cancel" {
   expect estimate(made, [counted([("01", 3)]), counted([("11", 5)])]).value == -1e-200
 }
 
-// Its groups are ZZ [0, 1] and XX [2, 3], whose weight doesn't show the constant.
-fn light_plan() -> Plan {
-  plan([term("ZI", 4.0), term("IZ", -3.0), term("XX", 0.001), term("II", 7.0)], 100)
-}
-
 fn only(bits: Str) -> List<Outcome> { counted([(bits, 1000)]) }
 
 test "a plan whose light group was removed is refused, and doesn't lose its constant" {
-  var made = light_plan()
+  var made = small_plan(xx_weight: 0.001)
   expect estimate(made, [only("00"), only("00")]).value == 8.001
   made.groups.truncate(1)
   expect estimate(made, [only("00")]) fails :not_listed_once(2)
@@ -451,7 +446,7 @@ test "a plan whose light group was removed is refused, and doesn't lose its cons
 
 fn regrouped(groups: [(Str, List<Size>)]) -> Plan {
   Plan {
-    ..light_plan(),
+    ..small_plan(xx_weight: 0.001),
     groups: groups.map(((setting, members)) => Group { setting, terms: members, weight: 0.0 }),
   }
 }

@@ -1,3 +1,4 @@
+import ./helpers { printed }
 import ./plain
 
 test "each group gets one batch, and the rest go by weight, with the ties that runs have" {
@@ -47,7 +48,7 @@ test "a budget that's too small is told the least that works, and what each grou
   (weights, least) = (List.filled(count, 1.0), count * size)
   share = if size == 1 { "run" } else { "batch" }
   expect divide(weights, least, size) == List.filled(count, size)
-  expect (("{divide(weights, least - 1 - short, size)}") catch e { "{e}" })
+  expect printed(() => divide(weights, least - 1 - short, size))
     == "the budget has to be at least {least}, so that each group has a {share}"
 }
 

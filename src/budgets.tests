@@ -1,6 +1,29 @@
 import random
 import ./spreads
 
+// `count + 1` deviations, whose scales are up to `range` bits apart, and a wanted error that takes
+// from one run for each group up to 2^62 in all.
+fn random_target(edit rng: random.Rng, count: Size, range: Size) -> (List<F64>, F64) {
+  top = rng.below(1400) - 700
+  deviations = List.filled_by(count + 1, _ => {
+    if rng.below(8) == 0 { 0.0 } else { rng.float().ldexp(top - rng.below(range + 1)) }
+  })
+
+  total = deviations.sum()
+  wanted = if total == 0.0 { 1.0 } else { (total * (1.0 + rng.float())).ldexp(rng.below(36) - 31) }
+  (deviations, wanted)
+}
+
+fn error_of(deviations: [F64], counts: [Int]) -> F64 {
+  spreads.norm(List.filled_by(counts.size, at => deviations[at] / F64(counts[at]).sqrt()))
+}
+
+// It's infinite if some group would get no batch.
+fn error_in_batches(deviations: [F64], budget: Int, size: Int) -> F64 {
+  if budget < deviations.size * size { return F64.infinity() }
+  error_of(deviations, batches.divide(deviations, budget, size))
+}
+
 test "a budget is the square of the total over the error, and one more run for each group" {
   expect for_error([5.0, 1.0, 1.0], 0.25) == 787
   expect runs.divide([5.0, 1.0, 1.0], 787) == [561, 113, 113]
@@ -50,17 +73,9 @@ test "a budget that's divided by the same deviations gives at most its error" (
   range: u8,
 ) {
   var rng = random.new(seed)
-  top = rng.below(1400) - 700
-  deviations = List.filled_by(Int(count) + 1, _ => {
-    if rng.below(8) == 0 { 0.0 } else { rng.float().ldexp(top - rng.below(Int(range) + 1)) }
-  })
-
-  // These errors take from one run for each group up to 2^62 in all.
-  total = deviations.sum()
-  wanted = if total == 0.0 { 1.0 } else { (total * (1.0 + rng.float())).ldexp(rng.below(36) - 31) }
+  (deviations, wanted) = random_target(edit rng, count, range)
   counts = runs.divide(deviations, for_error(deviations, wanted))
-  error = spreads.norm(List.filled_by(counts.size, at => deviations[at] / F64(counts[at]).sqrt()))
-  expect error <= wanted * (1.0 + 1e-14)
+  expect error_of(deviations, counts) <= wanted * (1.0 + 1e-14)
 }
 
 test "a budget in batches is raised to a whole number of them" {
@@ -99,34 +114,21 @@ test "a budget in batches is refused only if it's too large to hold" {
   expect for_error_in_batches([3e9], 1.0, Int.max_value()) == Int.max_value()
 }
 
-// It's infinite if some group would get no batch.
-fn error_from(deviations: [F64], budget: Int, size: Int) -> F64 {
-  if budget < deviations.size * size { return F64.infinity() }
-  counts = batches.divide(deviations, budget, size)
-  spreads.norm(List.filled_by(counts.size, at => deviations[at] / F64(counts[at]).sqrt()))
-}
-
 test "a budget in batches gives at most its error, and is only raised further if it must be" (
   seed: u64,
   count: u8,
   range: u8,
 ) {
   var rng = random.new(seed)
-  top = rng.below(1400) - 700
-  deviations = List.filled_by(Int(count) + 1, _ => {
-    if rng.below(8) == 0 { 0.0 } else { rng.float().ldexp(top - rng.below(Int(range) + 1)) }
-  })
-
-  total = deviations.sum()
-  wanted = if total == 0.0 { 1.0 } else { (total * (1.0 + rng.float())).ldexp(rng.below(36) - 31) }
+  (deviations, wanted) = random_target(edit rng, count, range)
   size = 1 + rng.below(1 << rng.below(50))
   budget = for_error_in_batches(deviations, wanted, size)
-  expect error_from(deviations, budget, size) <= wanted * (1.0 + 1e-14)
+  expect error_in_batches(deviations, budget, size) <= wanted * (1.0 + 1e-14)
 
   rounded = for_error(deviations, wanted).round_up(size)
   expect rounded <= budget <= rounded + deviations.size * size
   if budget > rounded {
-    expect error_from(deviations, rounded, size) > wanted
-    expect error_from(deviations, budget - size, size) > wanted
+    expect error_in_batches(deviations, rounded, size) > wanted
+    expect error_in_batches(deviations, budget - size, size) > wanted
   }
 }

@@ -1,7 +1,6 @@
 import random
+import ./helpers { term }
 import ./plain
-
-fn term(letters: Str, weight: F64) -> Term { Term { letters, weight } }
 
 test "groups come heaviest first, and signs don't cancel in their weights" {
   terms = [term("XI", 1.0), term("ZI", 0.75), term("ZZ", -0.5)]

@@ -1,6 +1,6 @@
-fn fault_of(counted: [(Str, Int)]) -> EstimateError? {
-  fault_in(counted.map(((bits, count)) => Outcome { bits, count }), width: 2, group: 1)
-}
+import ./helpers { counted }
+
+fn fault_of(pairs: [(Str, Int)]) -> EstimateError? { fault_in(counted(pairs), width: 2, group: 1) }
 
 test "a malformed outcome is refused, even with a count of zero" {
   bits = each("", "0", "011", "0X", "2 ", "é")
@@ -19,8 +19,8 @@ test "a negative count is refused, even if a repeat makes up for it" {
 }
 
 test "of several faults, the same one is named in any order" {
-  var counted: List<(Str, Int)> = [("00", Int.max_value()), ("00", 9), ("01", -1)]
-  expect [counted, counted.reversed()].all(list => fault_of(list) == :negative_count(1))
-  counted.push(("0", 0))
-  expect [counted, counted.reversed()].all(list => fault_of(list) == :bad_outcome(1))
+  var pairs: List<(Str, Int)> = [("00", Int.max_value()), ("00", 9), ("01", -1)]
+  expect [pairs, pairs.reversed()].all(list => fault_of(list) == :negative_count(1))
+  pairs.push(("0", 0))
+  expect [pairs, pairs.reversed()].all(list => fault_of(list) == :bad_outcome(1))
 }

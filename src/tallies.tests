@@ -1,8 +1,10 @@
-fn tally_of(weighted: [(Str, F64)], counted: [(Str, Int)]) -> Tally {
+import ./helpers { counted, term }
+
+fn tally_of(weighted: [(Str, F64)], pairs: [(Str, Int)]) -> Tally {
   Tally(
-    weighted.map(((letters, weight)) => Term { letters, weight }),
+    weighted.map(((letters, weight)) => term(letters, weight)),
     List.filled_by(weighted.size, at => at),
-    counted.map(((bits, count)) => Outcome { bits, count }),
+    counted(pairs),
   )
 }
 

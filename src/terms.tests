@@ -1,7 +1,6 @@
+import ./helpers { term }
 import ./plain
 import ./letters
-
-fn term(letters: Str, weight: F64) -> Term { Term { letters, weight } }
 
 test "duplicates are added up where the first one stood" {
   terms = [term("XI", 1.0), term("ZZ", -2.0), term("XI", 0.5)]
