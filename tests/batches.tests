@@ -24,6 +24,19 @@ test "a frugal plan in batches keeps its groups" {
   expect made.groups.map(group => group.setting) == ["ZZ", "XZ", "ZX"]
 }
 
+test "at its smallest budget, a frugal plan has no batch to spare for its heavy group" {
+  given = [term("ZI", 4.0), term("IZ", -3.0), term("ZX", 1.0), term("XZ", 1.0)]
+  expect outline_of(plan_in_batches(given, 300, 100))
+    == [("ZX", [0, 2], 5.0, 200), ("XZ", [1, 3], 4.0, 100)]
+  expect outline_of(paulis.frugal_plan_in_batches(given, 300, 100))
+    == [("ZZ", [0, 1], 5.0, 100), ("XZ", [3], 1.0, 100), ("ZX", [2], 1.0, 100)]
+}
+
+test "a weight that's cut to nothing doesn't decide a near tie, in runs or in batches" {
+  expect paulis.divide_runs([3.0, 1.0, 1e-30], 5) == [3, 1, 1]
+  expect paulis.divide_runs_in_batches([3.0, 1.0, 1e-30], 50, 10) == [30, 10, 10]
+}
+
 test "a plan in batches refuses bad terms, then the batch size, and then the budget" {
   (given, is_frugal) = (two_groups(), each(false, true))
   expect either_in_batches([term("ZW", 1.0)], 1000, 0, is_frugal) fails TermError.bad_letter(0, 1)

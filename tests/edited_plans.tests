@@ -1,6 +1,7 @@
 // Estimates from plans that were edited, or made by hand.
 
-import paulis { EstimateError, estimate, estimate_labelled }
+import paulis { Estimate, EstimateError, Group, Plan, estimate, estimate_labelled }
+import /src/helpers { counted, printed, term }
 import ./fixtures { labelled, only, regrouped, small_plan }
 
 fn expect_refused(groups: [(Str, List<Size>)], reason: EstimateError) {
@@ -40,4 +41,20 @@ test "an edited plan that measures each term once still gives its estimate" {
   ] {
     expect estimate(made, made.groups.map(_ => only("00"))).value == 8.001
   }
+}
+
+test "a hand-made plan may repeat a term or have an empty group, which still needs its runs" {
+  made = Plan {
+    terms: [term("Z", 3.0), term("Z", 4.0)],
+    groups: [
+      Group { setting: "Z", terms: [0, 1], weight: 0.0 },
+      Group { setting: "X", terms: [], weight: 0.0 },
+    ],
+    runs: [],
+  }
+
+  z = counted([("1", 25)])
+  expect estimate(made, [z, counted([("0", 1)])])
+    == Estimate { value: -7.0, deviations: [1.0, 0.0], error: 0.2 }
+  expect printed(() => estimate(made, [z, []])) == "group 1 has no runs"
 }

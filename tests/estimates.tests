@@ -1,8 +1,8 @@
 // Estimates, their deviations and their errors, and the lists that are refused.
 
 import paulis { Estimate, Outcome, Term, budget_for_error, estimate, frugal_plan, plan }
-import /src/helpers { counted, term }
-import ./fixtures { either_in_batches, either_plan, root, small_plan }
+import /src/helpers { counted, printed, term }
+import ./fixtures { either_in_batches, either_plan, root, small_plan, z_and_x }
 
 fn is_close(found: F64, expected: F64) -> Bool {
   (found - expected).abs() <= 1e-14 * expected.abs()
@@ -80,6 +80,16 @@ test "the first group with a fault is named" {
   expect estimate(made, [good, counted([("01", 1 << 62), ("10", 1 << 62)])]) fails :too_many_runs(1)
   expect estimate(made, [[], []]) fails :no_runs(0)
   expect estimate(made, [[], counted([("0X", 1)])]) fails :no_runs(0)
+}
+
+test "each group can have as many runs as a budget holds, and no more" {
+  (z, x) = (counted([("0", Int.max_value())]), counted([("1", Int.max_value())]))
+  found = estimate(z_and_x(1.0), [z, x])
+  expect found.value == 1.0 and found.error.is_near(2.424350e-19, 5e-26)
+  expect found.deviations[0].is_near(6.585445e-10, 5e-17)
+  expect found.deviations[1].is_near(3.292723e-10, 5e-17)
+  expect printed(() => estimate(z_and_x(1.0), [z, x + counted([("1", 1)])]))
+    == "group 1 has more runs than a budget can hold"
 }
 
 test "a constant alone is certain, and so is the empty sum" {

@@ -43,6 +43,9 @@ pub fn regrouped(groups: [(Str, List<Size>)]) -> Plan {
   }
 }
 
+// The group X comes first if its weight is over 2.
+pub fn z_and_x(x_weight: F64) -> Plan { paulis.plan([term("Z", 2.0), term("X", x_weight)], 100) }
+
 pub fn only(bits: Str) -> List<Outcome> { counted([(bits, 1000)]) }
 
 pub fn labelled(setting: Str, seen: [Outcome]) -> Labelled { Labelled { setting, outcomes: seen } }

@@ -1,9 +1,9 @@
 // When a frugal plan has other groups than the ordinary one, and how it lists them.
 
-import paulis { BudgetError, Observable, Plan, TermError, frugal_plan, plan }
+import paulis { BudgetError, Observable, Plan, Term, TermError, frugal_plan, plan }
 import /src/helpers { term }
 import /src/plain
-import ./fixtures { outline_of, root }
+import ./fixtures { either_plan, outline_of, root }
 
 test "a frugal plan lets the largest terms share a group, even if that takes more groups" {
   given = [term("ZI", 4.0), term("IZ", -3.0), term("ZX", 1.0), term("XZ", 1.0), term("II", 9.0)]
@@ -46,4 +46,20 @@ test "a frugal plan refuses what an ordinary one does" {
   expect frugal_plan([term("Q", 1.0)], 10) fails TermError.bad_letter(0, 0)
   expect frugal_plan([], 0) == Plan { terms: [], groups: [], runs: [] }
   expect frugal_plan([term(each("", "III"), 2.0)], 10).runs == [10]
+}
+
+test "all the terms of width 6 with two letters get 21 groups, in either kind of plan" {
+  var given = List<Term>()
+  for second in 0..6 {
+    for first in 0..second {
+      for pair in 0..9 {
+        var letters = List.filled(6, u8('I'))
+        (letters[first], letters[second]) = ("XYZ"[pair / 3], "XYZ"[pair % 3])
+        given.push(term(letters.utf8_lossy(), 1.0))
+      }
+    }
+  }
+
+  made = either_plan(given, 1000, each(false, true))
+  expect made.terms.size == 135 and made.groups.size == 21
 }

@@ -1,11 +1,8 @@
 // Estimates from lists that are labelled with their settings.
 
-import paulis { Plan, estimate, estimate_labelled, plan }
+import paulis { estimate, estimate_labelled, plan }
 import /src/helpers { counted, term }
-import ./fixtures { labelled, only, regrouped }
-
-// The group X comes first if its weight is over 2.
-fn z_and_x(x_weight: F64) -> Plan { plan([term("Z", 2.0), term("X", x_weight)], 100) }
+import ./fixtures { labelled, only, regrouped, z_and_x }
 
 test "labelled lists go to their own groups, in either order and whatever the weights are" {
   var lists = [labelled("Z", only("0")), labelled("X", counted([("0", 500), ("1", 500)]))]

@@ -57,6 +57,14 @@ test "a plan says why it can't be made" {
   expect plan([term("Q", 1.0)], 10) fails TermError.bad_letter(0, 0)
 }
 
+test "weights that cancel only on paper keep their term, which takes a run" {
+  given = [term("Z", 1.0), term("X", 0.1), term("X", 0.2), term("X", -0.3)]
+  made = plan(given, 10)
+  expect made.terms[1].letters == "X" and made.terms[1].weight.is_near(2.775558e-17, 5e-24)
+  expect made.groups.map(group => group.setting) == ["Z", "X"] and made.runs == [9, 1]
+  expect plan(given, 1) fails BudgetError.too_few_runs(2)
+}
+
 test "a sum that's only a constant still gets its budget" {
   expect plan([term(each("", "III"), 2.0)], 10).runs == [10]
 }
