@@ -7,6 +7,7 @@ import ./src/rules
 import ./src/batches
 import ./src/budgets
 import ./src/conflicts
+import ./src/estimate_errors { are_usable }
 import ./src/estimates
 import ./src/grouping
 import ./src/labels
@@ -26,7 +27,7 @@ pub type TargetError = budgets.TargetError
 pub type Outcome = outcomes.Outcome
 pub type Labelled = labels.Labelled
 pub type Estimate = estimates.Estimate
-pub type EstimateError = outcomes.EstimateError
+pub type EstimateError = estimate_errors.EstimateError
 
 // Measure `groups[i].setting` for `runs[i]` runs. A group's terms are indexes into `terms`.
 pub data Plan { terms: List<Term>, groups: List<Group>, runs: List<Int> }
@@ -233,7 +234,7 @@ pub proof fn batches_are_divided_as_runs(weights: [F64], budget: Int, batch_size
 // `estimate_labelled` rules that out.
 pub fn estimate(measured: Plan, seen: [List<Outcome>]) -> Estimate fails EstimateError {
   claim if succeeds {
-    estimates.are_usable(seen, measured.groups) and result.deviations.size == measured.groups.size
+    are_usable(seen, measured.groups) and result.deviations.size == measured.groups.size
   }
 
   claim if succeeds { rules.is_grouping(measured.groups, measured.terms) }
@@ -242,7 +243,7 @@ pub fn estimate(measured: Plan, seen: [List<Outcome>]) -> Estimate fails Estimat
   }
 
   claim if fails error {
-    estimates.is_reason(error, measured.terms, measured.groups, seen)
+    estimate_errors.is_reason(error, measured.terms, measured.groups, seen)
   }
 
   estimates.of(measured.terms, measured.groups, seen)
@@ -260,12 +261,12 @@ pub fn estimate_labelled(measured: Plan, lists: [Labelled]) -> Estimate fails Es
   }
 
   claim if succeeds {
-    estimates.are_usable(seen, measured.groups) and result.deviations.size == measured.groups.size
+    are_usable(seen, measured.groups) and result.deviations.size == measured.groups.size
   }
 
   claim if succeeds { lists.size == measured.groups.size }
   claim if fails error {
-    estimates.is_labelled_reason(error, measured.terms, measured.groups, lists)
+    estimate_errors.is_labelled_reason(error, measured.terms, measured.groups, lists)
   }
 
   estimates.of_labelled(measured.terms, measured.groups, lists)
@@ -281,7 +282,7 @@ pub proof fn labels_only_order_the_lists(measured: Plan, lists: [Labelled], seen
 
 // Reordering outcomes, or splitting a count between repeats, changes no answer at all.
 pub proof fn only_the_runs_matter(measured: Plan, a: [List<Outcome>], b: [List<Outcome>]) {
-  require estimates.are_usable(a, measured.groups), estimates.are_usable(b, measured.groups)
+  require are_usable(a, measured.groups), are_usable(b, measured.groups)
   require every at in 0..measured.groups.size { outcomes.are_same_runs(a[at], b[at]) }
   claim if estimate(measured, a) returns found {
     if estimate(measured, b) returns again { identical(again, found) }

@@ -3,10 +3,10 @@
 part proofs/estimates
 
 import math
+import ./estimate_errors { EstimateError, are_usable, is_reason }
 import ./grouping { Group }
 import ./labels { Labelled }
-import ./outcomes { EstimateError, Outcome }
-import ./plans
+import ./outcomes { Outcome }
 import ./rules
 import ./spreads
 import ./tallies { Tally }
@@ -20,64 +20,6 @@ pub data Estimate {
   // The standard error of `value`. It's itself estimated, and covers only sampling noise. A rare
   // outcome that no run saw can leave it far too small.
   error: F64,
-}
-
-// There's a list for each group, and none has a fault.
-pub spec fn are_usable(seen: [List<Outcome>], groups: [Group]) -> Bool {
-  seen.size == groups.size
-    and every at, group in groups { outcomes.are_usable(seen[at], group.setting.size) }
-}
-
-// A faulty plan comes first, then the wrong number of lists, and then the first group whose list
-// has a fault. Only lists with no fault are refused as too large.
-pub spec fn is_reason(
-  error: EstimateError,
-  terms: [Term],
-  groups: [Group],
-  seen: [List<Outcome>],
-) -> Bool {
-  is_sound = rules.is_grouping(groups, terms)
-  match error {
-    :bad_group(_) | :not_listed_once(_) => plans.is_fault(error, terms, groups)
-    :wrong_list_count(given, expected) =>
-      is_sound and given == seen.size and expected == groups.size and given != expected
-    :bad_outcome(group) | :negative_count(group) | :no_runs(group) | :too_many_runs(group) =>
-      is_sound and is_first_fault(error, groups, seen, group)
-    :too_large => is_sound and are_usable(seen, groups)
-    :no_list(_) => false
-  }
-}
-
-// With labels, the first group that's left with no list comes just after the wrong number of lists.
-pub spec fn is_labelled_reason(
-  error: EstimateError,
-  terms: [Term],
-  groups: [Group],
-  lists: [Labelled],
-) -> Bool {
-  is_sound = rules.is_grouping(groups, terms)
-  match error {
-    :bad_group(_) | :not_listed_once(_) => plans.is_fault(error, terms, groups)
-    :wrong_list_count(given, expected) =>
-      is_sound and given == lists.size and expected == groups.size and given != expected
-    :no_list(group) =>
-      is_sound and lists.size == groups.size and labels.is_first_without(lists, groups, group)
-    else => lists.size == groups.size
-      and labels.have_lists(lists, groups, groups.size)
-      and is_reason(error, terms, groups, labels.in_plan_order(lists, groups))
-  }
-}
-
-spec fn is_first_fault(
-  error: EstimateError,
-  groups: [Group],
-  seen: [List<Outcome>],
-  group: Size,
-) -> Bool {
-  group < groups.size
-    and seen.size == groups.size
-    and (every at in 0..group { outcomes.are_usable(seen[at], groups[at].setting.size) })
-    and outcomes.is_fault(error, seen[group], groups[group].setting.size, group)
 }
 
 // The value has one product for each term: its weight, times its mean sign in its group's runs.
@@ -128,22 +70,20 @@ pub fn of(terms: [Term], groups: [Group], seen: [List<Outcome>]) -> Estimate fai
   claim if succeeds { counts_each_once(result.value, terms, groups, seen) }
   claim if fails error { is_reason(error, terms, groups, seen) }
 
-  check_plan(terms, groups, seen.size)
+  estimate_errors.check_plan(terms, groups)
+  estimate_errors.check_list_count(seen.size, groups)
   from_lists(terms, groups, borrowed(seen))
 }
 
+// `from_lists` takes slices, so that labelled lists can be put in order without copying their
+// outcomes. Lists with no labels have to take the same form.
 fn borrowed(seen: [List<Outcome>]) -> List<[Outcome]> { seen.map(list => list[..]) }
 
 pub fn of_labelled(terms: [Term], groups: [Group], lists: [Labelled]) -> Estimate
     fails EstimateError {
-  check_plan(terms, groups, lists.size)
+  estimate_errors.check_plan(terms, groups)
+  estimate_errors.check_list_count(lists.size, groups)
   from_lists(terms, groups, labels.assign(lists, groups))
-}
-
-// The plan has to be sound, and have a group for each list.
-fn check_plan(terms: [Term], groups: [Group], list_count: Size) fails EstimateError {
-  if plans.fault_in(terms, groups) is some(fault) { fail fault }
-  if list_count != groups.size { fail :wrong_list_count(list_count, groups.size) }
 }
 
 fn from_lists(terms: [Term], groups: [Group], seen: [[Outcome]]) -> Estimate fails EstimateError {
@@ -160,9 +100,7 @@ fn from_lists(terms: [Term], groups: [Group], seen: [[Outcome]]) -> Estimate fai
 
   claim if fails error { is_reason(error, terms, groups, seen) }
 
-  for at, group in groups {
-    if outcomes.fault_in(seen[at], group.setting.size, at) is some(fault) { fail fault }
-  }
+  for at, group in groups { estimate_errors.check_list(seen[at], group.setting.size, at) }
 
   proof once_means_apart(groups, terms.size)
   made = from_tallies(terms, groups, tally_all(terms, groups, seen))

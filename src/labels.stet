@@ -1,7 +1,8 @@
 // Gives each group the list of outcomes that's labelled with its setting.
 
+import ./estimate_errors { EstimateError }
 import ./grouping { Group }
-import ./outcomes { EstimateError, Outcome }
+import ./outcomes { Outcome }
 
 // The outcomes of runs that were measured with this setting.
 pub data Labelled { setting: Text, outcomes: List<Outcome> }

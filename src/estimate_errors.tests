@@ -1,6 +1,9 @@
 import ./helpers { counted }
 
-fn fault_of(pairs: [(Str, Int)]) -> EstimateError? { fault_in(counted(pairs), width: 2, group: 1) }
+fn fault_of(pairs: [(Str, Int)]) -> EstimateError? {
+  check_list(counted(pairs), width: 2, group: 1) catch fault { return fault }
+  none
+}
 
 test "a malformed outcome is refused, even with a count of zero" {
   bits = each("", "0", "011", "0X", "2 ", "é")
@@ -23,4 +26,15 @@ test "of several faults, the same one is named in any order" {
   expect [pairs, pairs.reversed()].all(list => fault_of(list) == :negative_count(1))
   pairs.push(("0", 0))
   expect [pairs, pairs.reversed()].all(list => fault_of(list) == :bad_outcome(1))
+}
+
+test "a wrong letter is found anywhere, at each width where the vectors change" {
+  width = each(1, 15, 16, 17, 31, 32, 33, 63, 64, 65, 127, 128, 129, 300)
+  terms = [Term { letters: "Z".repeat(width), weight: 1.0 }]
+  group = Group { setting: terms[0].letters, terms: [0], weight: 1.0 }
+  expect check_plan(terms, [group]) succeeds
+  for at in 0..width {
+    setting = "Z".repeat(at) + ["I", "X", "Y"][at % 3] + "Z".repeat(width - 1 - at)
+    expect check_plan(terms, [Group { ..group, setting }]) fails :bad_group(0)
+  }
 }
