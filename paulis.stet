@@ -13,6 +13,7 @@ import ./src/grouping
 import ./src/labels
 import ./src/observable
 import ./src/outcomes
+import ./src/plans
 import ./src/runs
 import ./src/terms
 
@@ -21,6 +22,7 @@ pub type TermError = terms.TermError
 pub type Observable = observable.Observable
 pub type Conflicts = conflicts.Conflicts
 pub type Group = grouping.Group
+pub type Plan = plans.Plan
 pub type BudgetError = runs.BudgetError
 pub type BatchError = batches.BatchError
 pub type TargetError = budgets.TargetError
@@ -29,125 +31,50 @@ pub type Labelled = labels.Labelled
 pub type Estimate = estimates.Estimate
 pub type EstimateError = estimate_errors.EstimateError
 
-// Measure `groups[i].setting` for `runs[i]` runs. A group's terms are indexes into `terms`.
-pub data Plan { terms: List<Term>, groups: List<Group>, runs: List<Int> }
-
 // Combines duplicates, groups the terms and divides the budget among the groups.
 pub fn plan(given: [Term], budget: Int) -> Plan fails TermError | BudgetError {
-  claim if succeeds { rules.is_grouping(result.groups, result.terms) }
-  claim if succeeds { rules.are_few(result.groups, result.terms) }
   claim if succeeds {
-    every group in result.groups {
-      rules.is_tidy(group, result.terms) and rules.is_weighed(group, result.terms)
-    }
-  }
-
-  claim if succeeds {
-    result.runs.size == result.groups.size and result.runs.sum() == budget
-  }
-
-  claim if succeeds {
-    every count in result.runs { count >= 1 }
-  }
-
-  claim if succeeds {
-    terms.are_combined(result.terms) and terms.has_totals_of(result.terms, given)
-  }
-
-  claim if succeeds {
-    runs.favors_heavier(result.groups.map(group => group.weight), result.runs)
-  }
-
-  claim if succeeds {
-    terms.are_valid(given) and terms.are_in_order(result.terms, given)
+    plans.is_for(result, given, :ordinary) and plans.spends(result, budget, batch_size: 1)
   }
 
   claim if fails TermError(error) { terms.is_reason(error, given) }
-  claim if Observable(given) returns combined {
-    succeeds == runs.can_divide(combined.groups().map(group => group.weight), budget)
-      and if succeeds {
-        identical(result.terms, combined.terms) and identical(result.groups, combined.groups())
-      }
+  claim if Observable(given) returns sum {
+    succeeds == plans.can_spend(sum.groups(), budget, batch_size: 1)
+      and if succeeds { plans.is_made_of(result, sum.terms, sum.groups()) }
   }
 
-  observable = Observable(given)
-  groups = observable.groups()
-  counts = divide_runs(groups.map(group => group.weight), budget)
-  Plan { terms: observable.terms, groups, runs: counts }
+  plans.make(given, :ordinary, weights => divide_runs(weights, budget))
 }
 
 // Like `plan`, but with the frugal groups, whose weights are their spreads.
 pub fn frugal_plan(given: [Term], budget: Int) -> Plan fails TermError | BudgetError {
-  claim if succeeds { rules.is_grouping(result.groups, result.terms) }
-  claim if succeeds { rules.are_few(result.groups, result.terms) }
   claim if succeeds {
-    every group in result.groups {
-      rules.is_tidy(group, result.terms) and rules.has_its_spread(group, result.terms)
-    }
-  }
-
-  claim if succeeds {
-    result.runs.size == result.groups.size and result.runs.sum() == budget
-  }
-
-  claim if succeeds {
-    every count in result.runs { count >= 1 }
-  }
-
-  claim if succeeds {
-    terms.are_combined(result.terms) and terms.has_totals_of(result.terms, given)
-  }
-
-  claim if succeeds {
-    runs.favors_heavier(result.groups.map(group => group.weight), result.runs)
-  }
-
-  claim if succeeds {
-    terms.are_valid(given) and terms.are_in_order(result.terms, given)
+    plans.is_for(result, given, :frugal) and plans.spends(result, budget, batch_size: 1)
   }
 
   claim if fails TermError(error) { terms.is_reason(error, given) }
-  claim if Observable(given) returns combined {
-    succeeds == runs.can_divide(combined.frugal_groups().map(group => group.weight), budget)
-      and if succeeds {
-        identical(result.terms, combined.terms)
-          and identical(result.groups, combined.frugal_groups())
-      }
+  claim if Observable(given) returns sum {
+    succeeds == plans.can_spend(sum.frugal_groups(), budget, batch_size: 1)
+      and if succeeds { plans.is_made_of(result, sum.terms, sum.frugal_groups()) }
   }
 
-  observable = Observable(given)
-  groups = observable.frugal_groups()
-  counts = divide_runs(groups.map(group => group.weight), budget)
-  Plan { terms: observable.terms, groups, runs: counts }
+  plans.make(given, :frugal, weights => divide_runs(weights, budget))
 }
 
 // Like `plan`, with the same terms and groups, but each group gets a whole number of batches.
 pub fn plan_in_batches(given: [Term], budget: Int, batch_size: Int) -> Plan
     fails TermError | BudgetError | BatchError {
   claim if succeeds {
-    result.runs.size == result.groups.size and result.runs.sum() == budget
-  }
-
-  claim if succeeds {
-    terms.are_valid(given) and batches.are_whole(result.runs, batch_size)
-  }
-
-  claim if succeeds {
-    runs.favors_heavier(result.groups.map(group => group.weight), result.runs)
+    plans.is_for(result, given, :ordinary) and plans.spends(result, budget, batch_size)
   }
 
   claim if fails TermError(error) { terms.is_reason(error, given) }
-  claim if Observable(given) returns combined {
-    succeeds == batches.can_divide(combined.groups().map(group => group.weight), budget, batch_size)
-      and if succeeds {
-        identical(result.terms, combined.terms) and identical(result.groups, combined.groups())
-      }
+  claim if Observable(given) returns sum {
+    succeeds == plans.can_spend(sum.groups(), budget, batch_size)
+      and if succeeds { plans.is_made_of(result, sum.terms, sum.groups()) }
   }
 
-  observable = Observable(given)
-  groups = observable.groups()
-  counts = divide_runs_in_batches(groups.map(group => group.weight), budget, batch_size)
-  Plan { terms: observable.terms, groups, runs: counts }
+  plans.make(given, :ordinary, weights => divide_runs_in_batches(weights, budget, batch_size))
 }
 
 // Like `frugal_plan`, with the same terms and groups, but each group gets a whole number of
@@ -155,34 +82,16 @@ pub fn plan_in_batches(given: [Term], budget: Int, batch_size: Int) -> Plan
 pub fn frugal_plan_in_batches(given: [Term], budget: Int, batch_size: Int) -> Plan
     fails TermError | BudgetError | BatchError {
   claim if succeeds {
-    result.runs.size == result.groups.size and result.runs.sum() == budget
-  }
-
-  claim if succeeds {
-    terms.are_valid(given) and batches.are_whole(result.runs, batch_size)
-  }
-
-  claim if succeeds {
-    runs.favors_heavier(result.groups.map(group => group.weight), result.runs)
+    plans.is_for(result, given, :frugal) and plans.spends(result, budget, batch_size)
   }
 
   claim if fails TermError(error) { terms.is_reason(error, given) }
-  claim if Observable(given) returns combined {
-    succeeds == batches.can_divide(
-      combined.frugal_groups().map(group => group.weight),
-      budget,
-      batch_size,
-    )
-      and if succeeds {
-        identical(result.terms, combined.terms)
-          and identical(result.groups, combined.frugal_groups())
-      }
+  claim if Observable(given) returns sum {
+    succeeds == plans.can_spend(sum.frugal_groups(), budget, batch_size)
+      and if succeeds { plans.is_made_of(result, sum.terms, sum.frugal_groups()) }
   }
 
-  observable = Observable(given)
-  groups = observable.frugal_groups()
-  counts = divide_runs_in_batches(groups.map(group => group.weight), budget, batch_size)
-  Plan { terms: observable.terms, groups, runs: counts }
+  plans.make(given, :frugal, weights => divide_runs_in_batches(weights, budget, batch_size))
 }
 
 // Gives each group one run, and divides the rest of the budget in proportion to the weights. They

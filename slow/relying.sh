@@ -14,4 +14,5 @@ grep '^Proved' "$report"
 [1] false
 [7, 5] [61, 41]
 [1.5, 1]
-[60, 50] [10, 10]" ]
+[60, 50] [10, 10]
+[[66, 44], [66, 44], [60, 50], [60, 50]]" ]

@@ -60,6 +60,39 @@ fn plan_in_tens(terms: [Term], budget: Int, is_frugal: Bool) -> Plan {
   }
 }
 
+type Call = ordinary | frugal | in_tens | frugal_in_tens
+
+// All four plans claim these, in words that they share.
+fn any_plan(terms: [Term], budget: Int, call: Call) -> Plan {
+  claim if succeeds {
+    result.runs.size == result.groups.size and every runs in result.runs { runs >= 1 }
+  }
+
+  claim if succeeds {
+    every a, heavier in result.groups {
+      every b, lighter in result.groups {
+        if heavier.weight > lighter.weight { result.runs[a] >= result.runs[b] }
+      }
+    }
+  }
+
+  claim if Observable(terms) returns sum {
+    if succeeds {
+      identical(result.terms, sum.terms) and match call {
+        :ordinary | :in_tens => identical(result.groups, sum.groups())
+        :frugal | :frugal_in_tens => identical(result.groups, sum.frugal_groups())
+      }
+    }
+  }
+
+  match call {
+    :ordinary => paulis.plan(terms, budget)
+    :frugal => paulis.frugal_plan(terms, budget)
+    :in_tens => paulis.plan_in_batches(terms, budget, 10)
+    :frugal_in_tens => paulis.frugal_plan_in_batches(terms, budget, 10)
+  }
+}
+
 fn budget_in_tens(deviations: [F64], error: F64) -> Int {
   claim if succeeds { result % 10 == 0 and result >= 10 * deviations.size }
 
@@ -105,4 +138,5 @@ fn main() {
 
   budget = budget_in_tens([1.5, 1.0], 0.25)
   Console.print("{plan_in_tens(terms, budget, false).runs} {plan_in_tens(terms, 20, true).runs}")
+  Console.print("{Call.all.map(call => any_plan(terms, 110, call).runs)}")
 }
