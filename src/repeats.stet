@@ -1,7 +1,10 @@
 // Finds the outcomes that repeat in a list, so that each one's signs are only worked out once.
 
+part proofs/repeats
+
+import splitmix
 import ./outcomes { Outcome }
-import ./signs { Packed }
+import ./packing { Ones, Packed, are_ones_of }
 
 type Count = Int where 0 <= it <= Int.max_value()
 
@@ -15,7 +18,7 @@ internal fn merged_counts(seen: [Outcome], packed: Packed) -> List<Count> {
   proved require packed.seen == seen
   claim result.size == seen.size and outcomes.are_same_runs(with_counts(seen, result), seen)
 
-  hashes = List.filled_by(seen.size, at => packed.hash(at))
+  hashes = List.filled_by(seen.size, at => hash_of(packed.ones(at)))
   var counts: List<Count> = List.filled(seen.size, 0)
   var slots = List.filled(2 << seen.size.bit_width(), u64(0))
   for at, outcome in seen {
@@ -33,6 +36,15 @@ internal fn merged_counts(seen: [Outcome], packed: Packed) -> List<Count> {
   }
 
   counts
+}
+
+inline fn hash_of(ones: Ones) -> u64 {
+  var total: u64 = 0
+  for number, word in ones.words {
+    total +%= splitmix.mix(word +% u64(number) *% splitmix.increment)
+  }
+
+  total
 }
 
 inline fn home(hash: u64, slot_count: Size) -> Size { Int(hash & u64(slot_count - 1)) }
@@ -57,8 +69,20 @@ inline fn first_place(edit slots: [u64], packed: Packed, at: Size, hash: u64) ->
     }
 
     place = Int(slot & mask) - 1
-    if (slot & ~mask) == (hash & ~mask) and packed.is_repeat(at, place) { return place }
+    if (slot & ~mask) == (hash & ~mask) and is_repeat(packed, at, place) { return place }
   }
 
   at
+}
+
+inline fn is_repeat(packed: Packed, at: Size, earlier: Int) -> Bool {
+  spec seen = packed.seen
+
+  proved require at < seen.size
+  require 0 <= earlier < at
+  claim if result { seen[at].bits == seen[earlier].bits }
+
+  words = packed.ones(at).words
+  proof ones_decide_the_bits(words, seen[at].bits.bytes, seen[earlier].bits.bytes)
+  words == packed.ones(earlier).words
 }

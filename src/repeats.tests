@@ -35,7 +35,7 @@ test "outcomes that nearly agree stay apart, and have different hashes" {
   expect counts_of(seen + seen, width) == List.filled(width, 2) + List.filled(width, 0)
 
   packed = Packed(seen, width)
-  expect Set.of(List.filled_by(width, at => packed.hash(at))).size == width
+  expect Set.of(List.filled_by(width, at => hash_of(packed.ones(at)))).size == width
 }
 
 test "outcomes with the same hash stay apart, even past the most probes" {

@@ -2,9 +2,8 @@
 
 part proofs/signs
 
-import splitmix
 import ./letters
-import ./outcomes { Outcome }
+import ./packing { Ones, are_ones_of }
 import ./ranks
 
 // -1 if the outcome has an odd number of 1s where the term isn't I, and otherwise 1.
@@ -38,65 +37,6 @@ pub inline fn Support.new(term: [u8]) -> Support {
   }
 
   Support { pieces, term: proof_only(term) }
-}
-
-// Where an outcome has a 1.
-pub type Ones { words: [u64], pub readonly outcome: ProofOnly<List<u8>> }
-  claim are_ones_of(@words, @outcome)
-
-// A list of outcomes, with a row of words for each.
-pub type Packed { words: List<u64>, row_size: Size, pub readonly seen: ProofOnly<List<Outcome>> }
-  claim are_rows_of(@words, @row_size, @seen)
-  claim every outcome in @seen { outcomes.are_well_formed(@seen, outcome.bits.size) }
-
-internal inline fn Packed.new(seen: [Outcome], width: Size) -> Packed {
-  proved require outcomes.are_well_formed(seen, width)
-  claim result.seen == seen
-
-  row_size = width.ceil_div(64)
-  var words = List<u64>()
-  words.reserve_exact(seen.size * row_size)
-  for at, outcome in seen {
-    invariant words.size == at * row_size and are_rows_of(words, row_size, seen[..at])
-
-    for word in 0..row_size {
-      invariant words.size == at * row_size + word and are_rows_of(words, row_size, seen[..at])
-      invariant every done in 0..word {
-        is_ones_from(words[at * row_size + done], outcome.bits.bytes, 64 * done)
-      }
-
-      words.push(letters.bits_where(outcome.bits, 64 * word, bit => bit == '1'))
-    }
-  }
-
-  Packed { words, row_size, seen: proof_only(seen) }
-}
-
-internal inline fn Packed.ones(self, at: Size) -> Ones {
-  proved require at < @seen.size
-  claim result.outcome == @seen[at].bits.bytes
-
-  Ones { words: @words[at * @row_size..][..@row_size], outcome: proof_only(@seen[at].bits.bytes) }
-}
-
-internal inline fn Packed.hash(self, at: Size) -> u64 {
-  proved require at < @seen.size
-
-  var total: u64 = 0
-  for number, word in @ones(at).words {
-    total +%= splitmix.mix(word +% u64(number) *% splitmix.increment)
-  }
-
-  total
-}
-
-internal inline fn Packed.is_repeat(self, at: Size, earlier: Int) -> Bool {
-  proved require at < @seen.size
-  require 0 <= earlier < at
-  claim if result { @seen[at].bits == @seen[earlier].bits }
-
-  proof ones_decide_the_bits(@ones(at).words, @seen[at].bits.bytes, @seen[earlier].bits.bytes)
-  @ones(at).words == @ones(earlier).words
 }
 
 internal inline fn Support.sign_in(self, ones: Ones) -> Int {

@@ -1,9 +1,11 @@
+import ./helpers { counted }
+import ./packing { Packed }
 import ./plain
 
 fn sign_of(term: Str, outcome: Str) -> Int {
   require term.size == outcome.size
 
-  Support(term).sign_in(Packed([Outcome { bits: outcome, count: 1 }], outcome.size).ones(0))
+  Support(term).sign_in(Packed(counted([(outcome, 1)]), outcome.size).ones(0))
 }
 
 test "a sign goes by the 1s where the term isn't I, from the left" {

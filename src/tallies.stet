@@ -6,8 +6,9 @@ part proofs/tallies
 import big { Integer }
 import math
 import ./outcomes { Outcome }
+import ./packing { Packed }
 import ./repeats
-import ./signs { Packed, Support }
+import ./signs { Support }
 import ./spreads
 import ./terms { Term }
 

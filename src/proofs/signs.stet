@@ -22,36 +22,6 @@ spec fn are_pieces_of(pieces: [Piece], term: [u8], end: Int) -> Bool {
   }
 }
 
-spec fn are_ones_of(words: [u64], outcome: [u8]) -> Bool {
-  words.size == outcome.size.ceil_div(64)
-    and every at, word in words { is_ones_from(word, outcome, 64 * at) }
-}
-
-spec fn is_ones_from(word: u64, outcome: [u8], start: Int) -> Bool {
-  every k in 0..64 { has_bit(word, k) == (outcome.get(start + k) == '1') }
-}
-
-spec fn are_rows_of(words: [u64], row_size: Size, seen: [Outcome]) -> Bool {
-  every at, outcome in seen {
-    at * row_size + row_size <= words.size
-      and are_ones_of(words[at * row_size..][..row_size], outcome.bits.bytes)
-  }
-}
-
-proof fn ones_decide_the_bits(words: [u64], a: [u8], b: [u8]) {
-  spec are_bits = a.size == b.size and every bit in a + b { bit is '0' | '1' }
-
-  claim if are_bits and are_ones_of(words, a) and are_ones_of(words, b) { a == b }
-
-  if are_bits and are_ones_of(words, a) and are_ones_of(words, b) {
-    prove every at in 0..a.size { a[at] == b[at] } by {
-      // The same bit says whether each has a 1 here.
-      prove has_bit(words[at / 64], at % 64) == (a[at] == '1')
-      prove has_bit(words[at / 64], at % 64) == (b[at] == '1')
-    }
-  }
-}
-
 spec fn flips_in(pieces: [Piece], ones: [u64]) -> Int {
   pieces.sum(piece => (piece.used & (ones.get(piece.word) else 0)).count_ones())
 }
