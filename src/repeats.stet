@@ -6,7 +6,7 @@ import splitmix
 import ./outcomes { Outcome }
 import ./packing { Ones, Packed, are_ones_of }
 
-type Count = Int where 0 <= it <= Int.max_value()
+pub type Count = Int where 0 <= it <= Int.max_value()
 
 // The same outcomes, with these counts in place of their own.
 pub spec fn with_counts(seen: [Outcome], counts: [Count]) -> [Outcome] {

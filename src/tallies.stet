@@ -6,8 +6,8 @@ part proofs/tallies
 import big { Integer }
 import math
 import ./outcomes { Outcome }
-import ./packing { Packed }
-import ./repeats
+import ./packing { Ones, Packed }
+import ./repeats { Count }
 import ./signs { Support }
 import ./spreads
 import ./terms { Term }
@@ -66,65 +66,108 @@ internal simd fn Tally.new(terms: [Term], members: [Size], seen: [Outcome]) -> T
 
   claim result.is_of(terms, members, seen)
 
-  weights = Weights(terms, members)
-  supports = members.map(member => Support(terms[member].letters))
-
-  // Looking a weight up by its sign is quicker than a branch, or than multiplying in 128 bits.
-  signed = weights.units.map(weight => [weight, -weight])
-
   packed = Packed(seen, seen[0].bits.size)
   counts = repeats.merged_counts(seen, packed)
+  tally = add_up(terms, members, packed, counts)
+
   spec merged = repeats.with_counts(seen, counts)
+  proof same_runs_same_totals(terms, members, tally.weights.units, merged, seen)
+  tally
+}
 
-  var runs = 0, balances = List.filled(members.size, 0)
-  var values = Integer.from_int(0), squares = Integer.from_int(0)
-  for number, count in counts {
-    invariant runs == outcomes.runs_in(merged[..number]) and balances.size == members.size
-    invariant every at, member in members {
-      balances[at] == balance(terms, member, merged[..number])
-    }
+// The tally of the packed outcomes, with these counts in place of their own.
+inline fn add_up(terms: [Term], members: [Size], packed: Packed, counts: [Count]) -> Tally {
+  spec counted = repeats.with_counts(packed.seen, counts)
 
-    invariant values.value() == total_of_values(terms, members, weights.units, merged[..number])
-    invariant squares.value() == total_of_squares(terms, members, weights.units, merged[..number])
+  proved require counts.size == packed.seen.size, have_width(terms, members, packed.width)
+  claim result.is_of(terms, members, counted)
+
+  var tally = Tally.empty(Weights(terms, members))
+  scorer = Scorer(terms, members, tally.weights.units)
+  for at, count in counts {
+    invariant tally.is_of(terms, members, counted[..at])
 
     if count == 0 { continue }
-
-    spec before = balances
-    ones = packed.ones(number)
-    var units: i128 = 0
-    for at, support in supports {
-      invariant units == units_before(terms, members, weights.units, ones.outcome, at)
-      invariant balances.size == members.size and every other, member in members {
-        balances[other]
-          == before[other]
-            + if other < at {
-              count * signs.sign(letters_of(terms, member), ones.outcome)
-            } else {
-              0
-            }
-      }
-
-      sign = support.sign_in(ones)
-      balances[at] += count * sign
-      units += signed[at][Int(sign < 0)]
-    }
-
-    value = Integer.from_i128(units)
-    runs += count
-
-    // In a long list most counts are 1, and what that saves here pays for finding the repeats.
-    if count == 1 {
-      values = values.add(value)
-      squares = squares.add(value.mul(value))
-    } else {
-      repeated = value.mul_int(count)
-      values = values.add(repeated)
-      squares = squares.add(repeated.mul(value))
-    }
+    units = scorer.score(packed.ones(at), count, edit tally.balances)
+    tally.add_runs(units, count)
   }
 
-  proof same_runs_same_totals(terms, members, weights.units, merged, seen)
-  Tally { weights, runs, balances, values, squares }
+  tally
+}
+
+spec fn have_width(terms: [Term], members: [Size], width: Int) -> Bool {
+  every member in members { member < terms.size and terms[member].letters.size == width }
+}
+
+inline fn Tally.empty(take weights: Weights) -> Tally {
+  balances = List.filled(weights.units.size, 0)
+  Tally { weights, runs: 0, balances, values: Integer.from_int(0), squares: Integer.from_int(0) }
+}
+
+// Adds `count` runs that each had a value of `units`.
+inline fn Tally.add_runs(edit self, units: i128, count: Count) {
+  claim @runs == old @runs + count
+  claim @values.value() == (old @values).value() + count * units
+  claim @squares.value() == (old @squares).value() + count * square(units)
+
+  value = Integer.from_i128(units)
+  @runs += count
+
+  // Multiplying by 1 gives the same totals, but a long list of single runs takes a tenth longer.
+  if count == 1 { @add_totals(value, value) } else { @add_totals(value, value.mul_int(count)) }
+}
+
+// Adds runs that each had this value, and whose values come to `total`.
+inline fn Tally.add_totals(edit self, value: Integer, total: Integer) {
+  @values = @values.add(total)
+  @squares = @squares.add(total.mul(value))
+}
+
+// A group's terms, laid out for working out their signs in one outcome after another.
+type Scorer {
+  supports: List<Support>,
+  // Looking a weight up by its sign is quicker than a branch, or than multiplying in 128 bits.
+  signed: List<[i128; 2]>,
+  // What it was made from.
+  terms: ProofOnly<List<Term>>,
+  members: ProofOnly<List<Size>>,
+  weights: ProofOnly<List<i128>>,
+}
+  claim @members.size == @weights.size == @supports.size == @signed.size
+  claim every at, member in @members { @supports[at].term == letters_of(@terms, member) }
+  claim every at, weight in @weights { @signed[at][0] == weight and @signed[at][1] == -weight }
+
+inline fn Scorer.new(terms: [Term], members: [Size], weights: [i128]) -> Scorer {
+  proved require weights.size == members.size
+
+  Scorer {
+    supports: members.map(member => Support(terms[member].letters)),
+    signed: weights.map(weight => [weight, -weight]),
+    terms: proof_only(terms),
+    members: proof_only(members),
+    weights: proof_only(weights),
+  }
+}
+
+// Returns the value of a run with this outcome, and adds `count` such runs to each term's balance.
+inline fn Scorer.score(self, ones: Ones, count: Count, edit balances: [Int]) -> i128 {
+  proved require balances.size == @supports.size
+  proved require every support in @supports { support.term.size == ones.outcome.size }
+  claim result == units_before(@terms, @members, @weights, ones.outcome, @supports.size)
+  claim every at, support in @supports {
+    balances[at] == (old balances)[at] + count * signs.sign(support.term, ones.outcome)
+  }
+
+  var units: i128 = 0
+  for at, support in @supports {
+    invariant units == units_before(@terms, @members, @weights, ones.outcome, at)
+
+    sign = support.sign_in(ones)
+    balances[at] += count * sign
+    units += @signed[at][Int(sign < 0)]
+  }
+
+  units
 }
 
 // The mean sign of the term at this place in the group.
