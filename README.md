@@ -178,7 +178,7 @@ These times are from a shared Xeon with four cores and AVX-512, and vary by a th
 | Fifty small molecules | 7,000 | 20 | 0.16 s | 0.21 s |
 | Ten spin lattices | 5,952 | 1,024 | 0.05 s | 0.08 s |
 
-To time those sums, run `stet build bench/batch.stet -o tmp/batch && tmp/batch 20`. With only AVX2 it takes about a fifth longer. Random terms share less, and take these times on four cores:
+To time those sums, run `stet build bench/workload.stet -o tmp/workload && tmp/workload 20`. With only AVX2 it takes about a fifth longer. Random terms share less, and take these times on four cores:
 
 | Terms | Width | Letters that aren't I | Testing all pairs | The whole plan |
 |-:|-:|-:|-:|-:|

@@ -184,18 +184,18 @@ simd fn Coloring.scout(self, spans: Spans, terms: [u32], colors: [u32]) -> Prosp
   var promising = List<u32>()
   if scouted > 0 {
     fitting = block.fitting_spans(spans)
-    var kept = [u32(0); batch_size]
-    for start in 0..scouted by batch_size {
+    var kept = [u32(0); handful_size]
+    for start in 0..scouted by handful_size {
       invariant every color in 0..min(start, scouted) {
         promising.has(color) or @shuts_out_all(spans, block, color, block.all)
       }
 
-      batch = colors[start..min(start + batch_size, scouted)]
-      count = @sift(batch, block.all, fitting, edit kept)
-      proof sifted_out(self, spans, block, fitting, batch, block.all, kept[..count])
+      handful = colors[start..min(start + handful_size, scouted)]
+      count = @sift(handful, block.all, fitting, edit kept)
+      proof sifted_out(self, spans, block, fitting, handful, block.all, kept[..count])
       for at, color in kept[..count] {
         invariant are_colors_between(promising, 0, if at == 0 { start } else { kept[at - 1] + 1 })
-        invariant every other in 0..start + batch.size {
+        invariant every other in 0..start + handful.size {
           promising.has(other)
             or @shuts_out_all(spans, block, other, block.all)
             or any later in at..count { kept[later] == other }
@@ -211,30 +211,30 @@ simd fn Coloring.scout(self, spans: Spans, terms: [u32], colors: [u32]) -> Prosp
   Prospects { block, promising, scouted }
 }
 
-const batch_size = 64
+const handful_size = 64
 
-// Keeps those of a batch of colors whose samples leave room for one of the terms, and counts them.
-// Which those are is hard to predict, so it writes each one and then keeps it or not.
+// Keeps those of a handful of colors whose samples leave room for one of the terms, and counts
+// them. Which those are is hard to predict, so it writes each one and then keeps it or not.
 inline fn Coloring.sift(
   self,
-  batch: [u32],
+  handful: [u32],
   terms: Mask,
   fitting: [Mask],
-  edit kept: [u32; batch_size],
+  edit kept: [u32; handful_size],
 ) -> Size {
-  proved require 0 < batch.size <= batch_size, is_ascending(batch)
-  proved require every color in batch { color < @samples.size }
+  proved require 0 < handful.size <= handful_size, is_ascending(handful)
+  proved require every color in handful { color < @samples.size }
   proved require every sample in @samples {
     every id in sample { id < fitting.size }
   }
 
-  claim result <= batch.size
-    and are_colors_between(kept[..result], batch[0], batch[batch.size - 1] + 1)
-  claim every color in batch { kept[..result].has(color) or @misses(color, terms, fitting) }
+  claim result <= handful.size
+    and are_colors_between(kept[..result], handful[0], handful[handful.size - 1] + 1)
+  claim every color in handful { kept[..result].has(color) or @misses(color, terms, fitting) }
   claim never panics
 
   var count: Size = 0
-  for at, color in batch {
+  for at, color in handful {
     invariant count <= at and every later in 0..count {
       every earlier in 0..later { kept[earlier] < kept[later] }
     }
@@ -278,10 +278,10 @@ simd fn Coloring.place(self, spans: Spans, prospects: Prospects) -> List<Choice>
 
   block = prospects.block
   fitting = block.fitting_spans(spans)
-  var placing = Placing { spans, block, fitting, waiting: block.all }, kept = [u32(0); batch_size]
+  var placing = Placing { spans, block, fitting, waiting: block.all }, kept = [u32(0); handful_size]
   placing.choices.reserve_exact(block.terms.size)
   proof only_candidates_are_open(self, spans, prospects, candidates)
-  for start in 0..candidates.size by batch_size {
+  for start in 0..candidates.size by handful_size {
     invariant placing.is_for(spans, block, fitting) and @admits_all(placing.choices, spans, block)
     invariant placing.is_sound(
       if start < candidates.size { candidates[start] } else { @colors.size }
@@ -294,19 +294,19 @@ simd fn Coloring.place(self, spans: Spans, prospects: Prospects) -> List<Choice>
 
     proof none_left_waiting(self, placing, candidates[start])
     if is_empty(placing.waiting) { break }
-    batch = candidates[start..min(start + batch_size, candidates.size)]
-    count = @sift(batch, placing.waiting, fitting, edit kept)
-    prove are_colors_between(kept[..count], batch[0], batch[batch.size - 1] + 1)
-    proof sifted_out(self, spans, block, fitting, batch, placing.waiting, kept[..count])
-    proof shut_colors_are_done(self, placing, batch[0])
+    handful = candidates[start..min(start + handful_size, candidates.size)]
+    count = @sift(handful, placing.waiting, fitting, edit kept)
+    prove are_colors_between(kept[..count], handful[0], handful[handful.size - 1] + 1)
+    proof sifted_out(self, spans, block, fitting, handful, placing.waiting, kept[..count])
+    proof shut_colors_are_done(self, placing, handful[0])
     for color in kept[..count] { @colors.prefetch(color) }
     for at, color in kept[..count] {
       invariant placing.is_for(spans, block, fitting) and @admits_all(placing.choices, spans, block)
-      invariant placing.is_sound(if at == 0 { batch[0] } else { kept[at - 1] + 1 })
+      invariant placing.is_sound(if at == 0 { handful[0] } else { kept[at - 1] + 1 })
       invariant every other in 0..@colors.size {
         @is_done_with(placing.choices, spans, block, other)
           or (any later in at..count { kept[later] == other })
-          or any later in start + batch_size..candidates.size { candidates[later] == other }
+          or any later in start + handful_size..candidates.size { candidates[later] == other }
       }
 
       spec before = placing

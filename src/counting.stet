@@ -19,12 +19,12 @@ data Team { shared: SpanId, end: u32 }
 data Squads {
   teams: List<Team> = [],
   team_rows: List<Row> = [],
-  // The terms that are in no team. A squad of them has as many rows as any of its terms has spans.
-  mixed_rows: List<Row> = [],
-  mixed_ends: List<Size> = [],
+  // Strays are the terms in no team. A squad of them has as many rows as any of them has spans.
+  stray_rows: List<Row> = [],
+  stray_ends: List<Size> = [],
   // The terms of each squad, of either kind.
   team_terms: ProofOnly<List<List<Int>>> = proof_only([]),
-  mixed_terms: ProofOnly<List<List<Int>>> = proof_only([]),
+  stray_terms: ProofOnly<List<List<Int>>> = proof_only([]),
 }
 
 // How many terms each one conflicts with.
@@ -71,7 +71,7 @@ fn form_squads(spans: Spans, by_first_span: Buckets) -> Squads {
   var squads = Squads {}, strays = List<u32>()
   for first in 0..spans.distinct.size {
     invariant squads.team_rows.size <= sorting.count_keyed(keys, first, keys.size, _ => true)
-    invariant squads.has_teams_of(spans) and squads.has_no_mixed() and are_terms(strays, spans)
+    invariant squads.has_teams_of(spans) and squads.has_no_strays() and are_terms(strays, spans)
     invariant every other: Int {
       compatible_in_all(spans, squads.team_terms, other) + compatible_in(spans, strays, other)
         == compatible_keyed(spans, keys, first, other)
@@ -95,14 +95,14 @@ fn form_squads(spans: Spans, by_first_span: Buckets) -> Squads {
   spec teamed = squads
   var done: Size = 0
   while done < strays.size {
-    invariant done <= strays.size and squads.has_mixed_of(spans) and squads.has_same_teams(teamed)
+    invariant done <= strays.size and squads.has_strays_of(spans) and squads.has_same_teams(teamed)
     invariant every other: Int {
-      compatible_in_all(spans, squads.mixed_terms, other)
+      compatible_in_all(spans, squads.stray_terms, other)
         == compatible_in(spans, strays[..done], other)
     }
 
     end = min(done + squad_size, strays.size)
-    squads.add_mixed(spans, strays[done..end])
+    squads.add_strays(spans, strays[done..end])
     prove strays[..end] == strays[..done] + strays[done..end]
     done = end
   }
@@ -118,11 +118,11 @@ inline fn Squads.add_team(
   members: [u32],
   edit strays: List<u32>,
 ) {
-  proved require shared < spans.distinct.size, @has_teams_of(spans), @has_no_mixed()
+  proved require shared < spans.distinct.size, @has_teams_of(spans), @has_no_strays()
   proved require are_terms(strays, spans), are_terms(members, spans)
   proved require every term in members { spans.pairs[term][0] == shared }
   proved require @team_rows.size + members.size <= spans.size()
-  claim @has_teams_of(spans) and @has_no_mixed() and are_terms(strays, spans)
+  claim @has_teams_of(spans) and @has_no_strays() and are_terms(strays, spans)
   claim every other: Int {
     compatible_in_all(spans, @team_terms, other) + compatible_in(spans, strays, other)
       == compatible_in_all(spans, old @team_terms, other)
@@ -176,22 +176,22 @@ inline fn team_row(spans: Spans, shared: SpanId, terms: [u32]) -> Row {
   row
 }
 
-fn Squads.add_mixed(edit self, spans: Spans, terms: [u32]) {
-  proved require terms.size <= squad_size, are_terms(terms, spans), @has_mixed_of(spans)
-  claim @has_mixed_of(spans)
+fn Squads.add_strays(edit self, spans: Spans, terms: [u32]) {
+  proved require terms.size <= squad_size, are_terms(terms, spans), @has_strays_of(spans)
+  claim @has_strays_of(spans)
     and @has_same_teams(old self)
-    and @mixed_terms == old @mixed_terms + [terms]
+    and @stray_terms == old @stray_terms + [terms]
   claim never panics
   claim terminates
 
-  start = @mixed_rows.size
+  start = @stray_rows.size
   var depth: Size = 2
   for term in terms { depth = max(depth, 2 + spans.others_of(term).size) }
 
-  @mixed_rows.grow_by(depth, [blank; squad_size])
-  @mixed_ends.push(@mixed_rows.size)
-  @mixed_terms = proof_only(@mixed_terms + [terms])
-  write_columns(edit @mixed_rows[start..], spans, terms)
+  @stray_rows.grow_by(depth, [blank; squad_size])
+  @stray_ends.push(@stray_rows.size)
+  @stray_terms = proof_only(@stray_terms + [terms])
+  write_columns(edit @stray_rows[start..], spans, terms)
 }
 
 // Writes each term's spans down its own place in the rows.
@@ -199,7 +199,7 @@ inline fn write_columns(edit rows: [Row], spans: Spans, terms: [u32]) {
   proved require terms.size <= squad_size, are_terms(terms, spans), rows.size >= 2
   proved require every row in rows { row == [blank; squad_size] }
   proved require every term in terms { spans.ids_of(term).size <= rows.size }
-  claim is_mixed_squad(spans, rows, terms)
+  claim is_stray_squad(spans, rows, terms)
   claim never panics
 
   for place, term in terms {
@@ -267,23 +267,23 @@ simd fn count_compatible(block: Block, spans: Spans, squads: Squads) -> [u32; bl
   }
 
   start = 0
-  for number, end in squads.mixed_ends {
-    invariant start == squads.mixed_end(number - 1) and digits.size == size
+  for number, end in squads.stray_ends {
+    invariant start == squads.stray_end(number - 1) and digits.size == size
     invariant has_counted(
       low,
       carries,
       digits,
       block,
       spans,
-      squads.team_terms + squads.mixed_terms[..number],
+      squads.team_terms + squads.stray_terms[..number],
     )
 
-    rows = squads.mixed_rows[start..end]
+    rows = squads.stray_rows[start..end]
     start = end
-    spec terms = squads.mixed_terms[number]
-    prove is_mixed_squad(spans, rows, terms)
-    fits = mixed_fits(rows, fitting)
-    proof mixed_fits_count(block, spans, fitting, rows, terms, fits)
+    spec terms = squads.stray_terms[number]
+    prove is_stray_squad(spans, rows, terms)
+    fits = stray_fits(rows, fitting)
+    proof stray_fits_count(block, spans, fitting, rows, terms, fits)
     add_squad(edit low, edit carries, edit digits, fits)
   }
 
@@ -303,8 +303,8 @@ inline fn team_fits(shared: Mask, row: Row, fitting: [Mask]) -> [Mask; squad_siz
   fits
 }
 
-// The same for a mixed squad.
-inline fn mixed_fits(rows: [Row], fitting: [Mask]) -> [Mask; squad_size] {
+// The same for a squad of strays.
+inline fn stray_fits(rows: [Row], fitting: [Mask]) -> [Mask; squad_size] {
   proved require fitting.size > 0,
     every row in rows {
       every id in row { id < fitting.size }
@@ -339,8 +339,8 @@ inline fn add_squad(
   proved require digits.size >= 6
   claim every lane in 0..block_size {
     is_kept(
-      tally(low, carries, digits, lane),
-      tally(old low, old carries, old digits, lane) + lanes_in(fits, lane),
+      running_count(low, carries, digits, lane),
+      running_count(old low, old carries, old digits, lane) + lanes_in(fits, lane),
       digits.size,
     )
   }
@@ -356,7 +356,7 @@ inline fn settle(low: [Mask; 3], edit carries: Carries, edit digits: [Mask]) {
   claim every lane in 0..block_size {
     is_kept(
       value(digits, 0, digits.size, lane),
-      tally(low, old carries, old digits, lane),
+      running_count(low, old carries, old digits, lane),
       digits.size,
     )
   }

@@ -16,14 +16,14 @@ import ./totals { Total }
 data Entry { key: Word, index: Size, weight: F64 }
 
 // The first term that has some letters, and the total weight of all that have them.
-data Tally { key: Word, index: Size, total: Total }
+data Subtotal { key: Word, index: Size, total: Total }
 
 type Pile {
   // In order of index.
-  tallies: List<Tally> = [],
-  // Each slot is 0, or one more than a place in `tallies`.
+  subtotals: List<Subtotal> = [],
+  // Each slot is 0, or one more than a place in `subtotals`.
   slots: List<u32> = [],
-  // By place in `tallies`, the weights that a Total couldn't hold.
+  // By place in `subtotals`, the weights that a Total couldn't hold.
   left_over: Map<Size, List<F64>> = Map(),
 }
 
@@ -49,7 +49,7 @@ pub fn add_up(given: [Term], round_size: Size = 64 * 1024) -> List<Term>? {
   var start: Size = 0
   while start < given.size {
     invariant start <= given.size and piles.size == count
-    invariant are_valid_between(given, 0, start) and are_tallied(piles, given, start)
+    invariant are_valid_between(given, 0, start) and are_added_up(piles, given, start)
 
     end = start + min(round_size, given.size - start)
     if not add_round(edit piles, given, start, end) { return none }
@@ -88,9 +88,9 @@ fn even_bounds(start: Size, end: Size, count: Size) -> List<Size> {
 // Adds the terms from `start` up to `end` to the piles, or returns false if one isn't valid.
 fn add_round(edit piles: [Pile], given: [Term], start: Size, end: Size) -> Bool {
   proved require start < end <= given.size, 0 < piles.size <= most_piles
-  proved require are_valid_between(given, 0, start), are_tallied(piles, given, start)
+  proved require are_valid_between(given, 0, start), are_added_up(piles, given, start)
   claim result == are_valid_between(given, start, end)
-  claim if result { are_tallied(piles, given, end) }
+  claim if result { are_added_up(piles, given, end) }
 
   count = piles.size
   bounds = even_bounds(start, end, count)
@@ -100,7 +100,7 @@ fn add_round(edit piles: [Pile], given: [Term], start: Size, end: Size) -> Bool 
   prove every job in 0..count + 1 { are_valid_between(given, 0, bounds[job]) }
 
   piles.parallel_each((number, edit pile) => {
-    invariant every done in 0..number { piles[done].is_tallied(given, done, count, end) }
+    invariant every done in 0..number { piles[done].is_added_up(given, done, count, end) }
 
     hands = dealt.map(hands => hands[number][..])
     prove every job in 0..count {
@@ -197,17 +197,17 @@ inline fn Pile.slot_after(self, slot: Size) -> Size {
 // Keeps at least half of the slots free, even if all the entries that are coming are new.
 fn Pile.make_room(edit self, coming: Size) {
   proved require @is_indexed()
-  claim @is_indexed() and is_table_size(@slots.size) and @slots.size > @tallies.size + coming
-  claim identical(@tallies, old @tallies) and identical(@left_over, old @left_over)
+  claim @is_indexed() and is_table_size(@slots.size) and @slots.size > @subtotals.size + coming
+  claim identical(@subtotals, old @subtotals) and identical(@left_over, old @left_over)
 
-  needed = 2 * (@tallies.size + coming)
+  needed = 2 * (@subtotals.size + coming)
   if @slots.size > needed { return }
 
   @slots = List.filled(1 << needed.bit_width(), 0)
-  for place, tally in @tallies {
-    invariant is_table(@slots, @tallies[..place])
+  for place, subtotal in @subtotals {
+    invariant is_table(@slots, @subtotals[..place])
 
-    var slot = @home_of(tally.key)
+    var slot = @home_of(subtotal.key)
     spec first = slot
     spec free = free_slot(@slots)
     while @slots[slot] != 0 {
@@ -230,30 +230,30 @@ simd fn Pile.add(edit self, given: [Term], hands: [[Entry]], deal: ProofOnly<Dea
       and is_hand(hands[at], given, deal.number, deal.count, deal.bounds[at], deal.bounds[at + 1])
   }
 
-  proved require @is_tallied(given, deal.number, deal.count, deal.bounds[0])
-  claim @is_tallied(given, deal.number, deal.count, deal.bounds[hands.size])
+  proved require @is_added_up(given, deal.number, deal.count, deal.bounds[0])
+  claim @is_added_up(given, deal.number, deal.count, deal.bounds[hands.size])
   claim terminates
 
   coming = hands.sum(hand => hand.size)
   @make_room(coming)
-  @tallies.reserve(coming / 2)
+  @subtotals.reserve(coming / 2)
 
   // Other cores wrote the entries, and may have had the table last, so little is in the cache.
   is_wide = given[0].letters.size > 64
   for number, hand in hands {
     invariant is_table_size(@slots.size)
-    invariant @slots.size > @tallies.size + hands[number..].sum(later => later.size)
+    invariant @slots.size > @subtotals.size + hands[number..].sum(later => later.size)
 
     next = hands[min(number + 1, hands.size - 1)]
     spec start = deal.bounds[number]
     for at, entry in hand {
-      invariant @is_tallied(given, deal.number, deal.count, dealt_to(hand, at, start))
-      invariant @slots.size > @tallies.size + hands[number..].sum(later => later.size) - at
+      invariant @is_added_up(given, deal.number, deal.count, dealt_to(hand, at, start))
+      invariant @slots.size > @subtotals.size + hands[number..].sum(later => later.size) - at
 
       next.prefetch(at)
       if at + 8 < hand.size { @slots.prefetch(@home_of(hand[at + 8].key)) }
       if at + 4 < hand.size {
-        @tallies.prefetch(Int(@slots[@home_of(hand[at + 4].key)]) - 1)
+        @subtotals.prefetch(Int(@slots[@home_of(hand[at + 4].key)]) - 1)
       }
 
       proof others_pass(
@@ -282,49 +282,51 @@ inline fn Pile.add_entry(
   proved require is_entry(entry, given, deal.number, deal.count)
   proved require are_valid_between(given, 0, entry.index + 1)
   proved require is_wide == (given[0].letters.size > 64)
-  proved require is_table_size(@slots.size), @slots.size > @tallies.size + 1
-  proved require @is_tallied(given, deal.number, deal.count, entry.index)
-  claim @is_tallied(given, deal.number, deal.count, entry.index + 1)
-  claim @slots.size == old @slots.size and @tallies.size <= old @tallies.size + 1
+  proved require is_table_size(@slots.size), @slots.size > @subtotals.size + 1
+  proved require @is_added_up(given, deal.number, deal.count, entry.index)
+  claim @is_added_up(given, deal.number, deal.count, entry.index + 1)
+  claim @slots.size == old @slots.size and @subtotals.size <= old @subtotals.size + 1
 
   spec before = self
-  prove every tally in @tallies {
-    if not is_wide and tally.key == entry.key {
-      given[tally.index].letters == given[entry.index].letters
+  prove every subtotal in @subtotals {
+    if not is_wide and subtotal.key == entry.key {
+      given[subtotal.index].letters == given[entry.index].letters
     }
   } by {
-    narrow_keys_differ(given[tally.index].letters.bytes, given[entry.index].letters.bytes)
+    narrow_keys_differ(given[subtotal.index].letters.bytes, given[entry.index].letters.bytes)
   }
 
   slot =
     @find(entry.key, index => not is_wide or given[index].letters == given[entry.index].letters)
   if @slots[slot] == 0 {
-    tally = Tally { key: entry.key, index: entry.index, total: Total.of(entry.weight) }
-    proof table_grows(@slots, @tallies, tally, slot)
-    @tallies.push(tally)
-    @slots[slot] = u32(@tallies.size)
-    proof new_tally(before, self, given, deal.number, deal.count, entry.index)
+    subtotal = Subtotal { key: entry.key, index: entry.index, total: Total.of(entry.weight) }
+    proof table_grows(@slots, @subtotals, subtotal, slot)
+    @subtotals.push(subtotal)
+    @slots[slot] = u32(@subtotals.size)
+    proof new_subtotal(before, self, given, deal.number, deal.count, entry.index)
     return
   }
 
   place = Int(@slots[slot]) - 1
-  if not @tallies[place].total.try_add(entry.weight) {
+  if not @subtotals[place].total.try_add(entry.weight) {
     @left_over.get_or_insert(place, []).push(entry.weight)
   }
 
   proof one_more_weight(before, self, given, deal.number, deal.count, entry.index, place)
 }
 
-// The slot of the tally that has this key and whose index passes `is_same`, or else the free slot
-// where that tally belongs.
+// The slot of the subtotal that has this key and whose index passes `is_same`, or else the free
+// slot where that subtotal belongs.
 inline fn Pile.find(self, key: Word, is_same: fn(Size) -> Bool) -> Size {
-  proved require is_table(@slots, @tallies), is_table_size(@slots.size), @slots.size > @tallies.size
+  proved require is_table(@slots, @subtotals),
+    is_table_size(@slots.size),
+    @slots.size > @subtotals.size
   claim result < @slots.size and are_full(@slots, home(key, @slots.size), result)
   claim if @slots[result] == 0 {
-    every tally in @tallies { not (tally.key == key and is_same(tally.index)) }
+    every subtotal in @subtotals { not (subtotal.key == key and is_same(subtotal.index)) }
   } else {
-    @tallies[Int(@slots[result]) - 1].key == key
-      and is_same(@tallies[Int(@slots[result]) - 1].index)
+    @subtotals[Int(@slots[result]) - 1].key == key
+      and is_same(@subtotals[Int(@slots[result]) - 1].index)
   }
 
   var slot = @home_of(key)
@@ -333,15 +335,15 @@ inline fn Pile.find(self, key: Word, is_same: fn(Size) -> Bool) -> Size {
   while @slots[slot] != 0 {
     invariant every passed in 0..@slots.size {
       if is_between(first, passed, slot) {
-        not (@tallies[Int(@slots[passed]) - 1].key == key
-          and is_same(@tallies[Int(@slots[passed]) - 1].index))
+        not (@subtotals[Int(@slots[passed]) - 1].key == key
+          and is_same(@subtotals[Int(@slots[passed]) - 1].index))
       }
     }
 
     decreases distance(slot, free, @slots.size)
 
-    tally = @tallies[Int(@slots[slot]) - 1]
-    if tally.key == key and is_same(tally.index) { return slot }
+    subtotal = @subtotals[Int(@slots[slot]) - 1]
+    if subtotal.key == key and is_same(subtotal.index) { return slot }
     slot = @slot_after(slot)
   }
 
@@ -349,9 +351,9 @@ inline fn Pile.find(self, key: Word, is_same: fn(Size) -> Bool) -> Size {
 }
 
 inline fn Pile.weight_at(self, place: Size) -> F64 {
-  claim identical(result, @tallies[place].total.value_with(@left_over_at(place)))
+  claim identical(result, @subtotals[place].total.value_with(@left_over_at(place)))
 
-  total = @tallies[place].total
+  total = @subtotals[place].total
   if not @left_over.is_empty() and @left_over.get(place) is some(weights) {
     return total.value_with(weights)
   }
@@ -361,7 +363,7 @@ inline fn Pile.weight_at(self, place: Size) -> F64 {
 
 // The combined terms that first appear from `start` up to `end`.
 simd fn collect(given: [Term], piles: [Pile], start: Size, end: Size) -> List<Term> {
-  proved require start <= end <= given.size, piles.size > 0, are_tallied(piles, given, given.size)
+  proved require start <= end <= given.size, piles.size > 0, are_added_up(piles, given, given.size)
   claim is_collected(result, given, start, end)
 
   var weights = List.filled(end - start, 0.0), marks = ranks.Marks(end - start)
@@ -373,8 +375,8 @@ simd fn collect(given: [Term], piles: [Pile], start: Size, end: Size) -> List<Te
       }
     }
 
-    first = pile.tallies.partition_point(tally => tally.index < start)
-    for place in first..pile.tallies.size {
+    first = pile.subtotals.partition_point(subtotal => subtotal.index < start)
+    for place in first..pile.subtotals.size {
       invariant weights.size == end - start and are_weighed(marks, weights, given, start)
       invariant every index in start..end {
         if terms.is_first(given, index) and pile_of(given, index, piles.size) < number {
@@ -383,10 +385,10 @@ simd fn collect(given: [Term], piles: [Pile], start: Size, end: Size) -> List<Te
       }
 
       invariant every done in first..place {
-        is_settled(marks, given, start, pile.tallies[done].index)
+        is_settled(marks, given, start, pile.subtotals[done].index)
       }
 
-      index = pile.tallies[place].index
+      index = pile.subtotals[place].index
       if index >= end { break }
       weight = pile.weight_at(place)
       prove identical(weight, totals.sum_of(terms.weights_of(given, given[index].letters.bytes)))

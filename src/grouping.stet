@@ -206,7 +206,7 @@ fn heaviest_first(weights: [F64]) -> List<u32> {
 
   var order = sorting.indexes(weights.size)
   spec all = order
-  keys = weights.map(weight => sorting.largest_first(weight))
+  keys = weights.map(weight => sorting.descending_key(weight))
   for tie in sorting.sort_roughly(edit order, keys) {
     invariant order.size == all.size and is_permutation(order, all)
 
@@ -258,7 +258,7 @@ fn largest_first(terms: [Term]) -> List<u32> {
 
   var order = sorting.indexes(terms.size)
   spec all = order
-  keys = terms.map(term => sorting.largest_first(term.weight))
+  keys = terms.map(term => sorting.descending_key(term.weight))
   for tie in sorting.sort_roughly(edit order, keys) {
     invariant order.size == all.size and is_permutation(order, all)
 

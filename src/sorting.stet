@@ -45,7 +45,7 @@ pub fn sort_roughly(edit items: [u32], take keys: List<u64>) -> List<Tie> {
 }
 
 // A key that puts the largest first, whatever the signs.
-pub inline fn largest_first(number: F64) -> u64 { ~(number.bits() <<% 1) }
+pub inline fn descending_key(number: F64) -> u64 { ~(number.bits() <<% 1) }
 
 pub fn indexes(count: Size) -> List<u32> {
   claim result.size == count and every at, index in result { index == at }

@@ -7,8 +7,8 @@ test "settling the ties gives a stable sort" (keys: List<u64>) {
   expect items == indexes(keys.size).sorted_by(item => keys[item])
 }
 
-expect largest_first(-2.0) < largest_first(1.0) < largest_first(5e-324) < largest_first(0.0)
-expect largest_first(-0.0) == largest_first(0.0)
+expect descending_key(-2.0) < descending_key(1.0) < descending_key(5e-324) < descending_key(0.0)
+expect descending_key(-0.0) == descending_key(0.0)
 
 test "a bucket has the indexes of its key" (drawn: List<u8>) {
   keys = drawn.map(key => u32(key % 8))

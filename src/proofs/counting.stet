@@ -35,7 +35,7 @@ spec fn is_team_row(spans: Spans, shared: Int, row: Row, terms: [Int]) -> Bool {
 }
 
 // The same for all the spans down a column.
-spec fn is_mixed_squad(spans: Spans, rows: [Row], terms: [Int]) -> Bool {
+spec fn is_stray_squad(spans: Spans, rows: [Row], terms: [Int]) -> Bool {
   opaque
   terms.size <= squad_size
     and (every row in rows {
@@ -53,7 +53,7 @@ spec fn Squads.team_end(self, number: Int) -> Int {
   if 0 <= number < @teams.size { @teams[number].end } else { 0 }
 }
 
-spec fn Squads.mixed_end(self, number: Int) -> Int { @mixed_ends.get(number) else 0 }
+spec fn Squads.stray_end(self, number: Int) -> Int { @stray_ends.get(number) else 0 }
 
 spec fn Squads.has_teams_of(self, spans: Spans) -> Bool {
   @team_terms.size == @team_rows.size
@@ -67,17 +67,17 @@ spec fn Squads.has_teams_of(self, spans: Spans) -> Bool {
     }
 }
 
-spec fn Squads.has_mixed_of(self, spans: Spans) -> Bool {
-  @mixed_terms.size == @mixed_ends.size
-    and @mixed_end(@mixed_ends.size - 1) == @mixed_rows.size
-    and every number, end in @mixed_ends {
-      @mixed_end(number - 1) <= end <= @mixed_rows.size
-        and is_mixed_squad(spans, @mixed_rows[@mixed_end(number - 1)..end], @mixed_terms[number])
+spec fn Squads.has_strays_of(self, spans: Spans) -> Bool {
+  @stray_terms.size == @stray_ends.size
+    and @stray_end(@stray_ends.size - 1) == @stray_rows.size
+    and every number, end in @stray_ends {
+      @stray_end(number - 1) <= end <= @stray_rows.size
+        and is_stray_squad(spans, @stray_rows[@stray_end(number - 1)..end], @stray_terms[number])
     }
 }
 
-spec fn Squads.has_no_mixed(self) -> Bool {
-  @mixed_rows.is_empty() and @mixed_ends.is_empty() and @mixed_terms.is_empty()
+spec fn Squads.has_no_strays(self) -> Bool {
+  @stray_rows.is_empty() and @stray_ends.is_empty() and @stray_terms.is_empty()
 }
 
 spec fn Squads.has_same_teams(self, before: Squads) -> Bool {
@@ -87,7 +87,7 @@ spec fn Squads.has_same_teams(self, before: Squads) -> Bool {
 // Only rows for a new team have been added.
 spec fn Squads.is_forming(self, before: Squads, spans: Spans, shared: Int) -> Bool {
   @teams == before.teams
-    and @has_no_mixed()
+    and @has_no_strays()
     and @team_terms.size == @team_rows.size >= before.team_rows.size == before.team_terms.size
     and every at, row in @team_rows {
       if at < before.team_rows.size {
@@ -99,8 +99,8 @@ spec fn Squads.is_forming(self, before: Squads, spans: Spans, shared: Int) -> Bo
 }
 
 spec fn Squads.are_all_of(self, spans: Spans) -> Bool {
-  @has_teams_of(spans) and @has_mixed_of(spans) and every other: Int {
-    compatible_in_all(spans, @team_terms, other) + compatible_in_all(spans, @mixed_terms, other)
+  @has_teams_of(spans) and @has_strays_of(spans) and every other: Int {
+    compatible_in_all(spans, @team_terms, other) + compatible_in_all(spans, @stray_terms, other)
       == compatible_count(spans, other)
   }
 }
@@ -146,7 +146,7 @@ proof fn columns_make_a_squad(spans: Spans, open: [Row], rows: [Row], terms: [In
     }
   }
 
-  claim is_mixed_squad(spans, rows, terms)
+  claim is_stray_squad(spans, rows, terms)
 
   blank_fits(spans)
   prove every place, term in terms {
@@ -248,7 +248,7 @@ proof fn team_fits_count(
   }
 }
 
-proof fn mixed_fits_count(
+proof fn stray_fits_count(
   block: Block,
   spans: Spans,
   fitting: [Mask],
@@ -258,7 +258,7 @@ proof fn mixed_fits_count(
 ) {
   require block.terms.size <= block_size,
     block.are_fitting(fitting, spans),
-    is_mixed_squad(spans, rows, terms)
+    is_stray_squad(spans, rows, terms)
   require every place in 0..squad_size { fits_column(fits[place], rows, place, rows.size, fitting) }
   claim are_fits_of(fits, block, spans, terms)
 
@@ -312,7 +312,7 @@ spec fn eights(carries: Carries, digits: [Mask], lane: Int) -> Int {
 }
 
 // All that has been counted in a lane.
-spec fn tally(low: [Mask; 3], carries: Carries, digits: [Mask], lane: Int) -> Int {
+spec fn running_count(low: [Mask; 3], carries: Carries, digits: [Mask], lane: Int) -> Int {
   value_of_three(low, lane) + eights(carries, digits, lane)
 }
 
@@ -330,7 +330,11 @@ spec fn has_counted(
   squads: [List<Int>],
 ) -> Bool {
   every lane, other in block.terms {
-    is_kept(tally(low, carries, digits, lane), compatible_in_all(spans, squads, other), digits.size)
+    is_kept(
+      running_count(low, carries, digits, lane),
+      compatible_in_all(spans, squads, other),
+      digits.size,
+    )
   }
 }
 
@@ -373,7 +377,7 @@ proof fn next_digit(count: u32, mask: Mask, half: Int, k: Int, digit: Int) {
 
 proof fn nothing_is_counted(low: [Mask; 3], carries: Carries, digits: [Mask]) {
   require carries.size == 0, low == [no_terms; 3], every mask in digits { mask == no_terms }
-  claim every lane: Int { tally(low, carries, digits, lane) == 0 }
+  claim every lane: Int { running_count(low, carries, digits, lane) == 0 }
 }
 
 proof fn one_more_squad(
@@ -394,8 +398,8 @@ proof fn one_more_squad(
   require digits.size == old_digits.size, block.terms.size <= block_size
   require every lane in 0..block_size {
     is_kept(
-      tally(low, carries, digits, lane),
-      tally(old_low, old_carries, old_digits, lane) + lanes_in(fits, lane),
+      running_count(low, carries, digits, lane),
+      running_count(old_low, old_carries, old_digits, lane) + lanes_in(fits, lane),
       digits.size,
     )
   }

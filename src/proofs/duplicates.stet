@@ -147,32 +147,32 @@ spec fn free_slot(slots: [u32]) -> Int {
   slots.find_where(held => held == 0) else 0
 }
 
-// Each tally has a slot, and a search from its key's home meets no free slot on the way there.
-spec fn is_table(slots: [u32], tallies: [Tally]) -> Bool {
-  slots.count(held => held != 0) == tallies.size
-    and (every place in 0..tallies.size {
+// Each subtotal has a slot, and a search from its key's home meets no free slot on the way there.
+spec fn is_table(slots: [u32], subtotals: [Subtotal]) -> Bool {
+  slots.count(held => held != 0) == subtotals.size
+    and (every place in 0..subtotals.size {
       any held in slots { held == place + 1 }
     })
     and every slot, held in slots {
       held == 0
-        or (held <= tallies.size
-          and are_full(slots, home(tallies[Int(held) - 1].key, slots.size), slot))
+        or (held <= subtotals.size
+          and are_full(slots, home(subtotals[Int(held) - 1].key, slots.size), slot))
     }
 }
 
 spec fn Pile.is_indexed(self) -> Bool {
-  (@slots.size == 0 or is_table_size(@slots.size)) and is_table(@slots, @tallies)
+  (@slots.size == 0 or is_table_size(@slots.size)) and is_table(@slots, @subtotals)
 }
 
-proof fn table_grows(slots: [u32], tallies: [Tally], tally: Tally, slot: Int) {
-  require is_table(slots, tallies), 0 <= slot < slots.size, slots[slot] == 0
-  require are_full(slots, home(tally.key, slots.size), slot)
-  claim if tallies.size < u32.max_value() {
-    is_table(slots.with_item_at(slot, u32(tallies.size + 1)), tallies + [tally])
+proof fn table_grows(slots: [u32], subtotals: [Subtotal], subtotal: Subtotal, slot: Int) {
+  require is_table(slots, subtotals), 0 <= slot < slots.size, slots[slot] == 0
+  require are_full(slots, home(subtotal.key, slots.size), slot)
+  claim if subtotals.size < u32.max_value() {
+    is_table(slots.with_item_at(slot, u32(subtotals.size + 1)), subtotals + [subtotal])
   }
 }
 
-// Tallies
+// Subtotals
 
 spec fn Pile.left_over_at(self, place: Int) -> [F64] { @left_over.get(place) else [] }
 
@@ -186,38 +186,39 @@ spec fn weights_until(given: [Term], index: Int, end: Int) -> [F64] {
 }
 
 spec fn Pile.has_total(self, given: [Term], place: Int, end: Int) -> Bool {
-  if not (0 <= place < @tallies.size) { return false }
-  weights = weights_until(given, @tallies[place].index, end)
+  if not (0 <= place < @subtotals.size) { return false }
+  weights = weights_until(given, @subtotals[place].index, end)
   weights.size > 0
-    and identical(@tallies[place].total, totals.running(weights).total)
+    and identical(@subtotals[place].total, totals.running(weights).total)
     and identical(@left_over_at(place), totals.running(weights).left_over)
 }
 
-// The pile has a tally for each of its letters before `end`, in order, with all of their weights.
-spec fn Pile.is_tallied(self, given: [Term], number: Int, count: Int, end: Int) -> Bool {
+// The pile has a subtotal for each of its letters before `end`, in order, with all of their
+// weights.
+spec fn Pile.is_added_up(self, given: [Term], number: Int, count: Int, end: Int) -> Bool {
   opaque
   0 <= end <= given.size
     and @is_indexed()
-    and (every tally in @tallies {
-      tally.index < end
-        and terms.is_first(given, tally.index)
-        and tally.key == key_for(given[tally.index].letters.bytes)
-        and pile_of(given, tally.index, count) == number
+    and (every subtotal in @subtotals {
+      subtotal.index < end
+        and terms.is_first(given, subtotal.index)
+        and subtotal.key == key_for(given[subtotal.index].letters.bytes)
+        and pile_of(given, subtotal.index, count) == number
     })
-    and (every later in 0..@tallies.size {
-      every earlier in 0..later { @tallies[earlier].index < @tallies[later].index }
+    and (every later in 0..@subtotals.size {
+      every earlier in 0..later { @subtotals[earlier].index < @subtotals[later].index }
     })
     and (every index in 0..end {
       if pile_of(given, index, count) == number {
-        any tally in @tallies { given[tally.index].letters == given[index].letters }
+        any subtotal in @subtotals { given[subtotal.index].letters == given[index].letters }
       }
     })
-    and (every place in 0..@tallies.size { @has_total(given, place, end) })
-    and every place, _ in @left_over { place < @tallies.size }
+    and (every place in 0..@subtotals.size { @has_total(given, place, end) })
+    and every place, _ in @left_over { place < @subtotals.size }
 }
 
-spec fn are_tallied(piles: [Pile], given: [Term], end: Int) -> Bool {
-  every number, pile in piles { pile.is_tallied(given, number, piles.size, end) }
+spec fn are_added_up(piles: [Pile], given: [Term], end: Int) -> Bool {
+  every number, pile in piles { pile.is_added_up(given, number, piles.size, end) }
 }
 
 proof fn next_weight(given: [Term], index: Int, end: Int) {
@@ -242,24 +243,34 @@ proof fn no_weights(given: [Term], index: Int, start: Int, end: Int) {
 
 // Terms that go to other piles make no difference to this one.
 proof fn others_pass(pile: Pile, given: [Term], number: Int, count: Int, start: Int, end: Int) {
-  require pile.is_tallied(given, number, count, start), has_none(given, number, count, start, end)
+  require pile.is_added_up(given, number, count, start), has_none(given, number, count, start, end)
   require end <= given.size
-  claim pile.is_tallied(given, number, count, end)
+  claim pile.is_added_up(given, number, count, end)
 
-  prove every place in 0..pile.tallies.size { pile.has_total(given, place, end) } by {
-    no_weights(given, pile.tallies[place].index, start, end)
+  prove every place in 0..pile.subtotals.size { pile.has_total(given, place, end) } by {
+    no_weights(given, pile.subtotals[place].index, start, end)
   }
 }
 
-proof fn new_tally(before: Pile, after: Pile, given: [Term], number: Int, count: Int, index: Size) {
-  require before.is_tallied(given, number, count, index), index < given.size
+proof fn new_subtotal(
+  before: Pile,
+  after: Pile,
+  given: [Term],
+  number: Int,
+  count: Int,
+  index: Size,
+) {
+  require before.is_added_up(given, number, count, index), index < given.size
   require pile_of(given, index, count) == number
-  require every tally in before.tallies { given[tally.index].letters != given[index].letters }
+  require every subtotal in before.subtotals {
+    given[subtotal.index].letters != given[index].letters
+  }
+
   require after.is_indexed(), identical(after.left_over, before.left_over)
   require identical(
-    after.tallies,
-    before.tallies + [
-      Tally {
+    after.subtotals,
+    before.subtotals + [
+      Subtotal {
         key: key_for(given[index].letters.bytes),
         index,
         total: Total.of(given[index].weight),
@@ -267,11 +278,11 @@ proof fn new_tally(before: Pile, after: Pile, given: [Term], number: Int, count:
     ],
   )
 
-  claim after.is_tallied(given, number, count, index + 1)
+  claim after.is_added_up(given, number, count, index + 1)
 
   no_weights(given, index, 0, index)
-  prove every place in 0..before.tallies.size { after.has_total(given, place, index + 1) } by {
-    next_weight(given, before.tallies[place].index, index)
+  prove every place in 0..before.subtotals.size { after.has_total(given, place, index + 1) } by {
+    next_weight(given, before.subtotals[place].index, index)
   }
 }
 
@@ -284,34 +295,37 @@ proof fn one_more_weight(
   index: Size,
   place: Int,
 ) {
-  require before.is_tallied(given, number, count, index), index < given.size
-  require 0 <= place < before.tallies.size
-  require given[before.tallies[place].index].letters == given[index].letters
-  require after.slots == before.slots, after.tallies.size == before.tallies.size
-  require every at, tally in after.tallies {
-    tally.key == before.tallies[at].key
-      and tally.index == before.tallies[at].index
+  require before.is_added_up(given, number, count, index), index < given.size
+  require 0 <= place < before.subtotals.size
+  require given[before.subtotals[place].index].letters == given[index].letters
+  require after.slots == before.slots, after.subtotals.size == before.subtotals.size
+  require every at, subtotal in after.subtotals {
+    subtotal.key == before.subtotals[at].key
+      and subtotal.index == before.subtotals[at].index
       and (at == place
-        or (identical(tally.total, before.tallies[at].total)
+        or (identical(subtotal.total, before.subtotals[at].total)
           and identical(after.left_over_at(at), before.left_over_at(at))))
   }
 
-  require every at, _ in after.left_over { at < after.tallies.size }
+  require every at, _ in after.left_over { at < after.subtotals.size }
   require identical(
-    totals.Running { total: after.tallies[place].total, left_over: after.left_over_at(place) },
+    totals.Running { total: after.subtotals[place].total, left_over: after.left_over_at(place) },
     totals.Running {
-      total: before.tallies[place].total,
+      total: before.subtotals[place].total,
       left_over: before.left_over_at(place),
     }.plus(given[index].weight),
   )
 
-  claim after.is_tallied(given, number, count, index + 1)
+  claim after.is_added_up(given, number, count, index + 1)
 
   prove after.is_indexed()
-  prove every at in 0..before.tallies.size { after.has_total(given, at, index + 1) } by {
-    next_weight(given, before.tallies[at].index, index)
+  prove every at in 0..before.subtotals.size { after.has_total(given, at, index + 1) } by {
+    next_weight(given, before.subtotals[at].index, index)
     prove before.has_total(given, at, index)
-    totals.running_grows(weights_until(given, before.tallies[at].index, index), given[index].weight)
+    totals.running_grows(
+      weights_until(given, before.subtotals[at].index, index),
+      given[index].weight,
+    )
   }
 }
 

@@ -166,19 +166,19 @@ proof fn sifted_out(
   spans: Spans,
   block: Block,
   fitting: [Mask],
-  batch: [u32],
+  handful: [u32],
   terms: Mask,
   kept: [u32],
 ) {
   require coloring.is_sound(spans),
     block.terms.size <= block_size,
     block.are_fitting(fitting, spans)
-  require every color in batch { kept.has(color) or coloring.misses(color, terms, fitting) }
-  claim every color in batch {
+  require every color in handful { kept.has(color) or coloring.misses(color, terms, fitting) }
+  claim every color in handful {
     kept.has(color) or coloring.shuts_out_all(spans, block, color, terms)
   }
 
-  prove every color in batch {
+  prove every color in handful {
     if not kept.has(color) { coloring.shuts_out_all(spans, block, color, terms) }
   } by {
     misfits_are_shut_out(

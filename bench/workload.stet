@@ -1,4 +1,7 @@
-// Times a team's batch of sums, as TICKET.md describes it: batch ROUNDS
+// Times a team's typical sums: workload ROUNDS
+//
+// They are one large molecule, fifty small ones and ten spin lattices. Each is planned from its raw
+// terms, and then asked for its counts of conflicts.
 //
 // The times go to standard error. Standard output has a digest of every answer, so that two builds
 // can be compared.
@@ -102,7 +105,7 @@ fn main() -> u8 {
   args = Env.args()
   rounds = args.first()?.to_int() else 0
   if args.size != 1 or rounds < 1 {
-    Log.line("usage: batch ROUNDS, as in batch 20")
+    Log.line("usage: workload ROUNDS, as in workload 20")
     return 2
   }
 
@@ -132,6 +135,6 @@ fn main() -> u8 {
     Console.print("{kind.name}: {totals}, digest {digest_of(kind.sums).hex(16)}")
   }
 
-  Log.line("time for the batch: {(times[0] + times[1] + times[2]) / rounds}")
+  Log.line("time for the workload: {(times[0] + times[1] + times[2]) / rounds}")
   0
 }
