@@ -204,17 +204,7 @@ fn heaviest_first(weights: [F64]) -> List<u32> {
   claim never panics
   claim terminates
 
-  var order = sorting.indexes(weights.size)
-  spec all = order
-  keys = weights.map(weight => sorting.descending_key(weight))
-  for tie in sorting.sort_roughly(edit order, keys) {
-    invariant order.size == all.size and is_permutation(order, all)
-
-    prove every color in order { color < weights.size }
-    order[tie.start..tie.end].sort_by(color => -weights[color])
-  }
-
-  order
+  sorting.order_by(weights.map(weight => sorting.descending_key(weight)), color => -weights[color])
 }
 
 // A few colors aren't worth waking other threads for.
@@ -232,20 +222,12 @@ fn hardest_first(strings: [Str], spans: Spans) -> List<u32> {
 
   counts = counting.count_conflicts(spans)
   count_bits = max(strings.size.bit_width(), 1)
-  var order = sorting.indexes(strings.size)
-  spec all = order
   alphabetical = spans.alphabetical_keys()
   keys = List.filled_by(strings.size, term => {
     (~u64(counts[term]) <<% (64 - count_bits)) | (alphabetical[term] >> count_bits)
   })
 
-  for tie in sorting.sort_roughly(edit order, keys) {
-    invariant order.size == all.size and is_permutation(order, all)
-
-    order[tie.start..tie.end].sort_by(term => strings[term])
-  }
-
-  order
+  sorting.order_by(keys, term => strings[term])
 }
 
 // The terms by weight without sign, largest first, and in alphabetical order if those are equal.
@@ -256,17 +238,8 @@ fn largest_first(terms: [Term]) -> List<u32> {
   claim never panics
   claim terminates
 
-  var order = sorting.indexes(terms.size)
-  spec all = order
   keys = terms.map(term => sorting.descending_key(term.weight))
-  for tie in sorting.sort_roughly(edit order, keys) {
-    invariant order.size == all.size and is_permutation(order, all)
-
-    prove every term in order { term < terms.size }
-    order[tie.start..tie.end].sort_by(term => (-terms[term].weight.abs(), terms[term].letters[..]))
-  }
-
-  order
+  sorting.order_by(keys, term => (-terms[term].weight.abs(), terms[term].letters[..]))
 }
 
 fn weight_of(

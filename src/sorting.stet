@@ -1,4 +1,4 @@
-// Sorts indexes by a rough key with vector instructions, and leaves the few ties to the caller.
+// Sorts indexes by a rough key with vector instructions, and then settles the few ties exactly.
 
 part proofs/sorting
 
@@ -6,13 +6,34 @@ import sorted/numbers
 import ./limits
 import ./ranks
 
+// The indexes of `keys`, in ascending order of those keys' high bits. Indexes that tie there go by
+// `tie_key`, so it has to settle all that the low bits would. Any that still tie stay in order.
+internal inline fn order_by<K: Ordered>(take keys: List<u64>, tie_key: fn(u32) -> K) -> List<u32> {
+  spec count = (old keys).size
+
+  proved require keys.size <= limits.most
+  claim result.size == count and every index in result { index < count }
+  claim result.all_distinct(index => index)
+
+  var order = indexes(keys.size)
+  spec all = order
+  for tie in sort_roughly(edit order, keys) {
+    invariant order.size == all.size and is_permutation(order, all)
+
+    prove every index in order { index < all.size }
+    order[tie.start..tie.end].sort_by(tie_key)
+  }
+
+  order
+}
+
 // Items from `start` up to `end` whose keys tie.
-pub data Tie { start: Size, end: Size }
+data Tie { start: Size, end: Size }
 
 // Puts the items in ascending order of their keys' high bits. The low bits make room for an item's
 // place, so there's one fewer high bit each time the list doubles. Items that tie stay in the order
 // they were in, and it returns where they are.
-pub fn sort_roughly(edit items: [u32], take keys: List<u64>) -> List<Tie> {
+fn sort_roughly(edit items: [u32], take keys: List<u64>) -> List<Tie> {
   require keys.size == items.size
   claim is_permutation(items, old items)
   claim every tie in result { tie.start < tie.end <= items.size }

@@ -1,10 +1,5 @@
 test "settling the ties gives a stable sort" (keys: List<u64>) {
-  var items = indexes(keys.size)
-  for tie in sort_roughly(edit items, keys) {
-    items[tie.start..tie.end].sort_by(item => keys[item])
-  }
-
-  expect items == indexes(keys.size).sorted_by(item => keys[item])
+  expect order_by(keys, item => keys[item]) == indexes(keys.size).sorted_by(item => keys[item])
 }
 
 expect descending_key(-2.0) < descending_key(1.0) < descending_key(5e-324) < descending_key(0.0)
