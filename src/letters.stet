@@ -52,11 +52,6 @@ pub spec fn is_overlay(shown: Int, under: Int, over: Int) -> Bool {
   }
 }
 
-pub proof fn or_overlays(shown: Word, under: Word, over: Word) {
-  require shown.x == under.x | over.x, shown.z == under.z | over.z
-  claim every k in 0..64 { is_overlay(shown.at(k), under.at(k), over.at(k)) }
-}
-
 pub inline fn Word.letter(self, at: masks.Lane64) -> Letter {
   claim result == @at(at)
 
