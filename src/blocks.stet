@@ -147,7 +147,6 @@ internal simd fn Block.new(spans: Spans, terms: [u32]) -> Block {
     is_used[0] = true
   } else {
     for lane, term in terms {
-      invariant every done in 0..lane { has_row(squares, spans, terms[done], done) }
       invariant every word in 0..is_used.size {
         every other in 0..block_size {
           if other >= lane or not is_used[word] { row(squares, word, other) == Word {} }

@@ -274,15 +274,12 @@ simd fn Coloring.place(self, spans: Spans, prospects: Prospects) -> List<Choice>
     List.filled_by(@color_count() - prospects.scouted, at => u32(prospects.scouted + at))
   )
 
-  prove are_colors_between(candidates, 0, @colors.size)
-
   block = prospects.block
   fitting = block.fitting_spans(spans)
   var placing = Placing { spans, block, fitting, waiting: block.all }, kept = [u32(0); handful_size]
   placing.choices.reserve_exact(block.terms.size)
   proof only_candidates_are_open(self, spans, prospects, candidates)
   for start in 0..candidates.size by handful_size {
-    invariant placing.is_for(spans, block, fitting) and @admits_all(placing.choices, spans, block)
     invariant placing.is_sound(
       if start < candidates.size { candidates[start] } else { @colors.size }
     )
@@ -296,7 +293,6 @@ simd fn Coloring.place(self, spans: Spans, prospects: Prospects) -> List<Choice>
     if is_empty(placing.waiting) { break }
     handful = candidates[start..min(start + handful_size, candidates.size)]
     count = @sift(handful, placing.waiting, fitting, edit kept)
-    prove are_colors_between(kept[..count], handful[0], handful[handful.size - 1] + 1)
     proof sifted_out(self, spans, block, fitting, handful, placing.waiting, kept[..count])
     proof shut_colors_are_done(self, placing, handful[0])
     for color in kept[..count] { @colors.prefetch(color) }
@@ -320,8 +316,6 @@ simd fn Coloring.place(self, spans: Spans, prospects: Prospects) -> List<Choice>
 
   var new_color = u32(@color_count())
   while not is_empty(placing.waiting) {
-    invariant placing.is_for(spans, block, fitting) and @admits_all(placing.choices, spans, block)
-    invariant placing.is_sound(new_color)
     invariant @colors.size <= new_color <= @colors.size + placing.choices.size
     invariant every color in @colors.size..new_color {
       any choice in placing.choices { choice.color == color }
@@ -533,7 +527,6 @@ inline fn Coloring.add_term(edit self, spans: Spans, term: Size, pair: Pair, col
 
   @color_of[term] = color
   @is_colored = proof_only(@is_colored.with_item_at(term, true))
-  prove @are_spelled(spans)
   proof term_is_added(before, self, spans, color, term)
 }
 

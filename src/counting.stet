@@ -49,7 +49,6 @@ pub fn count_conflicts(spans: Spans) -> List<Size> {
       counts[done] == spans.size() - compatible_count(spans, done)
     }
 
-    prove parts[at / block_size][at % block_size] == term
     counts[term] = spans.size() - compatible[at / block_size][at % block_size]
   }
 
@@ -203,7 +202,6 @@ inline fn write_columns(edit rows: [Row], spans: Spans, terms: [u32]) {
   claim never panics
 
   for place, term in terms {
-    proof spans_of(spans, term)
     rows[0][place] = spans.pairs[term][0]
     rows[1][place] = spans.pairs[term][1]
     for at, id in spans.others_of(term) { rows[at + 2][place] = id }
@@ -248,21 +246,7 @@ simd fn count_compatible(block: Block, spans: Spans, squads: Squads) -> [u32; bl
       fits = team_fits(shared, row, fitting)
       spec terms = squads.team_terms[first + at]
       proof team_fits_count(block, spans, fitting, team.shared, row, terms, fits)
-      spec before = (low, carries, digits)
       add_squad(edit low, edit carries, edit digits, fits)
-      proof one_more_squad(
-        before.0,
-        before.1,
-        before.2,
-        low,
-        carries,
-        digits,
-        fits,
-        block,
-        spans,
-        squads.team_terms[..first + at],
-        terms,
-      )
     }
   }
 
@@ -396,10 +380,6 @@ inline fn numbers_of(digits: [Mask]) -> [u32; block_size] {
   for digit, mask in digits {
     if blocks.is_empty(mask) { continue }
     for half in 0..block_size / 32 {
-      invariant every lane in 0..block_size {
-        counts[lane] == value(digits, 0, digit + Int(lane < 32 * half), lane)
-      }
-
       bits = u32.wrap(mask[half / 2] >> (32 * (half % 2)))
       for k in 0..32 {
         invariant every lane in 0..block_size {
@@ -451,19 +431,12 @@ inline fn add_eights(edit digits: [Mask], masks: [Mask; 8]) {
 
   proof blocks.no_lanes()
   for digit in 6..digits.size {
-    invariant every later in digit..digits.size { digits[later] == (old digits)[later] }
     invariant every lane in 0..block_size {
       value(digits, 3, digit, lane) + worth(carry, digit, lane)
         == value(old digits, 3, digit, lane) + 8 * lanes_in(masks, lane)
     }
 
-    spec before = digits
     carry = add_two(edit digits[digit], carry, no_terms)
-    prove every lane in 0..block_size {
-      value(digits, 3, digit, lane) == value(before, 3, digit, lane)
-    } by {
-      same_digits(digits, before, 3, digit, lane)
-    }
   }
 }
 

@@ -45,7 +45,6 @@ internal inline fn Packed.new(seen: [Outcome], width: Size) -> Packed {
     invariant words.size == at * row_size and are_rows_of(words, row_size, seen[..at])
 
     for word in 0..row_size {
-      invariant words.size == at * row_size + word and are_rows_of(words, row_size, seen[..at])
       invariant every done in 0..word {
         is_ones_from(words[at * row_size + done], outcome.bits.bytes, 64 * done)
       }

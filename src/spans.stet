@@ -166,10 +166,6 @@ pub inline fn Spans.is_all_i(self, term: Size) -> Bool {
   require term < @size()
   claim result == every position in 0..@width { @letter(term, position) == 0 }
 
-  prove if @pairs[term][0] != blank {
-    @span_letter(@pairs[term][0], @distinct[@pairs[term][0]].from) != 0
-  }
-
   @pairs[term][0] == blank
 }
 

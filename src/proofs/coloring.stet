@@ -405,7 +405,6 @@ proof fn new_colors_are_blank(before: Coloring, after: Coloring, spans: Spans) {
     every position: Int { before.letter(color, position) == 0 }
   }
 
-  prove every color in 0..before.colors.size { after.held(color) == before.held(color) }
   prove after.are_spelled(spans)
 
   new_spans_are_own(before, after, spans)

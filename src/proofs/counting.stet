@@ -379,30 +379,3 @@ proof fn nothing_is_counted(low: [Mask; 3], carries: Carries, digits: [Mask]) {
   require carries.size == 0, low == [no_terms; 3], every mask in digits { mask == no_terms }
   claim every lane: Int { running_count(low, carries, digits, lane) == 0 }
 }
-
-proof fn one_more_squad(
-  old_low: [Mask; 3],
-  old_carries: Carries,
-  old_digits: [Mask],
-  low: [Mask; 3],
-  carries: Carries,
-  digits: [Mask],
-  fits: [Mask; 8],
-  block: Block,
-  spans: Spans,
-  counted: [List<Int>],
-  terms: [Int],
-) {
-  require has_counted(old_low, old_carries, old_digits, block, spans, counted),
-    are_fits_of(fits, block, spans, terms)
-  require digits.size == old_digits.size, block.terms.size <= block_size
-  require every lane in 0..block_size {
-    is_kept(
-      running_count(low, carries, digits, lane),
-      running_count(old_low, old_carries, old_digits, lane) + lanes_in(fits, lane),
-      digits.size,
-    )
-  }
-
-  claim has_counted(low, carries, digits, block, spans, counted + [terms])
-}

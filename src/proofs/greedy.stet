@@ -342,7 +342,8 @@ proof fn block_is_greedy(
   claim after.is_greedy_before(spans, order, first + block.terms.size)
 
   pigeonhole_in_range(order, term => Int(term), 0, order.size)
-  prove every at in 0..first { after.color_at(order, at) == before.color_at(order, at) }
+
+  // The terms before this block keep their colors, so each still has the earliest that it fits.
   prove every at in 0..first { after.is_first_fit(spans, order, at) }
 
   prove every choice in choices { after.color_at(order, first + choice.lane) == choice.color }

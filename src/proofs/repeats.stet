@@ -11,7 +11,7 @@ proof fn ones_decide_the_bits(words: [u64], a: [u8], b: [u8]) {
     prove every at in 0..a.size { a[at] == b[at] } by {
       // The same bit says whether each has a 1 here.
       prove has_bit(words[at / 64], at % 64) == (a[at] == '1')
-      prove has_bit(words[at / 64], at % 64) == (b[at] == '1')
+        and has_bit(words[at / 64], at % 64) == (b[at] == '1')
     }
   }
 }
